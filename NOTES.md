@@ -1,0 +1,18 @@
+# Notes
+
+## Open questions
+- SPEC.md doesn't say what makes an item "most useful to check". Here it's the item whose exact
+  measurement is expected to remove the most doubt about who is among the closest, where doubt is the
+  sum of `p * (1 - p)` over all the items' chances. Entropy wouldn't be an exact fraction, and the
+  gain in right guesses is often 0 for every item while the answer is still open.
+- SPEC.md asks for "a stated order" for ties, and doesn't state one. Here the item that's earlier in
+  the caller's list is nearer.
+
+## Rules that must always hold
+1. An item's chance is exactly the share of possible worlds in which it exists and is among the
+   closest few. Nothing is rounded, sampled or averaged.
+2. The chances of being nearest, and the chance that nothing exists, add up to exactly one.
+3. Of two items at the same distance, the one that's earlier in my list is nearer.
+4. An item is pruned only if there's no possible world in which it reaches the rank that I asked for.
+5. An item is called certain only if it's among the closest few in every possible world.
+6. No other item would tell me more, on average, than the one that I'm told to check.
