@@ -2,3 +2,8 @@
 // nearest, and says which one is most worth measuring again.
 
 pub module
+
+import ./src/fraction
+
+pub type Fraction = fraction.Fraction
+pub type InvalidFraction = fraction.InvalidFraction
