@@ -4,6 +4,10 @@
 pub module
 
 import ./src/fraction
+import ./src/item
 
 pub type Fraction = fraction.Fraction
 pub type InvalidFraction = fraction.InvalidFraction
+pub type Item<Value: Owned> = item.Item<Value>
+pub type Alternative<Value: Owned> = item.Alternative<Value>
+pub type InvalidItem = item.InvalidItem

@@ -1,0 +1,68 @@
+// An item whose value is only known as weighted possibilities.
+
+import big { Nat }
+import ./fraction { Fraction }
+
+pub data Alternative<Value: Owned> { value: Value, weight: Int } where weight > 0
+
+// An item is absent with the chance `absent`. Otherwise it has the value of one of its
+// alternatives, in proportion to their weights. Only those that can really happen are kept, so
+// there are none exactly when it's surely absent.
+pub type Item<Value: Owned> {
+  pub readonly alternatives: List<Alternative<Value>>,
+  pub readonly absent: Fraction,
+}
+
+// `negative_weight` holds the position of that alternative.
+pub type InvalidItem = negative_weight(Int) | absent_above_one | no_alternatives
+
+pub InvalidItem is Shown {
+  fn text(self) -> Text {
+    match self {
+      :negative_weight(at) => "alternative {at} has a negative weight"
+      :absent_above_one => "the chance of being absent is more than 1"
+      :no_alternatives => "an item that may exist needs an alternative with a weight above 0"
+    }
+  }
+}
+
+// Makes an item from (value, weight) pairs. Only the ratios of its weights matter.
+pub fn Item.new(
+  take weighted: List<(Value, Int)>,
+  take absent: Fraction = Fraction.zero(),
+) -> Item<Value> fails InvalidItem {
+  if weighted.find_where(pair => pair.1 < 0) is some(at) { fail :negative_weight(at) }
+  if absent.compare(Fraction.one()) > 0 { fail :absent_above_one }
+  if absent.is_one() { return Item.missing() }
+
+  var alternatives = List<Alternative<Value>>()
+  for (value, weight) in take weighted {
+    if weight > 0 { alternatives.push(Alternative { value, weight }) }
+  }
+
+  if alternatives.is_empty() { fail :no_alternatives }
+  Item { alternatives, absent }
+}
+
+// An item that surely exists and has this value, as after a measurement.
+pub fn Item.known(take value: Value) -> Item<Value> {
+  Item { alternatives: [Alternative { value, weight: 1 }], absent: Fraction.zero() }
+}
+
+// An item that's surely absent. It keeps the positions of the other items in a list from changing.
+pub fn Item.missing() -> Item<Value> { Item { alternatives: [], absent: Fraction.one() } }
+
+// The chance of an alternative is its `share` divided by `total_shares`. What the alternatives
+// leave of the total is the item's absence.
+internal fn Item.share(self, alternative: Size) -> Nat {
+  present = @absent.denominator.checked_sub(@absent.numerator) else panic("a chance is at most 1")
+  present.mul(Nat.from_u64(u64(@alternatives[alternative].weight)))
+}
+
+internal fn Item.total_shares(self) -> Nat {
+  require not @alternatives.is_empty()
+
+  var weights = Nat.zero()
+  for alternative in @alternatives { weights = weights.add(Nat.from_u64(u64(alternative.weight))) }
+  weights.mul(@absent.denominator)
+}
