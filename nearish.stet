@@ -1,13 +1,87 @@
 // Ranks items whose values are known only as weighted possibilities by their exact chance of being
 // nearest, and says which one is most worth measuring again.
+//
+// Items are independent of each other, and results refer to them by their position in the caller's
+// list. Of two items at the same distance, the one that's earlier in that list is nearer.
 
 pub module
 
+import ./src/field { Field }
 import ./src/fraction
 import ./src/item
+import ./src/order
+import ./src/sweep { Tally }
 
 pub type Fraction = fraction.Fraction
 pub type InvalidFraction = fraction.InvalidFraction
 pub type Item<Value: Owned> = item.Item<Value>
 pub type Alternative<Value: Owned> = item.Alternative<Value>
 pub type InvalidItem = item.InvalidItem
+pub type InvalidDistance = order.InvalidDistance
+
+// An item's chance of being among the closest few, and its chance of being the very nearest.
+pub data Standing { item: Size, among_closest: Fraction, nearest: Fraction }
+
+pub type Ranking {
+  // Every item that has a chance of being among the closest, with the likeliest first. Where those
+  // chances are equal, the one that's likelier to be nearest comes first, and then the earlier one.
+  pub readonly standings: List<Standing>,
+  // The items that are among the closest whatever happens, in the list's order.
+  pub readonly certain: List<Size>,
+  // The items that can't be among the closest, in the list's order. They have no standing.
+  pub readonly pruned: List<Size>,
+  // The chance that every item is absent. With the standings' `nearest`, it adds up to 1.
+  pub readonly nothing_exists: Fraction,
+}
+
+// The number of closest items that was asked for is below 1.
+pub data InvalidRank { closest: Int }
+
+pub InvalidRank is Shown {
+  fn text(self) -> Text {
+    "can't rank the closest {@closest} items, as it takes at least 1"
+  }
+}
+
+// Works out each item's chance of being among the `closest` items to the query.
+//
+// `distance` is called once for each alternative. Only the order of its results matters, so it may
+// return an Int, a float, a tuple or anything else that has `<`.
+pub fn rank<Value: Owned, Query, Distance: Ordered + Owned, E>(
+  items: [Item<Value>],
+  query: Query,
+  distance: fn(Query, Value) -> Distance fails E,
+  closest: Int = 1,
+) -> Ranking fails InvalidRank | InvalidDistance | E {
+  if closest < 1 { fail InvalidRank { closest } }
+  stops = order.outward(items, query, distance)
+
+  // Places beyond the number of items change nothing, and the sweep would keep a count for each.
+  places = min(closest, max(items.size, 1))
+  field = Field(items, stops, places)
+  among_closest = field.tally()
+  nearest = if places == 1 { among_closest } else { Field(items, stops, 1).tally() }
+
+  Ranking {
+    standings: standings(field, among_closest, nearest),
+    certain: field.items_that_are(:certain),
+    pruned: field.items_that_are(:pruned),
+    nothing_exists: Fraction.from_nats(nearest.unfilled, nearest.worlds),
+  }
+}
+
+fn standings(field: Field, among_closest: Tally, nearest: Tally) -> List<Standing> {
+  // The wins in one tally share a denominator, so they're much quicker to compare than fractions.
+  var hopefuls = field.items_that_are(:certain) + field.entrants
+  hopefuls.sort_with((a, b) => {
+    by_closest = among_closest.wins[b].compare(among_closest.wins[a])
+    by_nearest = nearest.wins[b].compare(nearest.wins[a])
+    (by_closest, by_nearest, a) < (0, 0, b)
+  })
+
+  hopefuls.map(at => Standing {
+    item: at,
+    among_closest: Fraction.from_nats(among_closest.wins[at], among_closest.worlds),
+    nearest: Fraction.from_nats(nearest.wins[at], nearest.worlds),
+  })
+}

@@ -1,0 +1,56 @@
+fn gap(query: Int, value: Int) -> Int { (query - value).abs() }
+
+fn at(weighted: [(Int, Int)], absent: Fraction = Fraction.zero()) -> Item<Int> {
+  Item<Int>.new(weighted, absent) catch e { panic("{e}") }
+}
+
+fn chances(ranking: Ranking) -> Text {
+  ranking.standings.map(each => "{each.item}: {each.among_closest}").join(", ")
+}
+
+test "an item isn't placed at the average of its alternatives" {
+  ranking = rank([at([(-10, 1), (10, 1)]), at([(4, 1)])], 0, gap)
+  expect chances(ranking) == "1: 1" and ranking.certain == [1] and ranking.pruned == [0]
+}
+
+test "the chances of being among the closest two, and of being nearest" {
+  items = [at([(1, 1), (9, 1)]), at([(4, 1)], Fraction(1, 3)), at([(5, 1)]), at([(20, 1)])]
+  ranking = rank(items, 0, gap, closest: 2)
+  expect chances(ranking) == "0: 2/3, 1: 2/3, 2: 2/3"
+  expect ranking.standings.map(each => "{each.nearest}") == ["1/2", "1/3", "1/6"]
+  expect ranking.certain.is_empty() and ranking.pruned == [3] and ranking.nothing_exists.is_zero()
+}
+
+test "a tie goes to the earlier item" {
+  expect chances(rank([at([(3, 1)]), at([(-3, 1)]), at([(3, 1)])], 0, gap, 2)) == "0: 1, 1: 1"
+
+  twin = at([(1, 1), (2, 1)])
+  expect chances(rank([twin, twin], 0, gap)) == "0: 3/4, 1: 1/4"
+}
+
+test "a far item isn't pruned while the nearer ones may all be absent" {
+  tiny = Fraction(1, Int.max_value())
+  ranking = rank([at([(1, 1)], tiny), at([(2, 1)], tiny), at([(1_000_000, 1)])], 0, gap)
+  expect ranking.pruned.is_empty() and ranking.certain.is_empty()
+  expect "{ranking.standings[2].nearest}" == "1/85070591730234615847396907784232501249"
+}
+
+test "nothing exists if every item is absent" {
+  items = [at([(1, 1)], Fraction(1, 2)), Item<Int>.missing(), at([(2, 1)], Fraction(1, 3))]
+  ranking = rank(items, 0, gap, closest: each(1, 2, 3, 4))
+  expect ranking.nothing_exists == Fraction(1, 6) and ranking.pruned == [1]
+
+  empty = rank(List<Item<Int>>(), 0, gap, closest: each(1, 2))
+  expect empty.nothing_exists.is_one() and empty.standings.is_empty()
+}
+
+test "with more places than items, each only has to exist" {
+  items = [at([(1, 1)], Fraction(1, 4)), at([(2, 1), (7, 5)])]
+  expect chances(rank(items, 0, gap, closest: each(2, 3, Int.max_value()))) == "1: 1, 0: 3/4"
+}
+
+test "a rank below 1 is refused" {
+  expect rank([at([(1, 1)])], 0, gap, closest: each(0, -1, Int.min_value())) fails InvalidRank {
+    ..,
+  }
+}
