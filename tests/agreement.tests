@@ -1,0 +1,74 @@
+// Compares all that a ranking says with what the list of possible worlds shows.
+
+import nearish { Fraction, Item, Ranking, Standing }
+import random
+import ./worlds { Sketch, World, all_worlds, weight_among_closest, weight_of }
+
+fn expect_agreement(sketches: [Sketch]) {
+  items = sketches.map(each => Item<Int>.new(each.weighted, Fraction(each.absent, each.out_of)))
+  worlds = all_worlds(sketches)
+  for closest in 1..=sketches.size + 1 {
+    ranking = nearish.rank(items, (), (_, distance) => distance, closest)
+    expect_chances(ranking, worlds, closest)
+  }
+}
+
+fn expect_chances(ranking: Ranking, worlds: [World], closest: Int) {
+  total = weight_of(worlds)
+  positions = List.filled_by(worlds[0].distances.size, at => Size(at))
+  among_closest = positions.map(at => weight_among_closest(worlds, at, closest))
+  nearest = positions.map(at => weight_among_closest(worlds, at, 1))
+
+  expect ranking.pruned == positions.filter(at => among_closest[at] == 0)
+  expect ranking.certain == positions.filter(at => among_closest[at] == total)
+
+  hopefuls = positions.filter(at => among_closest[at] > 0)
+  likeliest_first = hopefuls.sorted_by(at => (-among_closest[at], -nearest[at], at))
+  expect ranking.standings == likeliest_first.map(at => Standing {
+    item: at,
+    among_closest: Fraction(among_closest[at], total),
+    nearest: Fraction(nearest[at], total),
+  })
+
+  empty_worlds = worlds.filter(world => world.distances.all(distance => distance is none))
+  expect ranking.nothing_exists == Fraction(weight_of(empty_worlds), total)
+
+  var sum = ranking.nothing_exists
+  for standing in ranking.standings { sum = sum.add(standing.nearest) }
+  expect sum.is_one()
+}
+
+// The distances are few, so that ties are common. Some weights are 0, and some items can't exist.
+fn random_sketch(edit rng: random.Rng) -> Sketch {
+  nearest = rng.below(6)
+  var weighted: List<(Int, Int)> = [(nearest + rng.below(4), 1 + rng.below(3))]
+  for _ in 0..rng.below(3) { weighted.push((nearest + rng.below(4), rng.below(4))) }
+  rng.shuffle(edit weighted)
+
+  out_of = 2 + rng.below(3)
+  Sketch { weighted, absent: if rng.below(2) == 0 { 0 } else { rng.below(out_of + 1) }, out_of }
+}
+
+test "random items agree with the possible worlds" (seed: u64) {
+  var rng = random.new(seed), sketches = List<Sketch>()
+  for _ in 0..rng.below(7) { sketches.push(random_sketch(edit rng)) }
+  expect_agreement(sketches)
+}
+
+test "every three small items agree with the possible worlds" {
+  var kinds = List<Sketch>()
+  for near in 0..3 {
+    for far in near..3 {
+      for absent in 0..2 {
+        kinds.push(Sketch { weighted: [(far, 1), (near, 2)], absent, out_of: 2 })
+      }
+    }
+  }
+
+  kinds.push(Sketch { weighted: [(0, 1)], absent: 1, out_of: 1 })
+  for a in kinds {
+    for b in kinds {
+      for c in kinds { expect_agreement([a, b, c]) }
+    }
+  }
+}
