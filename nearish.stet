@@ -8,6 +8,7 @@ pub module
 
 import ./src/field { Field }
 import ./src/fraction
+import ./src/gain
 import ./src/item
 import ./src/order
 import ./src/sweep { Tally }
@@ -32,6 +33,8 @@ pub type Ranking {
   pub readonly pruned: List<Size>,
   // The chance that every item is absent. With the standings' `nearest`, it adds up to 1.
   pub readonly nothing_exists: Fraction,
+  field: Field,
+  tally: Tally,
 }
 
 // The number of closest items that was asked for is below 1.
@@ -67,7 +70,19 @@ pub fn rank<Value: Owned, Query, Distance: Ordered + Owned, E>(
     certain: field.items_that_are(:certain),
     pruned: field.items_that_are(:pruned),
     nothing_exists: Fraction.from_nats(nearest.unfilled, nearest.worlds),
+    field,
+    tally: among_closest,
   }
+}
+
+// Returns how much doubt an exact measurement of this item is expected to remove. Doubt is the sum
+// of p * (1 - p) over every item's chance p of being among the closest.
+pub fn Ranking.gain_from_checking(self, item: Size) -> Fraction {
+  require item < @field.verdicts.size
+
+  // Wherever a certain or a pruned item turns out to be, no chance changes.
+  entrant = @field.entrants.find(item) else return Fraction.zero()
+  Fraction.from_nats(gain.of_measuring(@field.contest, entrant), @tally.worlds.pow(2))
 }
 
 fn standings(field: Field, among_closest: Tally, nearest: Tally) -> List<Standing> {

@@ -54,3 +54,8 @@ test "a rank below 1 is refused" {
     ..,
   }
 }
+
+test "checking an item that's already known gains nothing, though its place is in doubt" {
+  ranking = rank([at([(5, 1)]), at([(1, 1), (9, 1)]), at([(20, 1), (30, 1)])], 0, gap)
+  expect [0, 1, 2].map(item => "{ranking.gain_from_checking(item)}") == ["0", "1/2", "0"]
+}

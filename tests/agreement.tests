@@ -2,7 +2,9 @@
 
 import nearish { Fraction, Item, Ranking, Standing }
 import random
-import ./worlds { Sketch, World, all_worlds, weight_among_closest, weight_of }
+import ./worlds {
+  Sketch, World, all_worlds, doubt, split_by_measuring, weight_among_closest, weight_of,
+}
 
 fn expect_agreement(sketches: [Sketch]) {
   items = sketches.map(each => Item<Int>.new(each.weighted, Fraction(each.absent, each.out_of)))
@@ -10,6 +12,7 @@ fn expect_agreement(sketches: [Sketch]) {
   for closest in 1..=sketches.size + 1 {
     ranking = nearish.rank(items, (), (_, distance) => distance, closest)
     expect_chances(ranking, worlds, closest)
+    expect_gains(ranking, worlds, closest)
   }
 }
 
@@ -36,6 +39,19 @@ fn expect_chances(ranking: Ranking, worlds: [World], closest: Int) {
   var sum = ranking.nothing_exists
   for standing in ranking.standings { sum = sum.add(standing.nearest) }
   expect sum.is_one()
+}
+
+// The doubt before a measurement is the doubt that's expected after it, plus the gain.
+fn expect_gains(ranking: Ranking, worlds: [World], closest: Int) {
+  total = weight_of(worlds)
+  for item in 0..worlds[0].distances.size {
+    var sum = ranking.gain_from_checking(item)
+    for shown in split_by_measuring(worlds, item) {
+      sum = sum.add(Fraction(doubt(shown, closest), weight_of(shown) * total))
+    }
+
+    expect sum == Fraction(doubt(worlds, closest), total * total)
+  }
 }
 
 // The distances are few, so that ties are common. Some weights are 0, and some items can't exist.

@@ -51,3 +51,19 @@ pub fn weight_of(worlds: [World]) -> Int { worlds.sum(world => world.weight) }
 pub fn weight_among_closest(worlds: [World], item: Int, closest: Int) -> Int {
   worlds.sum(world => if world.is_among_closest(item, closest) { world.weight } else { 0 })
 }
+
+// The doubt that's left among these worlds, times the square of their weight.
+pub fn doubt(worlds: [World], closest: Int) -> Int {
+  var sum = 0
+  for item in 0..worlds[0].distances.size {
+    inside = weight_among_closest(worlds, item, closest)
+    sum += inside * (weight_of(worlds) - inside)
+  }
+
+  sum
+}
+
+// Returns a list of worlds for each thing that a measurement of the item could show.
+pub fn split_by_measuring(worlds: [World], item: Int) -> List<List<World>> {
+  worlds.group_by(world => world.distances[item]).values()
+}
