@@ -75,6 +75,22 @@ pub fn rank<Value: Owned, Query, Distance: Ordered + Owned, E>(
   }
 }
 
+// An item to measure again, and what `gain_from_checking` says of it.
+pub data Check { item: Size, gain: Fraction }
+
+// Returns the item that has the most to gain from checking, or the earliest of them if they tie.
+// It's none exactly when every item is already certain or pruned.
+//
+// This can take several more sweeps, which is why `rank` leaves it until it's asked for.
+pub fn Ranking.most_useful_check(self) -> Check? {
+  wins = @field.entrants.map(at => @tally.wins[at])
+  best = try gain.find_best(@field.contest, wins, @tally.worlds)
+  Check {
+    item: @field.entrants[best.entrant],
+    gain: Fraction.from_nats(best.gain, @tally.worlds.pow(2)),
+  }
+}
+
 // Returns how much doubt an exact measurement of this item is expected to remove. Doubt is the sum
 // of p * (1 - p) over every item's chance p of being among the closest.
 pub fn Ranking.gain_from_checking(self, item: Size) -> Fraction {

@@ -59,3 +59,21 @@ test "checking an item that's already known gains nothing, though its place is i
   ranking = rank([at([(5, 1)]), at([(1, 1), (9, 1)]), at([(20, 1), (30, 1)])], 0, gap)
   expect [0, 1, 2].map(item => "{ranking.gain_from_checking(item)}") == ["0", "1/2", "0"]
 }
+
+test "the most useful check needn't be the item whose own chance is the most doubtful" {
+  ranking = rank([at([(5, 1)]), at([(1, 1), (9, 2)]), at([(2, 1), (8, 3)])], 0, gap)
+  expect chances(ranking) == "0: 1/2, 1: 1/3, 2: 1/6"
+  expect ranking.most_useful_check() == Check { item: 1, gain: Fraction(13, 36) }
+}
+
+test "of two checks that are equally useful, the earlier item's is chosen" {
+  items = [at([(2, 1)], Fraction(1, 2)), at([(1, 1)], Fraction(1, 2))]
+  ranking = rank(items, 0, gap, closest: 2)
+  expect ranking.gain_from_checking(0) == ranking.gain_from_checking(1)
+  expect ranking.most_useful_check()?.item == 0
+}
+
+test "there's nothing to check once the closest few are settled, even if their order isn't" {
+  items = [at([(1, 1), (3, 1)]), at([(2, 1)]), at([(7, 1), (8, 1)], Fraction(1, 2))]
+  expect rank(items, 0, gap, closest: 2).most_useful_check() is none
+}

@@ -9,6 +9,46 @@ import big { Nat }
 
 import ./sweep { Contest, Sweep, add_up }
 
+pub data Best { entrant: Size, gain: Nat }
+
+// Returns the entrant with the most gain, or the first of them if they tie. `wins` and `worlds` are
+// from the contest's tally.
+//
+// An item's gain is at most twice its own doubt. Its own variance is at most that doubt, and the
+// others' together are no more than its own, since whenever it gives up a place, at most one of
+// them takes it. So the most doubtful are tried first, and the rest seldom need a sweep.
+pub fn find_best(contest: Contest, wins: [Nat], worlds: Nat) -> Best? {
+  // The doubt grows with the rarer of the two outcomes, which takes no long multiplication to find.
+  rarer = wins.map(won => smaller(won, losses(won, worlds)))
+  var by_doubt = List.filled_by(wins.size, entrant => Size(entrant))
+  by_doubt.sort_with((a, b) => rarer[a].compare(rarer[b]) > 0)
+
+  var best: Best? = none
+  for entrant in by_doubt {
+    doubt = wins[entrant].mul(losses(wins[entrant], worlds))
+    if best is some(leader) and doubt.add(doubt).compare(leader.gain) < 0 { break }
+
+    rival = Best { entrant, gain: of_measuring(contest, entrant) }
+    if best is some(leader) and not rival.beats(leader) { continue }
+    best = rival
+  }
+
+  best
+}
+
+fn Best.beats(self, other: Best) -> Bool {
+  by_gain = @gain.compare(other.gain)
+  by_gain > 0 or (by_gain == 0 and @entrant < other.entrant)
+}
+
+fn losses(wins: Nat, worlds: Nat) -> Nat {
+  worlds.checked_sub(wins) else panic("an item wins at most once in each world")
+}
+
+fn smaller(a: Nat, b: Nat) -> Nat {
+  if a.compare(b) <= 0 { a } else { b }
+}
+
 // One item's wins, and their squares, added up over the measured item's shares.
 type Spread { sum: Nat = Nat.zero(), squares: Nat = Nat.zero() }
 

@@ -1,18 +1,23 @@
 // Compares all that a ranking says with what the list of possible worlds shows.
 
-import nearish { Fraction, Item, Ranking, Standing }
+import nearish { Check, Fraction, Item, Ranking, Standing }
 import random
 import ./worlds {
   Sketch, World, all_worlds, doubt, split_by_measuring, weight_among_closest, weight_of,
 }
 
+fn to_item(sketch: Sketch) -> Item<Int> {
+  Item<Int>.new(sketch.weighted, Fraction(sketch.absent, sketch.out_of))
+}
+
 fn expect_agreement(sketches: [Sketch]) {
-  items = sketches.map(each => Item<Int>.new(each.weighted, Fraction(each.absent, each.out_of)))
+  items = sketches.map(to_item)
   worlds = all_worlds(sketches)
   for closest in 1..=sketches.size + 1 {
     ranking = nearish.rank(items, (), (_, distance) => distance, closest)
     expect_chances(ranking, worlds, closest)
     expect_gains(ranking, worlds, closest)
+    expect_best_check(ranking, sketches.size)
   }
 }
 
@@ -54,6 +59,18 @@ fn expect_gains(ranking: Ranking, worlds: [World], closest: Int) {
   }
 }
 
+// This tries every item, where the package skips those that can't be the best.
+fn expect_best_check(ranking: Ranking, item_count: Size) {
+  var best: Check? = none
+  for item in 0..item_count {
+    gain = ranking.gain_from_checking(item)
+    if gain.compare(best?.gain else Fraction.zero()) > 0 { best = Check { item, gain } }
+  }
+
+  expect ranking.most_useful_check() == best
+  expect (best is none) == (ranking.certain.size + ranking.pruned.size == item_count)
+}
+
 // The distances are few, so that ties are common. Some weights are 0, and some items can't exist.
 fn random_sketch(edit rng: random.Rng) -> Sketch {
   nearest = rng.below(6)
@@ -87,4 +104,11 @@ test "every three small items agree with the possible worlds" {
       for c in kinds { expect_agreement([a, b, c]) }
     }
   }
+}
+
+test "the best check is found among more items than the worlds can be listed for" (seed: u64) {
+  var rng = random.new(seed), items = List<Item<Int>>()
+  for _ in 0..30 { items.push(to_item(random_sketch(edit rng))) }
+  ranking = nearish.rank(items, (), (_, distance) => distance, closest: 1 + rng.below(20))
+  expect_best_check(ranking, items.size)
 }
