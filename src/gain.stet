@@ -28,7 +28,14 @@ pub fn find_best(contest: Contest, wins: [Nat], worlds: Nat) -> Best? {
     doubt = wins[entrant].mul(losses(wins[entrant], worlds))
     if best is some(leader) and doubt.add(doubt).compare(leader.gain) < 0 { break }
 
-    rival = Best { entrant, gain: of_measuring(contest, entrant) }
+    // With a place for everyone, an item wins just by existing, so a measurement settles its own
+    // doubt and no other. Many items may tie then, and each would otherwise take a long sweep.
+    has_room_for_all = contest.places >= contest.totals.size
+    rival = Best {
+      entrant,
+      gain: if has_room_for_all { doubt } else { of_measuring(contest, entrant) },
+    }
+
     if best is some(leader) and not rival.beats(leader) { continue }
     best = rival
   }
