@@ -10,9 +10,13 @@ import ./triage { Reach, Verdict }
 pub data Field { verdicts: List<Verdict>, entrants: List<Size>, contest: Contest }
 
 pub fn Field.new<Value: Owned>(items: [Item<Value>], stops: [Stop], places: Size) -> Field {
-  reaches = find_reaches(items, stops)
-  bounds = triage.find_bounds(reaches, stops.size, places)
-  verdicts = reaches.map(reach => bounds.verdict(reach))
+  claim every world: [Int] {
+    if is_possible(world, items, stops) {
+      triage.are_true_of(result.verdicts, world, stops.size, places)
+    }
+  }
+
+  (bounds, verdicts) = triage.judge(find_reaches(items, stops), stops.size, places)
 
   var entrants = List<Size>(), entrant_of = Map<Size, Size>()
   for at, verdict in verdicts {
@@ -51,9 +55,23 @@ pub fn Field.tally(self) -> Tally {
 }
 
 fn find_reaches<Value: Owned>(items: [Item<Value>], stops: [Stop]) -> List<Reach> {
+  claim every world: [Int] {
+    if is_possible(world, items, stops) { triage.is_within_reach(world, result) }
+  }
+
   end = stops.size
   var reaches = List.filled(items.size, Reach { first: end, last: end })
   for position, stop in stops {
+    invariant reaches.size == items.size
+    invariant every at, reach in reaches {
+      reach.last <= end and (items[at].absent.numerator.value() == 0 or reach.last == end)
+    }
+
+    invariant every passed in 0..position {
+      stops[passed].item < reaches.size
+        and reaches[stops[passed].item].first <= passed <= reaches[stops[passed].item].last
+    }
+
     reaches[stop.item] = Reach {
       first: min(reaches[stop.item].first, position),
       last: if items[stop.item].absent.is_zero() { position } else { end },
@@ -61,4 +79,16 @@ fn find_reaches<Value: Owned>(items: [Item<Value>], stops: [Stop]) -> List<Reach
   }
 
   reaches
+}
+
+// `world` has a position for each item. It's one of that item's own stops, or if the item has any
+// chance of being absent, it may be just past the last stop.
+spec fn is_possible<Value: Owned>(world: [Int], items: [Item<Value>], stops: [Stop]) -> Bool {
+  world.size == items.size and every at, position in world {
+    if position == stops.size {
+      items[at].absent.numerator.value() > 0
+    } else {
+      0 <= position < stops.size and stops[position].item == at
+    }
+  }
 }

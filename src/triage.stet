@@ -12,8 +12,41 @@ pub type Verdict = pruned | contested | certain
 // A position before `safe_before` always wins a place, and one from `hopeless_from` on never does.
 pub data Bounds { safe_before: Size, hopeless_from: Size }
 
-pub fn find_bounds(reaches: [Reach], end: Size, places: Size) -> Bounds {
-  require places >= 1
+// Returns the bounds, and each item's verdict.
+pub fn judge(reaches: [Reach], end: Size, places: Size) -> (Bounds, List<Verdict>) {
+  require places >= 1, reaches.all(reach => reach.last <= end)
+  claim result.1.size == reaches.size
+
+  // No item is pruned if it could win, or is called certain if it could lose.
+  claim every world: [Int] {
+    if is_within_reach(world, reaches) { are_true_of(result.1, world, end, places) }
+  }
+
+  bounds = find_bounds(reaches, end, places)
+  verdicts = reaches.map(reach => bounds.verdict(reach))
+  prove every world: [Int] {
+    every item in 0..reaches.size {
+      if is_within_reach(world, reaches) { is_true_of(verdicts[item], world, item, end, places) }
+    }
+  } by {
+    if is_within_reach(world, reaches) { items_ahead(world, reaches, item) }
+  }
+
+  (bounds, verdicts)
+}
+
+fn find_bounds(reaches: [Reach], end: Size, places: Size) -> Bounds {
+  require places >= 1, reaches.all(reach => reach.last <= end)
+  claim result.safe_before <= end and result.hopeless_from <= end
+  claim every position in 0..=end {
+    (position < result.safe_before)
+      == (position < end and may_be_within(reaches, position + 1) <= places)
+  }
+
+  claim every position in 0..=end {
+    (position < result.hopeless_from)
+      == (position < end and must_be_within(reaches, position) < places)
+  }
 
   if places > reaches.size { return Bounds { safe_before: end, hopeless_from: end } }
 
@@ -26,7 +59,7 @@ pub fn find_bounds(reaches: [Reach], end: Size, places: Size) -> Bounds {
   Bounds { safe_before, hopeless_from: if filled_at < end { filled_at + 1 } else { end } }
 }
 
-pub fn Bounds.verdict(self, reach: Reach) -> Verdict {
+fn Bounds.verdict(self, reach: Reach) -> Verdict {
   if reach.first >= @hopeless_from {
     :pruned
   } else if reach.last < @safe_before {
@@ -39,7 +72,93 @@ pub fn Bounds.verdict(self, reach: Reach) -> Verdict {
 // Counts from 0.
 fn nth_smallest(take positions: List<Size>, n: Size) -> Size {
   require n < positions.size
+  claim (old positions).has(result)
+  claim every limit: Int {
+    (result < limit) == ((old positions).count(position => position < limit) > n)
+  }
 
   positions.sort_by_int(position => position)
+  proof every_limit(positions, old positions, n)
   positions[n]
+}
+
+// How many items may be at a position before `limit`.
+pub spec fn may_be_within(reaches: [Reach], limit: Int) -> Int {
+  reaches.count(reach => reach.first < limit)
+}
+
+// How many items have to be at a position before `limit`.
+pub spec fn must_be_within(reaches: [Reach], limit: Int) -> Int {
+  reaches.count(reach => reach.last < limit)
+}
+
+// `world` has each item's position. An item wins if it exists and there's a place left for it.
+pub spec fn wins_in(world: [Int], item: Int, end: Int, places: Int) -> Bool {
+  0 <= item < world.size
+    and world[item] < end
+    and world.count(position => position < world[item]) < places
+}
+
+spec fn is_true_of(verdict: Verdict, world: [Int], item: Int, end: Int, places: Int) -> Bool {
+  match verdict {
+    :pruned => not wins_in(world, item, end, places)
+    :contested => true
+    :certain => wins_in(world, item, end, places)
+  }
+}
+
+pub spec fn are_true_of(verdicts: [Verdict], world: [Int], end: Int, places: Int) -> Bool {
+  every item, verdict in verdicts { is_true_of(verdict, world, item, end, places) }
+}
+
+pub spec fn is_within_reach(world: [Int], reaches: [Reach]) -> Bool {
+  world.size == reaches.size
+    and every at, reach in reaches { reach.first <= world[at] <= reach.last }
+}
+
+// The items that are ahead of an item in any world lie between the two counts that the bounds use.
+pub proof fn items_ahead(world: [Int], reaches: [Reach], item: Int) {
+  require is_within_reach(world, reaches), 0 <= item < reaches.size
+  claim must_be_within(reaches, reaches[item].first)
+    <= world.count(position => position < world[item])
+  claim world.count(position => position < world[item])
+    < may_be_within(reaches, reaches[item].last + 1)
+
+  counts_between(world, reaches, reaches[item].first, world[item], reaches[item].last + 1)
+}
+
+proof fn counts_between(world: [Int], reaches: [Reach], low: Int, limit: Int, high: Int) {
+  require is_within_reach(world, reaches), low <= limit < high
+  claim must_be_within(reaches, low) <= world.count(position => position < limit)
+  claim world.count(position => position < limit) + Int(world.has(limit))
+    <= may_be_within(reaches, high)
+
+  if world.size > 0 {
+    counts_between(world[..world.size - 1], reaches[..reaches.size - 1], low, limit, high)
+  }
+}
+
+proof fn every_limit(sorted: [Size], original: [Size], n: Int) {
+  require is_permutation(sorted, original), 0 <= n < sorted.size
+  require every j in 0..sorted.size {
+    every i in 0..j { sorted[i] <= sorted[j] }
+  }
+
+  claim every limit: Int {
+    (sorted[n] < limit) == (original.count(position => position < limit) > n)
+  } by {
+    count_in_sorted(sorted, n, limit)
+  }
+}
+
+proof fn count_in_sorted(sorted: [Size], n: Int, limit: Int) {
+  require 0 <= n < sorted.size
+  require every j in 0..sorted.size {
+    every i in 0..j { sorted[i] <= sorted[j] }
+  }
+
+  claim (sorted[n] < limit) == (sorted.count(position => position < limit) > n)
+
+  spec split = if sorted[n] < limit { n + 1 } else { n }
+  count_join(sorted[..split], sorted[split..], position => position < limit)
 }

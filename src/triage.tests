@@ -1,7 +1,6 @@
 fn verdicts(spans: [(Int, Int)], end: Size, places: Size) -> List<Verdict> {
   reaches = spans.map(((first, last)) => Reach { first, last })
-  bounds = find_bounds(reaches, end, places)
-  reaches.map(reach => bounds.verdict(reach))
+  judge(reaches, end, places).1
 }
 
 test "only the items that overlap the last place are contested" {
