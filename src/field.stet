@@ -7,9 +7,15 @@ import ./sweep { Contest, Step, Tally }
 import ./triage { Reach, Verdict }
 
 // There's a verdict for each item. The contest's item i is the caller's item `entrants[i]`.
-pub data Field { verdicts: List<Verdict>, entrants: List<Size>, contest: Contest }
+pub type Field {
+  pub readonly verdicts: List<Verdict>,
+  pub readonly entrants: List<Size>,
+  pub readonly contest: Contest,
+}
+  claim @entrants.size == @contest.totals.size and are_contested(@entrants, @verdicts)
 
 pub fn Field.new<Value: Owned>(items: [Item<Value>], stops: [Stop], places: Size) -> Field {
+  claim result.places() == places
   claim every world: [Int] {
     if is_possible(world, items, stops) {
       triage.are_true_of(result.verdicts, world, stops.size, places)
@@ -20,6 +26,8 @@ pub fn Field.new<Value: Owned>(items: [Item<Value>], stops: [Stop], places: Size
 
   var entrants = List<Size>(), entrant_of = Map<Size, Size>()
   for at, verdict in verdicts {
+    invariant are_contested(entrants, verdicts[..at])
+
     if verdict is :contested {
       entrant_of[at] = entrants.size
       entrants.push(at)
@@ -48,9 +56,22 @@ pub fn Field.items_that_are(self, wanted: Verdict) -> List<Size> {
 
 // The same as the contest's tally, but with wins for each of the caller's items.
 pub fn Field.tally(self) -> Tally {
+  // The chances of being nearest, and the chance that nothing exists, add up to one.
+  claim if @places() == 1 { result.is_whole() }
+
   tally = @contest.tally()
   var wins = @verdicts.map(verdict => if verdict is :certain { tally.worlds } else { Nat.zero() })
-  for entrant, at in @entrants { wins[at] = tally.wins[entrant] }
+  spec certain_wins = @verdicts.count(verdict => verdict is :certain) * tally.worlds.value()
+  proof sum_of_certain(wins, @verdicts, tally.worlds.value())
+  for entrant, at in @entrants {
+    invariant wins.size == @verdicts.size
+    invariant every later in entrant..@entrants.size { wins[@entrants[later]].value() == 0 }
+    invariant wins.sum(won => won.value())
+      == certain_wins + tally.wins[..entrant].sum(won => won.value())
+
+    wins[at] = tally.wins[entrant]
+  }
+
   Tally { ..tally, wins }
 }
 
@@ -90,5 +111,29 @@ spec fn is_possible<Value: Owned>(world: [Int], items: [Item<Value>], stops: [St
     } else {
       0 <= position < stops.size and stops[position].item == at
     }
+  }
+}
+
+pub spec fn Field.places(self) -> Int {
+  @contest.places + @verdicts.count(verdict => verdict is :certain)
+}
+
+// The entrants are contested items, in order and with none twice.
+spec fn are_contested(entrants: [Size], verdicts: [Verdict]) -> Bool {
+  every j, at in entrants {
+    at < verdicts.size and verdicts[at] is :contested and every i in 0..j { entrants[i] < at }
+  }
+}
+
+proof fn sum_of_certain(wins: [Nat], verdicts: [Verdict], worlds: Int) {
+  require wins.size == verdicts.size
+  require every at, won in wins {
+    won.value() == if verdicts[at] is :certain { worlds } else { 0 }
+  }
+
+  claim wins.sum(won => won.value()) == verdicts.count(verdict => verdict is :certain) * worlds
+
+  if wins.size > 0 {
+    sum_of_certain(wins[..wins.size - 1], verdicts[..wins.size - 1], worlds)
   }
 }
