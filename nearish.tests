@@ -1,3 +1,5 @@
+import big { Nat }
+
 fn gap(query: Int, value: Int) -> Int { (query - value).abs() }
 
 fn at(weighted: [(Int, Int)], absent: Fraction = Fraction.zero()) -> Item<Int> {
@@ -76,4 +78,29 @@ test "of two checks that are equally useful, the earlier item's is chosen" {
 test "there's nothing to check once the closest few are settled, even if their order isn't" {
   items = [at([(1, 1), (3, 1)]), at([(2, 1)]), at([(7, 1), (8, 1)], Fraction(1, 2))]
   expect rank(items, 0, gap, closest: 2).most_useful_check() is none
+}
+
+test "chances stay exact along a long line of items that may be absent" {
+  items = List.filled_by(300, place => at([(place, 1)], Fraction(1, 2)))
+  ranking = rank(items, 0, gap, closest: 2)
+  for ahead, standing in ranking.standings {
+    // It exists, and none of those ahead of it do, or else just one of them does.
+    worlds = Nat.from_u64(2).pow(ahead + 1)
+    expect standing.item == ahead
+    expect standing.nearest == Fraction.from_nats(Nat.from_u64(1), worlds)
+    expect standing.among_closest == Fraction.from_nats(Nat.from_u64(u64(1 + ahead)), worlds)
+  }
+
+  expect ranking.standings.size == 300
+  expect ranking.nothing_exists == Fraction.from_nats(Nat.from_u64(1), Nat.from_u64(2).pow(300))
+}
+
+test "in a long list, only the items around the last place cost any arithmetic" {
+  items = List.filled_by(20_000, place => at([(10 * place, 1), (10 * place + 15, 1)]))
+  ranking = rank(items, 0, gap, closest: 10_000)
+  expect ranking.certain.size == 9999 and ranking.pruned.size == 9999
+  expect ranking.standings[9999..].map(each => "{each.item}: {each.among_closest}")
+    == ["9999: 3/4", "10000: 1/4"]
+  expect ranking.field.entrants == [9999, 10_000]
+  expect ranking.most_useful_check() == Check { item: 9999, gain: Fraction(1, 8) }
 }
