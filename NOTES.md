@@ -16,3 +16,13 @@
 4. An item is pruned only if there's no possible world in which it reaches the rank that I asked for.
 5. An item is called certain only if it's among the closest few in every possible world.
 6. No other item would tell me more, on average, than the one that I'm told to check.
+
+## Other rules
+- An alternative with a weight of 0 can't happen. It's dropped, and its distance is never asked for.
+- An item whose chance of being absent is 1 is always pruned, and needs no alternatives.
+- Negative and infinite distances are ranked like any other, and 0.0 ties with -0.0.
+- If `closest` is at least the number of items, an item's chance is just that of existing.
+- Standings with equal chances are ordered by the chance of being nearest, and then by position.
+- A check is taken to show an item's exact value, or that it's absent. It's chosen for what it says
+  about who is among the closest, and not about their order.
+- Asking for the gain of a position that isn't in the list is the caller's bug, and panics.

@@ -1,3 +1,94 @@
 # nearish
 Ranks items whose values are known only as weighted possibilities by their exact chance of being
 nearest, and says which one is most worth measuring again.
+
+Add it with `stet add DIR local/nearish`, where DIR is this folder. Then:
+
+```stet
+import local/nearish { Fraction, Item }
+
+fn gap(query: Int, value: Int) -> Int { (query - value).abs() }
+
+fn main() {
+  sensors: List<Item<Int>> = [
+    Item.known(25),
+    Item([(21, 1), (29, 2)]),  // (value, weight): it's twice as likely to read 29 as 21.
+    Item([(22, 1), (28, 3)], absent: Fraction(1, 10)),
+    Item([(0, 1), (40, 1)]),  // Its average is 20, but it's never close.
+  ]
+
+  ranking = nearish.rank(sensors, 20, gap, closest: 2)
+  for standing in ranking.standings {
+    Console.print("{standing.item}: {standing.among_closest}, nearest {standing.nearest}")
+  }
+
+  Console.print("certain {ranking.certain}, pruned {ranking.pruned}")
+  if ranking.most_useful_check() is some(check) { Console.print("check {check.item}") }
+}
+```
+```text
+0: 37/40, nearest 31/60
+2: 27/40, nearest 3/20
+1: 2/5, nearest 1/3
+certain [], pruned [3]
+check 1
+```
+
+demo/main.stet goes on to measure and rank again until the answer is settled.
+
+## What goes in
+| Call | What it does |
+|-|-|
+| `Item(weighted, absent: chance)` | Makes an item from (value, weight) pairs, with values of any type. If it exists, it has one of them, in proportion to the weights. `absent` is 0 unless you give it. |
+| `Item.known(value)`, `Item.missing()` | Make an item that has been measured, or was found to be gone. |
+| `Fraction(1, 10)` | Makes an exact fraction. It has `numerator`, `denominator`, `add`, `compare` and `to_float`, and prints as `1/10`. |
+| `rank(items, query, distance, closest: k)` | Ranks the items. `distance(query, value)` may return an Int, a float or anything else that has `<`. `closest` is 1 unless you give it. |
+
+Items are taken to be independent of each other. **Of two items at the same distance, the one that's
+earlier in your list is nearer.** To settle ties another way, return a tuple as the distance.
+
+A call fails for a negative weight, a chance outside 0 to 1, an item that may exist but has no
+alternative, a distance that's NaN, or a `closest` below 1.
+
+## What comes out
+A ranking refers to items by their position in your list.
+
+| Part | What it is |
+|-|-|
+| `standings` | Each item that isn't pruned, likeliest first, with its chances `among_closest` and `nearest`. |
+| `certain` | The items whose chance of being among the closest is exactly 1. |
+| `pruned` | The items for which it's exactly 0. |
+| `nothing_exists` | The chance that every item is absent. With all the `nearest` chances, it adds up to 1. |
+| `most_useful_check()` | The item with the most gain, or the earliest if they tie. It's none once every item is certain or pruned. |
+| `gain_from_checking(item)` | How much doubt an exact measurement of that item is expected to remove. Use it to weigh checks that differ in cost. |
+
+*Doubt* is the sum of `p * (1 - p)` over every item's chance `p` of being among the closest. So a
+check counts for what it says about the other items too.
+
+## Speed
+Certain and pruned items cost little more than a sort. The fractions grow with the number of the
+others, which are *contested*, and the time grows with its square or cube, and with `closest`. An
+item that may be absent can't push another out for sure, so if all may be absent, all are contested.
+These times are from bench/main.stet, with four alternatives for each item.
+
+| Items | `closest` | Contested | `rank` | `most_useful_check` |
+|-:|-:|-:|-:|-:|
+| 1,000,000 | 10 | 63 | 0.4 s | 3 ms |
+| 1,000 | 10 | 1,000 | 50 ms | 0.3 s |
+| 1,000 | 100 | 1,000 | 0.3 s | 3 s |
+| 300 | 150 | 299 | 25 ms | 5 s |
+| 5,000 | 10 | 5,000 | 1.5 s | 37 s |
+
+## What's proved
+These hold for every call that returns, once the alternatives have been put in order of distance.
+- A pruned item isn't among the closest in any possible world, and a certain item is in all of them.
+- Given the contested items' weights, the sweep counts exactly the worlds in which each of them is
+  among the closest, and those in which too few exist.
+- The counts for being nearest and for nothing existing add up to the number of all worlds.
+
+That putting a fraction in lowest terms keeps its value is checked on every call.
+
+The rest is only tested: the order of distances and ties, turning weights into the sweep's input and
+its counts into standings, that every item with a chance of 0 or 1 is listed as pruned or certain,
+the gains, and the choice of a check. The tests compare all of these with a model that lists every
+possible world, on thousands of small cases.
