@@ -64,7 +64,6 @@ pub fn Field.tally(self) -> Tally {
   spec certain_wins = @verdicts.count(verdict => verdict is :certain) * tally.worlds.value()
   proof sum_of_certain(wins, @verdicts, tally.worlds.value())
   for entrant, at in @entrants {
-    invariant wins.size == @verdicts.size
     invariant every later in entrant..@entrants.size { wins[@entrants[later]].value() == 0 }
     invariant wins.sum(won => won.value())
       == certain_wins + tally.wins[..entrant].sum(won => won.value())
@@ -83,11 +82,11 @@ fn find_reaches<Value: Owned>(items: [Item<Value>], stops: [Stop]) -> List<Reach
   end = stops.size
   var reaches = List.filled(items.size, Reach { first: end, last: end })
   for position, stop in stops {
-    invariant reaches.size == items.size
     invariant every at, reach in reaches {
       reach.last <= end and (items[at].absent.numerator.value() == 0 or reach.last == end)
     }
 
+    // Every stop so far is within its own item's reach.
     invariant every passed in 0..position {
       stops[passed].item < reaches.size
         and reaches[stops[passed].item].first <= passed <= reaches[stops[passed].item].last

@@ -95,8 +95,6 @@ fn without_item(counts: [Nat], split: Split) -> List<Nat> {
 
   var quotient = List<Nat>()
   for n, count in counts {
-    invariant is_quotient(quotient, counts[..n], split)
-
     if_passed = if n == 0 { Nat.zero() } else { quotient[n - 1].mul(split.passed) }
     if_left = count.checked_sub(if_passed) else panic("the counts include this item")
     division = if_left.div_rem(split.left) else panic("a step has at least one share")
@@ -150,11 +148,7 @@ fn count_worlds(totals: [Nat]) -> Nat {
   claim result.value() == product_of(totals)
 
   var product = Nat.from_u64(1)
-  for at, total in totals {
-    invariant product.value() == product_of(totals[..at])
-
-    product = product.mul(total)
-  }
+  for total in totals { product = product.mul(total) }
 
   product
 }

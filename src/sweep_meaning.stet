@@ -63,7 +63,6 @@ proof fn factor_out(item: Int, n: Int, totals: [Nat], steps: [Step]) {
   spec rest = totals[..totals.size - 1]
   if item == rest.size {
     leave_out_stranger(item, n, rest, steps)
-    leave_out_stranger(item, n - 1, rest, steps)
   } else {
     factor_out(item, n, rest, steps)
     factor_out(item, n - 1, rest, steps)
@@ -151,10 +150,8 @@ proof fn taking_out(
     spec n = counts.size - 1
     taking_out(item, split, others[..n], counts[..n], totals, steps)
     factor_out(item, n, totals, steps)
-    prove count_at(n - 1, others) == worlds_with(n - 1, totals, steps, item)
     prove counts[n].value() - count_at(n - 1, others) * split.passed.value()
       == split.left.value() * worlds_with(n, totals, steps, item)
-    prove others[n].value() == worlds_with(n, totals, steps, item)
   }
 }
 
@@ -173,7 +170,5 @@ proof fn putting_back(
   } by {
     factor_out(step.item, n, totals, steps + [step])
     others_stay(step, n, totals, steps)
-    others_stay(step, n - 1, totals, steps)
-    prove count_at(n - 1, others) == worlds_with(n - 1, totals, steps, step.item)
   }
 }

@@ -123,19 +123,6 @@ pub proof fn items_ahead(world: [Int], reaches: [Reach], item: Int) {
     <= world.count(position => position < world[item])
   claim world.count(position => position < world[item])
     < may_be_within(reaches, reaches[item].last + 1)
-
-  counts_between(world, reaches, reaches[item].first, world[item], reaches[item].last + 1)
-}
-
-proof fn counts_between(world: [Int], reaches: [Reach], low: Int, limit: Int, high: Int) {
-  require is_within_reach(world, reaches), low <= limit < high
-  claim must_be_within(reaches, low) <= world.count(position => position < limit)
-  claim world.count(position => position < limit) + Int(world.has(limit))
-    <= may_be_within(reaches, high)
-
-  if world.size > 0 {
-    counts_between(world[..world.size - 1], reaches[..reaches.size - 1], low, limit, high)
-  }
 }
 
 proof fn every_limit(sorted: [Size], original: [Size], n: Int) {
@@ -158,7 +145,4 @@ proof fn count_in_sorted(sorted: [Size], n: Int, limit: Int) {
   }
 
   claim (sorted[n] < limit) == (sorted.count(position => position < limit) > n)
-
-  spec split = if sorted[n] < limit { n + 1 } else { n }
-  count_join(sorted[..split], sorted[split..], position => position < limit)
 }
