@@ -23,6 +23,15 @@ test "the chances of being among the closest two, and of being nearest" {
   expect ranking.certain.is_empty() and ranking.pruned == [3] and ranking.nothing_exists.is_zero()
 }
 
+test "each of an item's alternatives counts with its own weight" {
+  expect chances(rank([at([(9, 1), (8, 1), (7, 1), (1, 3)]), at([(5, 1)])], 0, gap))
+    == "0: 1/2, 1: 1/2"
+
+  // The weights are 1 to 1000, and those up to 700 are near enough.
+  ramp = at(List.filled_by(1000, place => (place, place + 1)))
+  expect chances(rank([at([(700, 1)]), ramp], 0, gap)) == "0: 729/1430, 1: 701/1430"
+}
+
 test "a tie goes to the earlier item" {
   expect chances(rank([at([(3, 1)]), at([(-3, 1)]), at([(3, 1)])], 0, gap, 2)) == "0: 1, 1: 1"
 

@@ -72,10 +72,14 @@ fn expect_best_check(ranking: Ranking, item_count: Size) {
 }
 
 // The distances are few, so that ties are common. Some weights are 0, and some items can't exist.
-fn random_sketch(edit rng: random.Rng) -> Sketch {
+fn random_sketch(edit rng: random.Rng, most_alternatives: Int = 3) -> Sketch {
   nearest = rng.below(6)
-  var weighted: List<(Int, Int)> = [(nearest + rng.below(4), 1 + rng.below(3))]
-  for _ in 0..rng.below(3) { weighted.push((nearest + rng.below(4), rng.below(4))) }
+  blur = most_alternatives + 1
+  var weighted: List<(Int, Int)> = [(nearest + rng.below(blur), 1 + rng.below(3))]
+  for _ in 0..rng.below(most_alternatives) {
+    weighted.push((nearest + rng.below(blur), rng.below(4)))
+  }
+
   rng.shuffle(edit weighted)
 
   out_of = 2 + rng.below(3)
@@ -85,6 +89,15 @@ fn random_sketch(edit rng: random.Rng) -> Sketch {
 test "random items agree with the possible worlds" (seed: u64) {
   var rng = random.new(seed), sketches = List<Sketch>()
   for _ in 0..rng.below(7) { sketches.push(random_sketch(edit rng)) }
+  expect_agreement(sketches)
+}
+
+test "items with many alternatives agree with the possible worlds" (seed: u64) {
+  var rng = random.new(seed), sketches = List<Sketch>()
+  for _ in 0..3 {
+    sketches.push(random_sketch(edit rng, most_alternatives: 16))
+  }
+
   expect_agreement(sketches)
 }
 
