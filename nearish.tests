@@ -77,6 +77,17 @@ test "the most useful check needn't be the item whose own chance is the most dou
   expect ranking.most_useful_check() == Check { item: 1, gain: Fraction(13, 36) }
 }
 
+test "the most useful check is found behind many items that are more doubtful" {
+  set_time_limit(120s)
+
+  // Each wanderer has a chance of 1/10. The known items around the last place have more doubt,
+  // but it's only the wanderers that can settle it.
+  wanderers = List.filled(400, at([(0, 1), (1000, 9)]))
+  ranking = rank(wanderers + List.filled_by(80, place => at([(place + 1, 1)])), 0, gap, 80)
+  expect ranking.most_useful_check() == Check { item: 0, gain: ranking.gain_from_checking(0) }
+  expect ranking.gain_from_checking(434).is_zero()
+}
+
 test "of two checks that are equally useful, the earlier item's is chosen" {
   items = [at([(2, 1)], Fraction(1, 2)), at([(1, 1)], Fraction(1, 2))]
   ranking = rank(items, 0, gap, closest: 2)

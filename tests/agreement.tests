@@ -125,3 +125,40 @@ test "the best check is found among more items than the worlds can be listed for
   ranking = nearish.rank(items, (), (_, distance) => distance, closest: 1 + rng.below(20))
   expect_best_check(ranking, items.size)
 }
+
+fn doubt_in(ranking: Ranking) -> Fraction {
+  var sum = Fraction.zero()
+  for standing in ranking.standings {
+    chance = standing.among_closest
+    losses = chance.denominator.checked_sub(chance.numerator) else panic("a chance is at most 1")
+    sum = sum.add(Fraction.from_nats(chance.numerator.mul(losses), chance.denominator.pow(2)))
+  }
+
+  sum
+}
+
+fn times(a: Fraction, b: Fraction) -> Fraction {
+  Fraction.from_nats(a.numerator.mul(b.numerator), a.denominator.mul(b.denominator))
+}
+
+// This needs no list of worlds, so it reaches sizes that the model can't.
+test "a gain is the doubt that goes, on average, when the item is measured and ranked again" (
+  seed: u64,
+) {
+  var rng = random.new(seed), sketches = List<Sketch>()
+  for _ in 0..24 { sketches.push(random_sketch(edit rng, most_alternatives: 6)) }
+  closest = 1 + rng.below(24)
+  measured = rng.below(24)
+
+  var items = sketches.map(to_item)
+  before = nearish.rank(items, (), (_, distance) => distance, closest)
+  var sum = before.gain_from_checking(measured)
+  shown = all_worlds([sketches[measured]])
+  for world in shown {
+    items[measured] = world.distances[0].map(found => Item<Int>.known(found)) else Item.missing()
+    after = nearish.rank(items, (), (_, distance) => distance, closest)
+    sum = sum.add(times(Fraction(world.weight, weight_of(shown)), doubt_in(after)))
+  }
+
+  expect sum == doubt_in(before)
+}
