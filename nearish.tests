@@ -1,4 +1,6 @@
 import big { Nat }
+import sim
+import tasks
 
 fn gap(query: Int, value: Int) -> Int { (query - value).abs() }
 
@@ -39,6 +41,22 @@ test "a tie goes to the earlier item" {
   expect chances(rank([twin, twin], 0, gap)) == "0: 3/4, 1: 1/4"
 }
 
+test "a tuple as the distance settles ties another way" {
+  items = [at([(3, 1)]), at([(-3, 1)])]
+  expect rank(items, 0, (query, value) => (gap(query, value), value)).certain == [1]
+}
+
+test "the distance is asked once for each alternative that can happen, and for no other" {
+  items = [at([(1, 1), (2, 0), (3, 5)]), at([(4, 1)], Fraction.one()), at([(5, 1), (5, 1)])]
+  var asked = List<Int>()
+  _ = rank(items, 0, closest: 2, distance: (query, value) => {
+    asked.push(value)
+    gap(query, value)
+  })
+
+  expect asked == [1, 3, 5, 5]
+}
+
 test "a far item isn't pruned while the nearer ones may all be absent" {
   tiny = Fraction(1, Int.max_value())
   ranking = rank([at([(1, 1)], tiny), at([(2, 1)], tiny), at([(1_000_000, 1)])], 0, gap)
@@ -66,9 +84,30 @@ test "a rank below 1 is refused" {
   }
 }
 
+test "a refusal says what was wrong" {
+  expect "{InvalidRank { closest: 0 }}" == "can't rank the closest 0 items, as it takes at least 1"
+  expect "{InvalidDistance { item: 2 }}" == "a distance to item 2 isn't a number"
+  expect "{InvalidItem.negative_weight(1)}" == "alternative 1 has a negative weight"
+  expect "{InvalidItem.absent_above_one}" == "the chance of being absent is more than 1"
+  expect "{InvalidItem.no_alternatives}"
+    == "an item that may exist needs an alternative with a weight above 0"
+  expect "{InvalidFraction { numerator: 1, denominator: 0 }}"
+    == "1/0 needs a numerator of 0 or more, and a denominator of 1 or more"
+}
+
 test "checking an item that's already known gains nothing, though its place is in doubt" {
   ranking = rank([at([(5, 1)]), at([(1, 1), (9, 1)]), at([(20, 1), (30, 1)])], 0, gap)
   expect [0, 1, 2].map(item => "{ranking.gain_from_checking(item)}") == ["0", "1/2", "0"]
+}
+
+test "asking for the gain of a position that isn't in the list panics" {
+  ranking = rank([at([(5, 1)]), at([(1, 1), (9, 1)]), at([(20, 1)])], 0, gap)
+  outside = each(3, 4, 1_000_000)
+  sim.allow_panics(1)
+  expect tasks.isolated(() => ranking.gain_from_checking(outside)) fails tasks.StopReport {
+    reason: :panic,
+    ..,
+  }
 }
 
 test "the most useful check needn't be the item whose own chance is the most doubtful" {
