@@ -43,18 +43,36 @@ pub fn Fraction.from_nats(numerator: Nat, denominator: Nat) -> Fraction {
 }
 
 pub fn Fraction.zero() -> Fraction {
+  claim result.equals(0, 1)
+
   Fraction { numerator: Nat.zero(), denominator: Nat.from_u64(1) }
 }
 
 pub fn Fraction.one() -> Fraction {
+  claim result.equals(1, 1)
+
   Fraction { numerator: Nat.from_u64(1), denominator: Nat.from_u64(1) }
 }
 
-pub fn Fraction.is_zero(self) -> Bool { @numerator.is_zero() }
+pub fn Fraction.is_zero(self) -> Bool {
+  claim result == @equals(0, 1)
 
-pub fn Fraction.is_one(self) -> Bool { @numerator == @denominator }
+  @numerator.is_zero()
+}
+
+pub fn Fraction.is_one(self) -> Bool {
+  claim result == @equals(1, 1)
+
+  proof @numerator.equals_by_value(@denominator)
+  @numerator == @denominator
+}
 
 pub fn Fraction.add(self, other: Fraction) -> Fraction {
+  claim result.equals(
+    @numerator.value() * other.denominator.value() + other.numerator.value() * @denominator.value(),
+    @denominator.value() * other.denominator.value(),
+  )
+
   Fraction.from_nats(
     @numerator.mul(other.denominator).add(other.numerator.mul(@denominator)),
     @denominator.mul(other.denominator),
@@ -63,6 +81,8 @@ pub fn Fraction.add(self, other: Fraction) -> Fraction {
 
 // Returns -1, 0 or 1, as this fraction is less than, equal to or greater than the other.
 pub fn Fraction.compare(self, other: Fraction) -> Int {
+  claim result == if @is_below(other) { -1 } else if other.is_below(self) { 1 } else { 0 }
+
   @numerator.mul(other.denominator).compare(other.numerator.mul(@denominator))
 }
 
@@ -75,6 +95,10 @@ pub fn Fraction.to_float(self) -> F64 {
 // Whether this fraction has the same value as numerator / denominator.
 pub spec fn Fraction.equals(self, numerator: Int, denominator: Int) -> Bool {
   @numerator.value() * denominator == numerator * @denominator.value()
+}
+
+pub spec fn Fraction.is_below(self, other: Fraction) -> Bool {
+  @numerator.value() * other.denominator.value() < other.numerator.value() * @denominator.value()
 }
 
 fn divide_exactly(number: Nat, factor: Nat) -> Nat {

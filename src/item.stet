@@ -12,6 +12,8 @@ pub type Item<Value: Owned> {
   pub readonly alternatives: List<Alternative<Value>>,
   pub readonly absent: Fraction,
 }
+  claim @absent.numerator.value() <= @absent.denominator.value()
+  claim (@alternatives.size == 0) == @absent.equals(1, 1)
 
 // `negative_weight` holds the position of that alternative.
 pub type InvalidItem = negative_weight(Int) | absent_above_one | no_alternatives
@@ -31,12 +33,26 @@ pub fn Item.new(
   take weighted: List<(Value, Int)>,
   take absent: Fraction = Fraction.zero(),
 ) -> Item<Value> fails InvalidItem {
+  spec possible = (old weighted).filter(pair => pair.1 > 0)
+
+  claim succeeds
+    == (weighted.all(pair => pair.1 >= 0)
+      and absent.numerator.value() <= absent.denominator.value()
+      and (possible.size > 0 or absent.equals(1, 1)))
+
+  claim if succeeds {
+    result.absent.equals(absent.numerator.value(), absent.denominator.value())
+      and are_made_from(result.alternatives, if absent.equals(1, 1) { [] } else { possible })
+  }
+
   if weighted.find_where(pair => pair.1 < 0) is some(at) { fail :negative_weight(at) }
   if absent.compare(Fraction.one()) > 0 { fail :absent_above_one }
   if absent.is_one() { return Item.missing() }
 
   var alternatives = List<Alternative<Value>>()
-  for (value, weight) in take weighted {
+  for at, (value, weight) in take weighted {
+    invariant are_made_from(alternatives, (old weighted)[..at].filter(pair => pair.1 > 0))
+
     if weight > 0 { alternatives.push(Alternative { value, weight }) }
   }
 
@@ -46,23 +62,54 @@ pub fn Item.new(
 
 // An item that surely exists and has this value, as after a measurement.
 pub fn Item.known(take value: Value) -> Item<Value> {
+  claim result.absent.equals(0, 1) and are_made_from(result.alternatives, [(value, 1)])
+
   Item { alternatives: [Alternative { value, weight: 1 }], absent: Fraction.zero() }
 }
 
 // An item that's surely absent. It keeps the positions of the other items in a list from changing.
-pub fn Item.missing() -> Item<Value> { Item { alternatives: [], absent: Fraction.one() } }
+pub fn Item.missing() -> Item<Value> {
+  claim result.absent.equals(1, 1)
+
+  Item { alternatives: [], absent: Fraction.one() }
+}
 
 // The chance of an alternative is its `share` divided by `total_shares`. What the alternatives
 // leave of the total is the item's absence.
 internal fn Item.share(self, alternative: Size) -> Nat {
+  claim result.value() == @shares_for(alternative)
+
   present = @absent.denominator.checked_sub(@absent.numerator) else panic("a chance is at most 1")
   present.mul(Nat.from_u64(u64(@alternatives[alternative].weight)))
 }
 
 internal fn Item.total_shares(self) -> Nat {
   require not @alternatives.is_empty()
+  claim result.value() == @all_shares()
 
   var weights = Nat.zero()
   for alternative in @alternatives { weights = weights.add(Nat.from_u64(u64(alternative.weight))) }
   weights.mul(@absent.denominator)
+}
+
+// The chance of existing, times the alternative's part of all the weights, is this / `all_shares`.
+pub spec fn Item.shares_for(self, alternative: Int) -> Int {
+  weight = @alternatives.get(alternative)?.weight else 0
+  (@absent.denominator.value() - @absent.numerator.value()) * weight
+}
+
+// An item that's surely absent has no weights, but its absence still needs a share.
+pub spec fn Item.all_shares(self) -> Int {
+  claim result > 0
+
+  max(@alternatives.sum(alternative => alternative.weight), 1) * @absent.denominator.value()
+}
+
+spec fn are_made_from<Value: Owned>(
+  alternatives: [Alternative<Value>],
+  weighted: [(Value, Int)],
+) -> Bool {
+  alternatives.size == weighted.size and every at, alternative in alternatives {
+    identical(alternative.value, weighted[at].0) and alternative.weight == weighted[at].1
+  }
 }
