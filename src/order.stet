@@ -18,9 +18,23 @@ pub fn outward<Value: Owned, Query, Distance: Ordered + Owned, E>(
   query: Query,
   distance: fn(Query, Value) -> Distance fails E,
 ) -> List<Stop> fails InvalidDistance | E {
+  claim if succeeds {
+    has_each_once(result, items) and is_outward(result, items, query, distance)
+  }
+
   var measured = List<(Distance, Stop)>()
   for at, item in items {
+    invariant are_listed_before(measured.map(pair => pair.1), items, at, 0)
+    invariant every pair in measured {
+      pair.0 == pair.0 and identical(distance_to(pair.1, items, query, distance), some(pair.0))
+    }
+
     for alternative, possible in item.alternatives {
+      invariant are_listed_before(measured.map(pair => pair.1), items, at, alternative)
+      invariant every pair in measured {
+        pair.0 == pair.0 and identical(distance_to(pair.1, items, query, distance), some(pair.0))
+      }
+
       away = distance(query, possible.value)
       if away != away { fail InvalidDistance { item: at } }
       measured.push((away, Stop { item: at, alternative }))
@@ -30,4 +44,63 @@ pub fn outward<Value: Owned, Query, Distance: Ordered + Owned, E>(
   // The sort is stable, which is what settles ties.
   measured.sort_with((a, b) => a.0 < b.0)
   measured.map(pair => pair.1)
+}
+
+// There's exactly one stop for each alternative of each item.
+pub spec fn has_each_once<Value: Owned>(stops: [Stop], items: [Item<Value>]) -> Bool {
+  (every stop in stops { stop.is_in(items) }) and every at, item in items {
+    every alternative in 0..item.alternatives.size { times_listed(stops, at, alternative) == 1 }
+  }
+}
+
+// Of any two stops, the first is nearer, or it's no farther and its item isn't the later one.
+pub spec fn is_outward<Value: Owned, Query, Distance: Ordered + Owned, E>(
+  stops: [Stop],
+  items: [Item<Value>],
+  query: Query,
+  distance: fn(Query, Value) -> Distance fails E,
+) -> Bool {
+  every j in 0..stops.size {
+    every i in 0..j {
+      distance_to(stops[i], items, query, distance) is some(near)
+        and distance_to(stops[j], items, query, distance) is some(far)
+        and (near < far or (near == far and stops[i].item <= stops[j].item))
+    }
+  }
+}
+
+spec fn distance_to<Value: Owned, Query, Distance: Ordered + Owned, E>(
+  stop: Stop,
+  items: [Item<Value>],
+  query: Query,
+  distance: fn(Query, Value) -> Distance fails E,
+) -> Distance? {
+  if not stop.is_in(items) { return none }
+  distance(query, items[stop.item].alternatives[stop.alternative].value) catch _ { return none }
+}
+
+pub spec fn Stop.is_in<Value: Owned>(self, items: [Item<Value>]) -> Bool {
+  @item < items.size and @alternative < items[@item].alternatives.size
+}
+
+pub spec fn times_listed(stops: [Stop], item: Int, alternative: Int) -> Int {
+  stops.count(stop => stop.item == item and stop.alternative == alternative)
+}
+
+// The stops are those before this alternative of this item, in the caller's order.
+spec fn are_listed_before<Value: Owned>(
+  stops: [Stop],
+  items: [Item<Value>],
+  item: Int,
+  alternative: Int,
+) -> Bool {
+  (every stop in stops { stop.is_in(items) and stop.item <= item })
+    and (every j in 0..stops.size {
+      every i in 0..j { stops[i].item <= stops[j].item }
+    })
+    and every at, each in items {
+      every n in 0..each.alternatives.size {
+        times_listed(stops, at, n) == Int(at < item or (at == item and n < alternative))
+      }
+    }
 }
