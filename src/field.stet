@@ -1,10 +1,15 @@
 // Narrows the caller's items down to a contest among those whose place is in doubt.
 
+part field_proofs
+
 import big { Nat }
 import ./item { Item }
-import ./order { Stop }
+import ./lineup {
+  Lineup, lineup_of, leaving_out, room_within_reach, shares_add_up, shares_within_reach,
+}
+import ./order { Stop, has_each_once, times_listed }
 import ./sweep { Contest, Step, Tally }
-import ./triage { Reach, Verdict }
+import ./triage { Bounds, Reach, Verdict }
 
 // There's a verdict for each item. The contest's item i is the caller's item `entrants[i]`.
 pub type Field {
@@ -15,14 +20,23 @@ pub type Field {
   claim @entrants.size == @contest.totals.size and are_contested(@entrants, @verdicts)
 
 pub fn Field.new<Value: Owned>(items: [Item<Value>], stops: [Stop], places: Size) -> Field {
-  claim result.places() == places
+  spec lineup = lineup_of(items, stops)
+
+  claim result.places() == places and result.verdicts.size == items.size
+  claim if has_each_once(stops, items) {
+    every at, verdict in result.verdicts { verdict.fits(lineup.wins(at, places), lineup.worlds()) }
+  }
+
   claim every world: [Int] {
     if is_possible(world, items, stops) {
       triage.are_true_of(result.verdicts, world, stops.size, places)
     }
   }
 
-  (bounds, verdicts) = triage.judge(find_reaches(items, stops), stops.size, places)
+  reaches = find_reaches(items, stops)
+  (bounds, verdicts) = triage.judge(reaches, stops.size, places)
+  spec judged = Judged { lineup, places, reaches, bounds, verdicts }
+  proof if has_each_once(stops, items) { verdicts_are_exact(judged) }
 
   var entrants = List<Size>(), entrant_of = Map<Size, Size>()
   for at, verdict in verdicts {
@@ -75,6 +89,7 @@ pub fn Field.tally(self) -> Tally {
 }
 
 fn find_reaches<Value: Owned>(items: [Item<Value>], stops: [Stop]) -> List<Reach> {
+  claim if has_each_once(stops, items) { lineup_of(items, stops).has_reaches(result) }
   claim every world: [Int] {
     if is_possible(world, items, stops) { triage.is_within_reach(world, result) }
   }
@@ -86,6 +101,18 @@ fn find_reaches<Value: Owned>(items: [Item<Value>], stops: [Stop]) -> List<Reach
       reach.last <= end and (items[at].absent.numerator.value() == 0 or reach.last == end)
     }
 
+    // A reach begins at one of its item's own stops, and ends at one unless it may be absent.
+    invariant reaches.size == items.size and every at, reach in reaches {
+      if reach.first == end {
+        reach.last == end
+      } else {
+        reach.first < position
+          and stops[reach.first].item == at
+          and (items[at].absent.numerator.value() > 0
+            or (reach.last < position and stops[reach.last].item == at))
+      }
+    }
+
     // Every stop so far is within its own item's reach.
     invariant every passed in 0..position {
       stops[passed].item < reaches.size
@@ -95,6 +122,15 @@ fn find_reaches<Value: Owned>(items: [Item<Value>], stops: [Stop]) -> List<Reach
     reaches[stop.item] = Reach {
       first: min(reaches[stop.item].first, position),
       last: if items[stop.item].absent.is_zero() { position } else { end },
+    }
+  }
+
+  proof if has_each_once(stops, items) {
+    shares_add_up(items, stops)
+    prove every at, item in items {
+      if item.absent.numerator.value() == 0 { reaches[at].last < end }
+    } by {
+      prove times_listed(stops, at, 0) == 1
     }
   }
 

@@ -105,6 +105,10 @@ pub spec fn Item.all_shares(self) -> Int {
   max(@alternatives.sum(alternative => alternative.weight), 1) * @absent.denominator.value()
 }
 
+pub spec fn Item.absent_shares(self) -> Int {
+  max(@alternatives.sum(alternative => alternative.weight), 1) * @absent.numerator.value()
+}
+
 spec fn are_made_from<Value: Owned>(
   alternatives: [Alternative<Value>],
   weighted: [(Value, Int)],

@@ -15,7 +15,7 @@ pub data Bounds { safe_before: Size, hopeless_from: Size }
 // Returns the bounds, and each item's verdict.
 pub fn judge(reaches: [Reach], end: Size, places: Size) -> (Bounds, List<Verdict>) {
   require places >= 1, reaches.all(reach => reach.last <= end)
-  claim result.1.size == reaches.size
+  claim result.0.are_for(reaches, end, places) and result.0.lead_to(result.1, reaches)
 
   // No item is pruned if it could win, or is called certain if it could lose.
   claim every world: [Int] {
@@ -37,25 +37,26 @@ pub fn judge(reaches: [Reach], end: Size, places: Size) -> (Bounds, List<Verdict
 
 fn find_bounds(reaches: [Reach], end: Size, places: Size) -> Bounds {
   require places >= 1, reaches.all(reach => reach.last <= end)
-  claim result.safe_before <= end and result.hopeless_from <= end
-  claim every position in 0..=end {
-    (position < result.safe_before)
-      == (position < end and may_be_within(reaches, position + 1) <= places)
-  }
-
-  claim every position in 0..=end {
-    (position < result.hopeless_from)
-      == (position < end and must_be_within(reaches, position) < places)
-  }
+  claim result.are_for(reaches, end, places)
 
   if places > reaches.size { return Bounds { safe_before: end, hopeless_from: end } }
 
   // There's room for all until more items may have turned up than there are places.
   firsts = reaches.map(reach => reach.first)
   safe_before = if places < reaches.size { nth_smallest(firsts, places) } else { end }
+  prove every position in 0..end {
+    (position < safe_before) == (may_be_within(reaches, position + 1) <= places)
+  } by {
+    prove reaches.map(reach => reach.first).count(first => first < position + 1)
+      == may_be_within(reaches, position + 1)
+  }
 
   // There's no room once as many items must have turned up as there are places.
   filled_at = nth_smallest(reaches.map(reach => reach.last), places - 1)
+  prove every position in 0..end {
+    (position <= filled_at) == (must_be_within(reaches, position) < places)
+  }
+
   Bounds { safe_before, hopeless_from: if filled_at < end { filled_at + 1 } else { end } }
 }
 
@@ -80,6 +81,27 @@ fn nth_smallest(take positions: List<Size>, n: Size) -> Size {
   positions.sort_by_int(position => position)
   proof every_limit(positions, old positions, n)
   positions[n]
+}
+
+pub spec fn Bounds.are_for(self, reaches: [Reach], end: Int, places: Int) -> Bool {
+  @safe_before <= end and @hopeless_from <= end and every position in 0..=end {
+    (position < @safe_before) == (position < end and may_be_within(reaches, position + 1) <= places)
+      and (position < @hopeless_from)
+        == (position < end and must_be_within(reaches, position) < places)
+  }
+}
+
+pub spec fn Bounds.lead_to(self, verdicts: [Verdict], reaches: [Reach]) -> Bool {
+  verdicts.size == reaches.size and every at, reach in reaches { verdicts[at] == @verdict(reach) }
+}
+
+// Whether this is the verdict for an item that wins in so many of the worlds.
+pub spec fn Verdict.fits(self, wins: Int, worlds: Int) -> Bool {
+  match self {
+    :pruned => wins == 0
+    :contested => 0 < wins < worlds
+    :certain => wins == worlds
+  }
 }
 
 // How many items may be at a position before `limit`.

@@ -1,0 +1,141 @@
+// Lemmas about a lineup.
+
+part of lineup
+
+// An item's spots have all of its shares, apart from those for being absent.
+pub proof fn shares_add_up<Value: Owned>(items: [Item<Value>], stops: [Stop]) {
+  require has_each_once(stops, items)
+  claim every at, item in items { lineup_of(items, stops).absence(at) == item.absent_shares() } by {
+    shares_by_stop(lineup_of(items, stops), items, stops, stops.size, at)
+    shares_by_alternative(item, at, stops, item.alternatives.size)
+    prove stops[..stops.size] == stops
+    prove item.alternatives[..item.alternatives.size] == item.alternatives
+  }
+
+  claim lineup_of(items, stops).is_valid()
+}
+
+// The shares that the item at `at` has in these stops, counting only its first n alternatives.
+spec fn listed_shares<Value: Owned>(item: Item<Value>, at: Int, stops: [Stop], n: Int) -> Int {
+  stops.sum(stop => if stop.item == at and stop.alternative < n {
+    item.shares_for(stop.alternative)
+  } else {
+    0
+  })
+}
+
+proof fn shares_by_stop<Value: Owned>(
+  lineup: Lineup,
+  items: [Item<Value>],
+  stops: [Stop],
+  position: Int,
+  at: Int,
+) {
+  require identical(lineup, lineup_of(items, stops)),
+    0 <= position <= stops.size,
+    0 <= at < items.size
+  require every stop in stops { stop.is_in(items) }
+  claim lineup.shares_before(position, at)
+    == listed_shares(items[at], at, stops[..position], items[at].alternatives.size)
+
+  if position > 0 { shares_by_stop(lineup, items, stops, position - 1, at) }
+}
+
+proof fn shares_by_alternative<Value: Owned>(item: Item<Value>, at: Int, stops: [Stop], n: Int) {
+  require 0 <= n <= item.alternatives.size
+  require every alternative in 0..n { times_listed(stops, at, alternative) == 1 }
+  claim listed_shares(item, at, stops, n)
+    == (item.absent.denominator.value() - item.absent.numerator.value())
+      * item.alternatives[..n].sum(alternative => alternative.weight)
+
+  if n > 0 {
+    shares_by_alternative(item, at, stops, n - 1)
+    one_more_alternative(item, at, stops, n - 1)
+  }
+}
+
+proof fn one_more_alternative<Value: Owned>(item: Item<Value>, at: Int, stops: [Stop], n: Int) {
+  claim listed_shares(item, at, stops, n + 1)
+    == listed_shares(item, at, stops, n) + times_listed(stops, at, n) * item.shares_for(n)
+
+  if stops.size > 0 { one_more_alternative(item, at, stops[..stops.size - 1], n) }
+}
+
+proof fn shares_grow(lineup: Lineup, item: Int, from: Int, to: Int) {
+  require lineup.is_valid(), 0 <= from <= to <= lineup.spots.size
+  claim lineup.shares_before(from, item) <= lineup.shares_before(to, item)
+  claim (lineup.shares_before(from, item) == lineup.shares_before(to, item))
+    == every position in from..to { lineup.spots[position].item != item }
+
+  if from < to { shares_grow(lineup, item, from, to - 1) }
+}
+
+// An item has some shares before a position once its reach has begun, and all once it has ended.
+pub proof fn shares_within_reach(lineup: Lineup, reaches: [Reach], item: Int, position: Int) {
+  require lineup.has_reaches(reaches), 0 <= item < reaches.size, 0 <= position <= lineup.spots.size
+  claim 0 <= lineup.shares_before(position, item) <= lineup.total(item)
+  claim (lineup.shares_before(position, item) > 0) == (reaches[item].first < position)
+  claim (lineup.shares_before(position, item) == lineup.total(item))
+    == (reaches[item].last < position)
+
+  shares_grow(lineup, item, 0, position)
+  shares_grow(lineup, item, position, lineup.spots.size)
+}
+
+pub proof fn leaving_out(lineup: Lineup, n: Int, item: Int) {
+  require lineup.is_valid(), 0 <= n <= lineup.totals.size
+  claim lineup.worlds_of(n, item) > 0
+  claim lineup.worlds_of(n, nobody)
+    == lineup.worlds_of(n, item) * if 0 <= item < n { lineup.total(item) } else { 1 }
+
+  if n > 0 { leaving_out(lineup, n - 1, item) }
+}
+
+// There's room in some world unless `places` other items must be before the position, and in every
+// world unless as many may be.
+pub proof fn room_within_reach(
+  lineup: Lineup,
+  reaches: [Reach],
+  n: Int,
+  item: Int,
+  position: Int,
+  places: Int,
+) {
+  require lineup.has_reaches(reaches), 0 <= n <= reaches.size, 0 <= position <= lineup.spots.size
+
+  spec room = lineup.with_room(n, item, position, places)
+  claim 0 <= room <= lineup.worlds_of(n, item)
+  claim (room > 0)
+    == (must_be_within(reaches[..n], position)
+        - Int(0 <= item < n and reaches[item].last < position)
+      < places)
+  claim (room == lineup.worlds_of(n, item))
+    == (may_be_within(reaches[..n], position)
+        - Int(0 <= item < n and reaches[item].first < position)
+      < places)
+
+  if n > 0 {
+    room_within_reach(lineup, reaches, n - 1, item, position, places)
+    room_within_reach(lineup, reaches, n - 1, item, position, places - 1)
+    shares_within_reach(lineup, reaches, n - 1, position)
+    leaving_out(lineup, n - 1, item)
+    if n - 1 != item {
+      weighted_mean(
+        lineup.total(n - 1),
+        lineup.shares_before(position, n - 1),
+        lineup.with_room(n - 1, item, position, places),
+        lineup.with_room(n - 1, item, position, places - 1),
+        lineup.worlds_of(n - 1, item),
+      )
+    }
+  }
+}
+
+proof fn weighted_mean(total: Int, passed: Int, a: Int, b: Int, most: Int) {
+  require 0 <= passed <= total, 0 <= a <= most, 0 <= b <= most
+
+  spec mean = (total - passed) * a + passed * b
+  claim 0 <= mean <= most * total
+  claim (mean == 0) == ((passed == total or a == 0) and (passed == 0 or b == 0))
+  claim (mean == most * total) == ((passed == total or a == most) and (passed == 0 or b == most))
+}
