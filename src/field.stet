@@ -5,11 +5,14 @@ part field_proofs
 import big { Nat }
 import ./item { Item }
 import ./lineup {
-  Lineup, lineup_of, leaving_out, room_within_reach, shares_add_up, shares_within_reach,
+  Lineup, lineup_of, leaving_out, room_for_all, room_within_reach, shares_add_up,
+  shares_within_reach,
 }
 import ./order { Stop, has_each_once, times_listed }
-import ./sweep { Contest, Step, Tally }
-import ./triage { Bounds, Reach, Verdict }
+import ./sweep {
+  Contest, Step, Tally, nobody, product_of, shares_of, split_on_last, wins_of, worlds_below,
+}
+import ./triage { Bounds, Reach, Verdict, may_be_within, must_be_within }
 
 // There's a verdict for each item. The contest's item i is the caller's item `entrants[i]`.
 pub type Field {
@@ -18,6 +21,7 @@ pub type Field {
   pub readonly contest: Contest,
 }
   claim @entrants.size == @contest.totals.size and are_contested(@entrants, @verdicts)
+  claim has_all_contested(@entrants, @verdicts, @verdicts.size)
 
 pub fn Field.new<Value: Owned>(items: [Item<Value>], stops: [Stop], places: Size) -> Field {
   spec lineup = lineup_of(items, stops)
@@ -26,6 +30,9 @@ pub fn Field.new<Value: Owned>(items: [Item<Value>], stops: [Stop], places: Size
   claim if has_each_once(stops, items) {
     every at, verdict in result.verdicts { verdict.fits(lineup.wins(at, places), lineup.worlds()) }
   }
+
+  // The contest has the caller's weights, and leaving the other items out of it changes no chance.
+  claim if has_each_once(stops, items) { result.has_chances_of(lineup, places) }
 
   claim every world: [Int] {
     if is_possible(world, items, stops) {
@@ -40,7 +47,11 @@ pub fn Field.new<Value: Owned>(items: [Item<Value>], stops: [Stop], places: Size
 
   var entrants = List<Size>(), entrant_of = Map<Size, Size>()
   for at, verdict in verdicts {
-    invariant are_contested(entrants, verdicts[..at])
+    invariant are_contested(entrants, verdicts[..at]) and has_all_contested(entrants, verdicts, at)
+    invariant every item: Size {
+      entrant_of.has(item) == (item < at and verdicts[item] is :contested)
+        and if entrant_of.has(item) { entrant_of[item] == contested_before(item, verdicts) }
+    }
 
     if verdict is :contested {
       entrant_of[at] = entrants.size
@@ -48,14 +59,20 @@ pub fn Field.new<Value: Owned>(items: [Item<Value>], stops: [Stop], places: Size
     }
   }
 
-  steps = stops[..bounds.hopeless_from].filter_map(stop => {
-    Step { item: try entrant_of.get(stop.item), shares: items[stop.item].share(stop.alternative) }
-  })
+  var steps = List<Step>()
+  for position, stop in stops[..bounds.hopeless_from] {
+    invariant if has_each_once(stops, items) { judged.has_steps(steps, position) }
+
+    entrant = entrant_of.get(stop.item) else continue
+    steps.push(Step { item: entrant, shares: items[stop.item].share(stop.alternative) })
+  }
 
   // A certain item is ahead of every position that could lose, so it simply uses up a place.
   open_places = places - verdicts.count(verdict => verdict is :certain)
   totals = entrants.map(at => items[at].total_shares())
-  Field { verdicts, entrants, contest: Contest { totals, steps, places: open_places } }
+  contest = Contest { totals, steps, places: open_places }
+  proof if has_each_once(stops, items) { chances_are_kept(judged, contest) }
+  Field { verdicts, entrants, contest }
 }
 
 // Returns the positions of the items that have this verdict, in order.
@@ -151,6 +168,46 @@ spec fn is_possible<Value: Owned>(world: [Int], items: [Item<Value>], stops: [St
 
 pub spec fn Field.places(self) -> Int {
   @contest.places + @verdicts.count(verdict => verdict is :certain)
+}
+
+pub spec fn Field.has_chances_of(self, lineup: Lineup, places: Int) -> Bool {
+  keeps_chances(@contest, @verdicts, lineup, places)
+}
+
+// The worlds of the contest in which one of the caller's items wins.
+spec fn wins_for(item: Int, verdicts: [Verdict], contest: Contest) -> Int {
+  match verdicts.get(item) else :pruned {
+    :pruned => 0
+    :contested =>
+      wins_of(contested_before(item, verdicts), contest.totals, contest.steps, contest.places)
+    :certain => product_of(contest.totals)
+  }
+}
+
+spec fn keeps_chances(contest: Contest, verdicts: [Verdict], lineup: Lineup, places: Int) -> Bool {
+  worlds = product_of(contest.totals)
+  worlds > 0
+    and (every item in 0..verdicts.size {
+      wins_for(item, verdicts, contest) * lineup.worlds() == lineup.wins(item, places) * worlds
+    })
+    and worlds_below(contest.places, contest.totals, contest.steps, nobody) * lineup.worlds()
+      == lineup.unfilled(places) * worlds
+}
+
+spec fn contested_before(item: Int, verdicts: [Verdict]) -> Int {
+  claim result >= 0
+
+  if item <= 0 { return 0 }
+  contested_before(item - 1, verdicts) + Int(verdicts.get(item - 1) is some(:contested))
+}
+
+// Each of the first n items that's contested is an entrant.
+spec fn has_all_contested(entrants: [Size], verdicts: [Verdict], n: Int) -> Bool {
+  entrants.size == contested_before(n, verdicts)
+    and (every entrant, at in entrants { contested_before(at, verdicts) == entrant })
+    and every at, verdict in verdicts {
+      if at < n and verdict is :contested { entrants.get(contested_before(at, verdicts)) == at }
+    }
 }
 
 // The entrants are contested items, in order and with none twice.

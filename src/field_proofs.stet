@@ -70,3 +70,242 @@ proof fn verdicts_are_exact(judged: Judged) {
     leaving_out(judged.lineup, judged.reaches.size, item)
   }
 }
+
+// The steps are the contested items' spots before the position.
+spec fn Judged.has_steps(self, steps: [Step], position: Int) -> Bool {
+  if position <= 0 { return steps.size == 0 }
+  spot = @lineup.spots.get(position - 1) else return false
+  if @verdicts.get(spot.item) is not some(:contested) { return @has_steps(steps, position - 1) }
+
+  step = steps.last() else return false
+  step.item == contested_before(spot.item, @verdicts)
+    and step.shares.value() == spot.shares
+    and @has_steps(steps[..steps.size - 1], position - 1)
+}
+
+spec fn Judged.has_totals(self, totals: [Nat]) -> Bool {
+  totals.size == contested_before(@verdicts.size, @verdicts) and every item, verdict in @verdicts {
+    if verdict is :contested {
+      contested_before(item, @verdicts) < totals.size
+        and totals[contested_before(item, @verdicts)].value() == @lineup.total(item)
+    }
+  }
+}
+
+// The worlds of those among the first n items that aren't contested.
+spec fn Judged.settled_worlds(self, n: Int) -> Int {
+  if n <= 0 { return 1 }
+  @settled_worlds(n - 1)
+    * if @verdicts.get(n - 1) is some(:contested) { 1 } else { @lineup.total(n - 1) }
+}
+
+spec fn Judged.certain_before(self, n: Int) -> Int {
+  if n <= 0 { return 0 }
+  @certain_before(n - 1) + Int(@verdicts.get(n - 1) is some(:certain))
+}
+
+spec fn Judged.entrant(self, item: Int) -> Int {
+  if item == nobody { nobody } else { contested_before(item, @verdicts) }
+}
+
+proof fn entrants_are_in_order(verdicts: [Verdict], a: Int, b: Int) {
+  require 0 <= a <= b
+  claim contested_before(a, verdicts) + Int(a < b and verdicts.get(a) is some(:contested))
+    <= contested_before(b, verdicts)
+
+  if a < b { entrants_are_in_order(verdicts, a, b - 1) }
+}
+
+proof fn entrants_differ(verdicts: [Verdict], a: Int, b: Int) {
+  require verdicts.get(a) is some(:contested), verdicts.get(b) is some(:contested)
+  claim (contested_before(a, verdicts) == contested_before(b, verdicts)) == (a == b)
+
+  entrants_are_in_order(verdicts, min(a, b), max(a, b))
+}
+
+proof fn same_shares(judged: Judged, steps: [Step], position: Int, item: Int) {
+  require judged.has_steps(steps, position), judged.verdicts.get(item) is some(:contested)
+  claim shares_of(judged.entrant(item), steps) == judged.lineup.shares_before(position, item)
+
+  if position > 0 {
+    spec owner = judged.lineup.spots[position - 1].item
+    if judged.verdicts.get(owner) is some(:contested) {
+      entrants_differ(judged.verdicts, item, owner)
+      same_shares(judged, steps[..steps.size - 1], position - 1, item)
+    } else {
+      same_shares(judged, steps, position - 1, item)
+    }
+  }
+}
+
+proof fn same_worlds(judged: Judged, totals: [Nat], n: Int) {
+  require judged.has_totals(totals), 0 <= n <= judged.verdicts.size
+  claim contested_before(n, judged.verdicts) <= totals.size
+  claim judged.lineup.worlds_of(n, nobody)
+    == judged.settled_worlds(n) * product_of(totals[..contested_before(n, judged.verdicts)])
+  claim judged.certain_before(n) == judged.verdicts[..n].count(verdict => verdict is :certain)
+
+  if n > 0 { same_worlds(judged, totals, n - 1) }
+}
+
+// A pruned item is never before the position. A certain one just uses up a place, either because
+// it's surely before the position, or because there's room for all that may be.
+proof fn same_room(
+  judged: Judged,
+  totals: [Nat],
+  steps: [Step],
+  n: Int,
+  item: Int,
+  position: Int,
+  places: Int,
+) {
+  spec safe_before = judged.bounds.safe_before
+
+  require judged.is_valid(), judged.has_totals(totals), judged.has_steps(steps, position)
+  require 0 <= n <= judged.verdicts.size, 0 <= position <= judged.bounds.hopeless_from
+  require item == nobody or judged.verdicts.get(item) is some(:contested)
+  require judged.has_passed_certain(position)
+    or (position < safe_before
+      and item != nobody
+      and judged.reaches[item].first < safe_before
+      and may_be_within(judged.reaches[..n], safe_before) - Int(item < n) < places)
+
+  claim contested_before(n, judged.verdicts) <= totals.size
+  claim judged.lineup.with_room(n, item, position, places)
+    == judged.settled_worlds(n) * worlds_below(
+      places - judged.certain_before(n),
+      totals[..contested_before(n, judged.verdicts)],
+      steps,
+      judged.entrant(item),
+    )
+
+  entrants_are_in_order(judged.verdicts, n, judged.verdicts.size)
+  split_on_last(
+    places - judged.certain_before(n),
+    totals[..contested_before(n, judged.verdicts)],
+    steps,
+    judged.entrant(item),
+  )
+  if n > 0 {
+    spec last = n - 1
+    shares_within_reach(judged.lineup, judged.reaches, last, position)
+    same_room(judged, totals, steps, last, item, position, places)
+    if last != item
+        and (judged.reaches[last].first < position or judged.verdicts[last] is :certain) {
+      same_room(judged, totals, steps, last, item, position, places - 1)
+    }
+
+    if judged.verdicts[last] is :contested {
+      same_shares(judged, steps, position, last)
+      if item != nobody { entrants_differ(judged.verdicts, item, last) }
+    } else if judged.verdicts[last] is :certain and not judged.has_passed_certain(position) {
+      room_for_all(judged.lineup, judged.reaches, last, item, position, safe_before, places)
+      room_for_all(judged.lineup, judged.reaches, last, item, position, safe_before, places - 1)
+    }
+  }
+}
+
+spec fn Judged.has_passed_certain(self, position: Int) -> Bool {
+  every item, reach in @reaches {
+    if @verdicts.get(item) is some(:certain) { reach.last < position }
+  }
+}
+
+proof fn same_wins(judged: Judged, contest: Contest, steps: [Step], position: Int, item: Int) {
+  require judged.is_valid(), judged.has_totals(contest.totals), judged.has_steps(steps, position)
+  require contest.places == judged.places - judged.certain_before(judged.verdicts.size)
+  require 0 <= position <= judged.bounds.hopeless_from,
+    judged.verdicts.get(item) is some(:contested)
+  claim judged.lineup.wins_before(position, item, judged.places)
+    == judged.settled_worlds(judged.verdicts.size)
+      * wins_of(judged.entrant(item), contest.totals, steps, contest.places)
+
+  if position > 0 {
+    spec owner = judged.lineup.spots[position - 1].item
+    if judged.verdicts[owner] is :contested {
+      spec earlier = steps[..steps.size - 1]
+      entrants_differ(judged.verdicts, item, owner)
+      same_wins(judged, contest, earlier, position - 1, item)
+      if owner == item {
+        prove judged.reaches[..judged.verdicts.size] == judged.reaches
+        same_room(
+          judged,
+          contest.totals,
+          earlier,
+          judged.verdicts.size,
+          item,
+          position - 1,
+          judged.places,
+        )
+      }
+    } else {
+      same_wins(judged, contest, steps, position - 1, item)
+    }
+  }
+}
+
+proof fn no_later_wins(judged: Judged, item: Int, position: Int) {
+  require judged.is_valid(), judged.bounds.hopeless_from <= position <= judged.lineup.spots.size
+  claim judged.lineup.wins_before(position, item, judged.places)
+    == judged.lineup.wins_before(judged.bounds.hopeless_from, item, judged.places)
+
+  if position > judged.bounds.hopeless_from {
+    no_later_wins(judged, item, position - 1)
+    room_at_spot(judged, position - 1)
+  }
+}
+
+// If the steps stop short of the end, all the places are filled by then.
+proof fn same_unfilled(judged: Judged, contest: Contest) {
+  spec cut = judged.bounds.hopeless_from
+  spec n = judged.verdicts.size
+
+  require judged.is_valid(), judged.has_totals(contest.totals), judged.has_steps(contest.steps, cut)
+  require contest.places == judged.places - judged.certain_before(n)
+
+  claim judged.lineup.unfilled(judged.places)
+    == judged.settled_worlds(n)
+      * worlds_below(contest.places, contest.totals, contest.steps, nobody)
+
+  prove every item, reach in judged.reaches {
+    if judged.verdicts[item] is :certain { reach.last < cut }
+  } by {
+    room_at_spot(judged, reach.last)
+    leaving_out(judged.lineup, n, item)
+  }
+
+  same_room(judged, contest.totals, contest.steps, n, nobody, cut, judged.places)
+  room_within_reach(judged.lineup, judged.reaches, n, nobody, cut, judged.places)
+  room_within_reach(
+    judged.lineup, judged.reaches, n, nobody, judged.lineup.spots.size, judged.places,
+  )
+  prove must_be_within(judged.reaches, cut)
+    <= must_be_within(judged.reaches, judged.lineup.spots.size)
+}
+
+proof fn chances_are_kept(judged: Judged, contest: Contest) {
+  spec n = judged.verdicts.size
+
+  require judged.is_valid(), judged.has_totals(contest.totals)
+  require judged.has_steps(contest.steps, judged.bounds.hopeless_from)
+  require contest.places == judged.places - judged.verdicts.count(verdict => verdict is :certain)
+
+  claim keeps_chances(contest, judged.verdicts, judged.lineup, judged.places)
+
+  same_worlds(judged, contest.totals, n)
+  leaving_out(judged.lineup, n, nobody)
+  prove contest.totals[..contested_before(n, judged.verdicts)] == contest.totals
+  prove judged.lineup.worlds() == judged.settled_worlds(n) * product_of(contest.totals)
+  prove product_of(contest.totals) > 0
+  verdicts_are_exact(judged)
+  same_unfilled(judged, contest)
+  prove every item in 0..n {
+    wins_for(item, judged.verdicts, contest) * judged.settled_worlds(n)
+      == judged.lineup.wins(item, judged.places)
+  } by {
+    if judged.verdicts[item] is :contested {
+      same_wins(judged, contest, contest.steps, judged.bounds.hopeless_from, item)
+      no_later_wins(judged, item, judged.lineup.spots.size)
+    }
+  }
+}

@@ -7,6 +7,7 @@ part lineup_proofs
 
 import ./item { Item }
 import ./order { Stop, has_each_once, times_listed }
+import ./sweep { nobody }
 import ./triage { Reach, may_be_within, must_be_within }
 
 // One alternative, with the shares that it has of its item's total.
@@ -14,8 +15,6 @@ pub spec data Spot { item: Int, shares: Int }
 
 // Each item's total, and a spot for each position. The shares in no spot are an item's absence.
 pub spec data Lineup { totals: List<Int>, spots: List<Spot> }
-
-pub const nobody = -1
 
 pub spec fn lineup_of<Value: Owned>(items: [Item<Value>], stops: [Stop]) -> Lineup {
   Lineup {
@@ -32,6 +31,11 @@ pub spec fn Lineup.worlds(self) -> Int { @worlds_of(@totals.size, nobody) }
 // The number of worlds in which the item exists, and fewer than `places` others are ahead of it.
 pub spec fn Lineup.wins(self, item: Int, places: Int) -> Int {
   @wins_before(@spots.size, item, places)
+}
+
+// The number of worlds in which fewer than `places` items exist.
+pub spec fn Lineup.unfilled(self, places: Int) -> Int {
+  @with_room(@totals.size, nobody, @spots.size, places)
 }
 
 pub spec fn Lineup.wins_before(self, position: Int, item: Int, places: Int) -> Int {

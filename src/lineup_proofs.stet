@@ -139,3 +139,32 @@ proof fn weighted_mean(total: Int, passed: Int, a: Int, b: Int, most: Int) {
   claim (mean == 0) == ((passed == total or a == 0) and (passed == 0 or b == 0))
   claim (mean == most * total) == ((passed == total or a == most) and (passed == 0 or b == most))
 }
+
+// There's always room at a position if there would be for all who may be before a later `limit`.
+pub proof fn room_for_all(
+  lineup: Lineup,
+  reaches: [Reach],
+  n: Int,
+  item: Int,
+  position: Int,
+  limit: Int,
+  places: Int,
+) {
+  require lineup.has_reaches(reaches),
+    0 <= n <= reaches.size,
+    0 <= position <= min(limit, lineup.spots.size)
+  require 0 <= item < reaches.size, reaches[item].first < limit
+  require may_be_within(reaches[..n], limit) - Int(item < n) < places
+  claim lineup.with_room(n, item, position, places) == lineup.worlds_of(n, item)
+
+  room_within_reach(lineup, reaches, n, item, position, places)
+  others_within(reaches, n, item, position, limit)
+}
+
+proof fn others_within(reaches: [Reach], n: Int, item: Int, near: Int, far: Int) {
+  require 0 <= n <= reaches.size, 0 <= item < reaches.size, near <= far
+  claim may_be_within(reaches[..n], near) - Int(item < n and reaches[item].first < near)
+    <= may_be_within(reaches[..n], far) - Int(item < n and reaches[item].first < far)
+
+  if n > 0 { others_within(reaches, n - 1, item, near, far) }
+}

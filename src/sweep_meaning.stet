@@ -4,7 +4,7 @@ part of sweep
 
 // The number of worlds in which the item is at one of these steps, with fewer than `places` of the
 // other items at earlier ones.
-spec fn wins_of(item: Int, totals: [Nat], steps: [Step], places: Int) -> Int {
+pub spec fn wins_of(item: Int, totals: [Nat], steps: [Step], places: Int) -> Int {
   step = steps.last() else return 0
   earlier = steps[..steps.size - 1]
   wins_here = step.shares.value() * worlds_below(places, totals, earlier, item)
@@ -12,14 +12,14 @@ spec fn wins_of(item: Int, totals: [Nat], steps: [Step], places: Int) -> Int {
 }
 
 // The number of worlds in which fewer than `limit` items are at one of these steps.
-spec fn worlds_below(limit: Int, totals: [Nat], steps: [Step], left_out: Int) -> Int {
+pub spec fn worlds_below(limit: Int, totals: [Nat], steps: [Step], left_out: Int) -> Int {
   if limit <= 0 { return 0 }
   worlds_below(limit - 1, totals, steps, left_out) + worlds_with(limit - 1, totals, steps, left_out)
 }
 
 // The number of worlds in which exactly n items are at one of these steps. The last item either
 // is or isn't. The item `left_out` has no part in the worlds, and may be `nobody`.
-spec fn worlds_with(n: Int, totals: [Nat], steps: [Step], left_out: Int) -> Int {
+pub spec fn worlds_with(n: Int, totals: [Nat], steps: [Step], left_out: Int) -> Int {
   if n < 0 { return 0 }
   if totals.size == 0 { return Int(n == 0) }
 
@@ -31,13 +31,15 @@ spec fn worlds_with(n: Int, totals: [Nat], steps: [Step], left_out: Int) -> Int 
     + passed * worlds_with(n - 1, totals[..item], steps, left_out)
 }
 
-const nobody = -1
+pub const nobody = -1
 
-spec fn shares_of(item: Int, steps: [Step]) -> Int {
+pub spec fn shares_of(item: Int, steps: [Step]) -> Int {
   steps.sum(step => if step.item == item { step.shares.value() } else { 0 })
 }
 
-spec fn product_of(totals: [Nat]) -> Int {
+pub spec fn product_of(totals: [Nat]) -> Int {
+  claim result >= 0
+
   last = totals.last() else return 1
   product_of(totals[..totals.size - 1]) * last.value()
 }
@@ -171,4 +173,24 @@ proof fn putting_back(
     factor_out(step.item, n, totals, steps + [step])
     others_stay(step, n, totals, steps)
   }
+}
+
+// The last item either is or isn't at one of the steps.
+pub proof fn split_on_last(limit: Int, totals: [Nat], steps: [Step], left_out: Int) {
+  spec item = totals.size - 1
+  claim worlds_below(limit, totals, steps, left_out)
+    == if totals.size == 0 {
+      Int(limit > 0)
+    } else if item == left_out {
+      worlds_below(limit, totals[..item], steps, left_out)
+    } else {
+      (totals[item].value() - shares_of(item, steps)) * worlds_below(
+        limit,
+        totals[..item],
+        steps,
+        left_out,
+      ) + shares_of(item, steps) * worlds_below(limit - 1, totals[..item], steps, left_out)
+    }
+
+  if limit > 0 { split_on_last(limit - 1, totals, steps, left_out) }
 }
