@@ -6,11 +6,14 @@
 
 pub module
 
+part src/ranking_proofs
+
 import ./src/field { Field }
 import ./src/fraction
 import ./src/gain
 import ./src/item
-import ./src/order
+import ./src/lineup { Lineup, lineup_of, shares_add_up, spare_places }
+import ./src/order { Stop, are_measurable, has_each_once, is_outward }
 import ./src/sweep { Tally }
 
 pub type Fraction = fraction.Fraction
@@ -35,6 +38,7 @@ pub type Ranking {
   pub readonly nothing_exists: Fraction,
   field: Field,
   tally: Tally,
+  stops: ProofOnly<List<Stop>>,
 }
 
 // The number of closest items that was asked for is below 1.
@@ -56,6 +60,21 @@ pub fn rank<Value: Owned, Query, Distance: Ordered + Owned, E>(
   distance: fn(Query, Value) -> Distance fails E,
   closest: Int = 1,
 ) -> Ranking fails InvalidRank | InvalidDistance | E {
+  claim succeeds == (closest >= 1 and are_measurable(items, query, distance))
+
+  // The chances are for the order of the caller's distances, with ties going to the earlier item.
+  claim if succeeds {
+    has_each_once(result.stops, items) and is_outward(result.stops, items, query, distance)
+  }
+
+  claim if succeeds {
+    result.has_chances_of(lineup_of(items, result.stops), closest)
+  }
+
+  claim if succeeds {
+    result.has_verdicts_of(lineup_of(items, result.stops), closest)
+  }
+
   if closest < 1 { fail InvalidRank { closest } }
   stops = order.outward(items, query, distance)
 
@@ -65,6 +84,12 @@ pub fn rank<Value: Owned, Query, Distance: Ordered + Owned, E>(
   among_closest = field.tally()
   nearest = if places == 1 { among_closest } else { Field(items, stops, 1).tally() }
 
+  spec lineup = lineup_of(items, stops)
+  proof shares_add_up(items, stops)
+  proof spare_places(lineup, places, closest)
+  prove is_exact(among_closest, lineup, closest) and is_exact(nearest, lineup, 1)
+  proof verdicts_by_wins(field, lineup, closest)
+
   Ranking {
     standings: standings(field, among_closest, nearest),
     certain: field.items_that_are(:certain),
@@ -72,6 +97,7 @@ pub fn rank<Value: Owned, Query, Distance: Ordered + Owned, E>(
     nothing_exists: Fraction.from_nats(nearest.unfilled, nearest.worlds),
     field,
     tally: among_closest,
+    stops: proof_only(stops),
   }
 }
 
@@ -102,6 +128,8 @@ pub fn Ranking.gain_from_checking(self, item: Size) -> Fraction {
 }
 
 fn standings(field: Field, among_closest: Tally, nearest: Tally) -> List<Standing> {
+  claim every standing in result { standing.is_from(among_closest, nearest) }
+
   // The wins in one tally share a denominator, so they're much quicker to compare than fractions.
   var hopefuls = field.items_that_are(:certain) + field.entrants
   hopefuls.sort_with((a, b) => {
@@ -115,4 +143,19 @@ fn standings(field: Field, among_closest: Tally, nearest: Tally) -> List<Standin
     among_closest: Fraction.from_nats(among_closest.wins[at], among_closest.worlds),
     nearest: Fraction.from_nats(nearest.wins[at], nearest.worlds),
   })
+}
+
+// Each chance is the share of all worlds in which that thing happens.
+spec fn Ranking.has_chances_of(self, lineup: Lineup, closest: Int) -> Bool {
+  @nothing_exists.equals(lineup.unfilled(1), lineup.worlds()) and every standing in @standings {
+    standing.among_closest.equals(lineup.wins(standing.item, closest), lineup.worlds())
+      and standing.nearest.equals(lineup.wins(standing.item, 1), lineup.worlds())
+  }
+}
+
+// The pruned items are those that win in no world, and the certain ones those that win in all.
+spec fn Ranking.has_verdicts_of(self, lineup: Lineup, closest: Int) -> Bool {
+  all = range_list(0, lineup.totals.size)
+  @pruned == all.filter(at => lineup.wins(at, closest) == 0)
+    and @certain == all.filter(at => lineup.wins(at, closest) == lineup.worlds())
 }

@@ -77,8 +77,12 @@ pub fn Field.new<Value: Owned>(items: [Item<Value>], stops: [Stop], places: Size
 
 // Returns the positions of the items that have this verdict, in order.
 pub fn Field.items_that_are(self, wanted: Verdict) -> List<Size> {
+  claim result == range_list(0, @verdicts.size).filter(at => @verdicts.get(at) == wanted)
+
   var found = List<Size>()
   for at, verdict in @verdicts {
+    invariant found == range_list(0, at).filter(before => @verdicts.get(before) == wanted)
+
     if verdict == wanted { found.push(at) }
   }
 
@@ -87,6 +91,8 @@ pub fn Field.items_that_are(self, wanted: Verdict) -> List<Size> {
 
 // The same as the contest's tally, but with wins for each of the caller's items.
 pub fn Field.tally(self) -> Tally {
+  claim @has_tally(result)
+
   // The chances of being nearest, and the chance that nothing exists, add up to one.
   claim if @places() == 1 { result.is_whole() }
 
@@ -95,6 +101,12 @@ pub fn Field.tally(self) -> Tally {
   spec certain_wins = @verdicts.count(verdict => verdict is :certain) * tally.worlds.value()
   proof sum_of_certain(wins, @verdicts, tally.worlds.value())
   for entrant, at in @entrants {
+    invariant wins.size == @verdicts.size and every item, won in wins {
+      if @verdicts[item] is not :contested or contested_before(item, @verdicts) < entrant {
+        won.value() == wins_for(item, @verdicts, @contest)
+      }
+    }
+
     invariant every later in entrant..@entrants.size { wins[@entrants[later]].value() == 0 }
     invariant wins.sum(won => won.value())
       == certain_wins + tally.wins[..entrant].sum(won => won.value())
@@ -172,6 +184,14 @@ pub spec fn Field.places(self) -> Int {
 
 pub spec fn Field.has_chances_of(self, lineup: Lineup, places: Int) -> Bool {
   keeps_chances(@contest, @verdicts, lineup, places)
+}
+
+pub spec fn Field.has_tally(self, tally: Tally) -> Bool {
+  tally.worlds.value() == product_of(@contest.totals)
+    and tally.unfilled.value()
+      == worlds_below(@contest.places, @contest.totals, @contest.steps, nobody)
+    and tally.wins.size == @verdicts.size
+    and every item, won in tally.wins { won.value() == wins_for(item, @verdicts, @contest) }
 }
 
 // The worlds of the contest in which one of the caller's items wins.

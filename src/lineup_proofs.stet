@@ -168,3 +168,37 @@ proof fn others_within(reaches: [Reach], n: Int, item: Int, near: Int, far: Int)
 
   if n > 0 { others_within(reaches, n - 1, item, near, far) }
 }
+
+// Once there's a place for everyone, more places change nothing.
+pub proof fn spare_places(lineup: Lineup, places: Int, more: Int) {
+  require lineup.is_valid(), places == more or lineup.totals.size <= places <= more
+  claim lineup.worlds() > 0
+  claim every item in 0..lineup.totals.size {
+    lineup.wins(item, places) == lineup.wins(item, more)
+  } by {
+    if places != more { spare_wins(lineup, item, lineup.spots.size, places, more) }
+  }
+
+  leaving_out(lineup, lineup.totals.size, nobody)
+}
+
+proof fn spare_wins(lineup: Lineup, item: Int, position: Int, places: Int, more: Int) {
+  require 0 <= item < lineup.totals.size <= places <= more
+  claim lineup.wins_before(position, item, places) == lineup.wins_before(position, item, more)
+
+  if position > 0 {
+    spare_wins(lineup, item, position - 1, places, more)
+    spare_room(lineup, lineup.totals.size, item, position - 1, places)
+    spare_room(lineup, lineup.totals.size, item, position - 1, more)
+  }
+}
+
+proof fn spare_room(lineup: Lineup, n: Int, item: Int, position: Int, places: Int) {
+  require 0 <= n, n - Int(0 <= item < n) < places
+  claim lineup.with_room(n, item, position, places) == lineup.worlds_of(n, item)
+
+  if n > 0 {
+    spare_room(lineup, n - 1, item, position, places)
+    if n - 1 != item { spare_room(lineup, n - 1, item, position, places - 1) }
+  }
+}

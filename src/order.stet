@@ -18,6 +18,7 @@ pub fn outward<Value: Owned, Query, Distance: Ordered + Owned, E>(
   query: Query,
   distance: fn(Query, Value) -> Distance fails E,
 ) -> List<Stop> fails InvalidDistance | E {
+  claim succeeds == are_measurable(items, query, distance)
   claim if succeeds {
     has_each_once(result, items) and is_outward(result, items, query, distance)
   }
@@ -44,6 +45,19 @@ pub fn outward<Value: Owned, Query, Distance: Ordered + Owned, E>(
   // The sort is stable, which is what settles ties.
   measured.sort_with((a, b) => a.0 < b.0)
   measured.map(pair => pair.1)
+}
+
+// The distance to every alternative can be worked out, and isn't a NaN.
+pub spec fn are_measurable<Value: Owned, Query, Distance: Ordered + Owned, E>(
+  items: [Item<Value>],
+  query: Query,
+  distance: fn(Query, Value) -> Distance fails E,
+) -> Bool {
+  every item in items {
+    every possible in item.alternatives {
+      distance(query, possible.value) returns away and away == away
+    }
+  }
 }
 
 // There's exactly one stop for each alternative of each item.
