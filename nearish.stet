@@ -12,7 +12,7 @@ import ./src/field { Field }
 import ./src/fraction
 import ./src/gain
 import ./src/item
-import ./src/lineup { Lineup, lineup_of, shares_add_up, spare_places }
+import ./src/lineup { Lineup, lineup_of, fewer_places, shares_add_up, spare_places }
 import ./src/order { Stop, are_measurable, has_each_once, is_outward }
 import ./src/sweep { Tally }
 
@@ -75,6 +75,12 @@ pub fn rank<Value: Owned, Query, Distance: Ordered + Owned, E>(
     result.has_verdicts_of(lineup_of(items, result.stops), closest)
   }
 
+  claim if succeeds {
+    result.has_standings_of(lineup_of(items, result.stops), closest)
+  }
+
+  claim if succeeds { result.adds_up_in(lineup_of(items, result.stops)) }
+
   if closest < 1 { fail InvalidRank { closest } }
   stops = order.outward(items, query, distance)
 
@@ -90,8 +96,13 @@ pub fn rank<Value: Owned, Query, Distance: Ordered + Owned, E>(
   prove is_exact(among_closest, lineup, closest) and is_exact(nearest, lineup, 1)
   proof verdicts_by_wins(field, lineup, closest)
 
+  hopefuls = likeliest_first(field, among_closest, nearest)
+  proof hopefuls_by_wins(field, lineup, closest)
+  proof order_by_wins(hopefuls, among_closest, nearest, lineup, closest)
+  proof nearest_adds_up(hopefuls, nearest, lineup, closest)
+
   Ranking {
-    standings: standings(field, among_closest, nearest),
+    standings: standings(hopefuls, among_closest, nearest),
     certain: field.items_that_are(:certain),
     pruned: field.items_that_are(:pruned),
     nothing_exists: Fraction.from_nats(nearest.unfilled, nearest.worlds),
@@ -127,16 +138,28 @@ pub fn Ranking.gain_from_checking(self, item: Size) -> Fraction {
   Fraction.from_nats(gain.of_measuring(@field.contest, entrant), @tally.worlds.pow(2))
 }
 
-fn standings(field: Field, among_closest: Tally, nearest: Tally) -> List<Standing> {
-  claim every standing in result { standing.is_from(among_closest, nearest) }
+// Returns the items that aren't pruned, in the order of their standings.
+fn likeliest_first(field: Field, among_closest: Tally, nearest: Tally) -> List<Size> {
+  claim is_permutation(result, field.hopefuls())
+  claim if among_closest.wins.size == field.verdicts.size == nearest.wins.size {
+    are_in_order(result, among_closest, nearest)
+  }
 
   // The wins in one tally share a denominator, so they're much quicker to compare than fractions.
   var hopefuls = field.items_that_are(:certain) + field.entrants
+  proof field.listing_hopefuls()
   hopefuls.sort_with((a, b) => {
     by_closest = among_closest.wins[b].compare(among_closest.wins[a])
     by_nearest = nearest.wins[b].compare(nearest.wins[a])
     (by_closest, by_nearest, a) < (0, 0, b)
   })
+
+  hopefuls
+}
+
+fn standings(hopefuls: [Size], among_closest: Tally, nearest: Tally) -> List<Standing> {
+  claim result.map(standing => standing.item) == hopefuls
+  claim every standing in result { standing.is_from(among_closest, nearest) }
 
   hopefuls.map(at => Standing {
     item: at,
@@ -158,4 +181,25 @@ spec fn Ranking.has_verdicts_of(self, lineup: Lineup, closest: Int) -> Bool {
   all = range_list(0, lineup.totals.size)
   @pruned == all.filter(at => lineup.wins(at, closest) == 0)
     and @certain == all.filter(at => lineup.wins(at, closest) == lineup.worlds())
+}
+
+// Each item that wins in some world has one standing, and they're in the order that Ranking gives.
+spec fn Ranking.has_standings_of(self, lineup: Lineup, closest: Int) -> Bool {
+  listed = @standings.map(standing => standing.item)
+  hopefuls = range_list(0, lineup.totals.size).filter(at => lineup.wins(at, closest) > 0)
+  is_permutation(listed, hopefuls) and every j in 0..listed.size {
+    every i in 0..j { is_listed_before(listed[i], listed[j], lineup, closest) }
+  }
+}
+
+spec fn is_listed_before(a: Int, b: Int, lineup: Lineup, closest: Int) -> Bool {
+  by_closest = lineup.wins(a, closest) - lineup.wins(b, closest)
+  by_nearest = lineup.wins(a, 1) - lineup.wins(b, 1)
+  by_closest > 0 or (by_closest == 0 and (by_nearest > 0 or (by_nearest == 0 and a <= b)))
+}
+
+// In every world, one of the items with a standing is nearest, or else nothing exists.
+spec fn Ranking.adds_up_in(self, lineup: Lineup) -> Bool {
+  listed = @standings.map(standing => standing.item)
+  listed.sum(at => lineup.wins(at, 1)) + lineup.unfilled(1) == lineup.worlds()
 }

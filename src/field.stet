@@ -182,6 +182,11 @@ pub spec fn Field.places(self) -> Int {
   @contest.places + @verdicts.count(verdict => verdict is :certain)
 }
 
+// The items that aren't pruned.
+pub spec fn Field.hopefuls(self) -> List<Int> {
+  range_list(0, @verdicts.size).filter(at => @verdicts.get(at) != :pruned)
+}
+
 pub spec fn Field.has_chances_of(self, lineup: Lineup, places: Int) -> Bool {
   keeps_chances(@contest, @verdicts, lineup, places)
 }

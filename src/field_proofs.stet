@@ -309,3 +309,23 @@ proof fn chances_are_kept(judged: Judged, contest: Contest) {
     }
   }
 }
+
+pub proof fn Field.listing_hopefuls(self) {
+  spec certain = range_list(0, @verdicts.size).filter(at => @verdicts.get(at) == :certain)
+  claim is_permutation(certain + @entrants, @hopefuls())
+
+  hopefuls_so_far(self, @verdicts.size)
+}
+
+proof fn hopefuls_so_far(field: Field, n: Int) {
+  require 0 <= n <= field.verdicts.size
+  claim contested_before(n, field.verdicts) <= field.entrants.size
+  claim is_permutation(
+    range_list(0, n).filter(at => field.verdicts.get(at) == :certain)
+      + field.entrants[..contested_before(n, field.verdicts)],
+    range_list(0, n).filter(at => field.verdicts.get(at) != :pruned),
+  )
+
+  entrants_are_in_order(field.verdicts, n, field.verdicts.size)
+  if n > 0 { hopefuls_so_far(field, n - 1) }
+}

@@ -202,3 +202,29 @@ proof fn spare_room(lineup: Lineup, n: Int, item: Int, position: Int, places: In
     if n - 1 != item { spare_room(lineup, n - 1, item, position, places - 1) }
   }
 }
+
+// An item wins no more often if there are fewer places.
+pub proof fn fewer_places(lineup: Lineup, item: Int, position: Int, few: Int, many: Int) {
+  require lineup.is_valid(), few <= many, 0 <= position <= lineup.spots.size
+  claim 0 <= lineup.wins_before(position, item, few) <= lineup.wins_before(position, item, many)
+
+  if position > 0 {
+    fewer_places(lineup, item, position - 1, few, many)
+    less_room(lineup, lineup.totals.size, item, position - 1, few, many)
+  }
+}
+
+proof fn less_room(lineup: Lineup, n: Int, item: Int, position: Int, few: Int, many: Int) {
+  require lineup.is_valid(),
+    few <= many,
+    0 <= position <= lineup.spots.size,
+    0 <= n <= lineup.totals.size
+  claim 0 <= lineup.with_room(n, item, position, few) <= lineup.with_room(n, item, position, many)
+
+  if n > 0 {
+    less_room(lineup, n - 1, item, position, few, many)
+    less_room(lineup, n - 1, item, position, few - 1, many - 1)
+    shares_grow(lineup, n - 1, 0, position)
+    shares_grow(lineup, n - 1, position, lineup.spots.size)
+  }
+}

@@ -33,3 +33,88 @@ proof fn verdicts_by_wins(field: Field, lineup: Lineup, closest: Int) {
   claim all.filter(at => field.verdicts.get(at) == :certain)
     == all.filter(at => lineup.wins(at, closest) == lineup.worlds())
 }
+
+spec fn count_for(item: Int, tally: Tally) -> Int { tally.wins.get(item)?.value() else 0 }
+
+spec fn is_ahead(a: Int, b: Int, among_closest: Tally, nearest: Tally) -> Bool {
+  by_closest = count_for(a, among_closest) - count_for(b, among_closest)
+  by_nearest = count_for(a, nearest) - count_for(b, nearest)
+  by_closest > 0 or (by_closest == 0 and (by_nearest > 0 or (by_nearest == 0 and a <= b)))
+}
+
+spec fn are_in_order(listed: [Int], among_closest: Tally, nearest: Tally) -> Bool {
+  every j in 0..listed.size {
+    every i in 0..j { is_ahead(listed[i], listed[j], among_closest, nearest) }
+  }
+}
+
+proof fn hopefuls_by_wins(field: Field, lineup: Lineup, closest: Int) {
+  require lineup.worlds() > 0
+  require every at, verdict in field.verdicts {
+    verdict.fits(lineup.wins(at, closest), lineup.worlds())
+  }
+
+  claim field.hopefuls()
+    == range_list(0, field.verdicts.size).filter(at => lineup.wins(at, closest) > 0)
+}
+
+proof fn same_order(a: Int, b: Int, tally: Tally, lineup: Lineup, places: Int) {
+  require lineup.worlds() > 0,
+    is_exact(tally, lineup, places),
+    0 <= a < tally.wins.size,
+    0 <= b < tally.wins.size
+  claim (count_for(a, tally) > count_for(b, tally))
+    == (lineup.wins(a, places) > lineup.wins(b, places))
+  claim (count_for(a, tally) == count_for(b, tally))
+    == (lineup.wins(a, places) == lineup.wins(b, places))
+
+  prove (count_for(a, tally) - count_for(b, tally)) * lineup.worlds()
+    == (lineup.wins(a, places) - lineup.wins(b, places)) * tally.worlds.value()
+}
+
+proof fn order_by_wins(
+  listed: [Int],
+  among_closest: Tally,
+  nearest: Tally,
+  lineup: Lineup,
+  closest: Int,
+) {
+  require lineup.worlds() > 0,
+    is_exact(among_closest, lineup, closest),
+    is_exact(nearest, lineup, 1)
+  require are_in_order(listed, among_closest, nearest)
+  require every at in listed { 0 <= at < lineup.totals.size }
+  claim every j in 0..listed.size {
+    every i in 0..j { is_listed_before(listed[i], listed[j], lineup, closest) }
+  } by {
+    same_order(listed[i], listed[j], among_closest, lineup, closest)
+    same_order(listed[i], listed[j], nearest, lineup, 1)
+  }
+}
+
+proof fn scaled_wins(nearest: Tally, lineup: Lineup, closest: Int, n: Int) {
+  require lineup.is_valid(), closest >= 1, is_exact(nearest, lineup, 1), 0 <= n <= nearest.wins.size
+  claim nearest.wins[..n].sum(won => won.value()) * lineup.worlds()
+    == range_list(0, n).filter(at => lineup.wins(at, closest) > 0).sum(at => lineup.wins(at, 1))
+      * nearest.worlds.value()
+
+  if n > 0 {
+    scaled_wins(nearest, lineup, closest, n - 1)
+    fewer_places(lineup, n - 1, lineup.spots.size, 1, closest)
+  }
+}
+
+proof fn nearest_adds_up(listed: [Int], nearest: Tally, lineup: Lineup, closest: Int) {
+  spec hopefuls = range_list(0, lineup.totals.size).filter(at => lineup.wins(at, closest) > 0)
+
+  require lineup.is_valid(), closest >= 1, is_exact(nearest, lineup, 1), nearest.is_whole()
+  require is_permutation(listed, hopefuls)
+
+  claim listed.sum(at => lineup.wins(at, 1)) + lineup.unfilled(1) == lineup.worlds()
+
+  scaled_wins(nearest, lineup, closest, nearest.wins.size)
+  prove listed.sum(at => lineup.wins(at, 1)) == hopefuls.sum(at => lineup.wins(at, 1))
+  prove (hopefuls.sum(at => lineup.wins(at, 1)) + lineup.unfilled(1) - lineup.worlds())
+      * nearest.worlds.value()
+    == 0
+}
