@@ -5,9 +5,13 @@
 // over its outcomes. Every gain here is multiplied by the square of the number of worlds, which
 // makes it a whole number.
 
-import big { Nat }
+part gain_proofs
 
-import ./sweep { Contest, Sweep, add_up }
+import big { Nat }
+import ./sweep {
+  Contest, Step, Sweep, add_up, counts_add_up, nobody, product_of, room_after, room_at_the_start,
+  shares_of, split_on_last, wins_of, worlds_with, worlds_below,
+}
 
 pub data Best { entrant: Size, gain: Nat }
 
@@ -63,33 +67,72 @@ type Spread { sum: Nat = Nat.zero(), squares: Nat = Nat.zero() }
 // it. Where a step of theirs would win the very last place, it only wins if the measured item is
 // farther away, and those are the only wins that the measurement affects.
 pub fn of_measuring(contest: Contest, measured: Size) -> Nat {
+  claim if contest.is_valid() { fits_doubt(result.value(), measured, contest) }
+
   total = contest.totals[measured]
   is_known = contest.steps.any(step => step.item == measured and step.shares == total)
-  if is_known { return Nat.zero() }
-
   var totals = contest.totals
   totals[measured] = Nat.from_u64(1)
+  proof if is_known and contest.is_valid() { known_item(measured, totals, contest) }
+  if is_known { return Nat.zero() }
+
   var others = Sweep.new(totals, contest.places), farther = total
   var spreads = List.filled(totals.size, Spread {})
   var narrow_wins = List.filled(totals.size, Nat.zero())
-  for step in contest.steps {
+  spec var now = Progress { contest, measured, at: 0, others, farther, spreads, narrow_wins }
+  proof now.starting()
+  for at, step in contest.steps {
+    invariant identical(now, Progress {
+      contest,
+      measured,
+      at,
+      others,
+      farther,
+      spreads,
+      narrow_wins,
+    })
+
+    invariant now.is_sound()
+
+    spec before = now
     edit spread = spreads[step.item]
     if step.item == measured {
       spread.raise(Nat.zero(), add_up(others.counts), step.shares)
       farther = farther.checked_sub(step.shares) else panic("an item's steps fit in its total")
+      spec now = Progress { ..now, at: at + 1, farther, spreads }
+      proof before.passing_own(now)
       if farther.is_zero() { break }
     } else {
       rise = others.pass(step)[contest.places - 1].mul(step.shares)
       spread.raise(narrow_wins[step.item], rise, farther)
       narrow_wins[step.item] = narrow_wins[step.item].add(rise)
+      spec now = Progress { ..now, at: at + 1, others, spreads, narrow_wins }
+      proof before.passing_rival(now, rise.value())
     }
   }
 
-  add_up(spreads.map(spread => spread.variance(total)))
+  proof if contest.is_valid() { now.finishing() }
+  variances = spreads.map(spread => spread.variance(total))
+  prove variances.sum(variance => variance.value()) == now.gain()
+  add_up(variances)
+}
+
+// A gain is at most twice the entrant's own doubt. With a place for everyone, it's just that doubt.
+spec fn fits_doubt(gain: Int, entrant: Int, contest: Contest) -> Bool {
+  doubt = doubt_of(entrant, contest)
+  if contest.places >= contest.totals.size { gain == doubt } else { gain <= 2 * max(doubt, 0) }
+}
+
+// An entrant's own doubt, from the worlds that it wins in and those that it doesn't.
+spec fn doubt_of(entrant: Int, contest: Contest) -> Int {
+  wins = wins_of(entrant, contest.totals, contest.steps, contest.places)
+  wins * (product_of(contest.totals) - wins)
 }
 
 // Records that for this many shares, the wins go up from `level` by `rise`.
 fn Spread.raise(edit self, level: Nat, rise: Nat, shares: Nat) {
+  claim @is_raised(old self, level.value(), rise.value(), shares.value())
+
   added = rise.mul(shares)
   @sum = @sum.add(added)
   @squares = @squares.add(added.mul(level.add(level).add(rise)))
@@ -97,5 +140,7 @@ fn Spread.raise(edit self, level: Nat, rise: Nat, shares: Nat) {
 
 // Returns the variance, multiplied by the square of the total number of shares.
 fn Spread.variance(self, total: Nat) -> Nat {
+  claim result.value() == @scaled_variance(total.value())
+
   @squares.mul(total).checked_sub(@sum.mul(@sum)) else panic("a variance is never negative")
 }

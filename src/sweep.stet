@@ -23,8 +23,8 @@ pub data Split { passed: Nat, left: Nat }
 pub type Sweep {
   splits: List<Split>,
   pub readonly counts: List<Nat>,
-  totals: ProofOnly<List<Nat>>,
-  done: ProofOnly<List<Step>>,
+  pub readonly totals: ProofOnly<List<Nat>>,
+  pub readonly done: ProofOnly<List<Step>>,
 }
   claim are_counts_of(@counts, @totals, @done, nobody)
   claim @splits.size == @totals.size and every item, split in @splits {

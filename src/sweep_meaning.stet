@@ -92,7 +92,7 @@ proof fn others_stay(step: Step, n: Int, totals: [Nat], steps: [Step]) {
   }
 }
 
-proof fn counts_add_up(counts: [Nat], totals: [Nat], steps: [Step], left_out: Int) {
+pub proof fn counts_add_up(counts: [Nat], totals: [Nat], steps: [Step], left_out: Int) {
   require are_counts_of(counts, totals, steps, left_out)
   claim counts.sum(count => count.value()) == worlds_below(counts.size, totals, steps, left_out)
 
@@ -193,4 +193,34 @@ pub proof fn split_on_last(limit: Int, totals: [Nat], steps: [Step], left_out: I
     }
 
   if limit > 0 { split_on_last(limit - 1, totals, steps, left_out) }
+}
+
+// A step takes the room away in just the worlds in which it wins the very last place.
+pub proof fn room_after(step: Step, limit: Int, totals: [Nat], steps: [Step]) {
+  require step.item < totals.size, limit >= 0
+  claim worlds_below(limit, totals, steps + [step], nobody)
+    == worlds_below(limit, totals, steps, nobody)
+      - worlds_with(limit - 1, totals, steps, step.item) * step.shares.value()
+
+  if limit > 0 {
+    room_after(step, limit - 1, totals, steps)
+    factor_out(step.item, limit - 1, totals, steps)
+    factor_out(step.item, limit - 1, totals, steps + [step])
+    others_stay(step, limit - 1, totals, steps)
+    others_stay(step, limit - 2, totals, steps)
+  }
+}
+
+// No item has more shares in its steps than it has in all.
+pub spec fn Contest.is_valid(self) -> Bool {
+  every item, total in @totals { shares_of(item, @steps) <= total.value() }
+}
+
+pub proof fn room_at_the_start(limit: Int, totals: [Nat]) {
+  claim worlds_below(limit, totals, [], nobody) == if limit > 0 { product_of(totals) } else { 0 }
+
+  if limit > 0 {
+    room_at_the_start(limit - 1, totals)
+    at_the_start(limit - 1, totals)
+  }
 }
