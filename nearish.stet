@@ -40,6 +40,8 @@ pub type Ranking {
   tally: Tally,
   stops: ProofOnly<List<Stop>>,
 }
+  claim @field.contest.is_valid() and @field.has_tally(@tally) and @tally.worlds.value() > 0
+  claim every item, verdict in @field.verdicts { @is_in_doubt(item) == (verdict is :contested) }
 
 // The number of closest items that was asked for is below 1.
 pub data InvalidRank { closest: Int }
@@ -120,12 +122,25 @@ pub data Check { item: Size, gain: Fraction }
 //
 // This can take several more sweeps, which is why `rank` leaves it until it's asked for.
 pub fn Ranking.most_useful_check(self) -> Check? {
+  spec item_count = @field.verdicts.size
+
+  claim (result is not none) == any item in 0..item_count { @is_in_doubt(item) }
+  claim if result is some(check) { check.item < item_count and @is_in_doubt(check.item) }
+  claim if result is some(check) {
+    every item in 0..item_count {
+      if @gain_from_checking(Size(item)) returns other { check.holds_against(item, other, self) }
+    }
+  }
+
   wins = @field.entrants.map(at => @tally.wins[at])
   best = try gain.find_best(@field.contest, wins, @tally.worlds)
-  Check {
+  check = Check {
     item: @field.entrants[best.entrant],
     gain: Fraction.from_nats(best.gain, @tally.worlds.pow(2)),
   }
+
+  proof best_of_all(self, best, check)
+  check
 }
 
 // Returns how much doubt an exact measurement of this item is expected to remove. Doubt is the sum
@@ -202,4 +217,15 @@ spec fn is_listed_before(a: Int, b: Int, lineup: Lineup, closest: Int) -> Bool {
 spec fn Ranking.adds_up_in(self, lineup: Lineup) -> Bool {
   listed = @standings.map(standing => standing.item)
   listed.sum(at => lineup.wins(at, 1)) + lineup.unfilled(1) == lineup.worlds()
+}
+
+spec fn Ranking.is_in_doubt(self, item: Int) -> Bool {
+  not (@certain.has(item) or @pruned.has(item))
+}
+
+// No item has more to gain than the check, and an earlier one that's in doubt has less.
+spec fn Check.holds_against(self, item: Int, gain: Fraction, ranking: Ranking) -> Bool {
+  not @gain.is_below(gain)
+    and (item != @item or not gain.is_below(@gain))
+    and (item >= @item or not ranking.is_in_doubt(item) or gain.is_below(@gain))
 }

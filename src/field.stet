@@ -91,7 +91,7 @@ pub fn Field.items_that_are(self, wanted: Verdict) -> List<Size> {
 
 // The same as the contest's tally, but with wins for each of the caller's items.
 pub fn Field.tally(self) -> Tally {
-  claim @has_tally(result)
+  claim @has_tally(result) and @contest.is_valid()
 
   // The chances of being nearest, and the chance that nothing exists, add up to one.
   claim if @places() == 1 { result.is_whole() }

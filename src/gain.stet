@@ -22,13 +22,39 @@ pub data Best { entrant: Size, gain: Nat }
 // others' together are no more than its own, since whenever it gives up a place, at most one of
 // them takes it. So the most doubtful are tried first, and the rest seldom need a sweep.
 pub fn find_best(contest: Contest, wins: [Nat], worlds: Nat) -> Best? {
+  spec is_tallied = contest.is_valid() and are_wins_of(wins, worlds, contest)
+
+  claim (result is none) == (wins.size == 0)
+  claim if result is some(best) { best.entrant < wins.size }
+  claim if is_tallied and result is some(best) {
+    every entrant in 0..wins.size {
+      if of_measuring(contest, Size(entrant)) returns gain { best.holds_against(entrant, gain) }
+    }
+  }
+
   // The doubt grows with the rarer of the two outcomes, which takes no long multiplication to find.
   rarer = wins.map(won => smaller(won, losses(won, worlds)))
   var by_doubt = List.filled_by(wins.size, entrant => Size(entrant))
   by_doubt.sort_with((a, b) => rarer[a].compare(rarer[b]) > 0)
 
+  prove every entrant in 0..wins.size { by_doubt.has(entrant) }
+  proof falling_doubt(by_doubt, rarer, wins, worlds)
+
   var best: Best? = none
-  for entrant in by_doubt {
+  for tried, entrant in by_doubt {
+    invariant (best is none) == (tried == 0)
+    invariant if best is some(leader) {
+      any i in 0..tried { by_doubt[i] == leader.entrant }
+    }
+
+    invariant if is_tallied and best is some(leader) {
+      every i in 0..tried {
+        if of_measuring(contest, by_doubt[i]) returns gain {
+          leader.holds_against(by_doubt[i], gain)
+        }
+      }
+    }
+
     doubt = wins[entrant].mul(losses(wins[entrant], worlds))
     if best is some(leader) and doubt.add(doubt).compare(leader.gain) < 0 { break }
 
@@ -45,6 +71,20 @@ pub fn find_best(contest: Contest, wins: [Nat], worlds: Nat) -> Best? {
   }
 
   best
+}
+
+// This is the entrant's own gain, or it's more, or it's as much and belongs to an earlier entrant.
+pub spec fn Best.holds_against(self, entrant: Int, gain: Nat) -> Bool {
+  if entrant == @entrant { return gain.value() == @gain.value() }
+  gain.value() < @gain.value() or (gain.value() == @gain.value() and @entrant < entrant)
+}
+
+pub spec fn are_wins_of(wins: [Nat], worlds: Nat, contest: Contest) -> Bool {
+  worlds.value() == product_of(contest.totals)
+    and wins.size == contest.totals.size
+    and every entrant, won in wins {
+      won.value() == wins_of(entrant, contest.totals, contest.steps, contest.places)
+    }
 }
 
 fn Best.beats(self, other: Best) -> Bool {

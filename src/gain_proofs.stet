@@ -345,3 +345,28 @@ proof fn no_later_wins(item: Int, contest: Contest, from: Int, to: Int) {
 
   if from < to { no_later_wins(item, contest, from, to - 1) }
 }
+
+spec fn doubt_from(wins: Nat, worlds: Nat) -> Int { wins.value() * (worlds.value() - wins.value()) }
+
+// The doubt falls along with the rarer of an entrant's two outcomes.
+proof fn falling_doubt(order: [Size], rarer: [Nat], wins: [Nat], worlds: Nat) {
+  require rarer.size == wins.size, every entrant in order { entrant < wins.size }
+  require every entrant, won in wins {
+    rarer[entrant].value() == min(won.value(), worlds.value() - won.value())
+  }
+
+  require every j in 0..order.size {
+    every i in 0..j { rarer[order[j]].value() <= rarer[order[i]].value() }
+  }
+
+  claim every j in 0..order.size {
+    every i in 0..j {
+      0 <= doubt_from(wins[order[j]], worlds) <= doubt_from(wins[order[i]], worlds)
+    }
+  } by {
+    spec more = rarer[order[i]].value()
+    spec less = rarer[order[j]].value()
+    prove doubt_from(wins[order[i]], worlds) - doubt_from(wins[order[j]], worlds)
+      == (more - less) * (worlds.value() - more - less)
+  }
+}

@@ -118,3 +118,40 @@ proof fn nearest_adds_up(listed: [Int], nearest: Tally, lineup: Lineup, closest:
       * nearest.worlds.value()
     == 0
 }
+
+// The best of the entrants is the best of all the items, since the others have nothing to gain.
+proof fn best_of_all(ranking: Ranking, best: gain.Best, check: Check) {
+  spec contest = ranking.field.contest
+  spec entrants = ranking.field.entrants
+  spec scale = ranking.tally.worlds.value().power(2)
+
+  require best.entrant < entrants.size, check.item == entrants[best.entrant]
+  require check.gain.equals(best.gain.value(), scale)
+  require every entrant in 0..entrants.size {
+    if gain.of_measuring(contest, Size(entrant)) returns other {
+      best.holds_against(entrant, other)
+    }
+  }
+
+  claim every item in 0..ranking.field.verdicts.size {
+    if ranking.gain_from_checking(Size(item)) returns other {
+      check.holds_against(item, other, ranking)
+    }
+  } by {
+    if entrants.find(Size(item)) is some(entrant) {
+      spec scaled = gain.of_measuring(contest, entrant)
+      spec own = ranking.gain_from_checking(Size(item))
+      prove best.holds_against(entrant, scaled)
+      same_scale(own, scaled.value(), check.gain, best.gain.value(), scale)
+    }
+  }
+}
+
+proof fn same_scale(a: Fraction, a_count: Int, b: Fraction, b_count: Int, scale: Int) {
+  require scale > 0, a.equals(a_count, scale), b.equals(b_count, scale)
+  claim a.is_below(b) == (a_count < b_count) and b.is_below(a) == (b_count < a_count)
+
+  prove (a.numerator.value() * b.denominator.value() - b.numerator.value() * a.denominator.value())
+      * scale
+    == (a_count - b_count) * (a.denominator.value() * b.denominator.value())
+}

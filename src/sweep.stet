@@ -110,6 +110,7 @@ pub data Tally { worlds: Nat, wins: List<Nat>, unfilled: Nat }
 pub fn Contest.tally(self) -> Tally {
   claim result.worlds.value() == product_of(@totals) and result.wins.size == @totals.size
   claim every item, won in result.wins { won.value() == wins_of(item, @totals, @steps, @places) }
+  claim @is_valid()
   claim result.unfilled.value() == worlds_below(@places, @totals, @steps, nobody)
 
   // No world is lost or counted twice: one item is nearest in it, or else it's empty.
