@@ -8,13 +8,16 @@ pub module
 
 part src/ranking_proofs
 
-import ./src/field { Field }
+import ./src/field { Field, is_possible }
 import ./src/fraction
 import ./src/gain
 import ./src/item
-import ./src/lineup { Lineup, lineup_of, fewer_places, shares_add_up, spare_places }
+import ./src/lineup {
+  Lineup, all_absent, fewer_places, lineup_of, product, shares_add_up, spare_places,
+}
 import ./src/order { Stop, are_measurable, has_each_once, is_outward }
 import ./src/sweep { Tally }
+import ./src/triage { wins_in }
 
 pub type Fraction = fraction.Fraction
 pub type InvalidFraction = fraction.InvalidFraction
@@ -69,19 +72,22 @@ pub fn rank<Value: Owned, Query, Distance: Ordered + Owned, E>(
     has_each_once(result.stops, items) and is_outward(result.stops, items, query, distance)
   }
 
+  claim if succeeds { result.is_exact_for(lineup_of(items, result.stops), closest) }
+
+  // Without counting anything: whatever turns out to be true, nobody was misled about an item.
   claim if succeeds {
-    result.has_chances_of(lineup_of(items, result.stops), closest)
+    every world: [Int] {
+      if is_possible(world, items, result.stops) { result.is_true_of(world, closest) }
+    }
   }
 
+  // Nothing exists just when every item is absent.
   claim if succeeds {
-    result.has_verdicts_of(lineup_of(items, result.stops), closest)
+    result.nothing_exists.equals(
+      product(items.map(item => item.absent.numerator.value())),
+      product(items.map(item => item.absent.denominator.value())),
+    )
   }
-
-  claim if succeeds {
-    result.has_standings_of(lineup_of(items, result.stops), closest)
-  }
-
-  claim if succeeds { result.adds_up_in(lineup_of(items, result.stops)) }
 
   if closest < 1 { fail InvalidRank { closest } }
   stops = order.outward(items, query, distance)
@@ -91,19 +97,8 @@ pub fn rank<Value: Owned, Query, Distance: Ordered + Owned, E>(
   field = Field(items, stops, places)
   among_closest = field.tally()
   nearest = if places == 1 { among_closest } else { Field(items, stops, 1).tally() }
-
-  spec lineup = lineup_of(items, stops)
-  proof shares_add_up(items, stops)
-  proof spare_places(lineup, places, closest)
-  prove is_exact(among_closest, lineup, closest) and is_exact(nearest, lineup, 1)
-  proof verdicts_by_wins(field, lineup, closest)
-
   hopefuls = likeliest_first(field, among_closest, nearest)
-  proof hopefuls_by_wins(field, lineup, closest)
-  proof order_by_wins(hopefuls, among_closest, nearest, lineup, closest)
-  proof nearest_adds_up(hopefuls, nearest, lineup, closest)
-
-  Ranking {
+  ranking = Ranking {
     standings: standings(hopefuls, among_closest, nearest),
     certain: field.items_that_are(:certain),
     pruned: field.items_that_are(:pruned),
@@ -112,6 +107,17 @@ pub fn rank<Value: Owned, Query, Distance: Ordered + Owned, E>(
     tally: among_closest,
     stops: proof_only(stops),
   }
+
+  proof {
+    spec lineup = lineup_of(items, stops)
+    shares_add_up(items, stops)
+    spare_places(lineup, places, closest)
+    prove is_exact(ranking.tally, lineup, closest) and is_exact(nearest, lineup, 1)
+    ranking_is_exact(ranking, nearest, lineup, closest)
+    nothing_by_absence(ranking.nothing_exists, items, stops)
+  }
+
+  ranking
 }
 
 // An item to measure again, and what `gain_from_checking` says of it.
@@ -183,6 +189,16 @@ fn standings(hopefuls: [Size], among_closest: Tally, nearest: Tally) -> List<Sta
   })
 }
 
+spec fn Ranking.is_exact_for(self, lineup: Lineup, closest: Int) -> Bool {
+  opaque
+
+  @field.verdicts.size == lineup.totals.size
+    and @has_chances_of(lineup, closest)
+    and @has_verdicts_of(lineup, closest)
+    and @has_standings_of(lineup, closest)
+    and @adds_up_in(lineup)
+}
+
 // Each chance is the share of all worlds in which that thing happens.
 spec fn Ranking.has_chances_of(self, lineup: Lineup, closest: Int) -> Bool {
   @nothing_exists.equals(lineup.unfilled(1), lineup.worlds()) and every standing in @standings {
@@ -217,6 +233,12 @@ spec fn is_listed_before(a: Int, b: Int, lineup: Lineup, closest: Int) -> Bool {
 spec fn Ranking.adds_up_in(self, lineup: Lineup) -> Bool {
   listed = @standings.map(standing => standing.item)
   listed.sum(at => lineup.wins(at, 1)) + lineup.unfilled(1) == lineup.worlds()
+}
+
+// In this world, every certain item is among the closest, and no pruned item is.
+spec fn Ranking.is_true_of(self, world: [Int], closest: Int) -> Bool {
+  (every at in @certain { wins_in(world, at, @stops.size, closest) })
+    and every at in @pruned { not wins_in(world, at, @stops.size, closest) }
 }
 
 spec fn Ranking.is_in_doubt(self, item: Int) -> Bool {

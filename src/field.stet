@@ -168,7 +168,7 @@ fn find_reaches<Value: Owned>(items: [Item<Value>], stops: [Stop]) -> List<Reach
 
 // `world` has a position for each item. It's one of that item's own stops, or if the item has any
 // chance of being absent, it may be just past the last stop.
-spec fn is_possible<Value: Owned>(world: [Int], items: [Item<Value>], stops: [Stop]) -> Bool {
+pub spec fn is_possible<Value: Owned>(world: [Int], items: [Item<Value>], stops: [Stop]) -> Bool {
   world.size == items.size and every at, position in world {
     if position == stops.size {
       items[at].absent.numerator.value() > 0

@@ -103,3 +103,8 @@ pub spec fn Lineup.has_reaches(self, reaches: [Reach]) -> Bool {
         }
     }
 }
+
+pub spec fn product(factors: [Int]) -> Int {
+  last = factors.last() else return 1
+  product(factors[..factors.size - 1]) * last
+}

@@ -228,3 +228,33 @@ proof fn less_room(lineup: Lineup, n: Int, item: Int, position: Int, few: Int, m
     shares_grow(lineup, n - 1, position, lineup.spots.size)
   }
 }
+
+// None of the first n items exists in the share of worlds that their chances of absence multiply
+// to.
+pub proof fn all_absent<Value: Owned>(items: [Item<Value>], stops: [Stop], n: Int) {
+  spec lineup = lineup_of(items, stops)
+
+  require has_each_once(stops, items), 0 <= n <= items.size
+
+  claim lineup.with_room(n, nobody, stops.size, 1)
+      * product(items.map(item => item.absent.denominator.value())[..n])
+    == product(items.map(item => item.absent.numerator.value())[..n]) * lineup.worlds_of(n, nobody)
+
+  if n > 0 {
+    all_absent(items, stops, n - 1)
+    shares_add_up(items, stops)
+    no_room(lineup, n - 1, stops.size, 0)
+    prove lineup.with_room(n, nobody, stops.size, 1)
+      == items[n - 1].absent_shares() * lineup.with_room(n - 1, nobody, stops.size, 1)
+  }
+}
+
+proof fn no_room(lineup: Lineup, n: Int, position: Int, places: Int) {
+  require places <= 0
+  claim lineup.with_room(n, nobody, position, places) == 0
+
+  if n > 0 {
+    no_room(lineup, n - 1, position, places)
+    no_room(lineup, n - 1, position, places - 1)
+  }
+}

@@ -20,6 +20,85 @@ spec fn Standing.is_from(self, among_closest: Tally, nearest: Tally) -> Bool {
     and @nearest.equals(nearest.wins[@item].value(), nearest.worlds.value())
 }
 
+proof fn ranking_is_exact(ranking: Ranking, nearest: Tally, lineup: Lineup, closest: Int) {
+  spec field = ranking.field
+  spec all = range_list(0, field.verdicts.size)
+  spec listed = ranking.standings.map(standing => standing.item)
+
+  require lineup.is_valid(), lineup.worlds() > 0, closest >= 1
+  require is_exact(ranking.tally, lineup, closest), is_exact(nearest, lineup, 1), nearest.is_whole()
+  require every at, verdict in field.verdicts {
+    verdict.fits(lineup.wins(at, closest), lineup.worlds())
+  }
+
+  require ranking.certain == all.filter(at => field.verdicts.get(at) == :certain)
+  require ranking.pruned == all.filter(at => field.verdicts.get(at) == :pruned)
+  require is_permutation(listed, field.hopefuls()), are_in_order(listed, ranking.tally, nearest)
+  require every standing in ranking.standings { standing.is_from(ranking.tally, nearest) }
+  require ranking.nothing_exists.equals(nearest.unfilled.value(), nearest.worlds.value())
+
+  claim ranking.is_exact_for(lineup, closest)
+  claim ranking.nothing_exists.equals(lineup.unfilled(1), lineup.worlds())
+
+  unfold ranking.is_exact_for(lineup, closest)
+  rescale(
+    ranking.nothing_exists,
+    nearest.unfilled.value(),
+    nearest.worlds.value(),
+    lineup.unfilled(1),
+    lineup.worlds(),
+  )
+  prove every standing in ranking.standings {
+    standing.among_closest.equals(lineup.wins(standing.item, closest), lineup.worlds())
+      and standing.nearest.equals(lineup.wins(standing.item, 1), lineup.worlds())
+  } by {
+    same_chance(standing.among_closest, standing.item, ranking.tally, lineup, closest)
+    same_chance(standing.nearest, standing.item, nearest, lineup, 1)
+  }
+
+  verdicts_by_wins(field, lineup, closest)
+  hopefuls_by_wins(field, lineup, closest)
+  order_by_wins(listed, ranking.tally, nearest, lineup, closest)
+  nearest_adds_up(listed, nearest, lineup, closest)
+}
+
+proof fn rescale(chance: Fraction, part: Int, whole: Int, other_part: Int, other_whole: Int) {
+  require whole > 0, chance.equals(part, whole), part * other_whole == other_part * whole
+  claim chance.equals(other_part, other_whole)
+
+  prove (chance.numerator.value() * other_whole - other_part * chance.denominator.value()) * whole
+    == 0
+}
+
+proof fn same_chance(chance: Fraction, item: Int, tally: Tally, lineup: Lineup, places: Int) {
+  require is_exact(tally, lineup, places), 0 <= item < tally.wins.size
+  require chance.equals(tally.wins[item].value(), tally.worlds.value())
+  claim chance.equals(lineup.wins(item, places), lineup.worlds())
+
+  rescale(
+    chance,
+    tally.wins[item].value(),
+    tally.worlds.value(),
+    lineup.wins(item, places),
+    lineup.worlds(),
+  )
+}
+
+proof fn nothing_by_absence<Value: Owned>(chance: Fraction, items: [Item<Value>], stops: [Stop]) {
+  spec lineup = lineup_of(items, stops)
+  spec numerators = items.map(item => item.absent.numerator.value())
+  spec denominators = items.map(item => item.absent.denominator.value())
+
+  require has_each_once(stops, items),
+    lineup.worlds() > 0,
+    chance.equals(lineup.unfilled(1), lineup.worlds())
+
+  claim chance.equals(product(numerators), product(denominators))
+
+  all_absent(items, stops, items.size)
+  rescale(chance, lineup.unfilled(1), lineup.worlds(), product(numerators), product(denominators))
+}
+
 proof fn verdicts_by_wins(field: Field, lineup: Lineup, closest: Int) {
   spec all = range_list(0, field.verdicts.size)
 
