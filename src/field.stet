@@ -81,8 +81,6 @@ pub fn Field.items_that_are(self, wanted: Verdict) -> List<Size> {
 
   var found = List<Size>()
   for at, verdict in @verdicts {
-    invariant found == range_list(0, at).filter(before => @verdicts.get(before) == wanted)
-
     if verdict == wanted { found.push(at) }
   }
 

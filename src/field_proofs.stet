@@ -66,7 +66,6 @@ proof fn verdicts_are_exact(judged: Judged) {
     judged.verdicts[item].fits(judged.lineup.wins(item, judged.places), judged.lineup.worlds())
   } by {
     wins_so_far(judged, item, judged.lineup.spots.size)
-    shares_within_reach(judged.lineup, judged.reaches, item, judged.lineup.spots.size)
     leaving_out(judged.lineup, judged.reaches.size, item)
   }
 }
@@ -119,8 +118,6 @@ proof fn entrants_are_in_order(verdicts: [Verdict], a: Int, b: Int) {
 proof fn entrants_differ(verdicts: [Verdict], a: Int, b: Int) {
   require verdicts.get(a) is some(:contested), verdicts.get(b) is some(:contested)
   claim (contested_before(a, verdicts) == contested_before(b, verdicts)) == (a == b)
-
-  entrants_are_in_order(verdicts, min(a, b), max(a, b))
 }
 
 proof fn same_shares(judged: Judged, steps: [Step], position: Int, item: Int) {
@@ -179,7 +176,6 @@ proof fn same_room(
       judged.entrant(item),
     )
 
-  entrants_are_in_order(judged.verdicts, n, judged.verdicts.size)
   split_on_last(
     places - judged.certain_before(n),
     totals[..contested_before(n, judged.verdicts)],
@@ -227,7 +223,6 @@ proof fn same_wins(judged: Judged, contest: Contest, steps: [Step], position: In
       entrants_differ(judged.verdicts, item, owner)
       same_wins(judged, contest, earlier, position - 1, item)
       if owner == item {
-        prove judged.reaches[..judged.verdicts.size] == judged.reaches
         same_room(
           judged,
           contest.totals,
@@ -294,9 +289,6 @@ proof fn chances_are_kept(judged: Judged, contest: Contest) {
 
   same_worlds(judged, contest.totals, n)
   leaving_out(judged.lineup, n, nobody)
-  prove contest.totals[..contested_before(n, judged.verdicts)] == contest.totals
-  prove judged.lineup.worlds() == judged.settled_worlds(n) * product_of(contest.totals)
-  prove product_of(contest.totals) > 0
   verdicts_are_exact(judged)
   same_unfilled(judged, contest)
   prove every item in 0..n {

@@ -87,9 +87,7 @@ proof fn Progress.starting(self) {
   require every won in @narrow_wins { won.value() == 0 }
   claim @is_sound()
 
-  unfold @is_sound()
   counts_add_up(@others.counts, @others.totals, @others.done, nobody)
-  prove @others.done == []
   room_at_the_start(@contest.places, @others.totals)
   prove @gain() == 0
 }
@@ -118,7 +116,6 @@ proof fn Progress.passing_own(self, next: Progress) {
   claim next.is_sound()
 
   unfold @is_sound()
-  unfold next.is_sound()
   counts_add_up(@others.counts, @others.totals, @others.done, nobody)
   same_without(
     @measured, @others.totals, @others.done, @contest, @at, @spreads.size, @contest.places,
@@ -157,7 +154,6 @@ proof fn Progress.passing_rival(self, next: Progress, rise: Int) {
 
   claim next.is_sound()
 
-  unfold @is_sound()
   unfold next.is_sound()
   counts_add_up(@others.counts, totals, @others.done, nobody)
   counts_add_up(next.others.counts, totals, next.others.done, nobody)
@@ -192,9 +188,6 @@ proof fn Progress.finishing(self) {
   no_later_wins(@measured, @contest, @at, @contest.steps.size)
   worlds_without(@measured, @others.totals, @contest.totals, @spreads.size)
   prove @own().sum == wins_of(@measured, @contest.totals, @contest.steps, @contest.places)
-  prove product_of(@contest.totals) == product_of(@others.totals) * @total()
-  prove doubt_of(@measured, @contest)
-    == @own().sum * (product_of(@others.totals) * @total() - @own().sum)
   last_step(@own(), product_of(@others.totals))
 }
 
@@ -249,7 +242,6 @@ proof fn rival_step(before: Own, after: Own, rise: Int, gap: Int) {
   claim after.fall() == before.fall() + rise * (before.total - before.farther) >= before.fall()
 
   prove after.variance() - before.variance() == growth(before, before.fall(), rise)
-  prove rise * before.farther * (before.fall() - gap) >= 0
 }
 
 // The shares that are left at the end win nothing, which can only add to the variance.
@@ -261,6 +253,7 @@ proof fn last_step(own: Own, worlds: Int) {
 
   claim own.variance() <= variance <= own.sum * (worlds * own.total - own.sum)
 
+  // It's as if one more rival took all the wins that are left.
   rival_step(own, Own { ..own, level: 0 }, own.level, 0)
 }
 
@@ -363,10 +356,5 @@ proof fn falling_doubt(order: [Size], rarer: [Nat], wins: [Nat], worlds: Nat) {
     every i in 0..j {
       0 <= doubt_from(wins[order[j]], worlds) <= doubt_from(wins[order[i]], worlds)
     }
-  } by {
-    spec more = rarer[order[i]].value()
-    spec less = rarer[order[j]].value()
-    prove doubt_from(wins[order[i]], worlds) - doubt_from(wins[order[j]], worlds)
-      == (more - less) * (worlds.value() - more - less)
   }
 }

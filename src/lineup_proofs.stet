@@ -8,8 +8,6 @@ pub proof fn shares_add_up<Value: Owned>(items: [Item<Value>], stops: [Stop]) {
   claim every at, item in items { lineup_of(items, stops).absence(at) == item.absent_shares() } by {
     shares_by_stop(lineup_of(items, stops), items, stops, stops.size, at)
     shares_by_alternative(item, at, stops, item.alternatives.size)
-    prove stops[..stops.size] == stops
-    prove item.alternatives[..item.alternatives.size] == item.alternatives
   }
 
   claim lineup_of(items, stops).is_valid()
@@ -77,9 +75,6 @@ pub proof fn shares_within_reach(lineup: Lineup, reaches: [Reach], item: Int, po
   claim (lineup.shares_before(position, item) > 0) == (reaches[item].first < position)
   claim (lineup.shares_before(position, item) == lineup.total(item))
     == (reaches[item].last < position)
-
-  shares_grow(lineup, item, 0, position)
-  shares_grow(lineup, item, position, lineup.spots.size)
 }
 
 pub proof fn leaving_out(lineup: Lineup, n: Int, item: Int) {
@@ -118,26 +113,7 @@ pub proof fn room_within_reach(
     room_within_reach(lineup, reaches, n - 1, item, position, places)
     room_within_reach(lineup, reaches, n - 1, item, position, places - 1)
     shares_within_reach(lineup, reaches, n - 1, position)
-    leaving_out(lineup, n - 1, item)
-    if n - 1 != item {
-      weighted_mean(
-        lineup.total(n - 1),
-        lineup.shares_before(position, n - 1),
-        lineup.with_room(n - 1, item, position, places),
-        lineup.with_room(n - 1, item, position, places - 1),
-        lineup.worlds_of(n - 1, item),
-      )
-    }
   }
-}
-
-proof fn weighted_mean(total: Int, passed: Int, a: Int, b: Int, most: Int) {
-  require 0 <= passed <= total, 0 <= a <= most, 0 <= b <= most
-
-  spec mean = (total - passed) * a + passed * b
-  claim 0 <= mean <= most * total
-  claim (mean == 0) == ((passed == total or a == 0) and (passed == 0 or b == 0))
-  claim (mean == most * total) == ((passed == total or a == most) and (passed == 0 or b == most))
 }
 
 // There's always room at a position if there would be for all who may be before a later `limit`.
@@ -189,7 +165,6 @@ proof fn spare_wins(lineup: Lineup, item: Int, position: Int, places: Int, more:
   if position > 0 {
     spare_wins(lineup, item, position - 1, places, more)
     spare_room(lineup, lineup.totals.size, item, position - 1, places)
-    spare_room(lineup, lineup.totals.size, item, position - 1, more)
   }
 }
 

@@ -40,48 +40,15 @@ proof fn ranking_is_exact(ranking: Ranking, nearest: Tally, lineup: Lineup, clos
   claim ranking.is_exact_for(lineup, closest)
   claim ranking.nothing_exists.equals(lineup.unfilled(1), lineup.worlds())
 
-  unfold ranking.is_exact_for(lineup, closest)
-  rescale(
-    ranking.nothing_exists,
-    nearest.unfilled.value(),
-    nearest.worlds.value(),
-    lineup.unfilled(1),
-    lineup.worlds(),
-  )
   prove every standing in ranking.standings {
     standing.among_closest.equals(lineup.wins(standing.item, closest), lineup.worlds())
       and standing.nearest.equals(lineup.wins(standing.item, 1), lineup.worlds())
-  } by {
-    same_chance(standing.among_closest, standing.item, ranking.tally, lineup, closest)
-    same_chance(standing.nearest, standing.item, nearest, lineup, 1)
   }
 
   verdicts_by_wins(field, lineup, closest)
   hopefuls_by_wins(field, lineup, closest)
   order_by_wins(listed, ranking.tally, nearest, lineup, closest)
   nearest_adds_up(listed, nearest, lineup, closest)
-}
-
-proof fn rescale(chance: Fraction, part: Int, whole: Int, other_part: Int, other_whole: Int) {
-  require whole > 0, chance.equals(part, whole), part * other_whole == other_part * whole
-  claim chance.equals(other_part, other_whole)
-
-  prove (chance.numerator.value() * other_whole - other_part * chance.denominator.value()) * whole
-    == 0
-}
-
-proof fn same_chance(chance: Fraction, item: Int, tally: Tally, lineup: Lineup, places: Int) {
-  require is_exact(tally, lineup, places), 0 <= item < tally.wins.size
-  require chance.equals(tally.wins[item].value(), tally.worlds.value())
-  claim chance.equals(lineup.wins(item, places), lineup.worlds())
-
-  rescale(
-    chance,
-    tally.wins[item].value(),
-    tally.worlds.value(),
-    lineup.wins(item, places),
-    lineup.worlds(),
-  )
 }
 
 proof fn nothing_by_absence<Value: Owned>(chance: Fraction, items: [Item<Value>], stops: [Stop]) {
@@ -96,7 +63,6 @@ proof fn nothing_by_absence<Value: Owned>(chance: Fraction, items: [Item<Value>]
   claim chance.equals(product(numerators), product(denominators))
 
   all_absent(items, stops, items.size)
-  rescale(chance, lineup.unfilled(1), lineup.worlds(), product(numerators), product(denominators))
 }
 
 proof fn verdicts_by_wins(field: Field, lineup: Lineup, closest: Int) {
@@ -146,9 +112,6 @@ proof fn same_order(a: Int, b: Int, tally: Tally, lineup: Lineup, places: Int) {
     == (lineup.wins(a, places) > lineup.wins(b, places))
   claim (count_for(a, tally) == count_for(b, tally))
     == (lineup.wins(a, places) == lineup.wins(b, places))
-
-  prove (count_for(a, tally) - count_for(b, tally)) * lineup.worlds()
-    == (lineup.wins(a, places) - lineup.wins(b, places)) * tally.worlds.value()
 }
 
 proof fn order_by_wins(
@@ -167,6 +130,8 @@ proof fn order_by_wins(
     every i in 0..j { is_listed_before(listed[i], listed[j], lineup, closest) }
   } by {
     same_order(listed[i], listed[j], among_closest, lineup, closest)
+
+    // The chance of being nearest settles the ties.
     same_order(listed[i], listed[j], nearest, lineup, 1)
   }
 }
@@ -192,7 +157,6 @@ proof fn nearest_adds_up(listed: [Int], nearest: Tally, lineup: Lineup, closest:
   claim listed.sum(at => lineup.wins(at, 1)) + lineup.unfilled(1) == lineup.worlds()
 
   scaled_wins(nearest, lineup, closest, nearest.wins.size)
-  prove listed.sum(at => lineup.wins(at, 1)) == hopefuls.sum(at => lineup.wins(at, 1))
   prove (hopefuls.sum(at => lineup.wins(at, 1)) + lineup.unfilled(1) - lineup.worlds())
       * nearest.worlds.value()
     == 0
@@ -229,8 +193,4 @@ proof fn best_of_all(ranking: Ranking, best: gain.Best, check: Check) {
 proof fn same_scale(a: Fraction, a_count: Int, b: Fraction, b_count: Int, scale: Int) {
   require scale > 0, a.equals(a_count, scale), b.equals(b_count, scale)
   claim a.is_below(b) == (a_count < b_count) and b.is_below(a) == (b_count < a_count)
-
-  prove (a.numerator.value() * b.denominator.value() - b.numerator.value() * a.denominator.value())
-      * scale
-    == (a_count - b_count) * (a.denominator.value() * b.denominator.value())
 }

@@ -206,7 +206,6 @@ pub proof fn room_after(step: Step, limit: Int, totals: [Nat], steps: [Step]) {
     room_after(step, limit - 1, totals, steps)
     factor_out(step.item, limit - 1, totals, steps)
     factor_out(step.item, limit - 1, totals, steps + [step])
-    others_stay(step, limit - 1, totals, steps)
     others_stay(step, limit - 2, totals, steps)
   }
 }
