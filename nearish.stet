@@ -41,6 +41,7 @@ pub type Ranking {
   pub readonly nothing_exists: Fraction,
   field: Field,
   tally: Tally,
+  // The order of the alternatives, for claims to refer to.
   stops: ProofOnly<List<Stop>>,
 }
   claim @field.contest.is_valid() and @field.has_tally(@tally) and @tally.worlds.value() > 0

@@ -5,7 +5,7 @@ part field_proofs
 import big { Nat }
 import ./item { Item }
 import ./lineup {
-  Lineup, lineup_of, leaving_out, room_for_all, room_within_reach, shares_add_up,
+  Lineup, leaving_out, lineup_of, room_for_all, room_within_reach, shares_add_up,
   shares_within_reach,
 }
 import ./order { Stop, has_each_once, times_listed }
@@ -207,6 +207,8 @@ spec fn wins_for(item: Int, verdicts: [Verdict], contest: Contest) -> Int {
   }
 }
 
+// Each item wins in the same share of the contest's worlds as of the lineup's. A place stays empty
+// in the same share too.
 spec fn keeps_chances(contest: Contest, verdicts: [Verdict], lineup: Lineup, places: Int) -> Bool {
   worlds = product_of(contest.totals)
   worlds > 0
@@ -217,6 +219,7 @@ spec fn keeps_chances(contest: Contest, verdicts: [Verdict], lineup: Lineup, pla
       == lineup.unfilled(places) * worlds
 }
 
+// For a contested item, this is its number in the contest.
 spec fn contested_before(item: Int, verdicts: [Verdict]) -> Int {
   claim result >= 0
 

@@ -40,6 +40,8 @@ proof fn room_at_spot(judged: Judged, position: Int) {
   )
 }
 
+// An item has won somewhere once a hopeful spot is passed, and lost somewhere once an unsafe one
+// is.
 proof fn wins_so_far(judged: Judged, item: Int, position: Int) {
   require judged.is_valid(),
     0 <= item < judged.reaches.size,
@@ -207,6 +209,7 @@ spec fn Judged.has_passed_certain(self, position: Int) -> Bool {
   }
 }
 
+// Each world of the contest stands for as many of the lineup's as the settled items have.
 proof fn same_wins(judged: Judged, contest: Contest, steps: [Step], position: Int, item: Int) {
   require judged.is_valid(), judged.has_totals(contest.totals), judged.has_steps(steps, position)
   require contest.places == judged.places - judged.certain_before(judged.verdicts.size)
@@ -302,6 +305,7 @@ proof fn chances_are_kept(judged: Judged, contest: Contest) {
   }
 }
 
+// The certain items and the entrants together are those that aren't pruned.
 pub proof fn Field.listing_hopefuls(self) {
   spec certain = range_list(0, @verdicts.size).filter(at => @verdicts.get(at) == :certain)
   claim is_permutation(certain + @entrants, @hopefuls())

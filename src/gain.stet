@@ -10,7 +10,7 @@ part gain_proofs
 import big { Nat }
 import ./sweep {
   Contest, Step, Sweep, add_up, counts_add_up, nobody, product_of, room_after, room_at_the_start,
-  shares_of, split_on_last, wins_of, worlds_with, worlds_below,
+  shares_of, split_on_last, wins_of, worlds_below, worlds_with,
 }
 
 pub data Best { entrant: Size, gain: Nat }
@@ -20,7 +20,8 @@ pub data Best { entrant: Size, gain: Nat }
 //
 // An item's gain is at most twice its own doubt. Its own variance is at most that doubt, and the
 // others' together are no more than its own, since whenever it gives up a place, at most one of
-// them takes it. So the most doubtful are tried first, and the rest seldom need a sweep.
+// them takes it. `of_measuring` claims that bound. So the most doubtful are tried first, and the
+// rest seldom need a sweep.
 pub fn find_best(contest: Contest, wins: [Nat], worlds: Nat) -> Best? {
   spec is_tallied = contest.is_valid() and are_wins_of(wins, worlds, contest)
 
@@ -111,11 +112,11 @@ pub fn of_measuring(contest: Contest, measured: Size) -> Nat {
 
   total = contest.totals[measured]
   is_known = contest.steps.any(step => step.item == measured and step.shares == total)
-  var totals = contest.totals
-  totals[measured] = Nat.from_u64(1)
-  proof if is_known and contest.is_valid() { known_item(measured, totals, contest) }
+  proof if is_known and contest.is_valid() { known_item(measured, contest) }
   if is_known { return Nat.zero() }
 
+  var totals = contest.totals
+  totals[measured] = Nat.from_u64(1)
   var others = Sweep.new(totals, contest.places), farther = total
   var spreads = List.filled(totals.size, Spread {})
   var narrow_wins = List.filled(totals.size, Nat.zero())

@@ -26,6 +26,7 @@ spec data Progress {
   narrow_wins: List<Nat>,
 }
 
+// The loop's invariant. No rival climbs by more than the measured item falls.
 spec fn Progress.is_sound(self) -> Bool {
   opaque
 
@@ -92,6 +93,7 @@ proof fn Progress.starting(self) {
   prove @gain() == 0
 }
 
+// The loop keeps its invariant at one of the measured item's own steps.
 proof fn Progress.passing_own(self, next: Progress) {
   require @is_sound(), @has_sizes(), 0 <= @at < @contest.steps.size, next.has_sizes()
 
@@ -124,6 +126,7 @@ proof fn Progress.passing_own(self, next: Progress) {
   prove next.rivals_variance() == @rivals_variance()
 }
 
+// It does at another item's step too, which takes `rise` wins from the measured item.
 proof fn Progress.passing_rival(self, next: Progress, rise: Int) {
   require @is_sound(), @has_sizes(), 0 <= @at < @contest.steps.size, next.has_sizes()
 
@@ -191,15 +194,17 @@ proof fn Progress.finishing(self) {
   last_step(@own(), product_of(@others.totals))
 }
 
-proof fn known_item(measured: Int, totals: [Nat], contest: Contest) {
-  require contest.is_valid(), is_without(measured, totals, contest.totals)
+// With a place for everyone, an item that's already known has no doubt.
+proof fn known_item(measured: Int, contest: Contest) {
+  require contest.is_valid(), 0 <= measured < contest.totals.size
   require any step in contest.steps {
     step.item == measured and step.shares == contest.totals[measured]
   }
 
   claim fits_doubt(0, measured, contest)
 
-  if contest.places >= totals.size {
+  if contest.places >= contest.totals.size {
+    spec totals = contest.totals.with_item_at(measured, Nat.from_u64(1))
     prove shares_of(measured, contest.steps) == contest.totals[measured].value()
     wins_by_existing(measured, totals, contest.totals, contest.steps, contest.places)
     worlds_without(measured, totals, contest.totals, totals.size)
@@ -261,15 +266,14 @@ proof fn last_step(own: Own, worlds: Int) {
 // no step.
 spec fn leaves_out(measured: Int, totals: [Nat], steps: [Step], contest: Contest, at: Int) -> Bool {
   0 <= at <= contest.steps.size
-    and 0 <= measured < totals.size
-    and totals.size == contest.totals.size
-    and every item, total in totals {
-      total.value() == (if item == measured { 1 } else { contest.totals[item].value() })
-        and shares_of(item, steps)
-          == if item == measured { 0 } else { shares_of(item, contest.steps[..at]) }
+    and is_without(measured, totals, contest.totals)
+    and every item in 0..totals.size {
+      shares_of(item, steps)
+        == if item == measured { 0 } else { shares_of(item, contest.steps[..at]) }
     }
 }
 
+// To give an item one share and no step is the same as to leave it out.
 proof fn same_without(
   measured: Int,
   totals: [Nat],
@@ -291,6 +295,7 @@ proof fn same_without(
   }
 }
 
+// `totals` is the same as `all`, but the measured item has one share.
 spec fn is_without(measured: Int, totals: [Nat], all: [Nat]) -> Bool {
   0 <= measured < totals.size and totals.size == all.size and every item, total in totals {
     total.value() == if item == measured { 1 } else { all[item].value() }
