@@ -80,15 +80,38 @@ These times are from bench/main.stet, with four alternatives for each item.
 | 5,000 | 10 | 5,000 | 1.5 s | 37 s |
 
 ## What's proved
-These hold for every call that returns, once the alternatives have been put in order of distance.
-- A pruned item isn't among the closest in any possible world, and a certain item is in all of them.
-- Given the contested items' weights, the sweep counts exactly the worlds in which each of them is
-  among the closest, and those in which too few exist.
-- The counts for being nearest and for nothing existing add up to the number of all worlds.
+Of `rank`, from your items to the ranking that you get:
+- It refuses a call just when `closest` is below 1, or a distance fails or is NaN.
+- Every alternative takes part once, with its own weight, in order of distance. A tie goes to the
+  earlier item.
+- Each `among_closest` and `nearest` is exactly the share of possible worlds in which that happens,
+  with all of your items counted, even the pruned ones. src/lineup.stet defines those counts.
+- `nothing_exists` is the product of the items' chances of being absent. With the `nearest` chances,
+  it adds up to 1.
+- `pruned` has just the items with a chance of 0, and `certain` just those with a chance of 1. No
+  possible world has a pruned item among the closest, or leaves a certain one out.
+- Each item that isn't pruned has one standing, and the standings are in order, likeliest first.
 
-That putting a fraction in lowest terms keeps its value is checked on every call.
+Of `most_useful_check`:
+- It's none just when every item is certain or pruned, and it never names such an item.
+- Its gain is what `gain_from_checking` gives for that item, and no other item's is larger, though
+  it skips most of them. Of the contested items that tie for that, it names the earliest.
 
-The rest is only tested: the order of distances and ties, turning weights into the sweep's input and
-its counts into standings, that every item with a chance of 0 or 1 is listed as pruned or certain,
-the gains, and the choice of a check. The tests compare all of these with a model that lists every
-possible world, on thousands of small cases.
+An item keeps the weights and the chance of absence that you gave it, apart from alternatives that
+can't happen, and is refused only for the reasons above. `Fraction`'s `add` and `compare` are exact.
+
+### Where the proofs stop
+- They cover the calls that return. That a call doesn't panic is only tested.
+- `rank` is proved for Int values, with a distance that's an Int, an F64 or an `(F64, Int)`, from a
+  function that has no effects (proved.stet). Other types run the same code, but aren't proved.
+- They take the arithmetic of `big` and the sorting of std as given.
+- **The size of a gain is only tested.** The check is proved to have the largest gain, but not that
+  a gain is the doubt that a measurement is expected to remove, or that the check's is above 0.
+- That reducing a fraction keeps its value is checked on every call. That it ends in lowest terms,
+  which `==` relies on, is only tested.
+- Also only tested are `to_float`, how fractions and failures print, which failure a refused call
+  gets, how often `distance` is called, and the panic for a position that isn't in the list.
+
+The tests compare whole rankings, gains and checks with a model that lists every possible world, on
+thousands of small cases. In longer lists, they compare a gain with the result of measuring the item
+and ranking again.
