@@ -88,7 +88,6 @@ proof fn Progress.starting(self) {
   require every won in @narrow_wins { won.value() == 0 }
   claim @is_sound()
 
-  counts_add_up(@others.counts, @others.totals, @others.done, nobody)
   room_at_the_start(@contest.places, @others.totals)
   prove @gain() == 0
 }
@@ -157,9 +156,7 @@ proof fn Progress.passing_rival(self, next: Progress, rise: Int) {
 
   claim next.is_sound()
 
-  unfold next.is_sound()
   counts_add_up(@others.counts, totals, @others.done, nobody)
-  counts_add_up(next.others.counts, totals, next.others.done, nobody)
   room_after(step, @contest.places, totals, @others.done)
   rival_step(@own(), next.own(), rise, @climb(step.item))
   prove leaves_out(@measured, totals, next.others.done, @contest, next.at)
@@ -205,7 +202,6 @@ proof fn known_item(measured: Int, contest: Contest) {
 
   if contest.places >= contest.totals.size {
     spec totals = contest.totals.with_item_at(measured, Nat.from_u64(1))
-    prove shares_of(measured, contest.steps) == contest.totals[measured].value()
     wins_by_existing(measured, totals, contest.totals, contest.steps, contest.places)
     worlds_without(measured, totals, contest.totals, totals.size)
   }
