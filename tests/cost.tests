@@ -1,7 +1,8 @@
-// Tests that long lists don't take time or memory that their answers don't need. A test measures CPU
-// time in steps, so these limits don't depend on the machine.
+// Tests that long lists don't take time or memory that their answers don't need. A test measures
+// CPU time in steps, so these limits don't depend on the machine.
 
 import nearish { Fraction, Item }
+import random
 import tasks
 
 fn as_is(_query: (), distance: Int) -> Int { distance }
@@ -15,4 +16,27 @@ test "a place for every item doesn't make a long list slow" {
 
   expect ranking.standings.size == 4000
   expect ranking.standings.all(standing => standing.among_closest == Fraction(1, 2))
+}
+
+// Items that are all contested for any number of places, because each may be absent or far away.
+fn contested_items(count: Size, may_be_absent: Bool) -> List<Item<Int>> {
+  var rng = random.new(1), items = List<Item<Int>>()
+  for _ in 0..count {
+    near = rng.below(1000)
+    if may_be_absent {
+      items.push(Item<Int>.new([(near, 1)], Fraction(1, 2)))
+    } else {
+      items.push(Item<Int>.new([(near, 1), (1000 + rng.below(1000), 1)]))
+    }
+  }
+
+  items
+}
+
+test "a ranking and a gain are as quick when few items can lose as when few can win" {
+  items = contested_items(1500, may_be_absent: each(true, false))
+  closest = each(1, 10, items.size - 10, items.size - 1, items.size, Int.max_value())
+  _ = tasks.isolated(limits: tasks.Limits { cpu: :total(1s) }, () => {
+    nearish.rank(items, (), as_is, closest).gain_from_checking(0)
+  })
 }
