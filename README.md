@@ -67,8 +67,9 @@ check counts for what it says about the other items too.
 
 ## Speed
 Certain and pruned items cost little more than a sort. The fractions grow with the number of the
-others, which are *contested*, and the time grows with its square or cube, and with `closest`. An
-item that may be absent can't push another out for sure, so if all may be absent, all are contested.
+others, which are *contested*, and the time grows with its square or cube. It also grows with the
+number of them that get a place, or the number that don't if that's fewer. An item that may be
+absent can't push another out for sure, so if all may be absent, all are contested.
 These times are from bench/main.stet, with four alternatives for each item.
 
 | Items | `closest` | Contested | `rank` | `most_useful_check` |

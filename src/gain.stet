@@ -9,8 +9,8 @@ part gain_proofs
 
 import big { Nat }
 import ./sweep {
-  Contest, Step, Sweep, add_up, counts_add_up, nobody, product_of, room_after, room_at_the_start,
-  shares_of, split_on_last, wins_of, worlds_below, worlds_with,
+  Contest, Step, Sweep, nobody, product_of, room_after, room_at_the_start, shares_of, split_on_last,
+  wins_of, worlds_below, worlds_with,
 }
 
 pub data Best { entrant: Size, gain: Nat }
@@ -138,13 +138,13 @@ pub fn of_measuring(contest: Contest, measured: Size) -> Nat {
     spec before = now
     edit spread = spreads[step.item]
     if step.item == measured {
-      spread.raise(Nat.zero(), add_up(others.counts), step.shares)
+      spread.raise(Nat.zero(), others.room, step.shares)
       farther = farther.checked_sub(step.shares) else panic("an item's steps fit in its total")
       spec now = Progress { ..now, at: at + 1, farther, spreads }
       proof before.passing_own(now)
       if farther.is_zero() { break }
     } else {
-      rise = others.pass(step)[contest.places - 1].mul(step.shares)
+      rise = others.pass(step).last_place
       spread.raise(narrow_wins[step.item], rise, farther)
       narrow_wins[step.item] = narrow_wins[step.item].add(rise)
       spec now = Progress { ..now, at: at + 1, others, spreads, narrow_wins }
@@ -184,4 +184,12 @@ fn Spread.variance(self, total: Nat) -> Nat {
   claim result.value() == @scaled_variance(total.value())
 
   @squares.mul(total).checked_sub(@sum.mul(@sum)) else panic("a variance is never negative")
+}
+
+fn add_up(numbers: [Nat]) -> Nat {
+  claim result.value() == numbers.sum(number => number.value())
+
+  var sum = Nat.zero()
+  for number in numbers { sum = sum.add(number) }
+  sum
 }

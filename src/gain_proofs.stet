@@ -51,7 +51,7 @@ spec fn Progress.is_sound(self) -> Bool {
 spec fn Progress.has_sizes(self) -> Bool {
   @measured < @contest.totals.size == @spreads.size
     and @spreads.size == @narrow_wins.size
-    and @others.counts.size == @contest.places
+    and @others.places == @contest.places
 }
 
 spec fn Progress.total(self) -> Int { @contest.totals.get(@measured)?.value() else 0 }
@@ -77,7 +77,7 @@ spec fn Progress.own(self) -> Own {
     squares: @spreads.get(@measured)?.squares.value() else 0,
     total: @total(),
     farther: @farther.value(),
-    level: @others.counts.sum(count => count.value()),
+    level: @others.room.value(),
   }
 }
 
@@ -117,7 +117,6 @@ proof fn Progress.passing_own(self, next: Progress) {
   claim next.is_sound()
 
   unfold @is_sound()
-  counts_add_up(@others.counts, @others.totals, @others.done, nobody)
   same_without(
     @measured, @others.totals, @others.done, @contest, @at, @spreads.size, @contest.places,
   )
@@ -156,7 +155,6 @@ proof fn Progress.passing_rival(self, next: Progress, rise: Int) {
 
   claim next.is_sound()
 
-  counts_add_up(@others.counts, totals, @others.done, nobody)
   room_after(step, @contest.places, totals, @others.done)
   rival_step(@own(), next.own(), rise, @climb(step.item))
   prove leaves_out(@measured, totals, next.others.done, @contest, next.at)

@@ -17,46 +17,62 @@ pub data Contest { totals: List<Nat>, steps: List<Step>, places: Size }
 // How many of an item's shares the sweep has passed, and how many are left.
 pub data Split { passed: Nat, left: Nat }
 
-// `counts[n]` is the number of worlds in which exactly n items have been passed. It's a coefficient
-// of the product of every item's `left + passed * x`. Once there are as many of those items as
-// places, nobody else can win, so higher counts aren't kept.
+// The *count* for n is the number of worlds in which exactly n items have been passed. It's a
+// coefficient of the product of every item's `left + passed * x`, and is 0 above `highest`.
+//
+// A step only needs the count for the last place, but each count is worked out from its neighbor.
+// So they're kept from whichever end is nearer that one: from 0 up, or from `highest` down.
+type Counts { kept: List<Nat>, is_from_top: Bool, highest: Size }
+
+// `room` is the number of worlds in which fewer items have been passed than there are places.
 pub type Sweep {
   splits: List<Split>,
-  pub readonly counts: List<Nat>,
+  counts: Counts,
+  pub readonly places: Size,
+  pub readonly room: Nat,
   pub readonly totals: ProofOnly<List<Nat>>,
   pub readonly done: ProofOnly<List<Step>>,
 }
-  claim are_counts_of(@counts, @totals, @done, nobody)
+  claim @counts.are_of(@totals, @done, nobody)
+  claim @room.value() == worlds_below(@places, @totals, @done, nobody)
   claim @splits.size == @totals.size and every item, split in @splits {
     split.passed.value() == shares_of(item, @done)
       and split.left.value() == @totals[item].value() - shares_of(item, @done)
   }
 
 pub fn Sweep.new(totals: [Nat], places: Size) -> Sweep {
-  claim result.counts.size == places and result.totals == totals and result.done.size == 0
-  claim if places > 0 { result.counts[0].value() == product_of(totals) }
+  claim result.places == places and result.totals == totals and result.done.size == 0
+  claim result.room.value() == if places > 0 { product_of(totals) } else { 0 }
 
-  prove every n in 0..places {
-    worlds_with(n, totals, [], nobody) == if n == 0 { product_of(totals) } else { 0 }
-  } by {
-    at_the_start(n, totals)
+  worlds = count_worlds(totals)
+  from_top = max(totals.size - places + 1, 0)
+  var kept = List.filled(min(places, from_top), Nat.zero())
+  if kept.size > 0 { kept[0] = worlds }
+  counts = Counts { kept, is_from_top: from_top < places, highest: 0 }
+  proof first_counts(counts, totals)
+  proof room_at_the_start(places, totals)
+
+  Sweep {
+    splits: totals.map(total => Split { passed: Nat.zero(), left: total }),
+    counts,
+    places,
+    room: if places > 0 { worlds } else { Nat.zero() },
+    totals: proof_only(totals),
+    done: proof_only([]),
   }
-
-  var counts = List.filled(places, Nat.zero())
-  if places > 0 { counts[0] = count_worlds(totals) }
-  splits = totals.map(total => Split { passed: Nat.zero(), left: total })
-  Sweep { splits, counts, totals: proof_only(totals), done: proof_only([]) }
 }
 
-// Moves past a step. Returns what `counts` would be if the step's item were left out, which says
-// how many of the other items are nearer than the step.
-pub fn Sweep.pass(edit self, step: Step) -> List<Nat> {
-  claim @totals == old @totals and @done == old @done + [step]
-  claim result.size == @counts.size and @counts.size == old @counts.size
-  claim are_counts_of(result, @totals, old @done, step.item)
-  claim if result.size > 0 {
-    old @counts[0].value() == @counts[0].value() + result[0].value() * step.shares.value()
-  }
+// The number of worlds in which a step wins any place, and in which it wins the very last one.
+pub data Wins { any_place: Nat, last_place: Nat }
+
+// Moves past a step, and returns what it wins.
+pub fn Sweep.pass(edit self, step: Step) -> Wins {
+  claim @totals == old @totals and @done == old @done + [step] and @places == old @places
+  claim result.any_place.value()
+    == worlds_below(@places, @totals, old @done, step.item) * step.shares.value()
+  claim result.last_place.value()
+    == worlds_with(@places - 1, @totals, old @done, step.item) * step.shares.value()
+  claim @room.value() == old @room.value() - result.last_place.value()
 
   before = @splits[step.item]
   after = Split {
@@ -64,14 +80,71 @@ pub fn Sweep.pass(edit self, step: Step) -> List<Nat> {
     left: before.left.checked_sub(step.shares) else panic("an item's steps fit in its total"),
   }
 
-  others = without_item(@counts, before)
-  counts = with_item(others, after)
-  proof taking_out(step.item, before, others, @counts, @totals, @done)
-  proof putting_back(step, after, others, counts, @totals, @done)
+  others = @counts.leaving_out(before)
+  counts = others.including(after)
+  one_place_left = others.count_for(@places - 1)
+  with_room = room_among_others(@room, one_place_left, before)
+  proof {
+    taking_out(step.item, before, others, @counts, @totals, @done, others.kept.size)
+    putting_back(step, after, others, counts, @totals, @done)
+    none_above(@places - 1, @totals, @done, step.item)
+    room_for_item(step.item, @places, @totals, @done)
+    room_after(step, @places, @totals, @done)
+    prove one_place_left.value() == worlds_with(@places - 1, @totals, @done, step.item)
+    prove @room.value() + one_place_left.value() * before.passed.value()
+      == worlds_below(@places, @totals, @done, step.item)
+        * (before.passed.value() + before.left.value())
+    prove with_room.value() == worlds_below(@places, @totals, @done, step.item)
+  }
+
+  wins = Wins { any_place: with_room.mul(step.shares), last_place: one_place_left.mul(step.shares) }
+  @room = @room.checked_sub(wins.last_place) else panic("there's room wherever a step wins")
   @counts = counts
   @splits[step.item] = after
   @done = proof_only(@done + [step])
-  others
+  wins
+}
+
+// Each world of the other items that has room is in `room` once for every share of this item,
+// except where one of its passed shares took the one place that was left.
+fn room_among_others(room: Nat, one_place_left: Nat, split: Split) -> Nat {
+  claim every others: Int {
+    if room.value() + one_place_left.value() * split.passed.value()
+        == others * (split.passed.value() + split.left.value()) {
+      result.value() == others
+    }
+  }
+
+  with_any_share = room.add(one_place_left.mul(split.passed))
+  division = with_any_share.div_rem(split.passed.add(split.left)) else panic("an item has shares")
+  division.quotient
+}
+
+fn Counts.count_for(self, n: Int) -> Nat {
+  if n < 0 or n > @highest { return Nat.zero() }
+  @kept[if @is_from_top { @highest - n } else { n }]
+}
+
+fn Counts.including(self, split: Split) -> Counts {
+  Counts {
+    kept: with_item(@kept, @factor_for(split)),
+    is_from_top: @is_from_top,
+    highest: @highest + Int(not split.passed.is_zero()),
+  }
+}
+
+fn Counts.leaving_out(self, split: Split) -> Counts {
+  Counts {
+    kept: without_item(@kept, @factor_for(split)),
+    is_from_top: @is_from_top,
+    highest: @highest - Int(not split.passed.is_zero()),
+  }
+}
+
+// From the top down, an item's coefficients come in the other order, once it has two of them.
+fn Counts.factor_for(self, split: Split) -> Split {
+  if not @is_from_top or split.passed.is_zero() { return split }
+  Split { passed: split.left, left: split.passed }
 }
 
 // Multiplies the counts by `left + passed * x`.
@@ -89,7 +162,7 @@ fn with_item(counts: [Nat], split: Split) -> List<Nat> {
   product
 }
 
-// Undoes `with_item`. The item has a step to come, so some of its shares are left to divide by.
+// Undoes `with_item`, for a split that has some shares left to divide by.
 fn without_item(counts: [Nat], split: Split) -> List<Nat> {
   claim is_quotient(result, counts, split)
 
@@ -121,28 +194,22 @@ pub fn Contest.tally(self) -> Tally {
 
   var sweep = Sweep.new(@totals, @places), wins = List.filled(@totals.size, Nat.zero())
   for at, step in @steps {
-    invariant sweep.totals == @totals
-      and sweep.done == @steps[..at]
-      and sweep.counts.size == @places
+    invariant sweep.totals == @totals and sweep.done == @steps[..at] and sweep.places == @places
     invariant wins.size == @totals.size
     invariant every item, won in wins {
       won.value() == wins_of(item, @totals, @steps[..at], @places)
     }
 
     invariant if @places == 1 {
-      wins.sum(won => won.value()) + sweep.counts[0].value() == product_of(@totals)
+      wins.sum(won => won.value()) + sweep.room.value() == product_of(@totals)
     }
 
     invariant if @places == 0 { wins.sum(won => won.value()) == 0 }
 
-    others = sweep.pass(step)
-    proof counts_add_up(others, @totals, @steps[..at], step.item)
-    wins[step.item] = wins[step.item].add(add_up(others).mul(step.shares))
+    wins[step.item] = wins[step.item].add(sweep.pass(step).any_place)
   }
 
-  proof counts_add_up(sweep.counts, @totals, @steps, nobody)
-
-  Tally { worlds: count_worlds(@totals), wins, unfilled: add_up(sweep.counts) }
+  Tally { worlds: count_worlds(@totals), wins, unfilled: sweep.room }
 }
 
 fn count_worlds(totals: [Nat]) -> Nat {
@@ -152,12 +219,4 @@ fn count_worlds(totals: [Nat]) -> Nat {
   for total in totals { product = product.mul(total) }
 
   product
-}
-
-pub fn add_up(numbers: [Nat]) -> Nat {
-  claim result.value() == numbers.sum(number => number.value())
-
-  var sum = Nat.zero()
-  for number in numbers { sum = sum.add(number) }
-  sum
 }

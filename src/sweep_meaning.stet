@@ -44,13 +44,64 @@ pub spec fn product_of(totals: [Nat]) -> Int {
   product_of(totals[..totals.size - 1]) * last.value()
 }
 
-spec fn are_counts_of(counts: [Nat], totals: [Nat], steps: [Step], left_out: Int) -> Bool {
-  every n, count in counts { count.value() == worlds_with(n, totals, steps, left_out) }
+// The number of items that may be at one of these steps.
+spec fn items_met(totals: [Nat], steps: [Step], left_out: Int) -> Int {
+  claim result >= 0
+
+  if totals.size == 0 { return 0 }
+  item = totals.size - 1
+  items_met(totals[..item], steps, left_out) + Int(item != left_out and shares_of(item, steps) != 0)
+}
+
+spec fn Counts.are_of(self, totals: [Nat], steps: [Step], left_out: Int) -> Bool {
+  @highest == items_met(totals, steps, left_out) and every at, count in @kept {
+    count.value() == worlds_with(@number_at(at), totals, steps, left_out)
+  }
+}
+
+// The number of passed items that `kept[at]` is the count for.
+spec fn Counts.number_at(self, at: Int) -> Int {
+  if @is_from_top { @highest - at } else { at }
+}
+
+proof fn first_counts(counts: Counts, totals: [Nat]) {
+  require counts.highest == 0
+  require every at, count in counts.kept {
+    count.value() == if at == 0 { product_of(totals) } else { 0 }
+  }
+
+  claim counts.are_of(totals, [], nobody)
+
+  at_the_start(0, totals)
+  prove every at in 0..counts.kept.size {
+    counts.kept[at].value() == worlds_with(counts.number_at(at), totals, [], nobody)
+  } by {
+    at_the_start(counts.number_at(at), totals)
+  }
+}
+
+// No world has more items at the steps than have been met.
+proof fn none_above(n: Int, totals: [Nat], steps: [Step], left_out: Int) {
+  claim if n > items_met(totals, steps, left_out) { worlds_with(n, totals, steps, left_out) == 0 }
+
+  if totals.size > 0 {
+    none_above(n, totals[..totals.size - 1], steps, left_out)
+    none_above(n - 1, totals[..totals.size - 1], steps, left_out)
+  }
+}
+
+proof fn met_without(item: Int, totals: [Nat], steps: [Step]) {
+  require item >= 0
+  claim items_met(totals, steps, nobody)
+    == items_met(totals, steps, item) + Int(item < totals.size and shares_of(item, steps) != 0)
+
+  if totals.size > 0 { met_without(item, totals[..totals.size - 1], steps) }
 }
 
 // Before the first step, no item has been passed in any world.
 proof fn at_the_start(n: Int, totals: [Nat]) {
   claim worlds_with(n, totals, [], nobody) == if n == 0 { product_of(totals) } else { 0 }
+  claim items_met(totals, [], nobody) == 0
 
   if totals.size > 0 { at_the_start(n, totals[..totals.size - 1]) }
 }
@@ -85,6 +136,7 @@ proof fn leave_out_stranger(item: Int, n: Int, totals: [Nat], steps: [Step]) {
 proof fn others_stay(step: Step, n: Int, totals: [Nat], steps: [Step]) {
   claim worlds_with(n, totals, steps + [step], step.item)
     == worlds_with(n, totals, steps, step.item)
+  claim items_met(totals, steps + [step], step.item) == items_met(totals, steps, step.item)
 
   if totals.size > 0 {
     others_stay(step, n, totals[..totals.size - 1], steps)
@@ -92,12 +144,16 @@ proof fn others_stay(step: Step, n: Int, totals: [Nat], steps: [Step]) {
   }
 }
 
-pub proof fn counts_add_up(counts: [Nat], totals: [Nat], steps: [Step], left_out: Int) {
-  require are_counts_of(counts, totals, steps, left_out)
-  claim counts.sum(count => count.value()) == worlds_below(counts.size, totals, steps, left_out)
+// What `room_among_others` relies on.
+proof fn room_for_item(item: Int, limit: Int, totals: [Nat], steps: [Step]) {
+  require 0 <= item < totals.size, limit >= 0
+  claim worlds_below(limit, totals, steps, nobody)
+      + worlds_with(limit - 1, totals, steps, item) * shares_of(item, steps)
+    == worlds_below(limit, totals, steps, item) * totals[item].value()
 
-  if counts.size > 0 {
-    counts_add_up(counts[..counts.size - 1], totals, steps, left_out)
+  if limit > 0 {
+    room_for_item(item, limit - 1, totals, steps)
+    factor_out(item, limit - 1, totals, steps)
   }
 }
 
@@ -134,44 +190,74 @@ spec fn is_split_of(split: Split, item: Int, totals: [Nat], steps: [Step]) -> Bo
     and split.left.value() == totals[item].value() - shares_of(item, steps)
 }
 
+// From either end, a count is a term of the product of the others' counts and the item's factor.
+proof fn term_at(at: Int, item: Int, split: Split, others: Counts, totals: [Nat], steps: [Step]) {
+  spec factor = others.factor_for(split)
+  spec n = others.number_at(at) + Int(others.is_from_top and split.passed.value() != 0)
+  spec previous = worlds_with(others.number_at(at - 1), totals, steps, item)
+
+  require is_split_of(split, item, totals, steps), others.highest == items_met(totals, steps, item)
+
+  claim worlds_with(n, totals, steps, nobody)
+    == worlds_with(others.number_at(at), totals, steps, item) * factor.left.value()
+      + previous * factor.passed.value()
+  claim at != 0 or previous == 0
+
+  factor_out(item, n, totals, steps)
+  none_above(others.highest + 1, totals, steps, item)
+}
+
 // Every division is exact, so the quotient has the counts for the other items.
 proof fn taking_out(
   item: Int,
   split: Split,
-  others: [Nat],
-  counts: [Nat],
+  others: Counts,
+  counts: Counts,
   totals: [Nat],
   steps: [Step],
+  size: Int,
 ) {
-  require is_split_of(split, item, totals, steps), is_quotient(others, counts, split)
-  require are_counts_of(counts, totals, steps, nobody)
-  claim are_counts_of(others, totals, steps, item)
-  claim if counts.size > 0 { counts[0].value() == others[0].value() * split.left.value() }
+  require is_split_of(split, item, totals, steps), counts.are_of(totals, steps, nobody)
+  require others.is_from_top == counts.is_from_top, 0 <= size <= others.kept.size
+  require others.highest == counts.highest - Int(split.passed.value() != 0)
+  require is_quotient(others.kept, counts.kept, others.factor_for(split))
+  claim others.highest == items_met(totals, steps, item) and every at in 0..size {
+    others.kept[at].value() == worlds_with(others.number_at(at), totals, steps, item)
+  }
 
-  if counts.size > 0 {
-    spec n = counts.size - 1
-    taking_out(item, split, others[..n], counts[..n], totals, steps)
-    factor_out(item, n, totals, steps)
-    prove counts[n].value() - count_at(n - 1, others) * split.passed.value()
-      == split.left.value() * worlds_with(n, totals, steps, item)
+  met_without(item, totals, steps)
+  if size > 0 {
+    spec at = size - 1
+    spec factor = others.factor_for(split)
+    taking_out(item, split, others, counts, totals, steps, at)
+    term_at(at, item, split, others, totals, steps)
+    prove counts.kept[at].value() - count_at(at - 1, others.kept) * factor.passed.value()
+      == factor.left.value() * worlds_with(others.number_at(at), totals, steps, item)
   }
 }
 
 proof fn putting_back(
   step: Step,
   split: Split,
-  others: [Nat],
-  counts: [Nat],
+  others: Counts,
+  counts: Counts,
   totals: [Nat],
   steps: [Step],
 ) {
-  require is_split_of(split, step.item, totals, steps + [step]), is_product(counts, others, split)
-  require are_counts_of(others, totals, steps, step.item)
-  claim every n in 0..counts.size {
-    counts[n].value() == worlds_with(n, totals, steps + [step], nobody)
+  require is_split_of(split, step.item, totals, steps + [step])
+  require others.are_of(totals, steps, step.item), counts.is_from_top == others.is_from_top
+  require counts.highest == others.highest + Int(split.passed.value() != 0)
+  require is_product(counts.kept, others.kept, others.factor_for(split))
+  claim counts.are_of(totals, steps + [step], nobody)
+
+  others_stay(step, 0, totals, steps)
+  met_without(step.item, totals, steps + [step])
+  prove every at in 0..counts.kept.size {
+    counts.kept[at].value() == worlds_with(counts.number_at(at), totals, steps + [step], nobody)
   } by {
-    factor_out(step.item, n, totals, steps + [step])
-    others_stay(step, n, totals, steps)
+    term_at(at, step.item, split, others, totals, steps + [step])
+    others_stay(step, others.number_at(at), totals, steps)
+    others_stay(step, others.number_at(at - 1), totals, steps)
   }
 }
 
