@@ -40,3 +40,14 @@ test "a ranking and a gain are as quick when few items can lose as when few can 
     nearish.rank(items, (), as_is, closest).gain_from_checking(0)
   })
 }
+
+test "certain items don't fill the memory when many others are contested" {
+  sure = List.filled_by(20_000, place => Item<Int>.known(place))
+  doubtful =
+    List.filled_by(1000, place => Item<Int>.new([(20_000 + place, 1)], Fraction(1, 10_000)))
+  certain = tasks.isolated(limits: tasks.Limits { memory: 20 << 20 }, () => {
+    nearish.rank(sure + doubtful, (), as_is, closest: 20_001).certain
+  })
+
+  expect certain.size == 20_000
+}
