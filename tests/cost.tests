@@ -1,6 +1,7 @@
 // Tests that long lists don't take time or memory that their answers don't need. A test measures
 // CPU time in steps, so these limits don't depend on the machine.
 
+import big { Nat }
 import nearish { Fraction, Item }
 import random
 import tasks
@@ -50,4 +51,18 @@ test "certain items don't fill the memory when many others are contested" {
   })
 
   expect certain.size == 20_000
+}
+
+test "certain and pruned items cost no more when the contested ones have long fractions" {
+  // The contested items are nearest, in the middle or farthest, and the last place is among them
+  // or beyond all the items.
+  ahead = each(0, 5000, 10_000)
+  closest = each(ahead + 1, Int.max_value())
+  absent = Fraction.from_nats(Nat.from_u64(1), Nat.from_u64(2).pow(each(1, 40_000)))
+  items = List.filled_by(10_000, place => Item<Int>.known(2 * place))
+    + List.filled(3, Item<Int>.new([(2 * ahead - 1, 1)], absent))
+
+  _ = tasks.isolated(limits: tasks.Limits { cpu: :total(1s), memory: 12 << 20 }, () => {
+    nearish.rank(items, (), as_is, closest).most_useful_check()
+  })
 }
