@@ -16,7 +16,6 @@ import ./src/lineup {
   Lineup, all_absent, fewer_places, lineup_of, product, shares_add_up, spare_places,
 }
 import ./src/order { Stop, are_measurable, has_each_once, is_outward }
-import ./src/sweep { Tally }
 import ./src/triage { wins_in }
 
 pub type Fraction = fraction.Fraction
@@ -40,11 +39,10 @@ pub type Ranking {
   // The chance that every item is absent. With the standings' `nearest`, it adds up to 1.
   pub readonly nothing_exists: Fraction,
   field: Field,
-  tally: Tally,
   // The order of the alternatives, for claims to refer to.
   stops: ProofOnly<List<Stop>>,
 }
-  claim @field.contest.is_valid() and @field.has_tally(@tally) and @tally.worlds.value() > 0
+  claim @field.worlds() > 0
   claim every item, verdict in @field.verdicts { @is_in_doubt(item) == (verdict is :contested) }
 
 // The number of closest items that was asked for is below 1.
@@ -93,19 +91,16 @@ pub fn rank<Value: Owned, Query, Distance: Ordered + Owned, E>(
   if closest < 1 { fail InvalidRank { closest } }
   stops = order.outward(items, query, distance)
 
-  // Places beyond the number of items change nothing, and the sweep would keep a count for each.
+  // Places beyond the number of items change nothing, and might not fit in a Size.
   places = min(closest, max(items.size, 1))
   field = Field(items, stops, places)
-  among_closest = field.tally()
-  nearest = if places == 1 { among_closest } else { Field(items, stops, 1).tally() }
-  hopefuls = likeliest_first(field, among_closest, nearest)
+  nearest = if places == 1 { field } else { Field(items, stops, 1) }
   ranking = Ranking {
-    standings: standings(hopefuls, among_closest, nearest),
+    standings: standings(likeliest_first(field, nearest), field, nearest),
     certain: field.items_that_are(:certain),
     pruned: field.items_that_are(:pruned),
-    nothing_exists: Fraction.from_nats(nearest.unfilled, nearest.worlds),
+    nothing_exists: Fraction.from_nats(nearest.tally.unfilled, nearest.tally.worlds),
     field,
-    tally: among_closest,
     stops: proof_only(stops),
   }
 
@@ -113,7 +108,7 @@ pub fn rank<Value: Owned, Query, Distance: Ordered + Owned, E>(
     spec lineup = lineup_of(items, stops)
     shares_add_up(items, stops)
     spare_places(lineup, places, closest)
-    prove is_exact(ranking.tally, lineup, closest) and is_exact(nearest, lineup, 1)
+    prove is_exact(ranking.field, lineup, closest) and is_exact(nearest, lineup, 1)
     ranking_is_exact(ranking, nearest, lineup, closest)
     nothing_by_absence(ranking.nothing_exists, items, stops)
   }
@@ -139,11 +134,10 @@ pub fn Ranking.most_useful_check(self) -> Check? {
     }
   }
 
-  wins = @field.entrants.map(at => @tally.wins[at])
-  best = try gain.find_best(@field.contest, wins, @tally.worlds)
+  best = try gain.find_best(@field.contest, @field.tally.wins, @field.tally.worlds)
   check = Check {
     item: @field.entrants[best.entrant],
-    gain: Fraction.from_nats(best.gain, @tally.worlds.pow(2)),
+    gain: Fraction.from_nats(best.gain, @field.tally.worlds.pow(2)),
   }
 
   proof best_of_all(self, best, check)
@@ -157,36 +151,36 @@ pub fn Ranking.gain_from_checking(self, item: Size) -> Fraction {
 
   // Wherever a certain or a pruned item turns out to be, no chance changes.
   entrant = @field.entrants.find(item) else return Fraction.zero()
-  Fraction.from_nats(gain.of_measuring(@field.contest, entrant), @tally.worlds.pow(2))
+  Fraction.from_nats(gain.of_measuring(@field.contest, entrant), @field.tally.worlds.pow(2))
 }
 
 // Returns the items that aren't pruned, in the order of their standings.
-fn likeliest_first(field: Field, among_closest: Tally, nearest: Tally) -> List<Size> {
-  claim is_permutation(result, field.hopefuls())
-  claim if among_closest.wins.size == field.verdicts.size == nearest.wins.size {
+fn likeliest_first(among_closest: Field, nearest: Field) -> List<Size> {
+  claim is_permutation(result, among_closest.hopefuls())
+  claim if among_closest.verdicts.size == nearest.verdicts.size {
     are_in_order(result, among_closest, nearest)
   }
 
-  // The wins in one tally share a denominator, so they're much quicker to compare than fractions.
-  var hopefuls = field.items_that_are(:certain) + field.entrants
-  proof field.listing_hopefuls()
-  hopefuls.sort_with((a, b) => {
-    by_closest = among_closest.wins[b].compare(among_closest.wins[a])
-    by_nearest = nearest.wins[b].compare(nearest.wins[a])
-    (by_closest, by_nearest, a) < (0, 0, b)
-  })
-
+  var hopefuls = among_closest.items_that_are(:certain) + among_closest.entrants
+  proof among_closest.listing_hopefuls()
+  hopefuls.sort_with((a, b) => goes_before(a, b, among_closest, nearest))
   hopefuls
 }
 
-fn standings(hopefuls: [Size], among_closest: Tally, nearest: Tally) -> List<Standing> {
+fn goes_before(a: Size, b: Size, among_closest: Field, nearest: Field) -> Bool {
+  claim result == not is_ahead(b, a, among_closest, nearest)
+
+  (among_closest.compare_chances(b, a), nearest.compare_chances(b, a), a) < (0, 0, b)
+}
+
+fn standings(hopefuls: [Size], among_closest: Field, nearest: Field) -> List<Standing> {
   claim result.map(standing => standing.item) == hopefuls
   claim every standing in result { standing.is_from(among_closest, nearest) }
 
   hopefuls.map(at => Standing {
     item: at,
-    among_closest: Fraction.from_nats(among_closest.wins[at], among_closest.worlds),
-    nearest: Fraction.from_nats(nearest.wins[at], nearest.worlds),
+    among_closest: among_closest.chance(at),
+    nearest: nearest.chance(at),
   })
 }
 

@@ -3,6 +3,7 @@
 part field_proofs
 
 import big { Nat }
+import ./fraction { Fraction }
 import ./item { Item }
 import ./lineup {
   Lineup, leaving_out, lineup_of, room_for_all, room_within_reach, shares_add_up,
@@ -15,13 +16,20 @@ import ./sweep {
 import ./triage { Bounds, Reach, Verdict, may_be_within, must_be_within }
 
 // There's a verdict for each item. The contest's item i is the caller's item `entrants[i]`.
+// The tally is the contest's, so its long numbers cost the other items nothing.
 pub type Field {
   pub readonly verdicts: List<Verdict>,
   pub readonly entrants: List<Size>,
   pub readonly contest: Contest,
+  pub readonly tally: Tally,
+  entrant_of: Map<Size, Size>,
 }
   claim @entrants.size == @contest.totals.size and are_contested(@entrants, @verdicts)
   claim has_all_contested(@entrants, @verdicts, @verdicts.size)
+  claim @contest.is_valid() and @contest.has_tally(@tally)
+  claim every item, verdict in @verdicts {
+    if verdict is :contested { @entrant_of.get(item) == contested_before(item, @verdicts) }
+  }
 
 pub fn Field.new<Value: Owned>(items: [Item<Value>], stops: [Stop], places: Size) -> Field {
   spec lineup = lineup_of(items, stops)
@@ -72,7 +80,7 @@ pub fn Field.new<Value: Owned>(items: [Item<Value>], stops: [Stop], places: Size
   totals = entrants.map(at => items[at].total_shares())
   contest = Contest { totals, steps, places: open_places }
   proof if has_each_once(stops, items) { chances_are_kept(judged, contest) }
-  Field { verdicts, entrants, contest }
+  Field { verdicts, entrants, contest, tally: contest.tally(), entrant_of }
 }
 
 // Returns the positions of the items that have this verdict, in order.
@@ -87,32 +95,36 @@ pub fn Field.items_that_are(self, wanted: Verdict) -> List<Size> {
   found
 }
 
-// The same as the contest's tally, but with wins for each of the caller's items.
-pub fn Field.tally(self) -> Tally {
-  claim @has_tally(result) and @contest.is_valid()
+// Returns the item's chance of winning a place.
+pub fn Field.chance(self, item: Size) -> Fraction {
+  claim result.equals(@wins(item), @worlds())
 
-  // The chances of being nearest, and the chance that nothing exists, add up to one.
-  claim if @places() == 1 { result.is_whole() }
-
-  tally = @contest.tally()
-  var wins = @verdicts.map(verdict => if verdict is :certain { tally.worlds } else { Nat.zero() })
-  spec certain_wins = @verdicts.count(verdict => verdict is :certain) * tally.worlds.value()
-  proof sum_of_certain(wins, @verdicts, tally.worlds.value())
-  for entrant, at in @entrants {
-    invariant wins.size == @verdicts.size and every item, won in wins {
-      if @verdicts[item] is not :contested or contested_before(item, @verdicts) < entrant {
-        won.value() == wins_for(item, @verdicts, @contest)
-      }
-    }
-
-    invariant every later in entrant..@entrants.size { wins[@entrants[later]].value() == 0 }
-    invariant wins.sum(won => won.value())
-      == certain_wins + tally.wins[..entrant].sum(won => won.value())
-
-    wins[at] = tally.wins[entrant]
+  match @verdicts[item] {
+    :pruned => Fraction.zero()
+    :contested => Fraction.from_nats(@count_wins(item), @tally.worlds)
+    :certain => Fraction.one()
   }
+}
 
-  Tally { ..tally, wins }
+// Returns -1, 0 or 1, as item a's chance is less than, equal to or greater than item b's. The wins
+// share a denominator, so they're much quicker to compare than fractions.
+pub fn Field.compare_chances(self, a: Size, b: Size) -> Int {
+  claim result == if @wins(a) < @wins(b) { -1 } else { Int(@wins(a) > @wins(b)) }
+
+  if @verdicts[a] is :certain and @verdicts[b] is :certain { return 0 }
+  @count_wins(a).compare(@count_wins(b))
+}
+
+const no_worlds = Nat.zero()
+
+fn Field.count_wins(self, item: Size) -> read Nat {
+  claim result.value() == @wins(item)
+
+  match @verdicts[item] {
+    :pruned => no_worlds
+    :contested => @tally.wins[@entrant_of[item]]
+    :certain => @tally.worlds
+  }
 }
 
 fn find_reaches<Value: Owned>(items: [Item<Value>], stops: [Stop]) -> List<Reach> {
@@ -189,12 +201,14 @@ pub spec fn Field.has_chances_of(self, lineup: Lineup, places: Int) -> Bool {
   keeps_chances(@contest, @verdicts, lineup, places)
 }
 
-pub spec fn Field.has_tally(self, tally: Tally) -> Bool {
-  tally.worlds.value() == product_of(@contest.totals)
-    and tally.unfilled.value()
-      == worlds_below(@contest.places, @contest.totals, @contest.steps, nobody)
-    and tally.wins.size == @verdicts.size
-    and every item, won in tally.wins { won.value() == wins_for(item, @verdicts, @contest) }
+pub spec fn Field.worlds(self) -> Int { @tally.worlds.value() }
+
+pub spec fn Field.wins(self, item: Int) -> Int { wins_for(item, @verdicts, @contest) }
+
+// The wins of the first n items, added up.
+pub spec fn Field.wins_before(self, n: Int) -> Int {
+  if n <= 0 { return 0 }
+  @wins_before(n - 1) + @wins(n - 1)
 }
 
 // The worlds of the contest in which one of the caller's items wins.
@@ -240,18 +254,5 @@ spec fn has_all_contested(entrants: [Size], verdicts: [Verdict], n: Int) -> Bool
 spec fn are_contested(entrants: [Size], verdicts: [Verdict]) -> Bool {
   every j, at in entrants {
     at < verdicts.size and verdicts[at] is :contested and every i in 0..j { entrants[i] < at }
-  }
-}
-
-proof fn sum_of_certain(wins: [Nat], verdicts: [Verdict], worlds: Int) {
-  require wins.size == verdicts.size
-  require every at, won in wins {
-    won.value() == if verdicts[at] is :certain { worlds } else { 0 }
-  }
-
-  claim wins.sum(won => won.value()) == verdicts.count(verdict => verdict is :certain) * worlds
-
-  if wins.size > 0 {
-    sum_of_certain(wins[..wins.size - 1], verdicts[..wins.size - 1], worlds)
   }
 }

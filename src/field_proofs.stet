@@ -325,3 +325,25 @@ proof fn hopefuls_so_far(field: Field, n: Int) {
   entrants_are_in_order(field.verdicts, n, field.verdicts.size)
   if n > 0 { hopefuls_so_far(field, n - 1) }
 }
+
+// The chances of being nearest, and the chance that nothing exists, add up to one.
+pub proof fn Field.adding_up(self) {
+  require @places() == 1
+  claim @wins_before(@verdicts.size) + @tally.unfilled.value() == @worlds()
+
+  wins_by_verdict(self, @verdicts.size)
+}
+
+proof fn wins_by_verdict(field: Field, n: Int) {
+  spec entrants = contested_before(n, field.verdicts)
+
+  require 0 <= n <= field.verdicts.size
+
+  claim entrants <= field.tally.wins.size
+  claim field.wins_before(n)
+    == field.verdicts[..n].count(verdict => verdict is :certain) * field.worlds()
+      + field.tally.wins[..entrants].sum(won => won.value())
+
+  entrants_are_in_order(field.verdicts, n, field.verdicts.size)
+  if n > 0 { wins_by_verdict(field, n - 1) }
+}

@@ -1,41 +1,41 @@
-// Lemmas that carry the tallies' counts into a ranking.
+// Lemmas that carry the fields' counts into a ranking.
 
 part of nearish
 
-// The tally has fewer worlds than the lineup, but each thing happens in the same share of them.
-spec fn is_exact(tally: Tally, lineup: Lineup, places: Int) -> Bool {
-  tally.worlds.value() > 0
-    and tally.wins.size == lineup.totals.size
+// The field has fewer worlds than the lineup, but each thing happens in the same share of them.
+spec fn is_exact(field: Field, lineup: Lineup, places: Int) -> Bool {
+  field.worlds() > 0
+    and field.verdicts.size == lineup.totals.size
     and (places > 1
-      or tally.unfilled.value() * lineup.worlds() == lineup.unfilled(1) * tally.worlds.value())
-    and every item, won in tally.wins {
-      won.value() * lineup.worlds() == lineup.wins(item, places) * tally.worlds.value()
+      or field.tally.unfilled.value() * lineup.worlds() == lineup.unfilled(1) * field.worlds())
+    and every item in 0..field.verdicts.size {
+      field.wins(item) * lineup.worlds() == lineup.wins(item, places) * field.worlds()
     }
 }
 
-spec fn Standing.is_from(self, among_closest: Tally, nearest: Tally) -> Bool {
-  @item < among_closest.wins.size
-    and @item < nearest.wins.size
-    and @among_closest.equals(among_closest.wins[@item].value(), among_closest.worlds.value())
-    and @nearest.equals(nearest.wins[@item].value(), nearest.worlds.value())
+spec fn Standing.is_from(self, among_closest: Field, nearest: Field) -> Bool {
+  @item < among_closest.verdicts.size
+    and @item < nearest.verdicts.size
+    and @among_closest.equals(among_closest.wins(@item), among_closest.worlds())
+    and @nearest.equals(nearest.wins(@item), nearest.worlds())
 }
 
-proof fn ranking_is_exact(ranking: Ranking, nearest: Tally, lineup: Lineup, closest: Int) {
+proof fn ranking_is_exact(ranking: Ranking, nearest: Field, lineup: Lineup, closest: Int) {
   spec field = ranking.field
   spec all = range_list(0, field.verdicts.size)
   spec listed = ranking.standings.map(standing => standing.item)
 
   require lineup.is_valid(), lineup.worlds() > 0, closest >= 1
-  require is_exact(ranking.tally, lineup, closest), is_exact(nearest, lineup, 1), nearest.is_whole()
+  require is_exact(field, lineup, closest), is_exact(nearest, lineup, 1), nearest.places() == 1
   require every at, verdict in field.verdicts {
     verdict.fits(lineup.wins(at, closest), lineup.worlds())
   }
 
   require ranking.certain == all.filter(at => field.verdicts.get(at) == :certain)
   require ranking.pruned == all.filter(at => field.verdicts.get(at) == :pruned)
-  require is_permutation(listed, field.hopefuls()), are_in_order(listed, ranking.tally, nearest)
-  require every standing in ranking.standings { standing.is_from(ranking.tally, nearest) }
-  require ranking.nothing_exists.equals(nearest.unfilled.value(), nearest.worlds.value())
+  require is_permutation(listed, field.hopefuls()), are_in_order(listed, field, nearest)
+  require every standing in ranking.standings { standing.is_from(field, nearest) }
+  require ranking.nothing_exists.equals(nearest.tally.unfilled.value(), nearest.worlds())
 
   claim ranking.is_exact_for(lineup, closest)
   claim ranking.nothing_exists.equals(lineup.unfilled(1), lineup.worlds())
@@ -47,7 +47,7 @@ proof fn ranking_is_exact(ranking: Ranking, nearest: Tally, lineup: Lineup, clos
 
   verdicts_by_wins(field, lineup, closest)
   hopefuls_by_wins(field, lineup, closest)
-  order_by_wins(listed, ranking.tally, nearest, lineup, closest)
+  order_by_wins(listed, field, nearest, lineup, closest)
   nearest_adds_up(listed, nearest, lineup, closest)
 }
 
@@ -79,15 +79,13 @@ proof fn verdicts_by_wins(field: Field, lineup: Lineup, closest: Int) {
     == all.filter(at => lineup.wins(at, closest) == lineup.worlds())
 }
 
-spec fn count_for(item: Int, tally: Tally) -> Int { tally.wins.get(item)?.value() else 0 }
-
-spec fn is_ahead(a: Int, b: Int, among_closest: Tally, nearest: Tally) -> Bool {
-  by_closest = count_for(a, among_closest) - count_for(b, among_closest)
-  by_nearest = count_for(a, nearest) - count_for(b, nearest)
+spec fn is_ahead(a: Int, b: Int, among_closest: Field, nearest: Field) -> Bool {
+  by_closest = among_closest.wins(a) - among_closest.wins(b)
+  by_nearest = nearest.wins(a) - nearest.wins(b)
   by_closest > 0 or (by_closest == 0 and (by_nearest > 0 or (by_nearest == 0 and a <= b)))
 }
 
-spec fn are_in_order(listed: [Int], among_closest: Tally, nearest: Tally) -> Bool {
+spec fn are_in_order(listed: [Int], among_closest: Field, nearest: Field) -> Bool {
   every j in 0..listed.size {
     every i in 0..j { is_ahead(listed[i], listed[j], among_closest, nearest) }
   }
@@ -103,21 +101,19 @@ proof fn hopefuls_by_wins(field: Field, lineup: Lineup, closest: Int) {
     == range_list(0, field.verdicts.size).filter(at => lineup.wins(at, closest) > 0)
 }
 
-proof fn same_order(a: Int, b: Int, tally: Tally, lineup: Lineup, places: Int) {
+proof fn same_order(a: Int, b: Int, field: Field, lineup: Lineup, places: Int) {
   require lineup.worlds() > 0,
-    is_exact(tally, lineup, places),
-    0 <= a < tally.wins.size,
-    0 <= b < tally.wins.size
-  claim (count_for(a, tally) > count_for(b, tally))
-    == (lineup.wins(a, places) > lineup.wins(b, places))
-  claim (count_for(a, tally) == count_for(b, tally))
-    == (lineup.wins(a, places) == lineup.wins(b, places))
+    is_exact(field, lineup, places),
+    0 <= a < field.verdicts.size,
+    0 <= b < field.verdicts.size
+  claim (field.wins(a) > field.wins(b)) == (lineup.wins(a, places) > lineup.wins(b, places))
+  claim (field.wins(a) == field.wins(b)) == (lineup.wins(a, places) == lineup.wins(b, places))
 }
 
 proof fn order_by_wins(
   listed: [Int],
-  among_closest: Tally,
-  nearest: Tally,
+  among_closest: Field,
+  nearest: Field,
   lineup: Lineup,
   closest: Int,
 ) {
@@ -136,11 +132,14 @@ proof fn order_by_wins(
   }
 }
 
-proof fn scaled_wins(nearest: Tally, lineup: Lineup, closest: Int, n: Int) {
-  require lineup.is_valid(), closest >= 1, is_exact(nearest, lineup, 1), 0 <= n <= nearest.wins.size
-  claim nearest.wins[..n].sum(won => won.value()) * lineup.worlds()
+proof fn scaled_wins(nearest: Field, lineup: Lineup, closest: Int, n: Int) {
+  require lineup.is_valid(),
+    closest >= 1,
+    is_exact(nearest, lineup, 1),
+    0 <= n <= nearest.verdicts.size
+  claim nearest.wins_before(n) * lineup.worlds()
     == range_list(0, n).filter(at => lineup.wins(at, closest) > 0).sum(at => lineup.wins(at, 1))
-      * nearest.worlds.value()
+      * nearest.worlds()
 
   if n > 0 {
     scaled_wins(nearest, lineup, closest, n - 1)
@@ -148,17 +147,18 @@ proof fn scaled_wins(nearest: Tally, lineup: Lineup, closest: Int, n: Int) {
   }
 }
 
-proof fn nearest_adds_up(listed: [Int], nearest: Tally, lineup: Lineup, closest: Int) {
+proof fn nearest_adds_up(listed: [Int], nearest: Field, lineup: Lineup, closest: Int) {
   spec hopefuls = range_list(0, lineup.totals.size).filter(at => lineup.wins(at, closest) > 0)
 
-  require lineup.is_valid(), closest >= 1, is_exact(nearest, lineup, 1), nearest.is_whole()
+  require lineup.is_valid(), closest >= 1, is_exact(nearest, lineup, 1), nearest.places() == 1
   require is_permutation(listed, hopefuls)
 
   claim listed.sum(at => lineup.wins(at, 1)) + lineup.unfilled(1) == lineup.worlds()
 
-  scaled_wins(nearest, lineup, closest, nearest.wins.size)
+  nearest.adding_up()
+  scaled_wins(nearest, lineup, closest, nearest.verdicts.size)
   prove (hopefuls.sum(at => lineup.wins(at, 1)) + lineup.unfilled(1) - lineup.worlds())
-      * nearest.worlds.value()
+      * nearest.worlds()
     == 0
 }
 
@@ -166,7 +166,7 @@ proof fn nearest_adds_up(listed: [Int], nearest: Tally, lineup: Lineup, closest:
 proof fn best_of_all(ranking: Ranking, best: gain.Best, check: Check) {
   spec contest = ranking.field.contest
   spec entrants = ranking.field.entrants
-  spec scale = ranking.tally.worlds.value().power(2)
+  spec scale = ranking.field.worlds().power(2)
 
   require best.entrant < entrants.size, check.item == entrants[best.entrant]
   require check.gain.equals(best.gain.value(), scale)

@@ -181,16 +181,7 @@ fn without_item(counts: [Nat], split: Split) -> List<Nat> {
 pub data Tally { worlds: Nat, wins: List<Nat>, unfilled: Nat }
 
 pub fn Contest.tally(self) -> Tally {
-  claim result.worlds.value() == product_of(@totals) and result.wins.size == @totals.size
-  claim every item, won in result.wins { won.value() == wins_of(item, @totals, @steps, @places) }
-  claim @is_valid()
-  claim result.unfilled.value() == worlds_below(@places, @totals, @steps, nobody)
-
-  // No world is lost or counted twice: one item is nearest in it, or else it's empty.
-  claim if @places == 1 { result.is_whole() }
-  claim if @places == 0 {
-    result.wins.sum(won => won.value()) + result.unfilled.value() == 0
-  }
+  claim @is_valid() and @has_tally(result)
 
   var sweep = Sweep.new(@totals, @places), wins = List.filled(@totals.size, Nat.zero())
   for at, step in @steps {
@@ -210,6 +201,16 @@ pub fn Contest.tally(self) -> Tally {
   }
 
   Tally { worlds: count_worlds(@totals), wins, unfilled: sweep.room }
+}
+
+pub spec fn Contest.has_tally(self, tally: Tally) -> Bool {
+  tally.worlds.value() == product_of(@totals)
+    and tally.wins.size == @totals.size
+    and (every item, won in tally.wins { won.value() == wins_of(item, @totals, @steps, @places) })
+    and tally.unfilled.value() == worlds_below(@places, @totals, @steps, nobody)
+    // No world is lost or counted twice: one item is nearest in it, or else it's empty.
+    and (@places != 1 or tally.is_whole())
+    and (@places != 0 or tally.wins.sum(won => won.value()) + tally.unfilled.value() == 0)
 }
 
 fn count_worlds(totals: [Nat]) -> Nat {
