@@ -46,6 +46,22 @@ test "a tuple as the distance settles ties another way" {
   expect rank(items, 0, (query, value) => (gap(query, value), value)).certain == [1]
 }
 
+data Trip { hours: F64, changes: Int }
+
+Trip is Ordered
+
+test "a distance may be of a type that isn't proved, and a NaN inside it is still refused" {
+  items = [2.0, 0.0, -0.0].map(value => Item<F64>.known(value))
+  expect rank(items, (), (_, hours) => Trip { hours, changes: 0 }).certain == [1]
+  expect rank(items, (), (_, value) => List.filled(2, value)).certain == [1]
+  expect rank(items, (), (_, value) => F32(value)).certain == [1]
+  expect rank(items, (), (_, value) => "{value.abs()}").certain == [1]
+  expect rank(items, (), (_, value) => Trip {
+    hours: value / value,
+    changes: 0,
+  }) fails InvalidDistance { item: 1 }
+}
+
 test "the distance is asked once for each alternative that can happen, and for no other" {
   items = [at([(1, 1), (2, 0), (3, 5)]), at([(4, 1)], Fraction.one()), at([(5, 1), (5, 1)])]
   var asked = List<Int>()

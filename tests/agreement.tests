@@ -126,6 +126,24 @@ test "the best check is found among more items than the worlds can be listed for
   expect_best_check(ranking, items.size)
 }
 
+// The scales are long, so the fractions are only equal if long numbers end in lowest terms.
+test "scaling an item's weights changes no chance and no check" (seed: u64) {
+  var rng = random.new(seed), items = List<Item<Int>>(), scaled = List<Item<Int>>()
+  for _ in 0..8 {
+    sketch = random_sketch(edit rng)
+    scale = 1 + rng.below(Int.max_value() / 3)
+    weighted = sketch.weighted.map(((distance, weight)) => (distance, weight * scale))
+    items.push(to_item(sketch))
+    scaled.push(to_item(Sketch { ..sketch, weighted }))
+  }
+
+  closest = 1 + rng.below(8)
+  plain = nearish.rank(items, (), (_, distance) => distance, closest)
+  long = nearish.rank(scaled, (), (_, distance) => distance, closest)
+  expect long.standings == plain.standings and long.nothing_exists == plain.nothing_exists
+  expect long.most_useful_check() == plain.most_useful_check()
+}
+
 fn doubt_in(ranking: Ranking) -> Fraction {
   var sum = Fraction.zero()
   for standing in ranking.standings {
