@@ -344,6 +344,5 @@ proof fn wins_by_verdict(field: Field, n: Int) {
     == field.verdicts[..n].count(verdict => verdict is :certain) * field.worlds()
       + field.tally.wins[..entrants].sum(won => won.value())
 
-  entrants_are_in_order(field.verdicts, n, field.verdicts.size)
   if n > 0 { wins_by_verdict(field, n - 1) }
 }

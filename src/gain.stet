@@ -133,6 +133,7 @@ pub fn of_measuring(contest: Contest, measured: Size) -> Nat {
       narrow_wins,
     })
 
+    // This is what bounds the gain: no rival climbs by more than the measured item falls.
     invariant now.is_sound()
 
     spec before = now

@@ -89,7 +89,6 @@ proof fn Progress.starting(self) {
   claim @is_sound()
 
   room_at_the_start(@contest.places, @others.totals)
-  prove @gain() == 0
 }
 
 // The loop keeps its invariant at one of the measured item's own steps.

@@ -72,7 +72,6 @@ proof fn first_counts(counts: Counts, totals: [Nat]) {
 
   claim counts.are_of(totals, [], nobody)
 
-  at_the_start(0, totals)
   prove every at in 0..counts.kept.size {
     counts.kept[at].value() == worlds_with(counts.number_at(at), totals, [], nobody)
   } by {
@@ -225,7 +224,6 @@ proof fn taking_out(
     others.kept[at].value() == worlds_with(others.number_at(at), totals, steps, item)
   }
 
-  met_without(item, totals, steps)
   if size > 0 {
     spec at = size - 1
     spec factor = others.factor_for(split)
