@@ -7,6 +7,9 @@
   gain in right guesses is often 0 for every item while the answer is still open.
 - SPEC.md asks for "a stated order" for ties, and doesn't state one. Here the item that's earlier in
   the caller's list is nearer.
+- SPEC.md gives no sizes. Here the check is always the exact best, which takes two minutes for 100
+  places among 1,000 items that all overlap. The alternative is a second call that tries only the
+  few most doubtful items. It would be quick, but wouldn't keep rule 6.
 
 ## Rules that must always hold
 1. An item's chance is exactly the share of possible worlds in which it exists and is among the

@@ -66,19 +66,28 @@ A ranking refers to items by their position in your list.
 check counts for what it says about the other items too.
 
 ## Speed
-Certain and pruned items cost little more than a sort. The fractions grow with the number of the
-others, which are *contested*, and the time grows with its square or cube. It also grows with the
-number of them that get a place, or the number that don't if that's fewer. An item that may be
-absent can't push another out for sure, so if all may be absent, all are contested.
+Certain and pruned items cost little more than a sort. The others are *contested*, and so, for its
+`nearest` chance, is a certain item that may or may not be nearest. An item that may be absent can't
+push another out for sure, so if all may be absent, all are contested.
+
+The fractions grow with the number of contested items, and the time grows with its square or cube.
+It also grows with the number of them that get a place, or the number that don't if that's fewer.
+Keep the weights small if you can, since weights of 12 digits can take 20 times as long.
+
+**`most_useful_check` can take minutes where `rank` takes a second.** It works out a gain for every
+item that's doubtful enough to be the best, and if the items all overlap, that may be all of them.
+
 These times are from bench/main.stet, with four alternatives for each item.
 
 | Items | `closest` | Contested | `rank` | `most_useful_check` |
 |-:|-:|-:|-:|-:|
-| 1,000,000 | 10 | 63 | 0.4 s | 3 ms |
-| 1,000 | 10 | 1,000 | 50 ms | 0.3 s |
-| 1,000 | 100 | 1,000 | 0.3 s | 3 s |
-| 300 | 150 | 299 | 25 ms | 5 s |
-| 5,000 | 10 | 5,000 | 1.5 s | 37 s |
+| 1,000,000 | 10 | 63 | 0.6 s | 4 ms |
+| 1,000 | 10 | 1,000 | 60 ms | 0.4 s |
+| 1,000 | 100 | 1,000 | 0.4 s | 4 s |
+| 1,000, all overlapping | 100 | 1,000 | 0.5 s | 2 minutes |
+| 1,000 | 1,000 | 1,000 | 30 ms | 7 ms |
+| 300, all overlapping | 150 | 299 | 30 ms | 6 s |
+| 5,000 | 10 | 5,000 | 2 s | 50 s |
 
 ## What's proved
 Of `rank`, from your items to the ranking that you get:
@@ -115,4 +124,4 @@ can't happen, and is refused only for the reasons above. `Fraction`'s `add` and 
 
 The tests compare whole rankings, gains and checks with a model that lists every possible world, on
 thousands of small cases. In longer lists, they compare a gain with the result of measuring the item
-and ranking again.
+and ranking again. Time and memory are only tested, in tests/cost.tests.

@@ -21,6 +21,7 @@ const shapes = [
   Shape { items: 300, spread: 100, closest: 150 },
   Shape { items: 1000, spread: 100_000, absent_percent: 5, closest: 10 },
   Shape { items: 1000, spread: 100_000, absent_percent: 5, closest: 100 },
+  Shape { items: 1000, spread: 1, blur: 1_000_000, absent_percent: 5, closest: 100 },
   Shape { items: 1000, spread: 100_000, absent_percent: 5, closest: 1000 },
   Shape { items: 5000, spread: 100_000, absent_percent: 5, closest: 10 },
 ]
