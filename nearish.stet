@@ -6,7 +6,7 @@
 
 pub module
 
-part src/ranking_proofs
+part src/shortlist, src/ranking_proofs
 
 import ./src/field { Field, is_possible }
 import ./src/fraction
@@ -95,9 +95,11 @@ pub fn rank<Value: Owned, Query, Distance: Ordered + Owned, E>(
   places = min(closest, max(items.size, 1))
   field = Field(items, stops, places)
   nearest = if places == 1 { field } else { Field(items, stops, 1) }
+  certain = field.items_that_are(:certain)
+  proof field.listing_hopefuls()
   ranking = Ranking {
-    standings: standings(likeliest_first(field, nearest), field, nearest),
-    certain: field.items_that_are(:certain),
+    standings: standings(likeliest_first(certain + field.entrants, field, nearest), field, nearest),
+    certain,
     pruned: field.items_that_are(:pruned),
     nothing_exists: Fraction.from_nats(nearest.tally.unfilled, nearest.tally.worlds),
     field,
@@ -154,15 +156,13 @@ pub fn Ranking.gain_from_checking(self, item: Size) -> Fraction {
   Fraction.from_nats(gain.of_measuring(@field.contest, entrant), @field.tally.worlds.pow(2))
 }
 
-// Returns the items that aren't pruned, in the order of their standings.
-fn likeliest_first(among_closest: Field, nearest: Field) -> List<Size> {
-  claim is_permutation(result, among_closest.hopefuls())
+// Returns these items in the order of their standings.
+fn likeliest_first(take hopefuls: List<Size>, among_closest: Field, nearest: Field) -> List<Size> {
+  claim is_permutation(result, old hopefuls)
   claim if among_closest.verdicts.size == nearest.verdicts.size {
     are_in_order(result, among_closest, nearest)
   }
 
-  var hopefuls = among_closest.items_that_are(:certain) + among_closest.entrants
-  proof among_closest.listing_hopefuls()
   hopefuls.sort_with((a, b) => goes_before(a, b, among_closest, nearest))
   hopefuls
 }

@@ -115,6 +115,27 @@ pub fn Field.compare_chances(self, a: Size, b: Size) -> Int {
   @count_wins(a).compare(@count_wins(b))
 }
 
+// Whether the item's chance is at least the bar.
+pub fn Field.reaches_bar(self, item: Size, bar: Fraction) -> Bool {
+  match @verdicts[item] {
+    :pruned => false
+    :contested =>
+      @count_wins(item).mul(bar.denominator).compare(bar.numerator.mul(@tally.worlds)) >= 0
+    :certain => true
+  }
+}
+
+// Returns the chance that none of these items wins, in a field that has only one place.
+pub fn Field.chance_of_none(self, items: [Size]) -> Fraction {
+  var left = @tally.worlds
+  for item in items {
+    if @verdicts[item] is :pruned { continue }
+    left = left.checked_sub(@count_wins(item)) else panic("a world has at most one nearest item")
+  }
+
+  Fraction.from_nats(left, @tally.worlds)
+}
+
 const no_worlds = Nat.zero()
 
 fn Field.count_wins(self, item: Size) -> read Nat {

@@ -1,6 +1,7 @@
 // Compares all that a ranking says with what the list of possible worlds shows.
 
-import nearish { Check, Fraction, Item, Ranking, Standing }
+import big { Nat }
+import nearish { Check, Fraction, Item, Ranking, Shortlist, Standing }
 import random
 import ./worlds {
   Sketch, World, all_worlds, doubt, split_by_measuring, weight_among_closest, weight_of,
@@ -179,4 +180,47 @@ test "a gain is the doubt that goes, on average, when the item is measured and r
   }
 
   expect sum == doubt_in(before)
+}
+
+// A bar that's just some item's chance, or a hair more or less, or one that has nothing to do with
+// them.
+fn random_bar(edit rng: random.Rng, ranking: Ranking) -> Fraction {
+  chance = rng.choice(ranking.standings)?.among_closest else Fraction.one()
+  hair = Fraction.from_nats(Nat.from_u64(1), Nat.from_u64(2).pow(8 << rng.below(6)))
+  bar = match rng.below(4) {
+    0 => chance
+    1 => chance.add(hair)
+    2 => times(chance, Fraction(999, 1000))
+    else => Fraction(1, 1 + rng.below(20))
+  }
+
+  if bar.compare(Fraction.one()) > 0 { Fraction.one() } else { bar }
+}
+
+fn expect_part_of(ranking: Ranking, found: Shortlist, bar: Fraction) {
+  expect found.listed == ranking.standings.filter(each => each.among_closest.compare(bar) >= 0)
+  expect found.certain == ranking.certain and found.pruned == ranking.pruned
+
+  short = ranking.standings.filter(each => each.among_closest.compare(bar) < 0)
+  expect found.unlikely == short.map(each => each.item).sorted()
+
+  var sum = found.no_listed_nearest
+  for standing in found.listed { sum = sum.add(standing.nearest) }
+  expect sum.is_one()
+}
+
+test "a shortlist is the part of the ranking that reaches the bar" (seed: u64) {
+  var rng = random.new(seed), items = List<Item<Int>>()
+  for _ in 0..rng.below(30) {
+    items.push(to_item(random_sketch(edit rng, most_alternatives: 6)))
+  }
+
+  closest = 1 + rng.below(items.size + 1)
+  ranking = nearish.rank(items, (), (_, distance) => distance, closest)
+  bar = random_bar(edit rng, ranking)
+  expect_part_of(
+    ranking,
+    nearish.shortlist(items, (), (_, distance) => distance, bar, closest),
+    bar,
+  )
 }

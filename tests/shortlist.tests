@@ -1,0 +1,96 @@
+// Shortlists whose answers were worked out by hand.
+
+import nearish { Fraction, InvalidBar, InvalidDistance, InvalidRank, Item, Shortlist }
+
+fn gap(query: Int, value: Int) -> Int { (query - value).abs() }
+
+fn maybe_at(value: Int) -> Item<Int> { Item<Int>.new([(value, 1)], Fraction(1, 2)) }
+
+fn listing(found: Shortlist) -> Text {
+  found.listed.map(each => "{each.item} ({each.among_closest}, {each.nearest})").join(", ")
+}
+
+fn of_sensors(bar: Fraction) -> Shortlist {
+  sensors: List<Item<Int>> = [
+    Item.known(25),
+    Item([(21, 1), (29, 2)]),
+    Item([(22, 1), (28, 3)], absent: Fraction(1, 10)),
+    Item([(0, 1), (40, 1)]),
+  ]
+
+  nearish.shortlist(sensors, 20, gap, bar, closest: 2)
+}
+
+test "an item that falls short of the bar is unlikely, and isn't pruned" {
+  found = of_sensors(Fraction(1, 2))
+  expect listing(found) == "0 (37/40, 31/60), 2 (27/40, 3/20)"
+  expect found.unlikely == [1] and found.pruned == [3] and found.certain.is_empty()
+  expect found.no_listed_nearest == Fraction(1, 3)
+}
+
+test "an item whose chance is just the bar is listed" {
+  found = of_sensors(Fraction(2, 5))
+  expect listing(found) == "0 (37/40, 31/60), 2 (27/40, 3/20), 1 (2/5, 1/3)"
+  expect found.unlikely.is_empty() and found.no_listed_nearest.is_zero()
+}
+
+test "a higher bar lists fewer items" {
+  found = of_sensors(Fraction(7, 10))
+  expect listing(found) == "0 (37/40, 31/60)" and found.unlikely == [1, 2]
+  expect found.no_listed_nearest == Fraction(29, 60)
+}
+
+test "a bar of 1 lists just the certain items" {
+  items = [Item<Int>.known(2), maybe_at(1), Item<Int>.known(3), Item<Int>.known(4)]
+  found = nearish.shortlist(items, 0, gap, Fraction.one(), closest: 2)
+  expect listing(found) == "0 (1, 1/2)" and found.certain == [0]
+  expect found.unlikely == [1, 2] and found.pruned == [3]
+  expect found.no_listed_nearest == Fraction(1, 2)
+}
+
+test "unlikely items count against a listed one's far-off alternative" {
+  items = [Item<Int>.new([(1, 1), (100, 1)])] + List.filled_by(10, at => maybe_at(at + 2))
+  found = nearish.shortlist(items, 0, gap, Fraction(1025, 2048))
+  expect listing(found) == "0 (1025/2048, 1025/2048)"
+
+  empty = nearish.shortlist(items, 0, gap, Fraction(513, 1024))
+  expect empty.listed.is_empty() and empty.unlikely == List.filled_by(11, at => Size(at))
+  expect empty.no_listed_nearest.is_one()
+}
+
+test "a tie goes to the earlier item in a shortlist too" {
+  found = nearish.shortlist(List.filled(3, maybe_at(7)), 0, gap, Fraction(1, 4))
+  expect listing(found) == "0 (1/2, 1/2), 1 (1/4, 1/4)" and found.unlikely == [2]
+  expect found.no_listed_nearest == Fraction(1, 4)
+}
+
+test "a bar of 0 or of more than 1 is refused" {
+  bar = each(Fraction.zero(), Fraction(3, 2))
+  expect nearish.shortlist([maybe_at(1)], 0, gap, bar) fails InvalidBar { .. }
+  expect "{InvalidBar { bar }}"
+    == "can't shortlist with a bar of {bar}, as it must be above 0 and at most 1"
+}
+
+data Unreachable {}
+
+test "a shortlist refuses what a ranking does" {
+  items = [maybe_at(1), maybe_at(0)]
+  half = Fraction(1, 2)
+  expect nearish.shortlist(items, 0, gap, half, closest: each(0, -1)) fails InvalidRank { .. }
+  expect nearish.shortlist(
+    items,
+    0.0,
+    (query, value) => query / F64(value),
+    half,
+  ) fails InvalidDistance { item: 1 }
+  expect nearish.shortlist(items, 0, (_, value) => {
+    if value == 0 { fail Unreachable {} }
+    value
+  }, half) fails Unreachable {}
+}
+
+test "no items give an empty shortlist" {
+  found = nearish.shortlist(List<Item<Int>>(), 0, gap, Fraction(1, 2))
+  expect found.listed.is_empty() and found.unlikely.is_empty() and found.pruned.is_empty()
+  expect found.no_listed_nearest.is_one()
+}
