@@ -132,18 +132,13 @@ pub fn Ranking.most_useful_check(self) -> Check? {
   claim if result is some(check) { check.item < item_count and @is_in_doubt(check.item) }
   claim if result is some(check) {
     every item in 0..item_count {
-      if @gain_from_checking(Size(item)) returns other { check.holds_against(item, other, self) }
+      if @gain_from_checking(Size(item)) returns other {
+        check.holds_against(item, other, @is_in_doubt(item))
+      }
     }
   }
 
-  best = try gain.find_best(@field.contest, @field.tally.wins, @field.tally.worlds)
-  check = Check {
-    item: @field.entrants[best.entrant],
-    gain: Fraction.from_nats(best.gain, @field.tally.worlds.pow(2)),
-  }
-
-  proof best_of_all(self, best, check)
-  check
+  best_check(@field, List.filled(@field.entrants.size, true))
 }
 
 // Returns how much doubt an exact measurement of this item is expected to remove. Doubt is the sum
@@ -151,9 +146,27 @@ pub fn Ranking.most_useful_check(self) -> Check? {
 pub fn Ranking.gain_from_checking(self, item: Size) -> Fraction {
   require item < @field.verdicts.size
 
+  gain_from(item, @field, List.filled(@field.entrants.size, true))
+}
+
+// `is_listed` says, for each of the field's entrants, whether its doubt counts.
+fn best_check(field: Field, is_listed: [Bool]) -> Check? {
+  if not is_listed.has(true) { return none }
+  best = try gain.find_best(field.contest, is_listed, field.tally.wins, field.tally.worlds)
+  check = Check {
+    item: field.entrants[best.entrant],
+    gain: Fraction.from_nats(best.gain, field.tally.worlds.pow(2)),
+  }
+
+  proof best_of_all(field, is_listed, best, check)
+  check
+}
+
+fn gain_from(item: Size, field: Field, is_listed: [Bool]) -> Fraction {
   // Wherever a certain or a pruned item turns out to be, no chance changes.
-  entrant = @field.entrants.find(item) else return Fraction.zero()
-  Fraction.from_nats(gain.of_measuring(@field.contest, entrant), @field.tally.worlds.pow(2))
+  entrant = field.entrants.find(item) else return Fraction.zero()
+  scaled = gain.of_measuring(field.contest, is_listed, entrant)
+  Fraction.from_nats(scaled, field.tally.worlds.pow(2))
 }
 
 // Returns these items in the order of their standings.
@@ -241,8 +254,8 @@ spec fn Ranking.is_in_doubt(self, item: Int) -> Bool {
 }
 
 // No item has more to gain than the check, and an earlier one that's in doubt has less.
-spec fn Check.holds_against(self, item: Int, gain: Fraction, ranking: Ranking) -> Bool {
+spec fn Check.holds_against(self, item: Int, gain: Fraction, is_in_doubt: Bool) -> Bool {
   not @gain.is_below(gain)
     and (item != @item or not gain.is_below(@gain))
-    and (item >= @item or not ranking.is_in_doubt(item) or gain.is_below(@gain))
+    and (item >= @item or not is_in_doubt or gain.is_below(@gain))
 }

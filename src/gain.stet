@@ -1,9 +1,9 @@
 // How much there is to gain by measuring an item exactly.
 //
-// The *doubt* in a ranking is the sum of p * (1 - p) over the items' chances. A measurement moves
-// each chance up or down, and the doubt that it's expected to remove is the sum of their variances
-// over its outcomes. Every gain here is multiplied by the square of the number of worlds, which
-// makes it a whole number.
+// The *doubt* is the sum of p * (1 - p) over the chances of the *listed* items, which in a ranking
+// are all of them. A measurement moves each chance up or down, and the doubt that it's expected to
+// remove is the sum of their variances over its outcomes. Every gain here is multiplied by the
+// square of the number of worlds, which makes it a whole number.
 
 part gain_proofs
 
@@ -22,14 +22,16 @@ pub data Best { entrant: Size, gain: Nat }
 // others' together are no more than its own, since whenever it gives up a place, at most one of
 // them takes it. `of_measuring` claims that bound. So the most doubtful are tried first, and the
 // rest seldom need a sweep.
-pub fn find_best(contest: Contest, wins: [Nat], worlds: Nat) -> Best? {
+pub fn find_best(contest: Contest, is_listed: [Bool], wins: [Nat], worlds: Nat) -> Best? {
   spec is_tallied = contest.is_valid() and are_wins_of(wins, worlds, contest)
 
   claim (result is none) == (wins.size == 0)
   claim if result is some(best) { best.entrant < wins.size }
   claim if is_tallied and result is some(best) {
     every entrant in 0..wins.size {
-      if of_measuring(contest, Size(entrant)) returns gain { best.holds_against(entrant, gain) }
+      if of_measuring(contest, is_listed, Size(entrant)) returns gain {
+        best.holds_against(entrant, gain)
+      }
     }
   }
 
@@ -50,7 +52,7 @@ pub fn find_best(contest: Contest, wins: [Nat], worlds: Nat) -> Best? {
 
     invariant if is_tallied and best is some(leader) {
       every i in 0..tried {
-        if of_measuring(contest, by_doubt[i]) returns gain {
+        if of_measuring(contest, is_listed, by_doubt[i]) returns gain {
           leader.holds_against(by_doubt[i], gain)
         }
       }
@@ -62,9 +64,10 @@ pub fn find_best(contest: Contest, wins: [Nat], worlds: Nat) -> Best? {
     // With a place for everyone, an item wins just by existing, so a measurement settles its own
     // doubt and no other. Many items may tie then, and each would otherwise take a long sweep.
     has_room_for_all = contest.places >= contest.totals.size
+    own_gain = if is_listed[entrant] { doubt } else { Nat.zero() }
     rival = Best {
       entrant,
-      gain: if has_room_for_all { doubt } else { of_measuring(contest, entrant) },
+      gain: if has_room_for_all { own_gain } else { of_measuring(contest, is_listed, entrant) },
     }
 
     if best is some(leader) and not rival.beats(leader) { continue }
@@ -107,8 +110,11 @@ type Spread { sum: Nat = Nat.zero(), squares: Nat = Nat.zero() }
 // Takes one sweep, however many alternatives the measured item has. The others are swept without
 // it. Where a step of theirs would win the very last place, it only wins if the measured item is
 // farther away, and those are the only wins that the measurement affects.
-pub fn of_measuring(contest: Contest, measured: Size) -> Nat {
-  claim if contest.is_valid() { fits_doubt(result.value(), measured, contest) }
+pub fn of_measuring(contest: Contest, is_listed: [Bool], measured: Size) -> Nat {
+  require is_listed.size == contest.totals.size
+  claim if contest.is_valid() {
+    fits_doubt(result.value(), measured, is_listed[measured], contest)
+  }
 
   total = contest.totals[measured]
   is_known = contest.steps.any(step => step.item == measured and step.shares == total)
@@ -146,23 +152,30 @@ pub fn of_measuring(contest: Contest, measured: Size) -> Nat {
       if farther.is_zero() { break }
     } else {
       rise = others.pass(step).last_place
-      spread.raise(narrow_wins[step.item], rise, farther)
-      narrow_wins[step.item] = narrow_wins[step.item].add(rise)
+      if is_listed[step.item] {
+        spread.raise(narrow_wins[step.item], rise, farther)
+        narrow_wins[step.item] = narrow_wins[step.item].add(rise)
+      }
+
       spec now = Progress { ..now, at: at + 1, others, spreads, narrow_wins }
       proof before.passing_rival(now, rise.value())
     }
   }
 
   proof if contest.is_valid() { now.finishing() }
+  if not is_listed[measured] { spreads[measured] = Spread {} }
   variances = spreads.map(spread => spread.variance(total))
-  prove variances.sum(variance => variance.value()) == now.gain()
+  prove variances.sum(variance => variance.value())
+    == if is_listed[measured] { now.gain() } else { now.rivals_variance() }
   add_up(variances)
 }
 
-// A gain is at most twice the entrant's own doubt. With a place for everyone, it's just that doubt.
-spec fn fits_doubt(gain: Int, entrant: Int, contest: Contest) -> Bool {
+// A gain is at most twice the entrant's own doubt. With a place for everyone, it's just that doubt,
+// or 0 if the entrant isn't listed.
+spec fn fits_doubt(gain: Int, entrant: Int, is_listed: Bool, contest: Contest) -> Bool {
   doubt = doubt_of(entrant, contest)
-  if contest.places >= contest.totals.size { gain == doubt } else { gain <= 2 * max(doubt, 0) }
+  if contest.places < contest.totals.size { return gain <= 2 * max(doubt, 0) }
+  gain == if is_listed { doubt } else { 0 }
 }
 
 // An entrant's own doubt, from the worlds that it wins in and those that it doesn't.

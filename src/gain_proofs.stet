@@ -179,7 +179,8 @@ proof fn Progress.passing_rival(self, next: Progress, rise: Int) {
 
 proof fn Progress.finishing(self) {
   require @is_sound(), @contest.is_valid(), @at == @contest.steps.size or @farther.value() == 0
-  claim fits_doubt(@gain(), @measured, @contest)
+  claim fits_doubt(@gain(), @measured, true, @contest)
+  claim fits_doubt(@rivals_variance(), @measured, false, @contest)
 
   unfold @is_sound()
   no_later_wins(@measured, @contest, @at, @contest.steps.size)
@@ -195,7 +196,7 @@ proof fn known_item(measured: Int, contest: Contest) {
     step.item == measured and step.shares == contest.totals[measured]
   }
 
-  claim fits_doubt(0, measured, contest)
+  claim fits_doubt(0, measured, true, contest)
 
   if contest.places >= contest.totals.size {
     spec totals = contest.totals.with_item_at(measured, Nat.from_u64(1))

@@ -163,27 +163,27 @@ proof fn nearest_adds_up(listed: [Int], nearest: Field, lineup: Lineup, closest:
 }
 
 // The best of the entrants is the best of all the items, since the others have nothing to gain.
-proof fn best_of_all(ranking: Ranking, best: gain.Best, check: Check) {
-  spec contest = ranking.field.contest
-  spec entrants = ranking.field.entrants
-  spec scale = ranking.field.worlds().power(2)
+proof fn best_of_all(field: Field, is_listed: [Bool], best: gain.Best, check: Check) {
+  spec contest = field.contest
+  spec entrants = field.entrants
+  spec scale = field.worlds().power(2)
 
   require best.entrant < entrants.size, check.item == entrants[best.entrant]
   require check.gain.equals(best.gain.value(), scale)
   require every entrant in 0..entrants.size {
-    if gain.of_measuring(contest, Size(entrant)) returns other {
+    if gain.of_measuring(contest, is_listed, Size(entrant)) returns other {
       best.holds_against(entrant, other)
     }
   }
 
-  claim every item in 0..ranking.field.verdicts.size {
-    if ranking.gain_from_checking(Size(item)) returns other {
-      check.holds_against(item, other, ranking)
+  claim every item in 0..field.verdicts.size {
+    if gain_from(Size(item), field, is_listed) returns other {
+      check.holds_against(item, other, field.verdicts[item] is :contested)
     }
   } by {
     if entrants.find(Size(item)) is some(entrant) {
-      spec scaled = gain.of_measuring(contest, entrant)
-      spec own = ranking.gain_from_checking(Size(item))
+      spec scaled = gain.of_measuring(contest, is_listed, entrant)
+      spec own = gain_from(Size(item), field, is_listed)
       prove best.holds_against(entrant, scaled)
       same_scale(own, scaled.value(), check.gain, best.gain.value(), scale)
     }

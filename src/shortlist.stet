@@ -16,6 +16,9 @@ pub type Shortlist {
   // The chance that an unlisted item is nearest, or that nothing exists. With the listed items'
   // `nearest`, it adds up to 1.
   pub readonly no_listed_nearest: Fraction,
+  field: Field,
+  // For each of the field's entrants, whether it's listed.
+  listed_entrants: List<Bool>,
 }
 
 // The bar is 0, or is more than 1.
@@ -53,5 +56,19 @@ pub fn shortlist<Value: Owned, Query, Distance: Ordered + Owned, E>(
     certain: field.items_that_are(:certain),
     pruned: field.items_that_are(:pruned),
     no_listed_nearest: nearest.chance_of_none(listed),
+    listed_entrants: field.entrants.map(at => is_listed[at]),
+    field,
   }
+}
+
+// Returns the item that has the most to gain from checking, or the earliest of them if they tie. It
+// needn't be listed itself. It's none exactly when no listed item is in doubt.
+pub fn Shortlist.most_useful_check(self) -> Check? { best_check(@field, @listed_entrants) }
+
+// Returns how much doubt an exact measurement of this item is expected to remove. Doubt is summed
+// over the items that are listed now, whatever the measurement would do to the list.
+pub fn Shortlist.gain_from_checking(self, item: Size) -> Fraction {
+  require item < @field.verdicts.size
+
+  gain_from(item, @field, @listed_entrants)
 }

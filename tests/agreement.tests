@@ -17,7 +17,8 @@ fn expect_agreement(sketches: [Sketch]) {
   for closest in 1..=sketches.size + 1 {
     ranking = nearish.rank(items, (), (_, distance) => distance, closest)
     expect_chances(ranking, worlds, closest)
-    expect_gains(ranking, worlds, closest)
+    all = List.filled_by(items.size, at => Size(at))
+    expect_gains(all.map(at => ranking.gain_from_checking(at)), worlds, closest, all)
     expect_best_check(ranking, sketches.size)
   }
 }
@@ -48,28 +49,38 @@ fn expect_chances(ranking: Ranking, worlds: [World], closest: Int) {
 }
 
 // The doubt before a measurement is the doubt that's expected after it, plus the gain.
-fn expect_gains(ranking: Ranking, worlds: [World], closest: Int) {
+fn expect_gains(gains: [Fraction], worlds: [World], closest: Int, listed: [Size]) {
   total = weight_of(worlds)
-  for item in 0..worlds[0].distances.size {
-    var sum = ranking.gain_from_checking(item)
+  for item, gain in gains {
+    var sum = gain
     for shown in split_by_measuring(worlds, item) {
-      sum = sum.add(Fraction(doubt(shown, closest), weight_of(shown) * total))
+      sum = sum.add(Fraction(doubt(shown, closest, listed), weight_of(shown) * total))
     }
 
-    expect sum == Fraction(doubt(worlds, closest), total * total)
+    expect sum == Fraction(doubt(worlds, closest, listed), total * total)
   }
 }
 
 // This tries every item, where the package skips those that can't be the best.
-fn expect_best_check(ranking: Ranking, item_count: Size) {
+fn best_of(gains: [Fraction]) -> Check? {
   var best: Check? = none
-  for item in 0..item_count {
-    gain = ranking.gain_from_checking(item)
+  for item, gain in gains {
     if gain.compare(best?.gain else Fraction.zero()) > 0 { best = Check { item, gain } }
   }
 
+  best
+}
+
+fn expect_best_check(ranking: Ranking, item_count: Size) {
+  best = best_of(List.filled_by(item_count, at => ranking.gain_from_checking(at)))
   expect ranking.most_useful_check() == best
   expect (best is none) == (ranking.certain.size + ranking.pruned.size == item_count)
+}
+
+fn expect_best_for_listed(found: Shortlist, item_count: Size) {
+  best = best_of(List.filled_by(item_count, at => found.gain_from_checking(at)))
+  expect found.most_useful_check() == best
+  expect (best is none) == found.listed.all(standing => standing.among_closest.is_one())
 }
 
 // The distances are few, so that ties are common. Some weights are 0, and some items can't exist.
@@ -218,9 +229,26 @@ test "a shortlist is the part of the ranking that reaches the bar" (seed: u64) {
   closest = 1 + rng.below(items.size + 1)
   ranking = nearish.rank(items, (), (_, distance) => distance, closest)
   bar = random_bar(edit rng, ranking)
-  expect_part_of(
-    ranking,
-    nearish.shortlist(items, (), (_, distance) => distance, bar, closest),
-    bar,
-  )
+  found = nearish.shortlist(items, (), (_, distance) => distance, bar, closest)
+  expect_part_of(ranking, found, bar)
+  expect_best_for_listed(found, items.size)
+}
+
+test "a shortlist and its gains agree with the possible worlds" (seed: u64) {
+  var rng = random.new(seed), sketches = List<Sketch>()
+  for _ in 0..1 + rng.below(6) { sketches.push(random_sketch(edit rng)) }
+  items = sketches.map(to_item)
+  worlds = all_worlds(sketches)
+  all = List.filled_by(items.size, at => Size(at))
+  for closest in 1..=items.size + 1 {
+    ranking = nearish.rank(items, (), (_, distance) => distance, closest)
+    bar = random_bar(edit rng, ranking)
+    found = nearish.shortlist(items, (), (_, distance) => distance, bar, closest)
+    chances = all.map(at => Fraction(weight_among_closest(worlds, at, closest), weight_of(worlds)))
+    listed = all.filter(at => chances[at].compare(bar) >= 0)
+    expect found.listed.map(standing => standing.item).sorted() == listed
+    expect_part_of(ranking, found, bar)
+    expect_gains(all.map(at => found.gain_from_checking(at)), worlds, closest, listed)
+    expect_best_for_listed(found, items.size)
+  }
 }

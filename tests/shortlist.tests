@@ -1,6 +1,8 @@
 // Shortlists whose answers were worked out by hand.
 
-import nearish { Fraction, InvalidBar, InvalidDistance, InvalidRank, Item, Shortlist }
+import nearish { Check, Fraction, InvalidBar, InvalidDistance, InvalidRank, Item, Shortlist }
+import sim
+import tasks
 
 fn gap(query: Int, value: Int) -> Int { (query - value).abs() }
 
@@ -8,6 +10,10 @@ fn maybe_at(value: Int) -> Item<Int> { Item<Int>.new([(value, 1)], Fraction(1, 2
 
 fn listing(found: Shortlist) -> Text {
   found.listed.map(each => "{each.item} ({each.among_closest}, {each.nearest})").join(", ")
+}
+
+fn gains(found: Shortlist, item_count: Size) -> Text {
+  List.filled_by(item_count, at => "{found.gain_from_checking(at)}").join(", ")
 }
 
 fn of_sensors(bar: Fraction) -> Shortlist {
@@ -28,16 +34,25 @@ test "an item that falls short of the bar is unlikely, and isn't pruned" {
   expect found.no_listed_nearest == Fraction(1, 3)
 }
 
+test "an unlikely item can be the one to check" {
+  found = of_sensors(Fraction(1, 2))
+  expect gains(found, 4) == "0, 9/80, 71/800, 0"
+  expect found.most_useful_check() == Check { item: 1, gain: Fraction(9, 80) }
+}
+
 test "an item whose chance is just the bar is listed" {
   found = of_sensors(Fraction(2, 5))
   expect listing(found) == "0 (37/40, 31/60), 2 (27/40, 3/20), 1 (2/5, 1/3)"
   expect found.unlikely.is_empty() and found.no_listed_nearest.is_zero()
+  expect found.most_useful_check() == Check { item: 1, gain: Fraction(117, 400) }
 }
 
-test "a higher bar lists fewer items" {
+test "a higher bar lists fewer items, and can change the check" {
   found = of_sensors(Fraction(7, 10))
   expect listing(found) == "0 (37/40, 31/60)" and found.unlikely == [1, 2]
   expect found.no_listed_nearest == Fraction(29, 60)
+  expect gains(found, 4) == "0, 9/800, 31/1600, 0"
+  expect found.most_useful_check() == Check { item: 2, gain: Fraction(31, 1600) }
 }
 
 test "a bar of 1 lists just the certain items" {
@@ -46,22 +61,28 @@ test "a bar of 1 lists just the certain items" {
   expect listing(found) == "0 (1, 1/2)" and found.certain == [0]
   expect found.unlikely == [1, 2] and found.pruned == [3]
   expect found.no_listed_nearest == Fraction(1, 2)
+  expect gains(found, 4) == "0, 0, 0, 0" and found.most_useful_check() is none
 }
 
 test "unlikely items count against a listed one's far-off alternative" {
   items = [Item<Int>.new([(1, 1), (100, 1)])] + List.filled_by(10, at => maybe_at(at + 2))
   found = nearish.shortlist(items, 0, gap, Fraction(1025, 2048))
   expect listing(found) == "0 (1025/2048, 1025/2048)"
+  expect found.most_useful_check() == Check { item: 0, gain: Fraction(1_046_529, 4_194_304) }
+  for at in 1..=10 {
+    expect found.gain_from_checking(at) == Fraction(1, 4_194_304)
+  }
 
   empty = nearish.shortlist(items, 0, gap, Fraction(513, 1024))
   expect empty.listed.is_empty() and empty.unlikely == List.filled_by(11, at => Size(at))
-  expect empty.no_listed_nearest.is_one()
+  expect empty.no_listed_nearest.is_one() and empty.most_useful_check() is none
 }
 
 test "a tie goes to the earlier item in a shortlist too" {
   found = nearish.shortlist(List.filled(3, maybe_at(7)), 0, gap, Fraction(1, 4))
   expect listing(found) == "0 (1/2, 1/2), 1 (1/4, 1/4)" and found.unlikely == [2]
   expect found.no_listed_nearest == Fraction(1, 4)
+  expect gains(found, 3) == "5/16, 1/16, 0"
 }
 
 test "a bar of 0 or of more than 1 is refused" {
@@ -92,5 +113,14 @@ test "a shortlist refuses what a ranking does" {
 test "no items give an empty shortlist" {
   found = nearish.shortlist(List<Item<Int>>(), 0, gap, Fraction(1, 2))
   expect found.listed.is_empty() and found.unlikely.is_empty() and found.pruned.is_empty()
-  expect found.no_listed_nearest.is_one()
+  expect found.no_listed_nearest.is_one() and found.most_useful_check() is none
+}
+
+test "asking a shortlist for the gain of a position that isn't in the list panics" {
+  found = of_sensors(Fraction(1, 2))
+  sim.allow_panics(1)
+  expect tasks.isolated(() => found.gain_from_checking(4)) fails tasks.StopReport {
+    reason: :panic,
+    ..,
+  }
 }

@@ -52,10 +52,10 @@ pub fn weight_among_closest(worlds: [World], item: Int, closest: Int) -> Int {
   worlds.sum(world => if world.is_among_closest(item, closest) { world.weight } else { 0 })
 }
 
-// The doubt that's left among these worlds, times the square of their weight.
-pub fn doubt(worlds: [World], closest: Int) -> Int {
+// The doubt about these items that's left among these worlds, times the square of their weight.
+pub fn doubt(worlds: [World], closest: Int, items: [Size]) -> Int {
   var sum = 0
-  for item in 0..worlds[0].distances.size {
+  for item in items {
     inside = weight_among_closest(worlds, item, closest)
     sum += inside * (weight_of(worlds) - inside)
   }
