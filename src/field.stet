@@ -48,8 +48,30 @@ pub fn Field.new<Value: Owned>(items: [Item<Value>], stops: [Stop], places: Size
     }
   }
 
+  Field.around(items, stops, places, List.filled(items.size, true))
+}
+
+// Makes a field in which only the wanted items' chances are sure to be exact. Its contest ends at
+// their last stop, and the items that can't come before that are set aside.
+pub fn Field.around<Value: Owned>(
+  items: [Item<Value>],
+  stops: [Stop],
+  places: Size,
+  is_wanted: [Bool],
+) -> Field {
+  spec lineup = lineup_of(items, stops)
+
+  require is_wanted.size == items.size
+
+  claim result.places() == places and result.verdicts.size == items.size
+  claim if has_each_once(stops, items) {
+    every at, verdict in result.verdicts { verdict.fits(lineup.wins(at, places), lineup.worlds()) }
+  }
+
   reaches = find_reaches(items, stops)
-  (bounds, verdicts) = triage.judge(reaches, stops.size, places)
+  (bounds, first_verdicts) = triage.judge(reaches, stops.size, places)
+  horizon = find_horizon(stops[..bounds.hopeless_from], first_verdicts, is_wanted)
+  verdicts = List.filled_by(items.size, at => first_verdicts[at].within(horizon, reaches[at]))
   spec judged = Judged { lineup, places, reaches, bounds, verdicts }
   proof if has_each_once(stops, items) { verdicts_are_exact(judged) }
 
@@ -68,7 +90,7 @@ pub fn Field.new<Value: Owned>(items: [Item<Value>], stops: [Stop], places: Size
   }
 
   var steps = List<Step>()
-  for position, stop in stops[..bounds.hopeless_from] {
+  for position, stop in stops[..horizon] {
     invariant if has_each_once(stops, items) { judged.has_steps(steps, position) }
 
     entrant = entrant_of.get(stop.item) else continue
@@ -81,6 +103,12 @@ pub fn Field.new<Value: Owned>(items: [Item<Value>], stops: [Stop], places: Size
   contest = Contest { totals, steps, places: open_places }
   proof if has_each_once(stops, items) { chances_are_kept(judged, contest) }
   Field { verdicts, entrants, contest, tally: contest.tally(), entrant_of }
+}
+
+// Returns the position just past the last stop of an item that's both contested and wanted.
+fn find_horizon(stops: [Stop], verdicts: [Verdict], is_wanted: [Bool]) -> Size {
+  last = stops.find_last_where(stop => is_wanted[stop.item] and verdicts[stop.item] is :contested)
+  if last is some(position) { position + 1 } else { 0 }
 }
 
 // Returns the positions of the items that have this verdict, in order.
@@ -100,7 +128,7 @@ pub fn Field.chance(self, item: Size) -> Fraction {
   claim result.equals(@wins(item), @worlds())
 
   match @verdicts[item] {
-    :pruned => Fraction.zero()
+    :pruned | :set_aside => Fraction.zero()
     :contested => Fraction.from_nats(@count_wins(item), @tally.worlds)
     :certain => Fraction.one()
   }
@@ -118,7 +146,7 @@ pub fn Field.compare_chances(self, a: Size, b: Size) -> Int {
 // Whether the item's chance is at least the bar.
 pub fn Field.reaches_bar(self, item: Size, bar: Fraction) -> Bool {
   match @verdicts[item] {
-    :pruned => false
+    :pruned | :set_aside => false
     :contested =>
       @count_wins(item).mul(bar.denominator).compare(bar.numerator.mul(@tally.worlds)) >= 0
     :certain => true
@@ -142,7 +170,7 @@ fn Field.count_wins(self, item: Size) -> read Nat {
   claim result.value() == @wins(item)
 
   match @verdicts[item] {
-    :pruned => no_worlds
+    :pruned | :set_aside => no_worlds
     :contested => @tally.wins[@entrant_of[item]]
     :certain => @tally.worlds
   }
@@ -235,7 +263,7 @@ pub spec fn Field.wins_before(self, n: Int) -> Int {
 // The worlds of the contest in which one of the caller's items wins.
 spec fn wins_for(item: Int, verdicts: [Verdict], contest: Contest) -> Int {
   match verdicts.get(item) else :pruned {
-    :pruned => 0
+    :pruned | :set_aside => 0
     :contested =>
       wins_of(contested_before(item, verdicts), contest.totals, contest.steps, contest.places)
     :certain => product_of(contest.totals)

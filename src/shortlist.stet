@@ -46,7 +46,7 @@ pub fn shortlist<Value: Owned, Query, Distance: Ordered + Owned, E>(
   places = min(closest, max(items.size, 1))
   field = Field(items, stops, places)
   is_listed = List.filled_by(items.size, at => field.reaches_bar(at, bar))
-  nearest = if places == 1 { field } else { Field(items, stops, 1) }
+  nearest = if places == 1 { field } else { Field.around(items, stops, 1, is_listed) }
 
   all = List.filled_by(items.size, at => Size(at))
   listed = all.filter(at => is_listed[at])

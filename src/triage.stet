@@ -7,7 +7,8 @@
 // The nearest and the farthest position that an item can have.
 pub data Reach { first: Size, last: Size } where first <= last
 
-pub type Verdict = pruned | contested | certain
+// `judge` never sets an item aside. A field does that to a contested item that it has no need of.
+pub type Verdict = pruned | set_aside | contested | certain
 
 // A position before `safe_before` always wins a place, and one from `hopeless_from` on never does.
 pub data Bounds { safe_before: Size, hopeless_from: Size }
@@ -70,6 +71,11 @@ fn Bounds.verdict(self, reach: Reach) -> Verdict {
   }
 }
 
+// Sets a contested item aside if it can't come before the horizon.
+pub fn Verdict.within(self, horizon: Size, reach: Reach) -> Verdict {
+  if self is :contested and reach.first >= horizon { :set_aside } else { self }
+}
+
 // Counts from 0.
 fn nth_smallest(take positions: List<Size>, n: Size) -> Size {
   require n < positions.size
@@ -99,7 +105,7 @@ pub spec fn Bounds.lead_to(self, verdicts: [Verdict], reaches: [Reach]) -> Bool 
 pub spec fn Verdict.fits(self, wins: Int, worlds: Int) -> Bool {
   match self {
     :pruned => wins == 0
-    :contested => 0 < wins < worlds
+    :set_aside | :contested => 0 < wins < worlds
     :certain => wins == worlds
   }
 }
@@ -124,7 +130,7 @@ pub spec fn wins_in(world: [Int], item: Int, end: Int, places: Int) -> Bool {
 spec fn is_true_of(verdict: Verdict, world: [Int], item: Int, end: Int, places: Int) -> Bool {
   match verdict {
     :pruned => not wins_in(world, item, end, places)
-    :contested => true
+    :set_aside | :contested => true
     :certain => wins_in(world, item, end, places)
   }
 }

@@ -1,0 +1,32 @@
+import ./order
+
+// Item 1 may be behind item 2, and items 0 and 4 are farther than both. Item 3 is certain.
+fn five_items() -> List<Item<Int>> {
+  half = Fraction(1, 2)
+  [
+    Item([(5, 1)], half),
+    Item([(1, 1), (3, 1)], half),
+    Item([(2, 1), (9, 1)], half),
+    Item.known(0),
+    Item([(4, 1)], half),
+  ]
+}
+
+test "a field sets aside the items that can't come ahead of a wanted one" {
+  items = five_items()
+  stops = order.outward(items, (), (_, distance) => distance)
+  field = Field.around(items, stops, 2, [false, true, false, true, false])
+  expect field.verdicts == [:set_aside, :contested, :contested, :certain, :set_aside]
+  expect field.chance(1) == Fraction(7, 16) and field.contest.steps.size == 3
+
+  expect Field.around(items, stops, 2, List.filled(5, false)).entrants.is_empty()
+}
+
+test "a wanted item has the chance that it has in the whole field" {
+  items = five_items()
+  stops = order.outward(items, (), (_, distance) => distance)
+  places = each(1..=5)
+  wanted = each(0..5)
+  field = Field.around(items, stops, places, List.filled_by(5, at => at == wanted))
+  expect field.chance(wanted) == Field(items, stops, places).chance(wanted)
+}
