@@ -1,0 +1,57 @@
+// The chance that there's still room, once some items have had their chance to take a place.
+//
+// The sweep's exact counts get longer with every item. These numbers stay short, because they're
+// rounded. They're always rounded up, so they can show that a chance is small, and are never used
+// as an answer.
+
+import big { Nat }
+
+// `rooms[i]` is for a limit of `lowest + i` items. A lower limit has the first of them, and a
+// higher one has the last, so only the limits at which the chance changes take any arithmetic.
+pub type Crowd { pub readonly places: Size, lowest: Size, rooms: List<Nat> }
+  claim @rooms.size > 0
+
+// Makes a crowd with nobody in it. A chance of 1 is `scale` units.
+pub fn Crowd.new(places: Size, scale: Nat) -> Crowd {
+  Crowd { places, lowest: 0, rooms: [Nat.zero(), scale] }
+}
+
+// Returns at least the chance that fewer than `limit` of the crowd's items have been passed, for a
+// limit up to `places`.
+pub fn Crowd.room(self, limit: Int) -> read Nat {
+  @rooms[(limit - @lowest).clamp(0, @rooms.size - 1)]
+}
+
+// Adds an item that has `passed` of its `total` shares behind it.
+pub fn Crowd.add(edit self, passed: Nat, total: Nat) {
+  left = total.checked_sub(passed) else panic("an item's stops fit in its total")
+  var rooms = List<Nat>()
+  for limit in @lowest..=min(@lowest + @rooms.size, @places) {
+    rooms.push(divide_up(@room(limit).mul(left).add(@room(limit - 1).mul(passed)), total))
+  }
+
+  @rooms = rooms
+  @trim()
+}
+
+// Rounding up keeps a chance from ever falling to 0, so a gap this small is taken to be left by
+// that.
+const crumb = Nat.from_u64(1 << 24)
+
+// Drops the first and last chances, where their neighbors can stand for them.
+fn Crowd.trim(edit self) {
+  if @rooms.size > 1 and @rooms[1].checked_sub(@rooms[0]) is some(gap) and gap.compare(crumb) <= 0 {
+    _ = @rooms.remove(0)
+    @lowest += 1
+  }
+
+  if @rooms.size > 1 and @rooms[@rooms.size - 1].compare(@rooms[@rooms.size - 2]) == 0 {
+    _ = @rooms.pop()
+  }
+}
+
+fn divide_up(number: Nat, divisor: Nat) -> Nat {
+  division = number.div_rem(divisor) else panic("an item has shares")
+  if division.remainder.is_zero() { return division.quotient }
+  division.quotient.add(Nat.from_u64(1))
+}
