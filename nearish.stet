@@ -16,6 +16,7 @@ import ./src/lineup {
   Lineup, all_absent, fewer_places, lineup_of, product, shares_add_up, spare_places,
 }
 import ./src/order { Stop, are_measurable, has_each_once, is_outward }
+import ./src/screen
 import ./src/triage { wins_in }
 
 pub type Fraction = fraction.Fraction

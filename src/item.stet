@@ -92,6 +92,12 @@ internal fn Item.total_shares(self) -> Nat {
   weights.mul(@absent.denominator)
 }
 
+// Whether the item's chance of existing is at least the bar.
+internal fn Item.exists_at_least(self, bar: Fraction) -> Bool {
+  present = @absent.denominator.checked_sub(@absent.numerator) else panic("a chance is at most 1")
+  present.mul(bar.denominator).compare(bar.numerator.mul(@absent.denominator)) >= 0
+}
+
 // The chance of existing, times the alternative's part of all the weights, is this / `all_shares`.
 pub spec fn Item.shares_for(self, alternative: Int) -> Int {
   weight = @alternatives.get(alternative)?.weight else 0

@@ -44,8 +44,9 @@ pub fn shortlist<Value: Owned, Query, Distance: Ordered + Owned, E>(
   stops = order.outward(items, query, distance)
 
   places = min(closest, max(items.size, 1))
-  field = Field(items, stops, places)
-  is_listed = List.filled_by(items.size, at => field.reaches_bar(at, bar))
+  is_contender = screen.find_contenders(items, stops, places, bar)
+  field = Field.around(items, stops, places, is_contender)
+  is_listed = List.filled_by(items.size, at => is_contender[at] and field.reaches_bar(at, bar))
   nearest = if places == 1 { field } else { Field.around(items, stops, 1, is_listed) }
 
   all = List.filled_by(items.size, at => Size(at))

@@ -66,3 +66,49 @@ test "certain and pruned items cost no more when the contested ones have long fr
     nearish.rank(items, (), as_is, closest).most_useful_check()
   })
 }
+
+// Returns how many items are listed, if that and the check take little time and memory.
+fn count_listed_quickly(items: [Item<Int>], bar: Fraction, closest: Int) -> Size {
+  tasks.isolated(limits: tasks.Limits { cpu: :total(1s), memory: 50 << 20 }, () => {
+    found = nearish.shortlist(items, (), as_is, bar, closest)
+    _ = found.most_useful_check()
+    found.listed.size
+  })
+}
+
+test "a shortlist of 10,000 vans that may all be absent is quick, and so is its check" {
+  var rng = random.new(1), vans = List<Item<Int>>()
+  for _ in 0..10_000 {
+    (east, north) = (rng.below(20_001) - 10_000, rng.below(20_001) - 10_000)
+    var weighted = List<(Int, Int)>()
+    for _ in 0..4 {
+      squared = (east + rng.below(1601) - 800).pow(2) + (north + rng.below(1601) - 800).pow(2)
+      weighted.push((squared, 1 + rng.below(9)))
+    }
+
+    vans.push(Item<Int>.new(weighted, Fraction(1, 50)))
+  }
+
+  expect count_listed_quickly(vans, Fraction(1, 100), 3) == 24
+}
+
+test "an unlikely item's far-off alternative doesn't slow a shortlist" {
+  line = List.filled_by(30_000, place => Item<Int>.new([(place, 1)], Fraction(1, 50)))
+  stray = Item<Int>.new([(-1, 1), (1_000_000, 101)])
+  expect count_listed_quickly(line + [stray], Fraction(1, 100), 3) == 4
+}
+
+test "a very low bar doesn't slow a shortlist" {
+  // Item i is nearest with a chance of 1 in 2^(i + 1).
+  line = List.filled_by(30_000, place => Item<Int>.new([(place, 1)], Fraction(1, 2)))
+  bits = each(60, 1100)
+  bar = Fraction.from_nats(Nat.from_u64(1), Nat.from_u64(2).pow(bits))
+  expect count_listed_quickly(line, bar, 1) == bits
+}
+
+test "a crowd of improbable items doesn't slow a shortlist that has none of them" {
+  // It takes most of the crowd to show that the item behind it falls short.
+  crowd = List.filled_by(20_000, place => Item<Int>.new([(place, 1)], Fraction(1999, 2000)))
+  expect count_listed_quickly(crowd + [Item<Int>.known(20_000)], Fraction(1, 100), 3) == 0
+  expect count_listed_quickly(crowd, Fraction(1, 100), each(3, 1000, 20_000)) == 0
+}
