@@ -152,7 +152,20 @@ pub fn Ranking.gain_from_checking(self, item: Size) -> Fraction {
 
 // `is_listed` says, for each of the field's entrants, whether its doubt counts.
 fn best_check(field: Field, is_listed: [Bool]) -> Check? {
+  require is_listed.size == field.entrants.size
+
+  claim (result is not none) == is_listed.has(true)
+  claim if result is some(check) { field.verdicts.get(check.item) is some(:contested) }
+  claim if result is some(check) {
+    every item, verdict in field.verdicts {
+      if gain_from(Size(item), field, is_listed) returns other {
+        check.holds_against(item, other, verdict is :contested)
+      }
+    }
+  }
+
   if not is_listed.has(true) { return none }
+  prove gain.are_wins_of(field.tally.wins, field.tally.worlds, field.contest)
   best = try gain.find_best(field.contest, is_listed, field.tally.wins, field.tally.worlds)
   check = Check {
     item: field.entrants[best.entrant],
@@ -173,7 +186,8 @@ fn gain_from(item: Size, field: Field, is_listed: [Bool]) -> Fraction {
 // Returns these items in the order of their standings.
 fn likeliest_first(take hopefuls: List<Size>, among_closest: Field, nearest: Field) -> List<Size> {
   claim is_permutation(result, old hopefuls)
-  claim if among_closest.verdicts.size == nearest.verdicts.size {
+  claim if among_closest.verdicts.size == nearest.verdicts.size
+      and (old hopefuls).all(at => at < nearest.verdicts.size) {
     are_in_order(result, among_closest, nearest)
   }
 

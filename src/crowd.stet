@@ -9,10 +9,12 @@ import big { Nat }
 // `rooms[i]` is for a limit of `lowest + i` items. A lower limit has the first of them, and a
 // higher one has the last, so only the limits at which the chance changes take any arithmetic.
 pub type Crowd { pub readonly places: Size, lowest: Size, rooms: List<Nat> }
-  claim @rooms.size > 0
+  claim @rooms.size > 0 and @lowest + @rooms.size <= @places + 1
 
 // Makes a crowd with nobody in it. A chance of 1 is `scale` units.
 pub fn Crowd.new(places: Size, scale: Nat) -> Crowd {
+  require places >= 1
+
   Crowd { places, lowest: 0, rooms: [Nat.zero(), scale] }
 }
 

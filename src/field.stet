@@ -6,7 +6,7 @@ import big { Nat }
 import ./fraction { Fraction }
 import ./item { Item }
 import ./lineup {
-  Lineup, leaving_out, lineup_of, room_for_all, room_within_reach, shares_add_up,
+  Lineup, leaving_out, lineup_of, no_more_wins, room_for_all, room_within_reach, shares_add_up,
   shares_within_reach,
 }
 import ./order { Stop, has_each_once, times_listed }
@@ -40,7 +40,9 @@ pub fn Field.new<Value: Owned>(items: [Item<Value>], stops: [Stop], places: Size
   }
 
   // The contest has the caller's weights, and leaving the other items out of it changes no chance.
-  claim if has_each_once(stops, items) { result.has_chances_of(lineup, places) }
+  claim if has_each_once(stops, items) {
+    result.is_whole() and result.has_chances_of(lineup, places)
+  }
 
   claim every world: [Int] {
     if is_possible(world, items, stops) {
@@ -68,12 +70,32 @@ pub fn Field.around<Value: Owned>(
     every at, verdict in result.verdicts { verdict.fits(lineup.wins(at, places), lineup.worlds()) }
   }
 
+  claim if has_each_once(stops, items) {
+    result.worlds() > 0 and every at in 0..items.size {
+      if is_wanted[at] { result.has_chance_of(at, lineup, places) }
+    }
+  }
+
+  claim if has_each_once(stops, items) and not is_wanted.has(false) {
+    result.is_whole() and result.has_chances_of(lineup, places)
+  }
+
+  claim every world: [Int] {
+    if is_possible(world, items, stops) {
+      triage.are_true_of(result.verdicts, world, stops.size, places)
+    }
+  }
+
   reaches = find_reaches(items, stops)
   (bounds, first_verdicts) = triage.judge(reaches, stops.size, places)
   horizon = find_horizon(stops[..bounds.hopeless_from], first_verdicts, is_wanted)
   verdicts = List.filled_by(items.size, at => first_verdicts[at].within(horizon, reaches[at]))
-  spec judged = Judged { lineup, places, reaches, bounds, verdicts }
-  proof if has_each_once(stops, items) { verdicts_are_exact(judged) }
+  spec judged = Judged { lineup, places, reaches, bounds, horizon, verdicts }
+  proof if has_each_once(stops, items) {
+    prove judged.is_valid()
+    prove judged.has_room_for(is_wanted)
+    verdicts_are_exact(judged)
+  }
 
   var entrants = List<Size>(), entrant_of = Map<Size, Size>()
   for at, verdict in verdicts {
@@ -101,12 +123,20 @@ pub fn Field.around<Value: Owned>(
   open_places = places - verdicts.count(verdict => verdict is :certain)
   totals = entrants.map(at => items[at].total_shares())
   contest = Contest { totals, steps, places: open_places }
-  proof if has_each_once(stops, items) { chances_are_kept(judged, contest) }
+  proof if has_each_once(stops, items) {
+    wanted_chances_are_kept(judged, contest, is_wanted)
+    if not is_wanted.has(false) { all_wanted(judged, contest, is_wanted) }
+  }
+
   Field { verdicts, entrants, contest, tally: contest.tally(), entrant_of }
 }
 
 // Returns the position just past the last stop of an item that's both contested and wanted.
 fn find_horizon(stops: [Stop], verdicts: [Verdict], is_wanted: [Bool]) -> Size {
+  claim result <= stops.size and every position in result..stops.size {
+    not (is_wanted[stops[position].item] and verdicts[stops[position].item] is :contested)
+  }
+
   last = stops.find_last_where(stop => is_wanted[stop.item] and verdicts[stop.item] is :contested)
   if last is some(position) { position + 1 } else { 0 }
 }
@@ -248,6 +278,15 @@ pub spec fn Field.hopefuls(self) -> List<Int> {
 
 pub spec fn Field.has_chances_of(self, lineup: Lineup, places: Int) -> Bool {
   keeps_chances(@contest, @verdicts, lineup, places)
+}
+
+// The item wins in the same share of the field's worlds as of the lineup's.
+pub spec fn Field.has_chance_of(self, item: Int, lineup: Lineup, places: Int) -> Bool {
+  @wins(item) * lineup.worlds() == lineup.wins(item, places) * @worlds()
+}
+
+pub spec fn Field.is_whole(self) -> Bool {
+  every verdict in @verdicts { verdict is not :set_aside }
 }
 
 pub spec fn Field.worlds(self) -> Int { @tally.worlds.value() }

@@ -8,6 +8,7 @@ spec data Judged {
   places: Int,
   reaches: List<Reach>,
   bounds: Bounds,
+  horizon: Size,
   verdicts: List<Verdict>,
 }
 
@@ -15,7 +16,17 @@ spec fn Judged.is_valid(self) -> Bool {
   @places >= 1
     and @lineup.has_reaches(@reaches)
     and @bounds.are_for(@reaches, @lineup.spots.size, @places)
-    and @bounds.lead_to(@verdicts, @reaches)
+    and @horizon <= @bounds.hopeless_from
+    and @bounds.lead_within(@horizon, @verdicts, @reaches)
+}
+
+// No wanted item whose place is in doubt has a hopeful spot past the horizon.
+spec fn Judged.has_room_for(self, is_wanted: [Bool]) -> Bool {
+  is_wanted.size == @verdicts.size and every position, spot in @lineup.spots {
+    if @horizon <= position < @bounds.hopeless_from and is_wanted.get(spot.item) == true {
+      @verdicts.get(spot.item) is some(:certain | :pruned)
+    }
+  }
 }
 
 // The bounds say exactly which spots win in some world, and which in every world.
@@ -161,7 +172,7 @@ proof fn same_room(
   spec safe_before = judged.bounds.safe_before
 
   require judged.is_valid(), judged.has_totals(totals), judged.has_steps(steps, position)
-  require 0 <= n <= judged.verdicts.size, 0 <= position <= judged.bounds.hopeless_from
+  require 0 <= n <= judged.verdicts.size, 0 <= position <= judged.horizon
   require item == nobody or judged.verdicts.get(item) is some(:contested)
   require judged.has_passed_certain(position)
     or (position < safe_before
@@ -213,8 +224,7 @@ spec fn Judged.has_passed_certain(self, position: Int) -> Bool {
 proof fn same_wins(judged: Judged, contest: Contest, steps: [Step], position: Int, item: Int) {
   require judged.is_valid(), judged.has_totals(contest.totals), judged.has_steps(steps, position)
   require contest.places == judged.places - judged.certain_before(judged.verdicts.size)
-  require 0 <= position <= judged.bounds.hopeless_from,
-    judged.verdicts.get(item) is some(:contested)
+  require 0 <= position <= judged.horizon, judged.verdicts.get(item) is some(:contested)
   claim judged.lineup.wins_before(position, item, judged.places)
     == judged.settled_worlds(judged.verdicts.size)
       * wins_of(judged.entrant(item), contest.totals, steps, contest.places)
@@ -259,6 +269,7 @@ proof fn same_unfilled(judged: Judged, contest: Contest) {
   spec n = judged.verdicts.size
 
   require judged.is_valid(), judged.has_totals(contest.totals), judged.has_steps(contest.steps, cut)
+  require judged.horizon == cut
   require contest.places == judged.places - judged.certain_before(n)
 
   claim judged.lineup.unfilled(judged.places)
@@ -285,7 +296,8 @@ proof fn chances_are_kept(judged: Judged, contest: Contest) {
   spec n = judged.verdicts.size
 
   require judged.is_valid(), judged.has_totals(contest.totals)
-  require judged.has_steps(contest.steps, judged.bounds.hopeless_from)
+  require judged.horizon == judged.bounds.hopeless_from,
+    judged.has_steps(contest.steps, judged.horizon)
   require contest.places == judged.places - judged.verdicts.count(verdict => verdict is :certain)
 
   claim keeps_chances(contest, judged.verdicts, judged.lineup, judged.places)
@@ -305,16 +317,88 @@ proof fn chances_are_kept(judged: Judged, contest: Contest) {
   }
 }
 
+// A wanted item has all its wins before the horizon.
+proof fn wanted_chances_are_kept(judged: Judged, contest: Contest, is_wanted: [Bool]) {
+  spec n = judged.verdicts.size
+  spec lineup = judged.lineup
+
+  require judged.is_valid(), judged.has_totals(contest.totals), judged.has_room_for(is_wanted)
+  require judged.has_steps(contest.steps, judged.horizon)
+  require contest.places == judged.places - judged.verdicts.count(verdict => verdict is :certain)
+
+  claim product_of(contest.totals) > 0 and every item in 0..n {
+    if is_wanted[item] {
+      wins_for(item, judged.verdicts, contest) * lineup.worlds()
+        == lineup.wins(item, judged.places) * product_of(contest.totals)
+    }
+  }
+
+  same_worlds(judged, contest.totals, n)
+  leaving_out(lineup, n, nobody)
+  verdicts_are_exact(judged)
+  prove every item in 0..n {
+    if is_wanted[item] {
+      wins_for(item, judged.verdicts, contest) * judged.settled_worlds(n)
+        == lineup.wins(item, judged.places)
+    }
+  } by {
+    prove judged.verdicts[item] is not :set_aside
+    if judged.verdicts[item] is :contested {
+      same_wins(judged, contest, contest.steps, judged.horizon, item)
+      no_more_wins(lineup, item, judged.horizon, judged.bounds.hopeless_from, judged.places)
+      no_later_wins(judged, item, lineup.spots.size)
+    }
+  }
+}
+
+// If every item is wanted, it's as if the horizon were at the first hopeless position.
+proof fn all_wanted(judged: Judged, contest: Contest, is_wanted: [Bool]) {
+  require judged.is_valid(), judged.has_totals(contest.totals), judged.has_room_for(is_wanted)
+  require judged.has_steps(contest.steps, judged.horizon), not is_wanted.has(false)
+  require contest.places == judged.places - judged.verdicts.count(verdict => verdict is :certain)
+
+  claim every verdict in judged.verdicts { verdict is not :set_aside }
+  claim keeps_chances(contest, judged.verdicts, judged.lineup, judged.places)
+
+  spec whole = Judged { ..judged, horizon: judged.bounds.hopeless_from }
+  prove every verdict in judged.verdicts { verdict is not :set_aside }
+  no_more_steps(judged, whole, contest.steps, whole.horizon)
+  chances_are_kept(whole, contest)
+}
+
+proof fn no_more_steps(judged: Judged, whole: Judged, steps: [Step], position: Int) {
+  require identical(whole, Judged { ..judged, horizon: whole.horizon })
+  require 0 <= position <= judged.lineup.spots.size
+  require judged.has_steps(steps, min(position, judged.horizon))
+  require every at in judged.horizon..position {
+    judged.verdicts.get(judged.lineup.spots[at].item) is not some(:contested)
+  }
+
+  claim whole.has_steps(steps, position)
+
+  if position > 0 {
+    spec owner = judged.lineup.spots[position - 1].item
+    if judged.verdicts.get(owner) is some(:contested) {
+      no_more_steps(judged, whole, steps[..steps.size - 1], position - 1)
+    } else {
+      no_more_steps(judged, whole, steps, position - 1)
+    }
+  }
+}
+
 // The certain items and the entrants together are those that aren't pruned.
 pub proof fn Field.listing_hopefuls(self) {
   spec certain = range_list(0, @verdicts.size).filter(at => @verdicts.get(at) == :certain)
+
+  require @is_whole()
+
   claim is_permutation(certain + @entrants, @hopefuls())
 
   hopefuls_so_far(self, @verdicts.size)
 }
 
 proof fn hopefuls_so_far(field: Field, n: Int) {
-  require 0 <= n <= field.verdicts.size
+  require field.is_whole(), 0 <= n <= field.verdicts.size
   claim contested_before(n, field.verdicts) <= field.entrants.size
   claim is_permutation(
     range_list(0, n).filter(at => field.verdicts.get(at) == :certain)

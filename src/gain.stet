@@ -25,6 +25,8 @@ pub data Best { entrant: Size, gain: Nat }
 pub fn find_best(contest: Contest, is_listed: [Bool], wins: [Nat], worlds: Nat) -> Best? {
   spec is_tallied = contest.is_valid() and are_wins_of(wins, worlds, contest)
 
+  require is_listed.size == contest.totals.size
+
   claim (result is none) == (wins.size == 0)
   claim if result is some(best) { best.entrant < wins.size }
   claim if is_tallied and result is some(best) {
@@ -59,7 +61,18 @@ pub fn find_best(contest: Contest, is_listed: [Bool], wins: [Nat], worlds: Nat) 
     }
 
     doubt = wins[entrant].mul(losses(wins[entrant], worlds))
-    if best is some(leader) and doubt.add(doubt).compare(leader.gain) < 0 { break }
+    if best is some(leader) and doubt.add(doubt).compare(leader.gain) < 0 {
+      prove every i in tried..wins.size {
+        if is_tallied and of_measuring(contest, is_listed, by_doubt[i]) returns gain {
+          gain.value() < leader.gain.value()
+        }
+      } by {
+        prove doubt_of(by_doubt[i], contest) == doubt_from(wins[by_doubt[i]], worlds)
+        prove 0 <= doubt_from(wins[by_doubt[i]], worlds) <= doubt.value()
+      }
+
+      break
+    }
 
     // With a place for everyone, an item wins just by existing, so a measurement settles its own
     // doubt and no other. Many items may tie then, and each would otherwise take a long sweep.
@@ -68,6 +81,10 @@ pub fn find_best(contest: Contest, is_listed: [Bool], wins: [Nat], worlds: Nat) 
     rival = Best {
       entrant,
       gain: if has_room_for_all { own_gain } else { of_measuring(contest, is_listed, entrant) },
+    }
+
+    prove if is_tallied and of_measuring(contest, is_listed, entrant) returns gain {
+      gain.value() == rival.gain.value()
     }
 
     if best is some(leader) and not rival.beats(leader) { continue }
@@ -158,7 +175,11 @@ pub fn of_measuring(contest: Contest, is_listed: [Bool], measured: Size) -> Nat 
       }
 
       spec now = Progress { ..now, at: at + 1, others, spreads, narrow_wins }
-      proof before.passing_rival(now, rise.value())
+      proof before.passing_rival(
+        now,
+        rise.value(),
+        if is_listed[step.item] { rise.value() } else { 0 },
+      )
     }
   }
 

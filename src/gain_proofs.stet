@@ -123,14 +123,18 @@ proof fn Progress.passing_own(self, next: Progress) {
   prove next.rivals_variance() == @rivals_variance()
 }
 
-// It does at another item's step too, which takes `rise` wins from the measured item.
-proof fn Progress.passing_rival(self, next: Progress, rise: Int) {
+// It does at another item's step too, which takes `rise` wins from the measured item. They're all
+// `counted` if that item is listed, and otherwise none are.
+proof fn Progress.passing_rival(self, next: Progress, rise: Int, counted: Int) {
   require @is_sound(), @has_sizes(), 0 <= @at < @contest.steps.size, next.has_sizes()
 
   spec step = @contest.steps[@at]
   spec totals = @others.totals
 
-  require step.item != @measured, step.item < @spreads.size, rise >= 0
+  require step.item != @measured,
+    step.item < @spreads.size,
+    rise >= 0,
+    counted == rise or counted == 0
   require identical(next, Progress {
     ..self,
     at: @at + 1,
@@ -147,10 +151,10 @@ proof fn Progress.passing_rival(self, next: Progress, rise: Int) {
   require next.spreads[step.item].is_raised(
     @spreads[step.item],
     @narrow_wins[step.item].value(),
-    rise,
+    counted,
     @farther.value(),
   )
-  require next.narrow_wins[step.item].value() == @narrow_wins[step.item].value() + rise
+  require next.narrow_wins[step.item].value() == @narrow_wins[step.item].value() + counted
 
   claim next.is_sound()
 
@@ -158,9 +162,10 @@ proof fn Progress.passing_rival(self, next: Progress, rise: Int) {
   rival_step(@own(), next.own(), rise, @climb(step.item))
   prove leaves_out(@measured, totals, next.others.done, @contest, next.at)
   prove next.spreads[step.item].scaled_variance(@total())
-    == @spreads[step.item].scaled_variance(@total()) + growth(@own(), @climb(step.item), rise)
-  prove next.rivals_variance() == @rivals_variance() + growth(@own(), @climb(step.item), rise)
-  prove next.climb(step.item) == @climb(step.item) + next.own().fall() - @own().fall()
+    == @spreads[step.item].scaled_variance(@total()) + growth(@own(), @climb(step.item), counted)
+  prove next.rivals_variance() == @rivals_variance() + growth(@own(), @climb(step.item), counted)
+  prove next.climb(step.item)
+    == @climb(step.item) + if counted == 0 { 0 } else { next.own().fall() - @own().fall() }
   if @contest.places >= totals.size {
     same_without(
       @measured, totals, next.others.done, @contest, next.at, totals.size, @contest.places,

@@ -178,6 +178,15 @@ proof fn spare_room(lineup: Lineup, n: Int, item: Int, position: Int, places: In
   }
 }
 
+// An item has no wins where it has no spots.
+pub proof fn no_more_wins(lineup: Lineup, item: Int, from: Int, to: Int, places: Int) {
+  require 0 <= from <= to <= lineup.spots.size
+  require every position in from..to { lineup.spots[position].item != item }
+  claim lineup.wins_before(to, item, places) == lineup.wins_before(from, item, places)
+
+  if from < to { no_more_wins(lineup, item, from, to - 1, places) }
+}
+
 // An item wins no more often if there are fewer places.
 pub proof fn fewer_places(lineup: Lineup, item: Int, position: Int, few: Int, many: Int) {
   require lineup.is_valid(), few <= many, 0 <= position <= lineup.spots.size

@@ -168,6 +168,7 @@ proof fn best_of_all(field: Field, is_listed: [Bool], best: gain.Best, check: Ch
   spec entrants = field.entrants
   spec scale = field.worlds().power(2)
 
+  require is_listed.size == entrants.size
   require best.entrant < entrants.size, check.item == entrants[best.entrant]
   require check.gain.equals(best.gain.value(), scale)
   require every entrant in 0..entrants.size {

@@ -68,6 +68,8 @@ fn Progress.pass<Value: Owned>(
   take crowd: Crowd,
   left_out: [Size],
 ) -> Nat {
+  decreases stretch.size
+
   if stretch.any(stop => may_reach[stop.item]) {
     inside = items_at(stretch)
     for at in left_out {
@@ -75,7 +77,7 @@ fn Progress.pass<Value: Owned>(
       crowd.add(@passed[at], items[at].total_shares())
     }
 
-    if can_tighten(crowd, inside.size) {
+    if stretch.size > 1 and can_tighten(crowd, inside.size) {
       middle = stretch.size / 2
       still_out = inside.into_list()
       _ = @pass(items, stretch[..middle], may_reach, copy crowd, still_out)
@@ -97,7 +99,6 @@ fn items_at(stops: [Stop]) -> Set<Size> { Set.of(stops.map(stop => stop.item)) }
 
 // Whether it could matter that the crowd lacks this many items. A stop's own item never does.
 fn can_tighten(crowd: Crowd, lacking: Size) -> Bool {
-  if lacking <= 1 { return false }
   least = crowd.room(crowd.places - (lacking - 1))
   crowd.room(crowd.places).compare(least.add(negligible)) > 0
 }

@@ -101,6 +101,11 @@ pub spec fn Bounds.lead_to(self, verdicts: [Verdict], reaches: [Reach]) -> Bool 
   verdicts.size == reaches.size and every at, reach in reaches { verdicts[at] == @verdict(reach) }
 }
 
+pub spec fn Bounds.lead_within(self, horizon: Size, verdicts: [Verdict], reaches: [Reach]) -> Bool {
+  verdicts.size == reaches.size
+    and every at, reach in reaches { verdicts[at] == @verdict(reach).within(horizon, reach) }
+}
+
 // Whether this is the verdict for an item that wins in so many of the worlds.
 pub spec fn Verdict.fits(self, wins: Int, worlds: Int) -> Bool {
   match self {
