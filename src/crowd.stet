@@ -14,6 +14,9 @@ pub type Crowd { pub readonly places: Size, lowest: Size, rooms: List<Nat> }
 // Makes a crowd with nobody in it. A chance of 1 is `scale` units.
 pub fn Crowd.new(places: Size, scale: Nat) -> Crowd {
   require places >= 1
+  claim result.places == places and every limit: Int {
+    result.room_at(limit) == if limit > 0 { scale.value() } else { 0 }
+  }
 
   Crowd { places, lowest: 0, rooms: [Nat.zero(), scale] }
 }
@@ -21,18 +24,32 @@ pub fn Crowd.new(places: Size, scale: Nat) -> Crowd {
 // Returns at least the chance that fewer than `limit` of the crowd's items have been passed, for a
 // limit up to `places`.
 pub fn Crowd.room(self, limit: Int) -> read Nat {
+  claim result.value() == @room_at(limit)
+
   @rooms[(limit - @lowest).clamp(0, @rooms.size - 1)]
 }
 
 // Adds an item that has `passed` of its `total` shares behind it.
 pub fn Crowd.add(edit self, passed: Nat, total: Nat) {
+  claim @places == old @places and every limit in 0..=@places {
+    @room_at(limit) * total.value() >= (old self).room_with(limit, passed.value(), total.value())
+  }
+
   left = total.checked_sub(passed) else panic("an item's stops fit in its total")
   var rooms = List<Nat>()
-  for limit in @lowest..=min(@lowest + @rooms.size, @places) {
+  for limit in @lowest..min(@lowest + @rooms.size, @places) + 1 {
+    invariant rooms.size == limit - @lowest and every at, room in rooms {
+      room.value() * total.value() >= @room_with(@lowest + at, passed.value(), total.value())
+    }
+
     rooms.push(divide_up(@room(limit).mul(left).add(@room(limit - 1).mul(passed)), total))
   }
 
   @rooms = rooms
+  prove every limit in 0..=@places {
+    @room_at(limit) * total.value() >= (old self).room_with(limit, passed.value(), total.value())
+  }
+
   @trim()
 }
 
@@ -42,6 +59,8 @@ const crumb = Nat.from_u64(1 << 24)
 
 // Drops the first and last chances, where their neighbors can stand for them.
 fn Crowd.trim(edit self) {
+  claim @places == old @places and every limit: Int { @room_at(limit) >= (old self).room_at(limit) }
+
   if @rooms.size > 1 and @rooms[1].checked_sub(@rooms[0]) is some(gap) and gap.compare(crumb) <= 0 {
     _ = @rooms.remove(0)
     @lowest += 1
@@ -53,7 +72,20 @@ fn Crowd.trim(edit self) {
 }
 
 fn divide_up(number: Nat, divisor: Nat) -> Nat {
+  claim result.value() * divisor.value() >= number.value()
+
   division = number.div_rem(divisor) else panic("an item has shares")
   if division.remainder.is_zero() { return division.quotient }
   division.quotient.add(Nat.from_u64(1))
+}
+
+pub spec fn Crowd.room_at(self, limit: Int) -> Int {
+  claim result >= 0
+
+  @rooms.get(max(0, min(limit - @lowest, @rooms.size - 1)))?.value() else 0
+}
+
+// The room with one more item, which either is or isn't passed, times that item's total.
+pub spec fn Crowd.room_with(self, limit: Int, passed: Int, total: Int) -> Int {
+  @room_at(limit) * (total - passed) + @room_at(limit - 1) * passed
 }
