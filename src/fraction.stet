@@ -97,6 +97,10 @@ pub spec fn Fraction.equals(self, numerator: Int, denominator: Int) -> Bool {
   @numerator.value() * denominator == numerator * @denominator.value()
 }
 
+pub spec fn Fraction.is_at_most(self, numerator: Int, denominator: Int) -> Bool {
+  @numerator.value() * denominator <= numerator * @denominator.value()
+}
+
 pub spec fn Fraction.is_below(self, other: Fraction) -> Bool {
   @numerator.value() * other.denominator.value() < other.numerator.value() * @denominator.value()
 }

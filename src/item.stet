@@ -94,6 +94,11 @@ internal fn Item.total_shares(self) -> Nat {
 
 // Whether the item's chance of existing is at least the bar.
 internal fn Item.exists_at_least(self, bar: Fraction) -> Bool {
+  claim result == bar.is_at_most(
+    @absent.denominator.value() - @absent.numerator.value(),
+    @absent.denominator.value(),
+  )
+
   present = @absent.denominator.checked_sub(@absent.numerator) else panic("a chance is at most 1")
   present.mul(bar.denominator).compare(bar.numerator.mul(@absent.denominator)) >= 0
 }

@@ -5,11 +5,15 @@
 // of them as the sweep's can. So the stops are cut in half again and again, and each stretch has a
 // crowd of just the items that have no stop in it. Leaving items out can only make more room.
 
+part screen_proofs
+
 import big { Nat }
 import ./crowd { Crowd }
 import ./fraction { Fraction }
 import ./item { Item }
-import ./order { Stop }
+import ./lineup { Lineup, leaving_out, lineup_of, no_more_wins, shares_add_up, shares_grow }
+import ./order { Stop, has_each_once }
+import ./sweep { nobody }
 
 // Chances are counted in units so small that the bar is about 2^96 of them, however low it is.
 const bar_bits = 96
@@ -25,77 +29,260 @@ pub fn find_contenders<Value: Owned>(
   places: Size,
   bar: Fraction,
 ) -> List<Bool> {
-  bits = bar_bits + bar.denominator.bit_length() - bar.numerator.bit_length()
-  scale = Nat.from_u64(1).shl(bits)
+  spec lineup = lineup_of(items, stops)
+
+  // No item is ruled out if its true chance reaches the bar.
+  claim result.size == items.size
+  claim if has_each_once(stops, items) {
+    every at, is_contender in result {
+      is_contender or not bar.is_at_most(lineup.wins(at, places), lineup.worlds())
+    }
+  }
 
   // An item has to exist to win, which rules some out at once.
   may_reach = items.map(item => item.exists_at_least(bar))
   horizon = stops.find_last_where(stop => may_reach[stop.item]).map(last => last + 1) else 0
-  var progress = Progress {
-    passed: List.filled(items.size, Nat.zero()),
-    wins: List.filled(items.size, Nat.zero()),
+
+  bits = bar_bits + bar.denominator.bit_length() - bar.numerator.bit_length()
+  scale = Nat.from_u64(1).shl(bits)
+  wins = most_wins(items, stops, horizon, may_reach, places, scale)
+
+  units = bar.numerator.mul(scale).div_rem(bar.denominator) else panic("a denominator is never 0")
+  needed = units.quotient.checked_sub(negligible) else panic("the bar isn't negligible")
+  is_contender = List.filled_by(items.size, at => {
+    may_reach[at]
+      and not wins[at].is_zero()
+      and wins[at].compare(needed.mul(items[at].total_shares())) > 0
+  })
+
+  proof if has_each_once(stops, items) { shares_add_up(items, stops) }
+  prove every at, item in items {
+    if has_each_once(stops, items) and not is_contender[at] {
+      not bar.is_at_most(lineup.wins(at, places), lineup.worlds())
+    }
+  } by {
+    if may_reach[at] {
+      no_more_wins(lineup, at, horizon, stops.size, places)
+      too_few_wins(
+        lineup,
+        at,
+        lineup.wins(at, places),
+        wins[at].value(),
+        needed.value(),
+        scale.value(),
+        bar,
+      )
+    } else {
+      too_often_absent(lineup, at, item, places, bar)
+    }
   }
+
+  is_contender
+}
+
+// Returns at least what each item's shares win before the horizon, in units, apart from a
+// negligible chance. It's only close for the items that `may_reach` the bar.
+fn most_wins<Value: Owned>(
+  items: [Item<Value>],
+  stops: [Stop],
+  horizon: Size,
+  may_reach: [Bool],
+  places: Size,
+  scale: Nat,
+) -> List<Nat> {
+  spec lineup = lineup_of(items, stops)
+
+  require horizon <= stops.size
+
+  claim result.size == items.size
+  claim if has_each_once(stops, items) {
+    every at, most in result {
+      is_nearly_bound(
+        lineup,
+        at,
+        lineup.wins_before(horizon, at, places),
+        most.value(),
+        scale.value(),
+      )
+    }
+  }
+
+  nothing = List.filled(items.size, Nat.zero())
+  var progress = Progress { places, scale, passed: nothing, wins: nothing }
+  proof if has_each_once(stops, items) { shares_add_up(items, stops) }
 
   // Each stretch is as long as all those before it, until there's hardly any room for the rest.
   var done = 0
   while done < horizon {
+    invariant 0 <= done <= horizon and progress.places == places and progress.scale == scale
+    invariant progress.wins.size == items.size
+    invariant if has_each_once(stops, items) { progress.is_at(done, lineup) }
+
     end = min(2 * done + 1, horizon)
-    met = items_at(stops[..end]).into_list()
-    room = progress.pass(items, stops[done..end], may_reach, Crowd(places, scale), met)
+    met = items_at(stops[..end])
+    nobody_yet = Crowd(places, scale)
+    proof if has_each_once(stops, items) { progress.starting(lineup, done, end, nobody_yet, met) }
+    room = progress.pass(items, stops, may_reach, done, end, nobody_yet, met)
     done = end
-    if room.compare(negligible) <= 0 { break }
+    if room.compare(negligible) < 0 {
+      proof if has_each_once(stops, items) {
+        progress.finishing(lineup, done, horizon, room.value())
+      }
+
+      return progress.wins
+    }
   }
 
-  units = bar.numerator.mul(scale).div_rem(bar.denominator) else panic("a denominator is never 0")
-  needed = units.quotient.checked_sub(negligible) else panic("the bar isn't negligible")
-  List.filled_by(items.size, at => {
-    may_reach[at]
-      and not progress.wins[at].is_zero()
-      and progress.wins[at].compare(needed.mul(items[at].total_shares())) >= 0
-  })
+  proof if has_each_once(stops, items) { progress.finishing(lineup, done, horizon, 0) }
+  progress.wins
 }
 
 // For each item, the shares of its stops so far, and at least what those shares win, in units.
-type Progress { passed: List<Nat>, wins: List<Nat> }
+type Progress { places: Size, scale: Nat, passed: List<Nat>, wins: List<Nat> }
 
-// Moves past a stretch of stops, and returns at least the room that's left after it. The crowd
-// lacks the items that are `left_out`, and those include every item that has a stop in the stretch.
+// Moves past the stretch of stops `from..to`, and returns at least the room that's left after it.
+// The crowd lacks the items that are `left_out`, and those include all that have a stop there.
 fn Progress.pass<Value: Owned>(
   edit self,
   items: [Item<Value>],
-  stretch: [Stop],
+  stops: [Stop],
   may_reach: [Bool],
-  take crowd: Crowd,
-  left_out: [Size],
+  from: Size,
+  to: Size,
+  crowd: Crowd,
+  left_out: Set<Int>,
 ) -> Nat {
-  decreases stretch.size
+  spec lineup = lineup_of(items, stops)
 
-  if stretch.any(stop => may_reach[stop.item]) {
-    inside = items_at(stretch)
-    for at in left_out {
-      if inside.has(at) or @passed[at].is_zero() { continue }
-      crowd.add(@passed[at], items[at].total_shares())
+  require from <= to <= stops.size
+
+  claim @places == old @places and @scale == old @scale and @wins.size == old @wins.size
+  claim if has_each_once(stops, items) and (old self).is_ready(lineup, from, to, crowd, left_out) {
+    @is_at(to, lineup) and @has_room_within(result.value(), lineup, to)
+  }
+
+  decreases to - from
+
+  if not stops[from..to].any(stop => may_reach[stop.item]) {
+    return @pass_at_once(items, stops, from, to, crowd, proof_only(left_out))
+  }
+
+  inside = items_at(stops[from..to])
+  fuller = @filled(items, proof_only(stops), proof_only(from), crowd, left_out, inside)
+  spec is_ready = has_each_once(stops, items) and @is_ready(lineup, from, to, crowd, left_out)
+  prove if is_ready { @is_ready(lineup, from, to, fuller, inside) }
+  if to - from <= 1 or not can_tighten(fuller, inside.size) {
+    return @pass_at_once(items, stops, from, to, fuller, proof_only(inside))
+  }
+
+  middle = from + (to - from) / 2
+  _ = @pass(items, stops, may_reach, from, middle, fuller, inside)
+  proof if is_ready {
+    moving_on(fuller, @scale.value(), lineup, from, middle, inside)
+  }
+
+  @pass(items, stops, may_reach, middle, to, fuller, inside)
+}
+
+// Returns the crowd with the items that were left out, apart from those that are still `inside`.
+fn Progress.filled<Value: Owned>(
+  self,
+  items: [Item<Value>],
+  stops: ProofOnly<List<Stop>>,
+  position: ProofOnly<Size>,
+  crowd: Crowd,
+  left_out: Set<Int>,
+  inside: Set<Int>,
+) -> Crowd {
+  spec lineup = lineup_of(items, stops)
+  spec is_ready = @is_at(position, lineup)
+    and left_out.has_all(inside)
+    and covers(crowd, @scale.value(), lineup, passed_outside(left_out, lineup, position))
+
+  claim result.places == crowd.places
+  claim if is_ready {
+    covers(result, @scale.value(), lineup, passed_outside(inside, lineup, position))
+  }
+
+  var fuller = crowd
+  spec var counted = passed_outside(left_out, lineup, position)
+  for at in left_out {
+    invariant fuller.places == crowd.places
+    invariant if is_ready {
+      covers(fuller, @scale.value(), lineup, counted)
+        and counted.size == items.size
+        and every item, shares in counted {
+          shares
+            == if inside.has(item) or _rest.has(item) {
+              0
+            } else {
+              lineup.shares_before(position, item)
+            }
+        }
     }
 
-    if stretch.size > 1 and can_tighten(crowd, inside.size) {
-      middle = stretch.size / 2
-      still_out = inside.into_list()
-      _ = @pass(items, stretch[..middle], may_reach, copy crowd, still_out)
-      return @pass(items, stretch[middle..], may_reach, crowd, still_out)
+    if inside.has(at) or @passed[at].is_zero() { continue }
+    spec before = fuller
+    fuller.add(@passed[at], items[at].total_shares())
+    proof if is_ready {
+      adding(before, fuller, @scale.value(), lineup, counted, at, @passed[at].value())
     }
+
+    spec counted = counted.with_item_at(at, @passed[at].value())
+  }
+
+  prove if is_ready { counted == passed_outside(inside, lineup, position) }
+  fuller
+}
+
+// Gives every stop of the stretch the room that the crowd leaves, and returns that.
+fn Progress.pass_at_once<Value: Owned>(
+  edit self,
+  items: [Item<Value>],
+  stops: [Stop],
+  from: Size,
+  to: Size,
+  crowd: Crowd,
+  left_out: ProofOnly<Set<Int>>,
+) -> Nat {
+  spec lineup = lineup_of(items, stops)
+  spec is_ready = (old self).is_ready(lineup, from, to, crowd, left_out)
+
+  require from <= to <= stops.size
+
+  claim @places == old @places and @scale == old @scale and @wins.size == old @wins.size
+  claim if is_ready {
+    @is_at(to, lineup) and @has_room_within(result.value(), lineup, to)
   }
 
   room = crowd.room(crowd.places)
-  for stop in stretch {
+  for position in from..to {
+    invariant @places == old @places and @scale == old @scale and @wins.size == old @wins.size
+    invariant if is_ready { @is_at(position, lineup) }
+
+    spec before = self
+    stop = stops[position]
     shares = items[stop.item].share(stop.alternative)
     @passed[stop.item] = @passed[stop.item].add(shares)
     @wins[stop.item] = @wins[stop.item].add(shares.mul(room))
+    proof if is_ready {
+      room_at_stop(crowd, @scale.value(), lineup, from, position, left_out)
+      before.passing(self, lineup, position, room.value())
+    }
+  }
+
+  proof if is_ready {
+    room_after(crowd, @scale.value(), lineup, from, to, left_out)
   }
 
   room
 }
 
-fn items_at(stops: [Stop]) -> Set<Size> { Set.of(stops.map(stop => stop.item)) }
+fn items_at(stops: [Stop]) -> Set<Int> {
+  claim every item: Int { result.has(item) == stops.any(stop => stop.item == item) }
+
+  Set.of(stops.map(stop => Int(stop.item)))
+}
 
 // Whether it could matter that the crowd lacks this many items. A stop's own item never does.
 fn can_tighten(crowd: Crowd, lacking: Size) -> Bool {

@@ -1,0 +1,545 @@
+// Why the screen's numbers are never below the true chances.
+
+part of screen
+
+// The number of worlds of the first n items in which fewer than `limit` of them are passed, if item
+// i is passed with `passed[i]` of its shares.
+spec fn room_among(lineup: Lineup, passed: [Int], n: Int, limit: Int) -> Int {
+  if n <= 0 { return Int(limit > 0) }
+  shares = passed.get(n - 1) else 0
+  (lineup.total(n - 1) - shares) * room_among(lineup, passed, n - 1, limit)
+    + shares * room_among(lineup, passed, n - 1, limit - 1)
+}
+
+spec fn all_passed(lineup: Lineup, position: Int) -> List<Int> {
+  range_list(0, lineup.totals.size).map(item => lineup.shares_before(position, item))
+}
+
+spec fn passed_outside(left_out: Set<Int>, lineup: Lineup, position: Int) -> List<Int> {
+  range_list(0, lineup.totals.size)
+    .map(item => if left_out.has(item) { 0 } else { lineup.shares_before(position, item) })
+}
+
+// The crowd has at least as much room as there is among the items with these passed shares.
+spec fn covers(crowd: Crowd, scale: Int, lineup: Lineup, passed: [Int]) -> Bool {
+  opaque
+
+  every limit in 0..=crowd.places {
+    scale * room_among(lineup, passed, lineup.totals.size, limit)
+      <= crowd.room_at(limit) * lineup.worlds()
+  }
+}
+
+// The item's shares win at most `most` units, if it wins in so many worlds.
+spec fn is_bound(lineup: Lineup, item: Int, wins: Int, most: Int, scale: Int) -> Bool {
+  scale * wins * lineup.total(item) <= most * lineup.worlds()
+}
+
+// The same, apart from a chance that's less than negligible.
+spec fn is_nearly_bound(lineup: Lineup, item: Int, wins: Int, most: Int, scale: Int) -> Bool {
+  is_bound(lineup, item, wins, most + (negligible.value() - 1) * lineup.total(item), scale)
+}
+
+spec fn Progress.is_at(self, position: Int, lineup: Lineup) -> Bool {
+  lineup.is_valid()
+    and 0 <= position <= lineup.spots.size
+    and @passed.size == lineup.totals.size
+    and @wins.size == lineup.totals.size
+    and (every item, shares in @passed { shares.value() == lineup.shares_before(position, item) })
+    and every item, most in @wins {
+      is_bound(
+        lineup,
+        item,
+        lineup.wins_before(position, item, @places),
+        most.value(),
+        @scale.value(),
+      )
+    }
+}
+
+// What `pass` needs.
+spec fn Progress.is_ready(
+  self,
+  lineup: Lineup,
+  from: Int,
+  to: Int,
+  crowd: Crowd,
+  left_out: Set<Int>,
+) -> Bool {
+  @is_at(from, lineup)
+    and crowd.places == @places
+    and covers(crowd, @scale.value(), lineup, passed_outside(left_out, lineup, from))
+    and every position, spot in lineup.spots {
+      if from <= position < to { left_out.has(spot.item) }
+    }
+}
+
+spec fn Progress.has_room_within(self, units: Int, lineup: Lineup, position: Int) -> Bool {
+  @scale.value() * room_among(lineup, all_passed(lineup, position), lineup.totals.size, @places)
+    <= units * lineup.worlds()
+}
+
+spec fn are_within(fewer: [Int], more: [Int], lineup: Lineup) -> Bool {
+  fewer.size == lineup.totals.size
+    and more.size == lineup.totals.size
+    and every item, total in lineup.totals { 0 <= fewer[item] <= more[item] <= total }
+}
+
+// There's no more room if more shares are passed, or if the limit is lower.
+proof fn less_room(lineup: Lineup, fewer: [Int], more: [Int], n: Int, low: Int, high: Int) {
+  require are_within(fewer, more, lineup), 0 <= n <= lineup.totals.size, low <= high
+  claim 0 <= room_among(lineup, more, n, low) <= room_among(lineup, fewer, n, high)
+
+  if n > 0 {
+    less_room(lineup, more, more, n - 1, low - 1, low)
+    less_room(lineup, fewer, more, n - 1, low, high)
+    less_room(lineup, fewer, more, n - 1, low - 1, high - 1)
+    mixing(
+      lineup.total(n - 1),
+      fewer[n - 1],
+      more[n - 1],
+      room_among(lineup, more, n - 1, low),
+      room_among(lineup, more, n - 1, low - 1),
+      room_among(lineup, fewer, n - 1, high),
+      room_among(lineup, fewer, n - 1, high - 1),
+    )
+  }
+}
+
+proof fn mixing(
+  total: Int,
+  fewer: Int,
+  more: Int,
+  if_left: Int,
+  if_passed: Int,
+  most_if_left: Int,
+  most_if_passed: Int,
+) {
+  require 0 <= fewer <= more <= total, fewer == more or if_passed <= if_left
+  require if_left <= most_if_left, if_passed <= most_if_passed
+  claim (total - more) * if_left + more * if_passed
+    <= (total - fewer) * most_if_left + fewer * most_if_passed
+
+  prove (total - more) * if_left + more * if_passed <= (total - fewer) * if_left + fewer * if_passed
+}
+
+proof fn no_room(lineup: Lineup, passed: [Int], n: Int, limit: Int) {
+  require limit <= 0
+  claim room_among(lineup, passed, n, limit) == 0
+
+  if n > 0 {
+    no_room(lineup, passed, n - 1, limit)
+    no_room(lineup, passed, n - 1, limit - 1)
+  }
+}
+
+proof fn all_room(lineup: Lineup, passed: [Int], n: Int, limit: Int) {
+  require every shares in passed { shares == 0 }
+  claim room_among(lineup, passed, n, limit)
+    == if limit > 0 { lineup.worlds_of(n, nobody) } else { 0 }
+
+  if n > 0 { all_room(lineup, passed, n - 1, limit) }
+}
+
+// Any item can be the last to be counted.
+proof fn one_more(lineup: Lineup, passed: [Int], item: Int, shares: Int, n: Int, limit: Int) {
+  spec total = lineup.total(item)
+  spec after = room_among(lineup, passed.with_item_at(item, shares), n, limit)
+
+  require 0 <= item < passed.size, passed[item] == 0
+
+  claim if item >= n { after == room_among(lineup, passed, n, limit) }
+  claim if item < n {
+    total * after
+      == (total - shares) * room_among(lineup, passed, n, limit)
+        + shares * room_among(lineup, passed, n, limit - 1)
+  }
+
+  if n > 0 {
+    one_more(lineup, passed, item, shares, n - 1, limit)
+    one_more(lineup, passed, item, shares, n - 1, limit - 1)
+  }
+}
+
+// To count none of an item's shares as passed is to leave it out, once for each of them.
+proof fn same_room(lineup: Lineup, item: Int, position: Int, n: Int, limit: Int) {
+  require 0 <= item < lineup.totals.size, 0 <= n <= lineup.totals.size
+  claim room_among(lineup, all_passed(lineup, position).with_item_at(item, 0), n, limit)
+    == lineup.with_room(n, item, position, limit) * if item < n { lineup.total(item) } else { 1 }
+
+  if n > 0 {
+    same_room(lineup, item, position, n - 1, limit)
+    same_room(lineup, item, position, n - 1, limit - 1)
+  }
+}
+
+proof fn shares_in_order(lineup: Lineup, from: Int, to: Int) {
+  require lineup.is_valid(), 0 <= from <= to <= lineup.spots.size
+  claim every item in 0..lineup.totals.size {
+    0 <= lineup.shares_before(from, item) <= lineup.shares_before(to, item) <= lineup.total(item)
+  } by {
+    shares_grow(lineup, item, 0, from)
+    shares_grow(lineup, item, from, to)
+    shares_grow(lineup, item, to, lineup.spots.size)
+  }
+}
+
+proof fn Progress.starting(self, lineup: Lineup, from: Int, to: Int, crowd: Crowd, met: Set<Int>) {
+  spec passed = passed_outside(met, lineup, from)
+
+  require @is_at(from, lineup), from <= to <= lineup.spots.size, crowd.places == @places
+  require every position in 0..to { met.has(lineup.spots[position].item) }
+  require every limit in 0..=@places {
+    crowd.room_at(limit) == if limit > 0 { @scale.value() } else { 0 }
+  }
+
+  claim @is_ready(lineup, from, to, crowd, met)
+
+  prove every item in 0..passed.size { passed[item] == 0 } by { shares_grow(lineup, item, 0, from) }
+  prove every limit in 0..=@places {
+    @scale.value() * room_among(lineup, passed, lineup.totals.size, limit)
+      == crowd.room_at(limit) * lineup.worlds()
+  } by {
+    all_room(lineup, passed, lineup.totals.size, limit)
+  }
+}
+
+proof fn adding(
+  before: Crowd,
+  after: Crowd,
+  scale: Int,
+  lineup: Lineup,
+  passed: [Int],
+  item: Int,
+  shares: Int,
+) {
+  spec total = lineup.total(item)
+  spec n = lineup.totals.size
+
+  require lineup.is_valid(),
+    passed.size == n,
+    0 <= item < n,
+    passed[item] == 0,
+    0 <= shares <= total
+  require covers(before, scale, lineup, passed), after.places == before.places
+  require every limit in 0..=after.places {
+    after.room_at(limit) * total >= before.room_with(limit, shares, total)
+  }
+
+  claim covers(after, scale, lineup, passed.with_item_at(item, shares))
+
+  unfold covers(before, scale, lineup, passed)
+  leaving_out(lineup, n, nobody)
+  no_room(lineup, passed, n, -1)
+  prove every limit in 0..=after.places {
+    scale * room_among(lineup, passed.with_item_at(item, shares), n, limit)
+      <= after.room_at(limit) * lineup.worlds()
+  } by {
+    one_more(lineup, passed, item, shares, n, limit)
+    spec if_left = scale * room_among(lineup, passed, n, limit)
+    spec if_passed = scale * room_among(lineup, passed, n, limit - 1)
+    spec room = scale * room_among(lineup, passed.with_item_at(item, shares), n, limit)
+    prove total * room == (total - shares) * if_left + shares * if_passed
+    prove if_left <= before.room_at(limit) * lineup.worlds()
+    prove if_passed <= before.room_at(limit - 1) * lineup.worlds()
+    mixing(
+      total,
+      shares,
+      shares,
+      if_left,
+      if_passed,
+      before.room_at(limit) * lineup.worlds(),
+      before.room_at(limit - 1) * lineup.worlds(),
+    )
+    prove total * room <= before.room_with(limit, shares, total) * lineup.worlds()
+    prove before.room_with(limit, shares, total) * lineup.worlds()
+      <= after.room_at(limit) * total * lineup.worlds()
+    prove total * room <= total * (after.room_at(limit) * lineup.worlds())
+  }
+}
+
+// A crowd that was right at one position is still right at a later one.
+proof fn moving_on(
+  crowd: Crowd,
+  scale: Int,
+  lineup: Lineup,
+  from: Int,
+  to: Int,
+  left_out: Set<Int>,
+) {
+  spec before = passed_outside(left_out, lineup, from)
+  spec after = passed_outside(left_out, lineup, to)
+
+  require lineup.is_valid(), 0 <= from <= to <= lineup.spots.size, scale >= 0
+  require covers(crowd, scale, lineup, before)
+
+  claim covers(crowd, scale, lineup, after)
+
+  shares_in_order(lineup, from, to)
+  still_covers(crowd, scale, lineup, before, after)
+}
+
+proof fn still_covers(crowd: Crowd, scale: Int, lineup: Lineup, fewer: [Int], more: [Int]) {
+  spec n = lineup.totals.size
+
+  require are_within(fewer, more, lineup), scale >= 0, covers(crowd, scale, lineup, fewer)
+
+  claim covers(crowd, scale, lineup, more)
+  claim scale * room_among(lineup, more, n, crowd.places)
+    <= crowd.room_at(crowd.places) * lineup.worlds()
+
+  unfold covers(crowd, scale, lineup, fewer)
+  prove every limit in 0..=crowd.places {
+    scale * room_among(lineup, more, n, limit) <= crowd.room_at(limit) * lineup.worlds()
+  } by {
+    less_room(lineup, fewer, more, n, limit, limit)
+  }
+}
+
+// A crowd that lacks a stop's own item has at least as much room as that stop has.
+proof fn room_at_stop(
+  crowd: Crowd,
+  scale: Int,
+  lineup: Lineup,
+  from: Int,
+  position: Int,
+  left_out: Set<Int>,
+) {
+  require lineup.is_valid(), 0 <= from <= position < lineup.spots.size, scale >= 0
+
+  spec item = lineup.spots[position].item
+  spec n = lineup.totals.size
+
+  require left_out.has(item), covers(crowd, scale, lineup, passed_outside(left_out, lineup, from))
+
+  claim is_bound(
+    lineup,
+    item,
+    lineup.with_room(n, item, position, crowd.places),
+    crowd.room_at(crowd.places),
+    scale,
+  )
+
+  shares_in_order(lineup, from, position)
+  still_covers(
+    crowd,
+    scale,
+    lineup,
+    passed_outside(left_out, lineup, from),
+    all_passed(lineup, position).with_item_at(item, 0),
+  )
+  same_room(lineup, item, position, n, crowd.places)
+}
+
+proof fn room_after(
+  crowd: Crowd,
+  scale: Int,
+  lineup: Lineup,
+  from: Int,
+  to: Int,
+  left_out: Set<Int>,
+) {
+  require lineup.is_valid(), 0 <= from <= to <= lineup.spots.size, scale >= 0
+  require covers(crowd, scale, lineup, passed_outside(left_out, lineup, from))
+  claim scale * room_among(lineup, all_passed(lineup, to), lineup.totals.size, crowd.places)
+    <= crowd.room_at(crowd.places) * lineup.worlds()
+
+  shares_in_order(lineup, from, to)
+  still_covers(crowd, scale, lineup, passed_outside(left_out, lineup, from), all_passed(lineup, to))
+}
+
+proof fn Progress.passing(self, next: Progress, lineup: Lineup, position: Int, room: Int) {
+  require @is_at(position, lineup), position < lineup.spots.size
+
+  spec spot = lineup.spots[position]
+  spec item = spot.item
+
+  require is_bound(
+    lineup,
+    item,
+    lineup.with_room(lineup.totals.size, item, position, @places),
+    room,
+    @scale.value(),
+  )
+  require next.places == @places,
+    next.scale == @scale,
+    next.passed.size == @passed.size,
+    next.wins.size == @wins.size
+  require next.passed == @passed.with_item_at(item, next.passed[item])
+  require next.wins == @wins.with_item_at(item, next.wins[item])
+  require next.passed[item].value() == @passed[item].value() + spot.shares
+  require next.wins[item].value() == @wins[item].value() + spot.shares * room
+
+  claim next.is_at(position + 1, lineup)
+
+  adding_wins(
+    lineup,
+    item,
+    lineup.wins_before(position, item, @places),
+    @wins[item].value(),
+    spot.shares,
+    lineup.with_room(lineup.totals.size, item, position, @places),
+    room,
+    @scale.value(),
+  )
+  prove is_bound(
+    lineup,
+    item,
+    lineup.wins_before(position + 1, item, @places),
+    next.wins[item].value(),
+    @scale.value(),
+  )
+}
+
+proof fn adding_wins(
+  lineup: Lineup,
+  item: Int,
+  wins: Int,
+  most: Int,
+  shares: Int,
+  room: Int,
+  most_room: Int,
+  scale: Int,
+) {
+  require is_bound(lineup, item, wins, most, scale),
+    is_bound(lineup, item, room, most_room, scale),
+    shares >= 0
+  claim is_bound(lineup, item, wins + shares * room, most + shares * most_room, scale)
+
+  prove shares * (scale * room * lineup.total(item)) <= shares * (most_room * lineup.worlds())
+}
+
+// An item's later shares have no more room than there is at `from`.
+proof fn later_wins(lineup: Lineup, item: Int, from: Int, to: Int, places: Int) {
+  spec n = lineup.totals.size
+
+  require lineup.is_valid(), 0 <= item < n, 0 <= from <= to <= lineup.spots.size
+
+  claim lineup.wins_before(to, item, places) - lineup.wins_before(from, item, places)
+    <= (lineup.shares_before(to, item) - lineup.shares_before(from, item))
+      * lineup.with_room(n, item, from, places)
+
+  if from < to {
+    later_wins(lineup, item, from, to - 1, places)
+    shares_in_order(lineup, from, to - 1)
+    less_room(
+      lineup,
+      all_passed(lineup, from).with_item_at(item, 0),
+      all_passed(lineup, to - 1).with_item_at(item, 0),
+      n,
+      places,
+      places,
+    )
+    same_room(lineup, item, from, n, places)
+    same_room(lineup, item, to - 1, n, places)
+    prove lineup.with_room(n, item, to - 1, places) <= lineup.with_room(n, item, from, places)
+  }
+}
+
+// An item can only win after a position in a world that has room there.
+proof fn wins_need_room(lineup: Lineup, item: Int, from: Int, to: Int, places: Int) {
+  spec n = lineup.totals.size
+  spec all = all_passed(lineup, from)
+
+  require lineup.is_valid(), 0 <= item < n, 0 <= from <= to <= lineup.spots.size
+
+  claim lineup.wins_before(to, item, places) - lineup.wins_before(from, item, places)
+    <= room_among(lineup, all, n, places)
+
+  spec others = all.with_item_at(item, 0)
+  spec room = lineup.with_room(n, item, from, places)
+  spec total = lineup.total(item)
+  later_wins(lineup, item, from, to, places)
+  shares_in_order(lineup, from, to)
+  less_room(lineup, others, others, n, places - 1, places)
+  same_room(lineup, item, from, n, places)
+  one_more(lineup, others, item, all[item], n, places)
+  prove others.with_item_at(item, all[item]) == all
+  prove room >= 0
+  prove total * room_among(lineup, all, n, places) >= total * ((total - all[item]) * room)
+  prove room_among(lineup, all, n, places) >= (total - all[item]) * room
+  prove (lineup.shares_before(to, item) - all[item]) * room <= (total - all[item]) * room
+}
+
+// Either the horizon has been reached, or what's left of the room is negligible.
+proof fn Progress.finishing(self, lineup: Lineup, done: Int, horizon: Int, room: Int) {
+  require @is_at(done, lineup), done <= horizon <= lineup.spots.size, 0 <= room < negligible.value()
+  require done == horizon or @has_room_within(room, lineup, done)
+  claim every item in 0..@wins.size {
+    is_nearly_bound(
+      lineup,
+      item,
+      lineup.wins_before(horizon, item, @places),
+      @wins[item].value(),
+      @scale.value(),
+    )
+  } by {
+    spec later =
+      lineup.wins_before(horizon, item, @places) - lineup.wins_before(done, item, @places)
+    leaving_out(lineup, lineup.totals.size, nobody)
+    wins_need_room(lineup, item, done, horizon, @places)
+    prove @scale.value() * later <= room * lineup.worlds()
+    prove @scale.value() * later <= (negligible.value() - 1) * lineup.worlds()
+    prove is_bound(
+      lineup,
+      item,
+      later,
+      (negligible.value() - 1) * lineup.total(item),
+      @scale.value(),
+    )
+  }
+}
+
+proof fn too_few_wins(
+  lineup: Lineup,
+  item: Int,
+  wins: Int,
+  most: Int,
+  needed: Int,
+  scale: Int,
+  bar: Fraction,
+) {
+  spec units = needed + negligible.value()
+
+  require lineup.is_valid(), 0 <= item < lineup.totals.size, scale >= 0
+  require is_nearly_bound(lineup, item, wins, most, scale), most <= needed * lineup.total(item)
+  require units * bar.denominator.value() <= bar.numerator.value() * scale
+
+  claim not bar.is_at_most(wins, lineup.worlds())
+
+  leaving_out(lineup, lineup.totals.size, nobody)
+  prove scale * wins * lineup.total(item) <= (units - 1) * lineup.total(item) * lineup.worlds()
+  prove scale * wins < units * lineup.worlds()
+  prove scale * wins * bar.denominator.value() < units * bar.denominator.value() * lineup.worlds()
+  prove scale * wins * bar.denominator.value() < bar.numerator.value() * scale * lineup.worlds()
+}
+
+proof fn too_often_absent<Value: Owned>(
+  lineup: Lineup,
+  at: Int,
+  item: Item<Value>,
+  places: Int,
+  bar: Fraction,
+) {
+  spec n = lineup.totals.size
+  spec present = item.absent.denominator.value() - item.absent.numerator.value()
+
+  require lineup.is_valid(),
+    0 <= at < n,
+    not bar.is_at_most(present, item.absent.denominator.value())
+  require lineup.total(at) == item.all_shares(), lineup.absence(at) == item.absent_shares()
+
+  claim not bar.is_at_most(lineup.wins(at, places), lineup.worlds())
+
+  spec shares = lineup.shares_before(lineup.spots.size, at)
+  spec others = lineup.worlds_of(n, at)
+  leaving_out(lineup, n, at)
+  later_wins(lineup, at, 0, lineup.spots.size, places)
+  shares_in_order(lineup, 0, lineup.spots.size)
+  same_room(lineup, at, 0, n, places)
+  all_room(lineup, all_passed(lineup, 0).with_item_at(at, 0), n, places)
+  prove lineup.with_room(n, at, 0, places) <= others
+  prove lineup.wins(at, places) <= shares * others
+  prove not bar.is_at_most(shares, lineup.total(at))
+  prove not bar.is_at_most(shares * others, lineup.total(at) * others)
+}
