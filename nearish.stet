@@ -6,7 +6,7 @@
 
 pub module
 
-part src/shortlist, src/ranking_proofs
+part src/shortlist, src/ranking_proofs, src/shortlist_proofs
 
 import ./src/field { Field, is_possible }
 import ./src/fraction

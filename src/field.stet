@@ -175,6 +175,10 @@ pub fn Field.compare_chances(self, a: Size, b: Size) -> Int {
 
 // Whether the item's chance is at least the bar.
 pub fn Field.reaches_bar(self, item: Size, bar: Fraction) -> Bool {
+  claim if @worlds() > 0 and 0 < bar.numerator.value() <= bar.denominator.value() {
+    result == bar.is_at_most(@wins(item), @worlds())
+  }
+
   match @verdicts[item] {
     :pruned | :set_aside => false
     :contested =>
@@ -185,8 +189,12 @@ pub fn Field.reaches_bar(self, item: Size, bar: Fraction) -> Bool {
 
 // Returns the chance that none of these items wins, in a field that has only one place.
 pub fn Field.chance_of_none(self, items: [Size]) -> Fraction {
+  claim result.equals(@worlds() - items.sum(item => @wins(item)), @worlds())
+
   var left = @tally.worlds
-  for item in items {
+  for at, item in items {
+    invariant left.value() == @worlds() - items[..at].sum(earlier => @wins(earlier))
+
     if @verdicts[item] is :pruned { continue }
     left = left.checked_sub(@count_wins(item)) else panic("a world has at most one nearest item")
   }

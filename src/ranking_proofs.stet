@@ -102,10 +102,8 @@ proof fn hopefuls_by_wins(field: Field, lineup: Lineup, closest: Int) {
 }
 
 proof fn same_order(a: Int, b: Int, field: Field, lineup: Lineup, places: Int) {
-  require lineup.worlds() > 0,
-    is_exact(field, lineup, places),
-    0 <= a < field.verdicts.size,
-    0 <= b < field.verdicts.size
+  require lineup.worlds() > 0, field.worlds() > 0
+  require field.has_chance_of(a, lineup, places), field.has_chance_of(b, lineup, places)
   claim (field.wins(a) > field.wins(b)) == (lineup.wins(a, places) > lineup.wins(b, places))
   claim (field.wins(a) == field.wins(b)) == (lineup.wins(a, places) == lineup.wins(b, places))
 }
@@ -117,11 +115,12 @@ proof fn order_by_wins(
   lineup: Lineup,
   closest: Int,
 ) {
-  require lineup.worlds() > 0,
-    is_exact(among_closest, lineup, closest),
-    is_exact(nearest, lineup, 1)
+  require lineup.worlds() > 0, among_closest.worlds() > 0, nearest.worlds() > 0
   require are_in_order(listed, among_closest, nearest)
-  require every at in listed { 0 <= at < lineup.totals.size }
+  require every at in listed {
+    among_closest.has_chance_of(at, lineup, closest) and nearest.has_chance_of(at, lineup, 1)
+  }
+
   claim every j in 0..listed.size {
     every i in 0..j { is_listed_before(listed[i], listed[j], lineup, closest) }
   } by {

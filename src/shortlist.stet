@@ -19,7 +19,11 @@ pub type Shortlist {
   field: Field,
   // For each of the field's entrants, whether it's listed.
   listed_entrants: List<Bool>,
+  // The order of the alternatives, for claims to refer to.
+  stops: ProofOnly<List<Stop>>,
 }
+  claim @listed_entrants.size == @field.entrants.size
+  claim @listed_entrants.has(true) == @has_doubt()
 
 // The bar is 0, or is more than 1.
 pub data InvalidBar { bar: Fraction }
@@ -39,6 +43,32 @@ pub fn shortlist<Value: Owned, Query, Distance: Ordered + Owned, E>(
   bar: Fraction,
   closest: Int = 1,
 ) -> Shortlist fails InvalidBar | InvalidRank | InvalidDistance | E {
+  claim succeeds
+    == (0 < bar.numerator.value() <= bar.denominator.value()
+      and closest >= 1
+      and are_measurable(items, query, distance))
+
+  // The chances are for the order of the caller's distances, with ties going to the earlier item.
+  claim if succeeds {
+    has_each_once(result.stops, items) and is_outward(result.stops, items, query, distance)
+  }
+
+  claim if succeeds {
+    result.is_exact_for(lineup_of(items, result.stops), closest, bar)
+  }
+
+  // Whatever the bar, no item is lost or is in two of the lists.
+  claim if succeeds {
+    every item in 0..items.size { result.times_named(item) == 1 }
+  }
+
+  // Without counting anything: whatever turns out to be true, nobody was misled about an item.
+  claim if succeeds {
+    every world: [Int] {
+      if is_possible(world, items, result.stops) { result.is_true_of(world, closest) }
+    }
+  }
+
   if bar.is_zero() or bar.compare(Fraction.one()) > 0 { fail InvalidBar { bar } }
   if closest < 1 { fail InvalidRank { closest } }
   stops = order.outward(items, query, distance)
@@ -49,22 +79,75 @@ pub fn shortlist<Value: Owned, Query, Distance: Ordered + Owned, E>(
   is_listed = List.filled_by(items.size, at => is_contender[at] and field.reaches_bar(at, bar))
   nearest = if places == 1 { field } else { Field.around(items, stops, 1, is_listed) }
 
-  all = List.filled_by(items.size, at => Size(at))
-  listed = all.filter(at => is_listed[at])
-  Shortlist {
-    listed: standings(likeliest_first(listed, field, nearest), field, nearest),
-    unlikely: all.filter(at => not is_listed[at] and field.verdicts[at] is not :pruned),
-    certain: field.items_that_are(:certain),
+  (listed, unlikely) = split_hopefuls(is_listed, field)
+  in_order = likeliest_first(listed, field, nearest)
+  found = standings(in_order, field, nearest)
+  listed_entrants = field.entrants.map(at => is_listed[at])
+  certain = field.items_that_are(:certain)
+  spec lineup = lineup_of(items, stops)
+  proof {
+    shares_add_up(items, stops)
+    spare_places(lineup, places, closest)
+    listed_by_wins(is_listed, is_contender, field, lineup, closest, bar)
+    prove is_permutation(in_order, listed)
+    prove found.map(standing => standing.item) == in_order
+    prove listed == flagged(is_listed)
+    prove is_permutation(found.map(standing => standing.item), flagged(is_listed))
+    doubt_by_entrant(found, certain, is_listed, field)
+  }
+
+  made = Shortlist {
+    listed: found,
+    unlikely,
+    certain,
     pruned: field.items_that_are(:pruned),
     no_listed_nearest: nearest.chance_of_none(listed),
-    listed_entrants: field.entrants.map(at => is_listed[at]),
     field,
+    listed_entrants,
+    stops: proof_only(stops),
   }
+
+  proof {
+    shortlist_is_exact(made, nearest, is_listed, lineup, closest, bar)
+    named_once(made, lineup, closest, bar)
+  }
+
+  made
+}
+
+// Returns the listed items and the unlikely ones, each in the list's order.
+fn split_hopefuls(is_listed: [Bool], field: Field) -> (List<Size>, List<Size>) {
+  spec all = range_list(0, is_listed.size)
+
+  claim result.0 == flagged(is_listed)
+  claim result.1
+    == all.filter(at => is_listed.get(at) == false and field.verdicts.get(at) != :pruned)
+
+  var listed = List<Size>(), unlikely = List<Size>()
+  for at, flag in is_listed {
+    if flag { listed.push(at) } else if field.verdicts[at] is not :pruned { unlikely.push(at) }
+  }
+
+  (listed, unlikely)
 }
 
 // Returns the item that has the most to gain from checking, or the earliest of them if they tie. It
 // needn't be listed itself. It's none exactly when no listed item is in doubt.
-pub fn Shortlist.most_useful_check(self) -> Check? { best_check(@field, @listed_entrants) }
+pub fn Shortlist.most_useful_check(self) -> Check? {
+  spec item_count = @field.verdicts.size
+
+  claim (result is not none) == @has_doubt()
+  claim if result is some(check) { check.item < item_count }
+  claim if result is some(check) {
+    every item in 0..item_count {
+      if @gain_from_checking(Size(item)) returns other {
+        check.holds_against(item, other, not other.equals(0, 1))
+      }
+    }
+  }
+
+  best_check(@field, @listed_entrants)
+}
 
 // Returns how much doubt an exact measurement of this item is expected to remove. Doubt is summed
 // over the items that are listed now, whatever the measurement would do to the list.
@@ -72,4 +155,63 @@ pub fn Shortlist.gain_from_checking(self, item: Size) -> Fraction {
   require item < @field.verdicts.size
 
   gain_from(item, @field, @listed_entrants)
+}
+
+spec fn Shortlist.is_exact_for(self, lineup: Lineup, closest: Int, bar: Fraction) -> Bool {
+  opaque
+
+  @field.verdicts.size == lineup.totals.size
+    and @has_listing_of(lineup, closest, bar)
+    and @has_chances_of(lineup, closest)
+    and @has_verdicts_of(lineup, closest, bar)
+}
+
+// Each item whose share of the worlds reaches the bar has one standing, in a ranking's order.
+spec fn Shortlist.has_listing_of(self, lineup: Lineup, closest: Int, bar: Fraction) -> Bool {
+  listed = @listed.map(standing => standing.item)
+  all = range_list(0, lineup.totals.size)
+  is_permutation(
+    listed,
+    all.filter(at => bar.is_at_most(lineup.wins(at, closest), lineup.worlds())),
+  )
+    and every j in 0..listed.size {
+      every i in 0..j { is_listed_before(listed[i], listed[j], lineup, closest) }
+    }
+}
+
+// Each chance is the share of all worlds in which that thing happens.
+spec fn Shortlist.has_chances_of(self, lineup: Lineup, closest: Int) -> Bool {
+  listed = @listed.map(standing => standing.item)
+  @no_listed_nearest.equals(lineup.worlds() - listed.sum(at => lineup.wins(at, 1)), lineup.worlds())
+    and every standing in @listed {
+      standing.among_closest.equals(lineup.wins(standing.item, closest), lineup.worlds())
+        and standing.nearest.equals(lineup.wins(standing.item, 1), lineup.worlds())
+    }
+}
+
+// The bar has no say in who is pruned or certain.
+spec fn Shortlist.has_verdicts_of(self, lineup: Lineup, closest: Int, bar: Fraction) -> Bool {
+  all = range_list(0, lineup.totals.size)
+  @pruned == all.filter(at => lineup.wins(at, closest) == 0)
+    and @certain == all.filter(at => lineup.wins(at, closest) == lineup.worlds())
+    and @unlikely == all.filter(at => {
+      lineup.wins(at, closest) > 0 and not bar.is_at_most(lineup.wins(at, closest), lineup.worlds())
+    })
+}
+
+// How many of the listed, the unlikely and the pruned items include this one.
+spec fn Shortlist.times_named(self, item: Int) -> Int {
+  Int(@listed.any(standing => standing.item == item))
+    + Int(@unlikely.has(item))
+    + Int(@pruned.has(item))
+}
+
+// In this world, every certain item is among the closest, and no pruned item is.
+spec fn Shortlist.is_true_of(self, world: [Int], closest: Int) -> Bool {
+  (every at in @certain { wins_in(world, at, @stops.size, closest) })
+    and every at in @pruned { not wins_in(world, at, @stops.size, closest) }
+}
+
+spec fn Shortlist.has_doubt(self) -> Bool {
+  any standing in @listed { not @certain.has(standing.item) }
 }
