@@ -361,7 +361,6 @@ proof fn all_wanted(judged: Judged, contest: Contest, is_wanted: [Bool]) {
   claim keeps_chances(contest, judged.verdicts, judged.lineup, judged.places)
 
   spec whole = Judged { ..judged, horizon: judged.bounds.hopeless_from }
-  prove every verdict in judged.verdicts { verdict is not :set_aside }
   no_more_steps(judged, whole, contest.steps, whole.horizon)
   chances_are_kept(whole, contest)
 }

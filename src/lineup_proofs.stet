@@ -59,7 +59,7 @@ proof fn one_more_alternative<Value: Owned>(item: Item<Value>, at: Int, stops: [
   if stops.size > 0 { one_more_alternative(item, at, stops[..stops.size - 1], n) }
 }
 
-pub proof fn shares_grow(lineup: Lineup, item: Int, from: Int, to: Int) {
+proof fn shares_grow(lineup: Lineup, item: Int, from: Int, to: Int) {
   require lineup.is_valid(), 0 <= from <= to <= lineup.spots.size
   claim lineup.shares_before(from, item) <= lineup.shares_before(to, item)
   claim (lineup.shares_before(from, item) == lineup.shares_before(to, item))

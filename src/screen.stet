@@ -11,7 +11,7 @@ import big { Nat }
 import ./crowd { Crowd }
 import ./fraction { Fraction }
 import ./item { Item }
-import ./lineup { Lineup, leaving_out, lineup_of, no_more_wins, shares_add_up, shares_grow }
+import ./lineup { Lineup, leaving_out, lineup_of, no_more_wins, shares_add_up }
 import ./order { Stop, has_each_once }
 import ./sweep { nobody }
 

@@ -119,8 +119,6 @@ proof fn mixing(
   require if_left <= most_if_left, if_passed <= most_if_passed
   claim (total - more) * if_left + more * if_passed
     <= (total - fewer) * most_if_left + fewer * most_if_passed
-
-  prove (total - more) * if_left + more * if_passed <= (total - fewer) * if_left + fewer * if_passed
 }
 
 proof fn no_room(lineup: Lineup, passed: [Int], n: Int, limit: Int) {
@@ -177,10 +175,6 @@ proof fn shares_in_order(lineup: Lineup, from: Int, to: Int) {
   require lineup.is_valid(), 0 <= from <= to <= lineup.spots.size
   claim every item in 0..lineup.totals.size {
     0 <= lineup.shares_before(from, item) <= lineup.shares_before(to, item) <= lineup.total(item)
-  } by {
-    shares_grow(lineup, item, 0, from)
-    shares_grow(lineup, item, from, to)
-    shares_grow(lineup, item, to, lineup.spots.size)
   }
 }
 
@@ -195,7 +189,7 @@ proof fn Progress.starting(self, lineup: Lineup, from: Int, to: Int, crowd: Crow
 
   claim @is_ready(lineup, from, to, crowd, met)
 
-  prove every item in 0..passed.size { passed[item] == 0 } by { shares_grow(lineup, item, 0, from) }
+  prove every item in 0..passed.size { passed[item] == 0 }
   prove every limit in 0..=@places {
     @scale.value() * room_among(lineup, passed, lineup.totals.size, limit)
       == crowd.room_at(limit) * lineup.worlds()
@@ -228,7 +222,6 @@ proof fn adding(
 
   claim covers(after, scale, lineup, passed.with_item_at(item, shares))
 
-  unfold covers(before, scale, lineup, passed)
   leaving_out(lineup, n, nobody)
   no_room(lineup, passed, n, -1)
   prove every limit in 0..=after.places {
@@ -240,8 +233,6 @@ proof fn adding(
     spec if_passed = scale * room_among(lineup, passed, n, limit - 1)
     spec room = scale * room_among(lineup, passed.with_item_at(item, shares), n, limit)
     prove total * room == (total - shares) * if_left + shares * if_passed
-    prove if_left <= before.room_at(limit) * lineup.worlds()
-    prove if_passed <= before.room_at(limit - 1) * lineup.worlds()
     mixing(
       total,
       shares,
@@ -275,7 +266,6 @@ proof fn moving_on(
 
   claim covers(crowd, scale, lineup, after)
 
-  shares_in_order(lineup, from, to)
   still_covers(crowd, scale, lineup, before, after)
 }
 
@@ -288,7 +278,6 @@ proof fn still_covers(crowd: Crowd, scale: Int, lineup: Lineup, fewer: [Int], mo
   claim scale * room_among(lineup, more, n, crowd.places)
     <= crowd.room_at(crowd.places) * lineup.worlds()
 
-  unfold covers(crowd, scale, lineup, fewer)
   prove every limit in 0..=crowd.places {
     scale * room_among(lineup, more, n, limit) <= crowd.room_at(limit) * lineup.worlds()
   } by {
@@ -320,7 +309,6 @@ proof fn room_at_stop(
     scale,
   )
 
-  shares_in_order(lineup, from, position)
   still_covers(
     crowd,
     scale,
@@ -344,7 +332,6 @@ proof fn room_after(
   claim scale * room_among(lineup, all_passed(lineup, to), lineup.totals.size, crowd.places)
     <= crowd.room_at(crowd.places) * lineup.worlds()
 
-  shares_in_order(lineup, from, to)
   still_covers(crowd, scale, lineup, passed_outside(left_out, lineup, from), all_passed(lineup, to))
 }
 
@@ -382,13 +369,6 @@ proof fn Progress.passing(self, next: Progress, lineup: Lineup, position: Int, r
     room,
     @scale.value(),
   )
-  prove is_bound(
-    lineup,
-    item,
-    lineup.wins_before(position + 1, item, @places),
-    next.wins[item].value(),
-    @scale.value(),
-  )
 }
 
 proof fn adding_wins(
@@ -405,8 +385,6 @@ proof fn adding_wins(
     is_bound(lineup, item, room, most_room, scale),
     shares >= 0
   claim is_bound(lineup, item, wins + shares * room, most + shares * most_room, scale)
-
-  prove shares * (scale * room * lineup.total(item)) <= shares * (most_room * lineup.worlds())
 }
 
 // An item's later shares have no more room than there is at `from`.
@@ -431,7 +409,6 @@ proof fn later_wins(lineup: Lineup, item: Int, from: Int, to: Int, places: Int) 
       places,
     )
     same_room(lineup, item, from, n, places)
-    same_room(lineup, item, to - 1, n, places)
     prove lineup.with_room(n, item, to - 1, places) <= lineup.with_room(n, item, from, places)
   }
 }
@@ -454,7 +431,6 @@ proof fn wins_need_room(lineup: Lineup, item: Int, from: Int, to: Int, places: I
   less_room(lineup, others, others, n, places - 1, places)
   same_room(lineup, item, from, n, places)
   one_more(lineup, others, item, all[item], n, places)
-  prove others.with_item_at(item, all[item]) == all
   prove room >= 0
   prove total * room_among(lineup, all, n, places) >= total * ((total - all[item]) * room)
   prove room_among(lineup, all, n, places) >= (total - all[item]) * room
@@ -474,19 +450,13 @@ proof fn Progress.finishing(self, lineup: Lineup, done: Int, horizon: Int, room:
       @scale.value(),
     )
   } by {
-    spec later =
-      lineup.wins_before(horizon, item, @places) - lineup.wins_before(done, item, @places)
     leaving_out(lineup, lineup.totals.size, nobody)
     wins_need_room(lineup, item, done, horizon, @places)
+
+    // All that the item wins in the stops that were skipped fits in that room.
+    spec later =
+      lineup.wins_before(horizon, item, @places) - lineup.wins_before(done, item, @places)
     prove @scale.value() * later <= room * lineup.worlds()
-    prove @scale.value() * later <= (negligible.value() - 1) * lineup.worlds()
-    prove is_bound(
-      lineup,
-      item,
-      later,
-      (negligible.value() - 1) * lineup.total(item),
-      @scale.value(),
-    )
   }
 }
 
@@ -509,9 +479,6 @@ proof fn too_few_wins(
 
   leaving_out(lineup, lineup.totals.size, nobody)
   prove scale * wins * lineup.total(item) <= (units - 1) * lineup.total(item) * lineup.worlds()
-  prove scale * wins < units * lineup.worlds()
-  prove scale * wins * bar.denominator.value() < units * bar.denominator.value() * lineup.worlds()
-  prove scale * wins * bar.denominator.value() < bar.numerator.value() * scale * lineup.worlds()
 }
 
 proof fn too_often_absent<Value: Owned>(

@@ -43,19 +43,6 @@ proof fn listed_by_wins(
   claim every at, verdict in field.verdicts {
     if is_listed[at] { verdict is :contested | :certain } else { verdict is not :certain }
   }
-
-  prove every at, flag in is_contender {
-    if flag {
-      is_listed[at] == bar.is_at_most(lineup.wins(at, closest), lineup.worlds())
-    }
-  } by {
-    same_side(bar, field.wins(at), field.worlds(), lineup.wins(at, closest), lineup.worlds())
-  }
-}
-
-proof fn same_side(bar: Fraction, a_wins: Int, a_worlds: Int, b_wins: Int, b_worlds: Int) {
-  require a_worlds > 0, b_worlds > 0, a_wins * b_worlds == b_wins * a_worlds
-  claim bar.is_at_most(a_wins, a_worlds) == bar.is_at_most(b_wins, b_worlds)
 }
 
 // A listed item is in doubt just when it's one of the entrants.
@@ -85,10 +72,6 @@ proof fn doubt_by_entrant(listed: [Standing], certain: [Size], is_listed: [Bool]
   }
 
   prove every standing in listed { flagged(is_listed).has(standing.item) }
-
-  prove every standing in listed {
-    certain.has(standing.item) or field.entrants.has(standing.item)
-  }
 }
 
 proof fn shortlist_is_exact(
