@@ -18,8 +18,10 @@ data Fleet {
 const fleets = [
   Fleet { vans: 10_000 },
   Fleet { vans: 50_000 },
+  Fleet { vans: 200_000 },
   Fleet { vans: 10_000, bar_is_one_in: 1_000_000 },
   Fleet { vans: 10_000, closest: 30 },
+  Fleet { vans: 10_000, closest: 100 },
   Fleet { vans: 1_000_000, absent: 9999 },
   Fleet { vans: 10_000, has_stray: true },
 ]

@@ -156,9 +156,9 @@ test "scaling an item's weights changes no chance and no check" (seed: u64) {
   expect long.most_useful_check() == plain.most_useful_check()
 }
 
-fn doubt_in(ranking: Ranking) -> Fraction {
+fn doubt_in(standings: [Standing]) -> Fraction {
   var sum = Fraction.zero()
-  for standing in ranking.standings {
+  for standing in standings {
     chance = standing.among_closest
     losses = chance.denominator.checked_sub(chance.numerator) else panic("a chance is at most 1")
     sum = sum.add(Fraction.from_nats(chance.numerator.mul(losses), chance.denominator.pow(2)))
@@ -187,10 +187,10 @@ test "a gain is the doubt that goes, on average, when the item is measured and r
   for world in shown {
     items[measured] = world.distances[0].map(found => Item<Int>.known(found)) else Item.missing()
     after = nearish.rank(items, (), (_, distance) => distance, closest)
-    sum = sum.add(times(Fraction(world.weight, weight_of(shown)), doubt_in(after)))
+    sum = sum.add(times(Fraction(world.weight, weight_of(shown)), doubt_in(after.standings)))
   }
 
-  expect sum == doubt_in(before)
+  expect sum == doubt_in(before.standings)
 }
 
 // A bar that's just some item's chance, or a hair more or less, or one that has nothing to do with
@@ -251,4 +251,38 @@ test "a shortlist and its gains agree with the possible worlds" (seed: u64) {
     expect_gains(all.map(at => found.gain_from_checking(at)), worlds, closest, listed)
     expect_best_for_listed(found, items.size)
   }
+}
+
+// The items are strung out, so that the shortlist's sweep stops well short of the last of them.
+test "a shortlist's gain is the listed items' doubt that goes when all are ranked again" (
+  seed: u64,
+) {
+  var rng = random.new(seed), sketches = List<Sketch>()
+  for _ in 0..40 {
+    shift = rng.below(15)
+    weighted = random_sketch(edit rng, most_alternatives: 6).weighted
+    sketches.push(Sketch {
+      weighted: weighted.map(((distance, weight)) => (distance + shift, weight)),
+      absent: 1 + rng.below(5),
+      out_of: 10,
+    })
+  }
+
+  var items = sketches.map(to_item)
+  closest = 1 + rng.below(8)
+  before =
+    nearish.shortlist(items, (), (_, distance) => distance, Fraction(1, 2 + rng.below(20)), closest)
+  listed = before.listed.map(standing => standing.item)
+  measured = (if rng.below(2) == 0 { rng.choice(listed) } else { none }) else rng.below(40)
+
+  var sum = before.gain_from_checking(measured)
+  shown = all_worlds([sketches[measured]])
+  for world in shown {
+    items[measured] = world.distances[0].map(found => Item<Int>.known(found)) else Item.missing()
+    after = nearish.rank(items, (), (_, distance) => distance, closest)
+    left = doubt_in(after.standings.filter(standing => listed.has(standing.item)))
+    sum = sum.add(times(Fraction(world.weight, weight_of(shown)), left))
+  }
+
+  expect sum == doubt_in(before.listed)
 }
