@@ -36,6 +36,27 @@ check 1
 
 demo/main.stet goes on to measure and rank again until the answer is settled.
 
+To get just the items that have a real chance, ask for a *shortlist*. It's as exact as a ranking,
+and far quicker in a long list of items that may all be absent. With the same sensors:
+
+```stet
+  found = nearish.shortlist(sensors, 20, gap, bar: Fraction(1, 2), closest: 2)
+  for standing in found.listed {
+    Console.print("{standing.item}: {standing.among_closest}, nearest {standing.nearest}")
+  }
+
+  Console.print("unlikely {found.unlikely}, pruned {found.pruned}")
+  Console.print("no listed item is nearest: {found.no_listed_nearest}")
+  if found.most_useful_check() is some(check) { Console.print("check {check.item}") }
+```
+```text
+0: 37/40, nearest 31/60
+2: 27/40, nearest 3/20
+unlikely [1], pruned [3]
+no listed item is nearest: 1/3
+check 1
+```
+
 ## What goes in
 | Call | What it does |
 |-|-|
@@ -43,12 +64,13 @@ demo/main.stet goes on to measure and rank again until the answer is settled.
 | `Item.known(value)`, `Item.missing()` | Make an item that has been measured, or was found to be gone. |
 | `Fraction(1, 10)` | Makes an exact fraction. It has `numerator`, `denominator`, `add`, `compare` and `to_float`, and prints as `1/10`. |
 | `rank(items, query, distance, closest: k)` | Ranks the items. `distance(query, value)` may return an Int, a float or anything else that has `<`. `closest` is 1 unless you give it. |
+| `shortlist(items, query, distance, bar, closest: k)` | Lists the items whose chance of being among the closest is at least `bar`, which is a Fraction. |
 
 Items are taken to be independent of each other. **Of two items at the same distance, the one that's
 earlier in your list is nearer.** To settle ties another way, return a tuple as the distance.
 
 A call fails for a negative weight, a chance outside 0 to 1, an item that may exist but has no
-alternative, a distance that's NaN, or a `closest` below 1.
+alternative, a distance that's NaN, a `closest` below 1, or a bar that's 0 or more than 1.
 
 ## What comes out
 A ranking refers to items by their position in your list.
@@ -64,6 +86,17 @@ A ranking refers to items by their position in your list.
 
 *Doubt* is the sum of `p * (1 - p)` over every item's chance `p` of being among the closest. So a
 check counts for what it says about the other items too.
+
+A shortlist has these parts, and may be empty. Every item is just one of listed, unlikely and pruned.
+
+| Part | What it is |
+|-|-|
+| `listed` | The items whose chance is at least the bar, with the standings and the order that a ranking gives them. Unlisted items count against them in full. |
+| `unlikely` | The positions of the items whose chance is above 0 but below the bar, in your list's order. |
+| `certain`, `pruned` | The same as in a ranking. Certain items are listed too. |
+| `no_listed_nearest` | The chance that an unlisted item is nearest, or that nothing exists. With the listed `nearest` chances, it adds up to 1. |
+| `most_useful_check()` | The item with the most gain, or the earliest if they tie. It may be an unlikely one. It's none just when no listed item is in doubt. |
+| `gain_from_checking(item)` | The gain for any item. Doubt is summed over the items that are listed now, whatever the check would do to the list. |
 
 ## Speed
 Certain and pruned items cost little more than a sort. The others are *contested*, and so, for its
@@ -89,6 +122,33 @@ These times are from bench/main.stet, with four alternatives for each item.
 | 300, all overlapping | 150 | 299 | 30 ms | 6 s |
 | 5,000 | 10 | 5,000 | 2 s | 50 s |
 
+### Of a shortlist
+A shortlist rules items out with short numbers that are rounded up, and then works exactly on just
+the items that can come ahead of one that's left. The others cost little more than a sort.
+
+These times are from bench/shortlist.stet. Its vans are spread over a square of 20 km. Each is absent
+with chance 1/50, and has four alternatives within 800 m each way of its last report.
+
+| Vans | `closest` | Bar | Listed | `shortlist` | `most_useful_check` |
+|-:|-:|-:|-:|-:|-:|
+| 10,000 | 3 | 1/100 | 24 | 10 ms | 10 ms |
+| 50,000 | 3 | 1/100 | 20 | 80 ms | 0.1 s |
+| 200,000 | 3 | 1/100 | 22 | 0.8 s | 4 s |
+| 10,000 | 3 | 1/1,000,000 | 53 | 15 ms | 25 ms |
+| 10,000 | 30 | 1/100 | 91 | 50 ms | 2 s |
+| 10,000 | 100 | 1/100 | 194 | 0.3 s | 35 s |
+| 1,000,000, each almost surely absent | 3 | 1/100 | 0 | 0.9 s | none to make |
+| 10,000, and a listed one that may be in a far corner | 3 | 1/100 | 21 | 2 s | 10 s |
+
+Time and memory grow with the square of the number of items that can come ahead of a listed one. So
+it's slow, though never less exact, in these cases:
+- **A listed item has a far-off alternative,** since every nearer item then counts against it. With
+  20,000 vans, the last row takes 45 s in all, and 0.8 GB.
+- **An item falls short of the bar by about a trillionth of it, or less.** It then costs what it
+  would if it were listed.
+- **Many items are listed, and you ask for the check.** As in a ranking, that works out a gain for
+  every item that's doubtful enough to be the best.
+
 ## What's proved
 Of `rank`, from your items to the ranking that you get:
 - It refuses a call just when `closest` is below 1, or a distance fails or is NaN.
@@ -102,26 +162,40 @@ Of `rank`, from your items to the ranking that you get:
   possible world has a pruned item among the closest, or leaves a certain one out.
 - Each item that isn't pruned has one standing, and the standings are in order, likeliest first.
 
-Of `most_useful_check`:
+Of a ranking's `most_useful_check`:
 - It's none just when every item is certain or pruned, and it never names such an item.
 - Its gain is what `gain_from_checking` gives for that item, and no other item's is larger, though
   it skips most of them. Of the contested items that tie for that, it names the earliest.
+
+Of `shortlist`:
+- It refuses a call just when `rank` would, or the bar is 0 or more than 1.
+- An item is listed just when its share of the possible worlds is at least the bar, so the rounded
+  numbers never lose one. Its two chances, and the order of the list, meet the same definitions as a
+  ranking's, with all of your items counted.
+- `unlikely` has just the items with a chance above 0 and below the bar. `pruned` and `certain` are
+  as for `rank`, whatever the bar. Every item is just one of listed, unlikely and pruned.
+- `no_listed_nearest` is exactly 1 less the listed items' chances of being nearest.
+- Its `most_useful_check` is none just when every listed item is certain. Its gain is what
+  `gain_from_checking` gives for that item, and no other item's is larger. If that gain is above 0,
+  no earlier item's is as large.
 
 An item keeps the weights and the chance of absence that you gave it, apart from alternatives that
 can't happen, and is refused only for the reasons above. `Fraction`'s `add` and `compare` are exact.
 
 ### Where the proofs stop
 - They cover the calls that return. That a call doesn't panic is only tested.
-- `rank` is proved for Int values, with a distance that's an Int, an F64 or an `(F64, Int)`, from a
-  function that has no effects (proved.stet). Other types run the same code, but aren't proved.
+- `rank` and `shortlist` are proved for Int values, with a distance that's an Int, an F64 or an
+  `(F64, Int)`, from a function that has no effects (proved.stet). Other types run the same code, but
+  aren't proved.
 - They take the arithmetic of `big` and the sorting of std as given.
 - **The size of a gain is only tested.** The check is proved to have the largest gain, but not that
-  a gain is the doubt that a measurement is expected to remove, or that the check's is above 0.
+  a gain is the doubt that a measurement is expected to remove, or that the check's is above 0. For
+  a shortlist, that includes summing it over just the listed items.
 - That reducing a fraction keeps its value is checked on every call. That it ends in lowest terms,
   which `==` relies on, is only tested.
 - Also only tested are `to_float`, how fractions and failures print, which failure a refused call
   gets, how often `distance` is called, and the panic for a position that isn't in the list.
 
-The tests compare whole rankings, gains and checks with a model that lists every possible world, on
-thousands of small cases. In longer lists, they compare a gain with the result of measuring the item
-and ranking again. Time and memory are only tested, in tests/cost.tests.
+The tests compare whole rankings, shortlists, gains and checks with a model that lists every possible
+world, on thousands of small cases. In longer lists, they compare a gain with the result of measuring
+the item and ranking again. Time and memory are only tested, in tests/cost.tests.
