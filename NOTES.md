@@ -1,12 +1,19 @@
 # Notes
 
 ## Open questions
-None.
+- With a limit, should `nothing_exists` count the worlds in which every item that exists is too far?
+  The ticket doesn't say. It does for now, since rule 2 would otherwise break. So it's the chance
+  that nothing exists *within the limit*.
+- A NaN limit has its own failure, `InvalidLimit`. Calls without a limit never give it, but Stet
+  lists failures by function. So a caller that names every failure of `rank` or `shortlist`, in a
+  `fails` list or a `match`, has to name this one too. Is that all right? The other way is a second
+  pair of functions, for calls with a limit.
 
 ## Rules that must always hold
-1. An item's chance is exactly the share of possible worlds in which it exists and is among the
-   closest few. Nothing is rounded, sampled or averaged.
-2. The chances of being nearest, and the chance that nothing exists, add up to exactly one.
+1. An item's chance is exactly the share of possible worlds in which it exists, is within any limit
+   and is among the closest few. Nothing is rounded, sampled or averaged.
+2. The chances of being nearest, and the chance that nothing exists (within any limit), add up to
+   exactly one.
 3. Of two items at the same distance, the one that's earlier in my list is nearer.
 4. An item is pruned only if there's no possible world in which it reaches the rank that I asked for.
 5. An item is called certain only if it's among the closest few in every possible world.
@@ -17,12 +24,19 @@ None.
    never makes it pruned.
 9. No other item would tell me more about the listed ones, on average, than the one that a shortlist
    tells me to check.
+10. A limit never raises an item's chance, and a limit that every alternative is within changes no
+    answer.
 
 ## Other rules
 - An alternative with a weight of 0 can't happen. It's dropped, and its distance is never asked for.
 - An item whose chance of being absent is 1 is always pruned, and needs no alternatives.
 - Negative and infinite distances are ranked like any other, and 0.0 ties with -0.0.
-- If `closest` is at least the number of items, an item's chance is just that of existing.
+- If `closest` is at least the number of items, an item's chance is just that of existing within
+  any limit.
+- An alternative that's exactly at the limit is within it, and a limit may be negative or infinite.
+- A limit that's NaN, or has one inside it, is refused even if there are no items.
+- The distance is still asked for an alternative that's beyond the limit, and its failure or NaN
+  still refuses the call.
 - Standings with equal chances are ordered by the chance of being nearest, and then by position.
 - A check is taken to show an item's exact value, or that it's absent.
 - The most useful check is the one that's expected to remove the most doubt about who is among the
