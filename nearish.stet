@@ -15,7 +15,7 @@ import ./src/item
 import ./src/lineup {
   Lineup, all_absent, fewer_places, lineup_of, product, shares_add_up, spare_places,
 }
-import ./src/order { Stop, are_measurable, has_each_once, is_outward }
+import ./src/order { Route, are_measurable, has_each_once, is_comparable, is_cut_at, is_outward }
 import ./src/screen
 import ./src/triage { wins_in }
 
@@ -25,6 +25,7 @@ pub type Item<Value: Owned> = item.Item<Value>
 pub type Alternative<Value: Owned> = item.Alternative<Value>
 pub type InvalidItem = item.InvalidItem
 pub type InvalidDistance = order.InvalidDistance
+pub type InvalidLimit = order.InvalidLimit
 
 // An item's chance of being among the closest few, and its chance of being the very nearest.
 pub data Standing { item: Size, among_closest: Fraction, nearest: Fraction }
@@ -37,11 +38,12 @@ pub type Ranking {
   pub readonly certain: List<Size>,
   // The items that can't be among the closest, in the list's order. They have no standing.
   pub readonly pruned: List<Size>,
-  // The chance that every item is absent. With the standings' `nearest`, it adds up to 1.
+  // The chance that every item is absent or beyond the limit. With the standings' `nearest`, it
+  // adds up to 1.
   pub readonly nothing_exists: Fraction,
   field: Field,
-  // The order of the alternatives, for claims to refer to.
-  stops: ProofOnly<List<Stop>>,
+  // The order of the alternatives, and how many are within the limit, for claims to refer to.
+  route: ProofOnly<Route>,
 }
   claim @field.worlds() > 0
   claim every item, verdict in @field.verdicts { @is_in_doubt(item) == (verdict is :contested) }
@@ -59,30 +61,37 @@ pub InvalidRank is Shown {
 //
 // `distance` is called once for each alternative. Only the order of its results matters, so it may
 // return an Int, a float, a tuple or anything else that has `<`.
+//
+// Where an item turns out to be farther than the `limit`, it gets no place, even if one is left
+// empty. An item that's exactly at the limit is within it.
 pub fn rank<Value: Owned, Query, Distance: Ordered + Owned, E>(
   items: [Item<Value>],
   query: Query,
   distance: fn(Query, Value) -> Distance fails E,
   closest: Int = 1,
-) -> Ranking fails InvalidRank | InvalidDistance | E {
-  claim succeeds == (closest >= 1 and are_measurable(items, query, distance))
+  limit: Distance? = none,
+) -> Ranking fails InvalidRank | InvalidDistance | InvalidLimit | E {
+  claim succeeds
+    == (closest >= 1 and is_comparable(limit) and are_measurable(items, query, distance))
 
   // The chances are for the order of the caller's distances, with ties going to the earlier item.
   claim if succeeds {
-    has_each_once(result.stops, items) and is_outward(result.stops, items, query, distance)
+    has_each_once(result.route.stops, items)
+      and is_outward(result.route.stops, items, query, distance)
   }
 
-  claim if succeeds { result.is_exact_for(lineup_of(items, result.stops), closest) }
+  claim if succeeds { is_cut_at(limit, result.route, items, query, distance) }
+  claim if succeeds { result.is_exact_for(lineup_of(items, result.route), closest) }
 
   // Without counting anything: whatever turns out to be true, nobody was misled about an item.
   claim if succeeds {
     every world: [Int] {
-      if is_possible(world, items, result.stops) { result.is_true_of(world, closest) }
+      if is_possible(world, items, result.route.stops) { result.is_true_of(world, closest) }
     }
   }
 
-  // Nothing exists just when every item is absent.
-  claim if succeeds {
+  // Unless something is beyond the limit, nothing exists just when every item is absent.
+  claim if succeeds and result.route.within == result.route.stops.size {
     result.nothing_exists.equals(
       product(items.map(item => item.absent.numerator.value())),
       product(items.map(item => item.absent.denominator.value())),
@@ -90,12 +99,12 @@ pub fn rank<Value: Owned, Query, Distance: Ordered + Owned, E>(
   }
 
   if closest < 1 { fail InvalidRank { closest } }
-  stops = order.outward(items, query, distance)
+  route = order.outward(items, query, distance, limit)
 
   // Places beyond the number of items change nothing, and might not fit in a Size.
   places = min(closest, max(items.size, 1))
-  field = Field(items, stops, places)
-  nearest = if places == 1 { field } else { Field(items, stops, 1) }
+  field = Field(items, route, places)
+  nearest = if places == 1 { field } else { Field(items, route, 1) }
   certain = field.items_that_are(:certain)
   proof field.listing_hopefuls()
   ranking = Ranking {
@@ -104,16 +113,16 @@ pub fn rank<Value: Owned, Query, Distance: Ordered + Owned, E>(
     pruned: field.items_that_are(:pruned),
     nothing_exists: Fraction.from_nats(nearest.tally.unfilled, nearest.tally.worlds),
     field,
-    stops: proof_only(stops),
+    route: proof_only(route),
   }
 
   proof {
-    spec lineup = lineup_of(items, stops)
-    shares_add_up(items, stops)
+    spec lineup = lineup_of(items, route)
+    shares_add_up(items, route)
     spare_places(lineup, places, closest)
     prove is_exact(ranking.field, lineup, closest) and is_exact(nearest, lineup, 1)
     ranking_is_exact(ranking, nearest, lineup, closest)
-    nothing_by_absence(ranking.nothing_exists, items, stops)
+    if route.within == route.stops.size { nothing_by_absence(ranking.nothing_exists, items, route) }
   }
 
   ranking
@@ -252,7 +261,7 @@ spec fn is_listed_before(a: Int, b: Int, lineup: Lineup, closest: Int) -> Bool {
   by_closest > 0 or (by_closest == 0 and (by_nearest > 0 or (by_nearest == 0 and a <= b)))
 }
 
-// In every world, one of the items with a standing is nearest, or else nothing exists.
+// In every world, one of the items with a standing is nearest, or else none is within the limit.
 spec fn Ranking.adds_up_in(self, lineup: Lineup) -> Bool {
   listed = @standings.map(standing => standing.item)
   listed.sum(at => lineup.wins(at, 1)) + lineup.unfilled(1) == lineup.worlds()
@@ -260,8 +269,8 @@ spec fn Ranking.adds_up_in(self, lineup: Lineup) -> Bool {
 
 // In this world, every certain item is among the closest, and no pruned item is.
 spec fn Ranking.is_true_of(self, world: [Int], closest: Int) -> Bool {
-  (every at in @certain { wins_in(world, at, @stops.size, closest) })
-    and every at in @pruned { not wins_in(world, at, @stops.size, closest) }
+  (every at in @certain { wins_in(world, at, @route.within, closest) })
+    and every at in @pruned { not wins_in(world, at, @route.within, closest) }
 }
 
 spec fn Ranking.is_in_doubt(self, item: Int) -> Bool {

@@ -9,7 +9,7 @@ import ./lineup {
   Lineup, leaving_out, lineup_of, no_more_wins, room_for_all, room_within_reach, shares_add_up,
   shares_within_reach,
 }
-import ./order { Stop, has_each_once, times_listed }
+import ./order { Route, Stop, has_each_once, times_listed }
 import ./sweep {
   Contest, Step, Tally, nobody, product_of, shares_of, split_on_last, wins_of, worlds_below,
 }
@@ -31,67 +31,67 @@ pub type Field {
     if verdict is :contested { @entrant_of.get(item) == contested_before(item, @verdicts) }
   }
 
-pub fn Field.new<Value: Owned>(items: [Item<Value>], stops: [Stop], places: Size) -> Field {
-  spec lineup = lineup_of(items, stops)
+pub fn Field.new<Value: Owned>(items: [Item<Value>], route: Route, places: Size) -> Field {
+  spec lineup = lineup_of(items, route)
 
   claim result.places() == places and result.verdicts.size == items.size
-  claim if has_each_once(stops, items) {
+  claim if has_each_once(route.stops, items) {
     every at, verdict in result.verdicts { verdict.fits(lineup.wins(at, places), lineup.worlds()) }
   }
 
   // The contest has the caller's weights, and leaving the other items out of it changes no chance.
-  claim if has_each_once(stops, items) {
+  claim if has_each_once(route.stops, items) {
     result.is_whole() and result.has_chances_of(lineup, places)
   }
 
   claim every world: [Int] {
-    if is_possible(world, items, stops) {
-      triage.are_true_of(result.verdicts, world, stops.size, places)
+    if is_possible(world, items, route.stops) {
+      triage.are_true_of(result.verdicts, world, route.within, places)
     }
   }
 
-  Field.around(items, stops, places, List.filled(items.size, true))
+  Field.around(items, route, places, List.filled(items.size, true))
 }
 
 // Makes a field in which only the wanted items' chances are sure to be exact. Its contest ends at
 // their last stop, and the items that can't come before that are set aside.
 pub fn Field.around<Value: Owned>(
   items: [Item<Value>],
-  stops: [Stop],
+  route: Route,
   places: Size,
   is_wanted: [Bool],
 ) -> Field {
-  spec lineup = lineup_of(items, stops)
+  spec lineup = lineup_of(items, route)
 
   require is_wanted.size == items.size
 
   claim result.places() == places and result.verdicts.size == items.size
-  claim if has_each_once(stops, items) {
+  claim if has_each_once(route.stops, items) {
     every at, verdict in result.verdicts { verdict.fits(lineup.wins(at, places), lineup.worlds()) }
   }
 
-  claim if has_each_once(stops, items) {
+  claim if has_each_once(route.stops, items) {
     result.worlds() > 0 and every at in 0..items.size {
       if is_wanted[at] { result.has_chance_of(at, lineup, places) }
     }
   }
 
-  claim if has_each_once(stops, items) and not is_wanted.has(false) {
+  claim if has_each_once(route.stops, items) and not is_wanted.has(false) {
     result.is_whole() and result.has_chances_of(lineup, places)
   }
 
   claim every world: [Int] {
-    if is_possible(world, items, stops) {
-      triage.are_true_of(result.verdicts, world, stops.size, places)
+    if is_possible(world, items, route.stops) {
+      triage.are_true_of(result.verdicts, world, route.within, places)
     }
   }
 
-  reaches = find_reaches(items, stops)
-  (bounds, first_verdicts) = triage.judge(reaches, stops.size, places)
-  horizon = find_horizon(stops[..bounds.hopeless_from], first_verdicts, is_wanted)
+  reaches = find_reaches(items, route)
+  (bounds, first_verdicts) = triage.judge(reaches, route.within, places)
+  horizon = find_horizon(route.stops[..bounds.hopeless_from], first_verdicts, is_wanted)
   verdicts = List.filled_by(items.size, at => first_verdicts[at].within(horizon, reaches[at]))
   spec judged = Judged { lineup, places, reaches, bounds, horizon, verdicts }
-  proof if has_each_once(stops, items) {
+  proof if has_each_once(route.stops, items) {
     prove judged.is_valid()
     prove judged.has_room_for(is_wanted)
     verdicts_are_exact(judged)
@@ -112,8 +112,8 @@ pub fn Field.around<Value: Owned>(
   }
 
   var steps = List<Step>()
-  for position, stop in stops[..horizon] {
-    invariant if has_each_once(stops, items) { judged.has_steps(steps, position) }
+  for position, stop in route.stops[..horizon] {
+    invariant if has_each_once(route.stops, items) { judged.has_steps(steps, position) }
 
     entrant = entrant_of.get(stop.item) else continue
     steps.push(Step { item: entrant, shares: items[stop.item].share(stop.alternative) })
@@ -123,7 +123,7 @@ pub fn Field.around<Value: Owned>(
   open_places = places - verdicts.count(verdict => verdict is :certain)
   totals = entrants.map(at => items[at].total_shares())
   contest = Contest { totals, steps, places: open_places }
-  proof if has_each_once(stops, items) {
+  proof if has_each_once(route.stops, items) {
     wanted_chances_are_kept(judged, contest, is_wanted)
     if not is_wanted.has(false) { all_wanted(judged, contest, is_wanted) }
   }
@@ -214,12 +214,13 @@ fn Field.count_wins(self, item: Size) -> read Nat {
   }
 }
 
-fn find_reaches<Value: Owned>(items: [Item<Value>], stops: [Stop]) -> List<Reach> {
-  claim if has_each_once(stops, items) { lineup_of(items, stops).has_reaches(result) }
+fn find_reaches<Value: Owned>(items: [Item<Value>], route: Route) -> List<Reach> {
+  claim if has_each_once(route.stops, items) { lineup_of(items, route).has_reaches(result) }
   claim every world: [Int] {
-    if is_possible(world, items, stops) { triage.is_within_reach(world, result) }
+    if is_possible(world, items, route.stops) { triage.is_within_reach(world, result) }
   }
 
+  stops = route.stops
   end = stops.size
   var reaches = List.filled(items.size, Reach { first: end, last: end })
   for position, stop in stops {
@@ -252,7 +253,7 @@ fn find_reaches<Value: Owned>(items: [Item<Value>], stops: [Stop]) -> List<Reach
   }
 
   proof if has_each_once(stops, items) {
-    shares_add_up(items, stops)
+    shares_add_up(items, route)
     prove every at, item in items {
       if item.absent.numerator.value() == 0 { reaches[at].last < end }
     } by {

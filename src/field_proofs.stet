@@ -15,7 +15,7 @@ spec data Judged {
 spec fn Judged.is_valid(self) -> Bool {
   @places >= 1
     and @lineup.has_reaches(@reaches)
-    and @bounds.are_for(@reaches, @lineup.spots.size, @places)
+    and @bounds.are_for(@reaches, @lineup.within, @places)
     and @horizon <= @bounds.hopeless_from
     and @bounds.lead_within(@horizon, @verdicts, @reaches)
 }
@@ -31,7 +31,7 @@ spec fn Judged.has_room_for(self, is_wanted: [Bool]) -> Bool {
 
 // The bounds say exactly which spots win in some world, and which in every world.
 proof fn room_at_spot(judged: Judged, position: Int) {
-  require judged.is_valid(), 0 <= position < judged.lineup.spots.size
+  require judged.is_valid(), 0 <= position < judged.lineup.within
 
   spec item = judged.lineup.spots[position].item
   spec room = judged.lineup.with_room(judged.reaches.size, item, position, judged.places)
@@ -54,9 +54,7 @@ proof fn room_at_spot(judged: Judged, position: Int) {
 // An item has won somewhere once a hopeful spot is passed, and lost somewhere once an unsafe one
 // is.
 proof fn wins_so_far(judged: Judged, item: Int, position: Int) {
-  require judged.is_valid(),
-    0 <= item < judged.reaches.size,
-    0 <= position <= judged.lineup.spots.size
+  require judged.is_valid(), 0 <= item < judged.reaches.size, 0 <= position <= judged.lineup.within
 
   spec wins = judged.lineup.wins_before(position, item, judged.places)
   spec most =
@@ -78,7 +76,7 @@ proof fn verdicts_are_exact(judged: Judged) {
   claim every item in 0..judged.verdicts.size {
     judged.verdicts[item].fits(judged.lineup.wins(item, judged.places), judged.lineup.worlds())
   } by {
-    wins_so_far(judged, item, judged.lineup.spots.size)
+    wins_so_far(judged, item, judged.lineup.within)
     leaving_out(judged.lineup, judged.reaches.size, item)
   }
 }
@@ -253,7 +251,7 @@ proof fn same_wins(judged: Judged, contest: Contest, steps: [Step], position: In
 }
 
 proof fn no_later_wins(judged: Judged, item: Int, position: Int) {
-  require judged.is_valid(), judged.bounds.hopeless_from <= position <= judged.lineup.spots.size
+  require judged.is_valid(), judged.bounds.hopeless_from <= position <= judged.lineup.within
   claim judged.lineup.wins_before(position, item, judged.places)
     == judged.lineup.wins_before(judged.bounds.hopeless_from, item, judged.places)
 
@@ -285,11 +283,8 @@ proof fn same_unfilled(judged: Judged, contest: Contest) {
 
   same_room(judged, contest.totals, contest.steps, n, nobody, cut, judged.places)
   room_within_reach(judged.lineup, judged.reaches, n, nobody, cut, judged.places)
-  room_within_reach(
-    judged.lineup, judged.reaches, n, nobody, judged.lineup.spots.size, judged.places,
-  )
-  prove must_be_within(judged.reaches, cut)
-    <= must_be_within(judged.reaches, judged.lineup.spots.size)
+  room_within_reach(judged.lineup, judged.reaches, n, nobody, judged.lineup.within, judged.places)
+  prove must_be_within(judged.reaches, cut) <= must_be_within(judged.reaches, judged.lineup.within)
 }
 
 proof fn chances_are_kept(judged: Judged, contest: Contest) {
@@ -312,7 +307,7 @@ proof fn chances_are_kept(judged: Judged, contest: Contest) {
   } by {
     if judged.verdicts[item] is :contested {
       same_wins(judged, contest, contest.steps, judged.bounds.hopeless_from, item)
-      no_later_wins(judged, item, judged.lineup.spots.size)
+      no_later_wins(judged, item, judged.lineup.within)
     }
   }
 }
@@ -346,7 +341,7 @@ proof fn wanted_chances_are_kept(judged: Judged, contest: Contest, is_wanted: [B
     if judged.verdicts[item] is :contested {
       same_wins(judged, contest, contest.steps, judged.horizon, item)
       no_more_wins(lineup, item, judged.horizon, judged.bounds.hopeless_from, judged.places)
-      no_later_wins(judged, item, lineup.spots.size)
+      no_later_wins(judged, item, lineup.within)
     }
   }
 }

@@ -6,7 +6,7 @@
 part lineup_proofs
 
 import ./item { Item }
-import ./order { Stop, has_each_once, times_listed }
+import ./order { Route, Stop, has_each_once, times_listed }
 import ./sweep { nobody }
 import ./triage { Reach, may_be_within, must_be_within }
 
@@ -14,28 +14,29 @@ import ./triage { Reach, may_be_within, must_be_within }
 pub spec data Spot { item: Int, shares: Int }
 
 // Each item's total, and a spot for each position. The shares in no spot are an item's absence.
-pub spec data Lineup { totals: List<Int>, spots: List<Spot> }
+// The first `within` spots are within the limit.
+pub spec data Lineup { totals: List<Int>, spots: List<Spot>, within: Int }
 
-pub spec fn lineup_of<Value: Owned>(items: [Item<Value>], stops: [Stop]) -> Lineup {
+pub spec fn lineup_of<Value: Owned>(items: [Item<Value>], route: Route) -> Lineup {
   Lineup {
     totals: items.map(item => item.all_shares()),
-    spots: stops.map(stop => Spot {
+    spots: route.stops.map(stop => Spot {
       item: stop.item,
       shares: if stop.is_in(items) { items[stop.item].shares_for(stop.alternative) } else { 0 },
     }),
+    within: route.within,
   }
 }
 
 pub spec fn Lineup.worlds(self) -> Int { @worlds_of(@totals.size, nobody) }
 
-// The number of worlds in which the item exists, and fewer than `places` others are ahead of it.
-pub spec fn Lineup.wins(self, item: Int, places: Int) -> Int {
-  @wins_before(@spots.size, item, places)
-}
+// The number of worlds in which the item exists within the limit, and fewer than `places` others
+// are ahead of it.
+pub spec fn Lineup.wins(self, item: Int, places: Int) -> Int { @wins_before(@within, item, places) }
 
-// The number of worlds in which fewer than `places` items exist.
+// The number of worlds in which fewer than `places` items exist within the limit.
 pub spec fn Lineup.unfilled(self, places: Int) -> Int {
-  @with_room(@totals.size, nobody, @spots.size, places)
+  @with_room(@totals.size, nobody, @within, places)
 }
 
 pub spec fn Lineup.wins_before(self, position: Int, item: Int, places: Int) -> Int {
@@ -82,7 +83,8 @@ pub spec fn Lineup.absence(self, item: Int) -> Int {
 
 // Every spot can happen, and no item has more shares in its spots than it has in all.
 pub spec fn Lineup.is_valid(self) -> Bool {
-  (every spot in @spots { 0 <= spot.item < @totals.size and spot.shares > 0 })
+  0 <= @within <= @spots.size
+    and (every spot in @spots { 0 <= spot.item < @totals.size and spot.shares > 0 })
     and every item, total in @totals { total > 0 and @absence(item) >= 0 }
 }
 

@@ -3,14 +3,14 @@
 part of lineup
 
 // An item's spots have all of its shares, apart from those for being absent.
-pub proof fn shares_add_up<Value: Owned>(items: [Item<Value>], stops: [Stop]) {
-  require has_each_once(stops, items)
-  claim every at, item in items { lineup_of(items, stops).absence(at) == item.absent_shares() } by {
-    shares_by_stop(lineup_of(items, stops), items, stops, stops.size, at)
-    shares_by_alternative(item, at, stops, item.alternatives.size)
+pub proof fn shares_add_up<Value: Owned>(items: [Item<Value>], route: Route) {
+  require has_each_once(route.stops, items)
+  claim every at, item in items { lineup_of(items, route).absence(at) == item.absent_shares() } by {
+    shares_by_stop(lineup_of(items, route), items, route, route.stops.size, at)
+    shares_by_alternative(item, at, route.stops, item.alternatives.size)
   }
 
-  claim lineup_of(items, stops).is_valid()
+  claim lineup_of(items, route).is_valid()
 }
 
 // The shares that the item at `at` has in these stops, counting only its first n alternatives.
@@ -25,18 +25,18 @@ spec fn listed_shares<Value: Owned>(item: Item<Value>, at: Int, stops: [Stop], n
 proof fn shares_by_stop<Value: Owned>(
   lineup: Lineup,
   items: [Item<Value>],
-  stops: [Stop],
+  route: Route,
   position: Int,
   at: Int,
 ) {
-  require identical(lineup, lineup_of(items, stops)),
-    0 <= position <= stops.size,
+  require identical(lineup, lineup_of(items, route)),
+    0 <= position <= route.stops.size,
     0 <= at < items.size
-  require every stop in stops { stop.is_in(items) }
+  require every stop in route.stops { stop.is_in(items) }
   claim lineup.shares_before(position, at)
-    == listed_shares(items[at], at, stops[..position], items[at].alternatives.size)
+    == listed_shares(items[at], at, route.stops[..position], items[at].alternatives.size)
 
-  if position > 0 { shares_by_stop(lineup, items, stops, position - 1, at) }
+  if position > 0 { shares_by_stop(lineup, items, route, position - 1, at) }
 }
 
 proof fn shares_by_alternative<Value: Owned>(item: Item<Value>, at: Int, stops: [Stop], n: Int) {
@@ -152,7 +152,7 @@ pub proof fn spare_places(lineup: Lineup, places: Int, more: Int) {
   claim every item in 0..lineup.totals.size {
     lineup.wins(item, places) == lineup.wins(item, more)
   } by {
-    if places != more { spare_wins(lineup, item, lineup.spots.size, places, more) }
+    if places != more { spare_wins(lineup, item, lineup.within, places, more) }
   }
 
   leaving_out(lineup, lineup.totals.size, nobody)
@@ -215,21 +215,21 @@ proof fn less_room(lineup: Lineup, n: Int, item: Int, position: Int, few: Int, m
 
 // None of the first n items exists in the share of worlds that their chances of absence multiply
 // to.
-pub proof fn all_absent<Value: Owned>(items: [Item<Value>], stops: [Stop], n: Int) {
-  spec lineup = lineup_of(items, stops)
+pub proof fn all_absent<Value: Owned>(items: [Item<Value>], route: Route, n: Int) {
+  spec lineup = lineup_of(items, route)
 
-  require has_each_once(stops, items), 0 <= n <= items.size
+  require has_each_once(route.stops, items), 0 <= n <= items.size
 
-  claim lineup.with_room(n, nobody, stops.size, 1)
+  claim lineup.with_room(n, nobody, route.stops.size, 1)
       * product(items.map(item => item.absent.denominator.value())[..n])
     == product(items.map(item => item.absent.numerator.value())[..n]) * lineup.worlds_of(n, nobody)
 
   if n > 0 {
-    all_absent(items, stops, n - 1)
-    shares_add_up(items, stops)
-    no_room(lineup, n - 1, stops.size, 0)
-    prove lineup.with_room(n, nobody, stops.size, 1)
-      == items[n - 1].absent_shares() * lineup.with_room(n - 1, nobody, stops.size, 1)
+    all_absent(items, route, n - 1)
+    shares_add_up(items, route)
+    no_room(lineup, n - 1, route.stops.size, 0)
+    prove lineup.with_room(n, nobody, route.stops.size, 1)
+      == items[n - 1].absent_shares() * lineup.with_room(n - 1, nobody, route.stops.size, 1)
   }
 }
 

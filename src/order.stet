@@ -5,6 +5,10 @@ import ./item { Item }
 
 pub data Stop { item: Size, alternative: Size }
 
+// Every alternative, nearest first. Only the first `within` of them can win a place, since the rest
+// are beyond the limit.
+pub data Route { stops: List<Stop>, within: Size } where within <= stops.size
+
 // The distance to one of this item's alternatives is a NaN, which is neither near nor far.
 pub data InvalidDistance { item: Size }
 
@@ -12,16 +16,28 @@ pub InvalidDistance is Shown {
   fn text(self) -> Text { "a distance to item {@item} isn't a number" }
 }
 
+// The limit is a NaN, so no distance is either within it or beyond it.
+pub data InvalidLimit {}
+
+pub InvalidLimit is Shown {
+  fn text(self) -> Text { "the limit on the distance isn't a number" }
+}
+
 // Returns the alternatives, nearest first. At the same distance, an earlier item comes first.
 pub fn outward<Value: Owned, Query, Distance: Ordered + Owned, E>(
   items: [Item<Value>],
   query: Query,
   distance: fn(Query, Value) -> Distance fails E,
-) -> List<Stop> fails InvalidDistance | E {
-  claim succeeds == are_measurable(items, query, distance)
+  limit: Distance? = none,
+) -> Route fails InvalidDistance | InvalidLimit | E {
+  claim succeeds == (is_comparable(limit) and are_measurable(items, query, distance))
   claim if succeeds {
-    has_each_once(result, items) and is_outward(result, items, query, distance)
+    has_each_once(result.stops, items) and is_outward(result.stops, items, query, distance)
   }
+
+  claim if succeeds { is_cut_at(limit, result, items, query, distance) }
+
+  if limit is some(farthest) and farthest != farthest { fail InvalidLimit {} }
 
   var measured = List<(Distance, Stop)>()
   for at, item in items {
@@ -44,7 +60,18 @@ pub fn outward<Value: Owned, Query, Distance: Ordered + Owned, E>(
 
   // The sort is stable, which is what settles ties.
   measured.sort_with((a, b) => a.0 < b.0)
-  measured.map(pair => pair.1)
+  beyond = if limit is some(farthest) {
+    measured.find_where(pair => farthest < pair.0)
+  } else {
+    none
+  }
+
+  Route { stops: measured.map(pair => pair.1), within: beyond else measured.size }
+}
+
+// There's no limit, or it isn't a NaN.
+pub spec fn is_comparable<Distance: Ordered + Owned>(limit: Distance?) -> Bool {
+  if limit is some(farthest) { farthest == farthest } else { true }
 }
 
 // The distance to every alternative can be worked out, and isn't a NaN.
@@ -80,6 +107,21 @@ pub spec fn is_outward<Value: Owned, Query, Distance: Ordered + Owned, E>(
         and distance_to(stops[j], items, query, distance) is some(far)
         and (near < far or (near == far and stops[i].item <= stops[j].item))
     }
+  }
+}
+
+// A stop counts as within just when there's no limit, or its distance is at most the limit.
+pub spec fn is_cut_at<Value: Owned, Query, Distance: Ordered + Owned, E>(
+  limit: Distance?,
+  route: Route,
+  items: [Item<Value>],
+  query: Query,
+  distance: fn(Query, Value) -> Distance fails E,
+) -> Bool {
+  farthest = limit else return route.within == route.stops.size
+  every position, stop in route.stops {
+    distance_to(stop, items, query, distance) is some(away)
+      and (position < route.within) == (away <= farthest)
   }
 }
 

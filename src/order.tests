@@ -1,11 +1,11 @@
 fn order_of(distances: [F64]) -> List<Size> {
   items = distances.map(distance => Item<F64>.known(distance))
-  outward(items, (), (_, value) => value).map(stop => stop.item)
+  outward(items, (), (_, value) => value).stops.map(stop => stop.item)
 }
 
 test "alternatives are ordered by distance, and then by their item's position" {
   items = [Item<Int>.new([(14, 1), (9, 1)]), Item<Int>.missing(), Item<Int>.new([(10, 1), (6, 1)])]
-  stops = outward(items, 10, (query, value) => (query - value).abs())
+  stops = outward(items, 10, (query, value) => (query - value).abs()).stops
   expect stops.map(stop => (stop.item, stop.alternative)) == [(2, 0), (0, 1), (0, 0), (2, 1)]
 }
 
@@ -23,6 +23,13 @@ test "a distance that isn't a number is refused" {
 
   items = [Item<F64>.known(0.0 / 0.0)]
   expect outward(items, (), (_, value) => (1, value)) fails InvalidDistance { item: 0 }
+}
+
+test "the stops that are within a limit include all those that are just at it" {
+  items = [3, -1, 3, 7].map(value => Item<Int>.known(value))
+  limits: List<Int?> = [-2, -1, 2, 3, 7, none]
+  expect limits.map(limit => outward(items, (), (_, value) => value, limit).within)
+    == [0, 1, 1, 3, 4, 4]
 }
 
 data NoRoute {}

@@ -51,18 +51,19 @@ proof fn ranking_is_exact(ranking: Ranking, nearest: Field, lineup: Lineup, clos
   nearest_adds_up(listed, nearest, lineup, closest)
 }
 
-proof fn nothing_by_absence<Value: Owned>(chance: Fraction, items: [Item<Value>], stops: [Stop]) {
-  spec lineup = lineup_of(items, stops)
+proof fn nothing_by_absence<Value: Owned>(chance: Fraction, items: [Item<Value>], route: Route) {
+  spec lineup = lineup_of(items, route)
   spec numerators = items.map(item => item.absent.numerator.value())
   spec denominators = items.map(item => item.absent.denominator.value())
 
-  require has_each_once(stops, items),
+  require has_each_once(route.stops, items),
+    route.within == route.stops.size,
     lineup.worlds() > 0,
     chance.equals(lineup.unfilled(1), lineup.worlds())
 
   claim chance.equals(product(numerators), product(denominators))
 
-  all_absent(items, stops, items.size)
+  all_absent(items, route, items.size)
 }
 
 proof fn verdicts_by_wins(field: Field, lineup: Lineup, closest: Int) {
@@ -142,7 +143,7 @@ proof fn scaled_wins(nearest: Field, lineup: Lineup, closest: Int, n: Int) {
 
   if n > 0 {
     scaled_wins(nearest, lineup, closest, n - 1)
-    fewer_places(lineup, n - 1, lineup.spots.size, 1, closest)
+    fewer_places(lineup, n - 1, lineup.within, 1, closest)
   }
 }
 

@@ -12,7 +12,7 @@ import ./crowd { Crowd }
 import ./fraction { Fraction }
 import ./item { Item }
 import ./lineup { Lineup, leaving_out, lineup_of, no_more_wins, shares_add_up }
-import ./order { Stop, has_each_once }
+import ./order { Route, Stop, has_each_once }
 import ./sweep { nobody }
 
 // Chances are counted in units so small that the bar is about 2^96 of them, however low it is.
@@ -25,15 +25,15 @@ const negligible = Nat.from_u64(1 << 56)
 // very near it.
 pub fn find_contenders<Value: Owned>(
   items: [Item<Value>],
-  stops: [Stop],
+  route: Route,
   places: Size,
   bar: Fraction,
 ) -> List<Bool> {
-  spec lineup = lineup_of(items, stops)
+  spec lineup = lineup_of(items, route)
 
   // No item is ruled out if its true chance reaches the bar.
   claim result.size == items.size
-  claim if has_each_once(stops, items) {
+  claim if has_each_once(route.stops, items) {
     every at, is_contender in result {
       is_contender or not bar.is_at_most(lineup.wins(at, places), lineup.worlds())
     }
@@ -41,11 +41,14 @@ pub fn find_contenders<Value: Owned>(
 
   // An item has to exist to win, which rules some out at once.
   may_reach = items.map(item => item.exists_at_least(bar))
-  horizon = stops.find_last_where(stop => may_reach[stop.item]).map(last => last + 1) else 0
+  horizon = route.stops[..route.within]
+      .find_last_where(stop => may_reach[stop.item])
+      .map(last => last + 1)
+    else 0
 
   bits = bar_bits + bar.denominator.bit_length() - bar.numerator.bit_length()
   scale = Nat.from_u64(1).shl(bits)
-  wins = most_wins(items, stops, horizon, may_reach, places, scale)
+  wins = most_wins(items, route, horizon, may_reach, places, scale)
 
   units = bar.numerator.mul(scale).div_rem(bar.denominator) else panic("a denominator is never 0")
   needed = units.quotient.checked_sub(negligible) else panic("the bar isn't negligible")
@@ -55,14 +58,14 @@ pub fn find_contenders<Value: Owned>(
       and wins[at].compare(needed.mul(items[at].total_shares())) > 0
   })
 
-  proof if has_each_once(stops, items) { shares_add_up(items, stops) }
+  proof if has_each_once(route.stops, items) { shares_add_up(items, route) }
   prove every at, item in items {
-    if has_each_once(stops, items) and not is_contender[at] {
+    if has_each_once(route.stops, items) and not is_contender[at] {
       not bar.is_at_most(lineup.wins(at, places), lineup.worlds())
     }
   } by {
     if may_reach[at] {
-      no_more_wins(lineup, at, horizon, stops.size, places)
+      no_more_wins(lineup, at, horizon, route.within, places)
       too_few_wins(
         lineup,
         at,
@@ -84,18 +87,18 @@ pub fn find_contenders<Value: Owned>(
 // negligible chance. It's only close for the items that `may_reach` the bar.
 fn most_wins<Value: Owned>(
   items: [Item<Value>],
-  stops: [Stop],
+  route: Route,
   horizon: Size,
   may_reach: [Bool],
   places: Size,
   scale: Nat,
 ) -> List<Nat> {
-  spec lineup = lineup_of(items, stops)
+  spec lineup = lineup_of(items, route)
 
-  require horizon <= stops.size
+  require horizon <= route.stops.size
 
   claim result.size == items.size
-  claim if has_each_once(stops, items) {
+  claim if has_each_once(route.stops, items) {
     every at, most in result {
       is_nearly_bound(
         lineup,
@@ -109,23 +112,26 @@ fn most_wins<Value: Owned>(
 
   nothing = List.filled(items.size, Nat.zero())
   var progress = Progress { places, scale, passed: nothing, wins: nothing }
-  proof if has_each_once(stops, items) { shares_add_up(items, stops) }
+  proof if has_each_once(route.stops, items) { shares_add_up(items, route) }
 
   // Each stretch is as long as all those before it, until there's hardly any room for the rest.
   var done = 0
   while done < horizon {
     invariant 0 <= done <= horizon and progress.places == places and progress.scale == scale
     invariant progress.wins.size == items.size
-    invariant if has_each_once(stops, items) { progress.is_at(done, lineup) }
+    invariant if has_each_once(route.stops, items) { progress.is_at(done, lineup) }
 
     end = min(2 * done + 1, horizon)
-    met = items_at(stops[..end])
+    met = items_at(route.stops[..end])
     nobody_yet = Crowd(places, scale)
-    proof if has_each_once(stops, items) { progress.starting(lineup, done, end, nobody_yet, met) }
-    room = progress.pass(items, stops, may_reach, done, end, nobody_yet, met)
+    proof if has_each_once(route.stops, items) {
+      progress.starting(lineup, done, end, nobody_yet, met)
+    }
+
+    room = progress.pass(items, route, may_reach, done, end, nobody_yet, met)
     done = end
     if room.compare(negligible) < 0 {
-      proof if has_each_once(stops, items) {
+      proof if has_each_once(route.stops, items) {
         progress.finishing(lineup, done, horizon, room.value())
       }
 
@@ -133,7 +139,7 @@ fn most_wins<Value: Owned>(
     }
   }
 
-  proof if has_each_once(stops, items) { progress.finishing(lineup, done, horizon, 0) }
+  proof if has_each_once(route.stops, items) { progress.finishing(lineup, done, horizon, 0) }
   progress.wins
 }
 
@@ -145,56 +151,57 @@ type Progress { places: Size, scale: Nat, passed: List<Nat>, wins: List<Nat> }
 fn Progress.pass<Value: Owned>(
   edit self,
   items: [Item<Value>],
-  stops: [Stop],
+  route: Route,
   may_reach: [Bool],
   from: Size,
   to: Size,
   crowd: Crowd,
   left_out: Set<Int>,
 ) -> Nat {
-  spec lineup = lineup_of(items, stops)
+  spec lineup = lineup_of(items, route)
 
-  require from <= to <= stops.size
+  require from <= to <= route.stops.size
 
   claim @places == old @places and @scale == old @scale and @wins.size == old @wins.size
-  claim if has_each_once(stops, items) and (old self).is_ready(lineup, from, to, crowd, left_out) {
+  claim if has_each_once(route.stops, items)
+      and (old self).is_ready(lineup, from, to, crowd, left_out) {
     @is_at(to, lineup) and @has_room_within(result.value(), lineup, to)
   }
 
   decreases to - from
 
-  if not stops[from..to].any(stop => may_reach[stop.item]) {
-    return @pass_at_once(items, stops, from, to, crowd, proof_only(left_out))
+  if not route.stops[from..to].any(stop => may_reach[stop.item]) {
+    return @pass_at_once(items, route, from, to, crowd, proof_only(left_out))
   }
 
-  inside = items_at(stops[from..to])
-  fuller = @filled(items, proof_only(stops), proof_only(from), crowd, left_out, inside)
-  spec is_ready = has_each_once(stops, items) and @is_ready(lineup, from, to, crowd, left_out)
+  inside = items_at(route.stops[from..to])
+  fuller = @filled(items, proof_only(route), proof_only(from), crowd, left_out, inside)
+  spec is_ready = has_each_once(route.stops, items) and @is_ready(lineup, from, to, crowd, left_out)
   prove if is_ready { @is_ready(lineup, from, to, fuller, inside) }
   if to - from <= 1 or not can_tighten(fuller, inside.size) {
-    return @pass_at_once(items, stops, from, to, fuller, proof_only(inside))
+    return @pass_at_once(items, route, from, to, fuller, proof_only(inside))
   }
 
   middle = from + (to - from) / 2
-  _ = @pass(items, stops, may_reach, from, middle, fuller, inside)
+  _ = @pass(items, route, may_reach, from, middle, fuller, inside)
   proof if is_ready {
     moving_on(fuller, @scale.value(), lineup, from, middle, inside)
   }
 
-  @pass(items, stops, may_reach, middle, to, fuller, inside)
+  @pass(items, route, may_reach, middle, to, fuller, inside)
 }
 
 // Returns the crowd with the items that were left out, apart from those that are still `inside`.
 fn Progress.filled<Value: Owned>(
   self,
   items: [Item<Value>],
-  stops: ProofOnly<List<Stop>>,
+  route: ProofOnly<Route>,
   position: ProofOnly<Size>,
   crowd: Crowd,
   left_out: Set<Int>,
   inside: Set<Int>,
 ) -> Crowd {
-  spec lineup = lineup_of(items, stops)
+  spec lineup = lineup_of(items, route)
   spec is_ready = @is_at(position, lineup)
     and left_out.has_all(inside)
     and covers(crowd, @scale.value(), lineup, passed_outside(left_out, lineup, position))
@@ -239,16 +246,16 @@ fn Progress.filled<Value: Owned>(
 fn Progress.pass_at_once<Value: Owned>(
   edit self,
   items: [Item<Value>],
-  stops: [Stop],
+  route: Route,
   from: Size,
   to: Size,
   crowd: Crowd,
   left_out: ProofOnly<Set<Int>>,
 ) -> Nat {
-  spec lineup = lineup_of(items, stops)
+  spec lineup = lineup_of(items, route)
   spec is_ready = (old self).is_ready(lineup, from, to, crowd, left_out)
 
-  require from <= to <= stops.size
+  require from <= to <= route.stops.size
 
   claim @places == old @places and @scale == old @scale and @wins.size == old @wins.size
   claim if is_ready {
@@ -261,7 +268,7 @@ fn Progress.pass_at_once<Value: Owned>(
     invariant if is_ready { @is_at(position, lineup) }
 
     spec before = self
-    stop = stops[position]
+    stop = route.stops[position]
     shares = items[stop.item].share(stop.alternative)
     @passed[stop.item] = @passed[stop.item].add(shares)
     @wins[stop.item] = @wins[stop.item].add(shares.mul(room))

@@ -15,9 +15,9 @@ test "the contenders are the items that reach the bar, and any within a billiont
 ) {
   var rng = random.new(seed), items = List<Item<Int>>()
   for _ in 0..1 + rng.below(80) { items.push(random_item(edit rng)) }
-  stops = order.outward(items, (), (_, distance) => distance)
+  route = order.outward(items, (), (_, distance) => distance)
   places = 1 + rng.below(1 + rng.below(items.size))
-  field = Field(items, stops, places)
+  field = Field(items, route, places)
 
   chance = field.chance(rng.below(items.size))
   bar = if chance.is_zero() { Fraction(1, 1 + rng.below(1000)) } else { chance }
@@ -26,7 +26,7 @@ test "the contenders are the items that reach the bar, and any within a billiont
     bar.denominator.mul(Nat.from_u64(1_000_000_000)),
   )
 
-  for at, is_contender in find_contenders(items, stops, places, bar) {
+  for at, is_contender in find_contenders(items, route, places, bar) {
     expect field.reaches_bar(at, just_below) or not is_contender
     expect is_contender or not field.reaches_bar(at, bar)
   }

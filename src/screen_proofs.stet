@@ -498,11 +498,11 @@ proof fn too_often_absent<Value: Owned>(
 
   claim not bar.is_at_most(lineup.wins(at, places), lineup.worlds())
 
-  spec shares = lineup.shares_before(lineup.spots.size, at)
+  spec shares = lineup.shares_before(lineup.within, at)
   spec others = lineup.worlds_of(n, at)
   leaving_out(lineup, n, at)
-  later_wins(lineup, at, 0, lineup.spots.size, places)
-  shares_in_order(lineup, 0, lineup.spots.size)
+  later_wins(lineup, at, 0, lineup.within, places)
+  shares_in_order(lineup, lineup.within, lineup.spots.size)
   same_room(lineup, at, 0, n, places)
   all_room(lineup, all_passed(lineup, 0).with_item_at(at, 0), n, places)
   prove lineup.with_room(n, at, 0, places) <= others

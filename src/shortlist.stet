@@ -13,14 +13,14 @@ pub type Shortlist {
   pub readonly certain: List<Size>,
   // The items that can't be among the closest, in the list's order.
   pub readonly pruned: List<Size>,
-  // The chance that an unlisted item is nearest, or that nothing exists. With the listed items'
-  // `nearest`, it adds up to 1.
+  // The chance that an unlisted item is nearest, or that nothing exists within the limit. With the
+  // listed items' `nearest`, it adds up to 1.
   pub readonly no_listed_nearest: Fraction,
   field: Field,
   // For each of the field's entrants, whether it's listed.
   listed_entrants: List<Bool>,
-  // The order of the alternatives, for claims to refer to.
-  stops: ProofOnly<List<Stop>>,
+  // The order of the alternatives, and how many are within the limit, for claims to refer to.
+  route: ProofOnly<Route>,
 }
   claim @listed_entrants.size == @field.entrants.size
   claim @listed_entrants.has(true) == @has_doubt()
@@ -42,19 +42,23 @@ pub fn shortlist<Value: Owned, Query, Distance: Ordered + Owned, E>(
   distance: fn(Query, Value) -> Distance fails E,
   bar: Fraction,
   closest: Int = 1,
-) -> Shortlist fails InvalidBar | InvalidRank | InvalidDistance | E {
+  limit: Distance? = none,
+) -> Shortlist fails InvalidBar | InvalidRank | InvalidDistance | InvalidLimit | E {
   claim succeeds
     == (0 < bar.numerator.value() <= bar.denominator.value()
       and closest >= 1
+      and is_comparable(limit)
       and are_measurable(items, query, distance))
 
   // The chances are for the order of the caller's distances, with ties going to the earlier item.
   claim if succeeds {
-    has_each_once(result.stops, items) and is_outward(result.stops, items, query, distance)
+    has_each_once(result.route.stops, items)
+      and is_outward(result.route.stops, items, query, distance)
   }
 
+  claim if succeeds { is_cut_at(limit, result.route, items, query, distance) }
   claim if succeeds {
-    result.is_exact_for(lineup_of(items, result.stops), closest, bar)
+    result.is_exact_for(lineup_of(items, result.route), closest, bar)
   }
 
   // Whatever the bar, no item is lost or is in two of the lists.
@@ -65,28 +69,28 @@ pub fn shortlist<Value: Owned, Query, Distance: Ordered + Owned, E>(
   // Without counting anything: whatever turns out to be true, nobody was misled about an item.
   claim if succeeds {
     every world: [Int] {
-      if is_possible(world, items, result.stops) { result.is_true_of(world, closest) }
+      if is_possible(world, items, result.route.stops) { result.is_true_of(world, closest) }
     }
   }
 
   if bar.is_zero() or bar.compare(Fraction.one()) > 0 { fail InvalidBar { bar } }
   if closest < 1 { fail InvalidRank { closest } }
-  stops = order.outward(items, query, distance)
+  route = order.outward(items, query, distance, limit)
 
   places = min(closest, max(items.size, 1))
-  is_contender = screen.find_contenders(items, stops, places, bar)
-  field = Field.around(items, stops, places, is_contender)
+  is_contender = screen.find_contenders(items, route, places, bar)
+  field = Field.around(items, route, places, is_contender)
   is_listed = List.filled_by(items.size, at => is_contender[at] and field.reaches_bar(at, bar))
-  nearest = if places == 1 { field } else { Field.around(items, stops, 1, is_listed) }
+  nearest = if places == 1 { field } else { Field.around(items, route, 1, is_listed) }
 
   (listed, unlikely) = split_hopefuls(is_listed, field)
   in_order = likeliest_first(listed, field, nearest)
   found = standings(in_order, field, nearest)
   listed_entrants = field.entrants.map(at => is_listed[at])
   certain = field.items_that_are(:certain)
-  spec lineup = lineup_of(items, stops)
+  spec lineup = lineup_of(items, route)
   proof {
-    shares_add_up(items, stops)
+    shares_add_up(items, route)
     spare_places(lineup, places, closest)
     listed_by_wins(is_listed, is_contender, field, lineup, closest, bar)
     prove is_permutation(in_order, listed)
@@ -104,7 +108,7 @@ pub fn shortlist<Value: Owned, Query, Distance: Ordered + Owned, E>(
     no_listed_nearest: nearest.chance_of_none(listed),
     field,
     listed_entrants,
-    stops: proof_only(stops),
+    route: proof_only(route),
   }
 
   proof {
@@ -208,8 +212,8 @@ spec fn Shortlist.times_named(self, item: Int) -> Int {
 
 // In this world, every certain item is among the closest, and no pruned item is.
 spec fn Shortlist.is_true_of(self, world: [Int], closest: Int) -> Bool {
-  (every at in @certain { wins_in(world, at, @stops.size, closest) })
-    and every at in @pruned { not wins_in(world, at, @stops.size, closest) }
+  (every at in @certain { wins_in(world, at, @route.within, closest) })
+    and every at in @pruned { not wins_in(world, at, @route.within, closest) }
 }
 
 spec fn Shortlist.has_doubt(self) -> Bool {

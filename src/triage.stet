@@ -1,8 +1,8 @@
 // Settles which items are sure to win a place and which can't, from the order of their alternatives
 // alone. Only the rest need any arithmetic.
 //
-// A *position* is an index in the outward order. An item that's absent is at `end`, which is just
-// past the last of them.
+// A *position* is an index in the outward order. An item that's absent is just past the last of
+// them. No position from `end` on gets a place, since it's an absence or is beyond the limit.
 
 // The nearest and the farthest position that an item can have.
 pub data Reach { first: Size, last: Size } where first <= last
@@ -15,7 +15,7 @@ pub data Bounds { safe_before: Size, hopeless_from: Size }
 
 // Returns the bounds, and each item's verdict.
 pub fn judge(reaches: [Reach], end: Size, places: Size) -> (Bounds, List<Verdict>) {
-  require places >= 1, reaches.all(reach => reach.last <= end)
+  require places >= 1
   claim result.0.are_for(reaches, end, places) and result.0.lead_to(result.1, reaches)
 
   // No item is pruned if it could win, or is called certain if it could lose.
@@ -37,14 +37,14 @@ pub fn judge(reaches: [Reach], end: Size, places: Size) -> (Bounds, List<Verdict
 }
 
 fn find_bounds(reaches: [Reach], end: Size, places: Size) -> Bounds {
-  require places >= 1, reaches.all(reach => reach.last <= end)
+  require places >= 1
   claim result.are_for(reaches, end, places)
 
   if places > reaches.size { return Bounds { safe_before: end, hopeless_from: end } }
 
   // There's room for all until more items may have turned up than there are places.
   firsts = reaches.map(reach => reach.first)
-  safe_before = if places < reaches.size { nth_smallest(firsts, places) } else { end }
+  safe_before = if places < reaches.size { min(nth_smallest(firsts, places), end) } else { end }
   prove every position in 0..end {
     (position < safe_before) == (may_be_within(reaches, position + 1) <= places)
   } by {

@@ -19,3 +19,9 @@ test "an item that may be absent prunes nobody, and is never certain" {
 test "an item that's surely absent is pruned, however many places there are" {
   expect verdicts([(1, 1), (0, 0)], 1, each(1, 2, 3)) == [:pruned, :certain]
 }
+
+test "a position beyond the limit gets no place, even if one is left empty" {
+  spans = [(0, 0), (1, 3), (2, 2)]
+  expect verdicts(spans, 2, each(2, 3, 4)) == [:certain, :contested, :pruned]
+  expect verdicts(spans, 0, each(1, 2, 3)) == [:pruned, :pruned, :pruned]
+}
