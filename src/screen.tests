@@ -15,7 +15,8 @@ test "the contenders are the items that reach the bar, and any within a billiont
 ) {
   var rng = random.new(seed), items = List<Item<Int>>()
   for _ in 0..1 + rng.below(80) { items.push(random_item(edit rng)) }
-  route = order.outward(items, (), (_, distance) => distance)
+  limit: Int? = if each(false, true) { rng.below(150) } else { none }
+  route = order.outward(items, (), (_, distance) => distance, limit)
   places = 1 + rng.below(1 + rng.below(items.size))
   field = Field(items, route, places)
 

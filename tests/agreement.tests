@@ -11,11 +11,11 @@ fn to_item(sketch: Sketch) -> Item<Int> {
   Item<Int>.new(sketch.weighted, Fraction(sketch.absent, sketch.out_of))
 }
 
-fn expect_agreement(sketches: [Sketch]) {
+fn expect_agreement(sketches: [Sketch], limit: Int? = none) {
   items = sketches.map(to_item)
-  worlds = all_worlds(sketches)
+  worlds = all_worlds(sketches, limit)
   for closest in 1..=sketches.size + 1 {
-    ranking = nearish.rank(items, (), (_, distance) => distance, closest)
+    ranking = nearish.rank(items, (), (_, distance) => distance, closest, limit)
     expect_chances(ranking, worlds, closest)
     all = List.filled_by(items.size, at => Size(at))
     expect_gains(all.map(at => ranking.gain_from_checking(at)), worlds, closest, all)
@@ -40,7 +40,10 @@ fn expect_chances(ranking: Ranking, worlds: [World], closest: Int) {
     nearest: Fraction(nearest[at], total),
   })
 
-  empty_worlds = worlds.filter(world => world.distances.all(distance => distance is none))
+  empty_worlds = worlds.filter(world => {
+    world.distances.all(distance => distance.map(away => world.is_too_far(away)) else true)
+  })
+
   expect ranking.nothing_exists == Fraction(weight_of(empty_worlds), total)
 
   var sum = ranking.nothing_exists
@@ -102,6 +105,7 @@ test "random items agree with the possible worlds" (seed: u64) {
   var rng = random.new(seed), sketches = List<Sketch>()
   for _ in 0..rng.below(7) { sketches.push(random_sketch(edit rng)) }
   expect_agreement(sketches)
+  expect_agreement(sketches, limit: rng.below(10) - 1)
 }
 
 test "items with many alternatives agree with the possible worlds" (seed: u64) {
@@ -111,9 +115,11 @@ test "items with many alternatives agree with the possible worlds" (seed: u64) {
   }
 
   expect_agreement(sketches)
+  expect_agreement(sketches, limit: rng.below(22))
 }
 
 test "every three small items agree with the possible worlds" {
+  limit = each<Int?>(none, 0, 1)
   var kinds = List<Sketch>()
   for near in 0..3 {
     for far in near..3 {
@@ -126,7 +132,7 @@ test "every three small items agree with the possible worlds" {
   kinds.push(Sketch { weighted: [(0, 1)], absent: 1, out_of: 1 })
   for a in kinds {
     for b in kinds {
-      for c in kinds { expect_agreement([a, b, c]) }
+      for c in kinds { expect_agreement([a, b, c], limit) }
     }
   }
 }
@@ -156,6 +162,34 @@ test "scaling an item's weights changes no chance and no check" (seed: u64) {
   expect long.most_useful_check() == plain.most_useful_check()
 }
 
+test "a limit never raises a chance, and one that every alternative is within changes nothing" (
+  seed: u64,
+) {
+  var rng = random.new(seed), items = List<Item<Int>>()
+  for _ in 0..rng.below(20) { items.push(to_item(random_sketch(edit rng))) }
+  closest = 1 + rng.below(items.size + 1)
+  free = nearish.rank(items, (), (_, distance) => distance, closest)
+
+  tight = nearish.rank(items, (), (_, distance) => distance, closest, limit: rng.below(9))
+  expect_best_check(tight, items.size)
+  for limited in tight.standings {
+    expect free.standings.any(standing => {
+      standing.item == limited.item
+        and limited.among_closest.compare(standing.among_closest) <= 0
+        and limited.nearest.compare(standing.nearest) <= 0
+    })
+  }
+
+  farthest = items.flat_map(item => item.alternatives.map(each => each.value)).max() else 0
+  wide = nearish.rank(items, (), (_, distance) => distance, closest, limit: farthest)
+  expect wide.standings == free.standings and wide.nothing_exists == free.nothing_exists
+  expect wide.certain == free.certain and wide.pruned == free.pruned
+  expect wide.most_useful_check() == free.most_useful_check()
+  for at in 0..items.size {
+    expect wide.gain_from_checking(at) == free.gain_from_checking(at)
+  }
+}
+
 fn doubt_in(standings: [Standing]) -> Fraction {
   var sum = Fraction.zero()
   for standing in standings {
@@ -179,14 +213,15 @@ test "a gain is the doubt that goes, on average, when the item is measured and r
   for _ in 0..24 { sketches.push(random_sketch(edit rng, most_alternatives: 6)) }
   closest = 1 + rng.below(24)
   measured = rng.below(24)
+  limit: Int? = if each(false, true) { rng.below(12) } else { none }
 
   var items = sketches.map(to_item)
-  before = nearish.rank(items, (), (_, distance) => distance, closest)
+  before = nearish.rank(items, (), (_, distance) => distance, closest, limit)
   var sum = before.gain_from_checking(measured)
   shown = all_worlds([sketches[measured]])
   for world in shown {
     items[measured] = world.distances[0].map(found => Item<Int>.known(found)) else Item.missing()
-    after = nearish.rank(items, (), (_, distance) => distance, closest)
+    after = nearish.rank(items, (), (_, distance) => distance, closest, limit)
     sum = sum.add(times(Fraction(world.weight, weight_of(shown)), doubt_in(after.standings)))
   }
 
@@ -227,9 +262,10 @@ test "a shortlist is the part of the ranking that reaches the bar" (seed: u64) {
   }
 
   closest = 1 + rng.below(items.size + 1)
-  ranking = nearish.rank(items, (), (_, distance) => distance, closest)
+  limit: Int? = if each(false, true) { rng.below(12) } else { none }
+  ranking = nearish.rank(items, (), (_, distance) => distance, closest, limit)
   bar = random_bar(edit rng, ranking)
-  found = nearish.shortlist(items, (), (_, distance) => distance, bar, closest)
+  found = nearish.shortlist(items, (), (_, distance) => distance, bar, closest, limit)
   expect_part_of(ranking, found, bar)
   expect_best_for_listed(found, items.size)
 }
@@ -238,12 +274,13 @@ test "a shortlist and its gains agree with the possible worlds" (seed: u64) {
   var rng = random.new(seed), sketches = List<Sketch>()
   for _ in 0..1 + rng.below(6) { sketches.push(random_sketch(edit rng)) }
   items = sketches.map(to_item)
-  worlds = all_worlds(sketches)
+  limit: Int? = if each(false, true) { rng.below(10) - 1 } else { none }
+  worlds = all_worlds(sketches, limit)
   all = List.filled_by(items.size, at => Size(at))
   for closest in 1..=items.size + 1 {
-    ranking = nearish.rank(items, (), (_, distance) => distance, closest)
+    ranking = nearish.rank(items, (), (_, distance) => distance, closest, limit)
     bar = random_bar(edit rng, ranking)
-    found = nearish.shortlist(items, (), (_, distance) => distance, bar, closest)
+    found = nearish.shortlist(items, (), (_, distance) => distance, bar, closest, limit)
     chances = all.map(at => Fraction(weight_among_closest(worlds, at, closest), weight_of(worlds)))
     listed = all.filter(at => chances[at].compare(bar) >= 0)
     expect found.listed.map(standing => standing.item).sorted() == listed

@@ -4,12 +4,13 @@
 // `weighted` holds (distance, weight) pairs. The item is absent in `absent` out of `out_of` cases.
 pub data Sketch { weighted: List<(Int, Int)>, absent: Int, out_of: Int }
 
-// Each item has a distance, or none if it's absent.
-pub data World { distances: List<Int?>, weight: Int }
+// Each item has a distance, or none if it's absent. One that's farther than the limit gets no
+// place.
+pub data World { distances: List<Int?>, weight: Int, limit: Int? }
 
 // Returns the worlds that can happen.
-pub fn all_worlds(sketches: [Sketch]) -> List<World> {
-  var worlds: List<World> = [World { distances: [], weight: 1 }]
+pub fn all_worlds(sketches: [Sketch], limit: Int? = none) -> List<World> {
+  var worlds: List<World> = [World { distances: [], weight: 1, limit }]
   for sketch in sketches {
     var longer = List<World>()
     for world in worlds {
@@ -17,6 +18,7 @@ pub fn all_worlds(sketches: [Sketch]) -> List<World> {
         longer.push(World {
           distances: world.distances + [distance],
           weight: world.weight * weight,
+          limit,
         })
       }
     }
@@ -36,8 +38,12 @@ fn outcomes(sketch: Sketch) -> List<(Int?, Int)> {
   found
 }
 
+pub fn World.is_too_far(self, distance: Int) -> Bool { @limit is some(most) and distance > most }
+
 pub fn World.is_among_closest(self, item: Int, closest: Int) -> Bool {
   own = @distances[item] else return false
+  if @is_too_far(own) { return false }
+
   var nearer = 0
   for other, distance in @distances {
     if distance is some(away) and (away < own or (away == own and other < item)) { nearer += 1 }
