@@ -39,8 +39,8 @@ pub fn find_contenders<Value: Owned>(
     }
   }
 
-  // An item has to exist to win, which rules some out at once.
-  may_reach = items.map(item => item.exists_at_least(bar))
+  // An item has to exist within the limit to win, which rules some out at once.
+  may_reach = within_at_least(items, route, bar)
   horizon = route.stops[..route.within]
       .find_last_where(stop => may_reach[stop.item])
       .map(last => last + 1)
@@ -59,7 +59,7 @@ pub fn find_contenders<Value: Owned>(
   })
 
   proof if has_each_once(route.stops, items) { shares_add_up(items, route) }
-  prove every at, item in items {
+  prove every at in 0..items.size {
     if has_each_once(route.stops, items) and not is_contender[at] {
       not bar.is_at_most(lineup.wins(at, places), lineup.worlds())
     }
@@ -76,11 +76,41 @@ pub fn find_contenders<Value: Owned>(
         bar,
       )
     } else {
-      too_often_absent(lineup, at, item, places, bar)
+      too_seldom_within(lineup, at, places, bar)
     }
   }
 
   is_contender
+}
+
+// Returns whether each item's chance of existing within the limit is at least the bar.
+fn within_at_least<Value: Owned>(items: [Item<Value>], route: Route, bar: Fraction) -> List<Bool> {
+  spec lineup = lineup_of(items, route)
+
+  claim result.size == items.size
+  claim if has_each_once(route.stops, items) and bar.numerator.value() > 0 {
+    every at, is_enough in result {
+      is_enough == bar.is_at_most(lineup.shares_before(route.within, at), lineup.total(at))
+    }
+  }
+
+  proof if has_each_once(route.stops, items) { shares_add_up(items, route) }
+
+  // With nothing beyond the limit, there's no need to add up any shares.
+  if route.within == route.stops.size { return items.map(item => item.exists_at_least(bar)) }
+
+  var near = List.filled(items.size, Nat.zero())
+  for position, stop in route.stops[..route.within] {
+    invariant near.size == items.size
+    invariant every at, shares in near { shares.value() == lineup.shares_before(position, at) }
+
+    near[stop.item] = near[stop.item].add(items[stop.item].share(stop.alternative))
+  }
+
+  List.filled_by(items.size, at => {
+    not near[at].is_zero()
+      and near[at].mul(bar.denominator).compare(bar.numerator.mul(items[at].total_shares())) >= 0
+  })
 }
 
 // Returns at least what each item's shares win before the horizon, in units, apart from a

@@ -481,24 +481,14 @@ proof fn too_few_wins(
   prove scale * wins * lineup.total(item) <= (units - 1) * lineup.total(item) * lineup.worlds()
 }
 
-proof fn too_often_absent<Value: Owned>(
-  lineup: Lineup,
-  at: Int,
-  item: Item<Value>,
-  places: Int,
-  bar: Fraction,
-) {
+proof fn too_seldom_within(lineup: Lineup, at: Int, places: Int, bar: Fraction) {
   spec n = lineup.totals.size
-  spec present = item.absent.denominator.value() - item.absent.numerator.value()
+  spec shares = lineup.shares_before(lineup.within, at)
 
-  require lineup.is_valid(),
-    0 <= at < n,
-    not bar.is_at_most(present, item.absent.denominator.value())
-  require lineup.total(at) == item.all_shares(), lineup.absence(at) == item.absent_shares()
+  require lineup.is_valid(), 0 <= at < n, not bar.is_at_most(shares, lineup.total(at))
 
   claim not bar.is_at_most(lineup.wins(at, places), lineup.worlds())
 
-  spec shares = lineup.shares_before(lineup.within, at)
   spec others = lineup.worlds_of(n, at)
   leaving_out(lineup, n, at)
   later_wins(lineup, at, 0, lineup.within, places)
@@ -507,6 +497,5 @@ proof fn too_often_absent<Value: Owned>(
   all_room(lineup, all_passed(lineup, 0).with_item_at(at, 0), n, places)
   prove lineup.with_room(n, at, 0, places) <= others
   prove lineup.wins(at, places) <= shares * others
-  prove not bar.is_at_most(shares, lineup.total(at))
   prove not bar.is_at_most(shares * others, lineup.total(at) * others)
 }

@@ -68,9 +68,14 @@ test "certain and pruned items cost no more when the contested ones have long fr
 }
 
 // Returns how many items are listed, if that and the check take little time and memory.
-fn count_listed_quickly(items: [Item<Int>], bar: Fraction, closest: Int) -> Size {
+fn count_listed_quickly(
+  items: [Item<Int>],
+  bar: Fraction,
+  closest: Int,
+  limit: Int? = none,
+) -> Size {
   tasks.isolated(limits: tasks.Limits { cpu: :total(1s), memory: 50 << 20 }, () => {
-    found = nearish.shortlist(items, (), as_is, bar, closest)
+    found = nearish.shortlist(items, (), as_is, bar, closest, limit)
     _ = found.most_useful_check()
     found.listed.size
   })
@@ -111,4 +116,30 @@ test "a crowd of improbable items doesn't slow a shortlist that has none of them
   crowd = List.filled_by(20_000, place => Item<Int>.new([(place, 1)], Fraction(1999, 2000)))
   expect count_listed_quickly(crowd + [Item<Int>.known(20_000)], Fraction(1, 100), 3) == 0
   expect count_listed_quickly(crowd, Fraction(1, 100), each(3, 1000, 20_000)) == 0
+}
+
+test "a crowd of items that are probably too far doesn't slow a shortlist that has none of them" {
+  crowd = List.filled_by(50_000, place => Item<Int>.new([(place, 1), (1_000_000, 19)]))
+  expect count_listed_quickly(crowd, Fraction(1, 10), each(3, 1000, 20_000), limit: 999_999) == 0
+}
+
+test "a listed item's far-off alternative doesn't slow a shortlist if it's beyond the limit" {
+  line = List.filled_by(30_000, place => Item<Int>.new([(place, 1)], Fraction(1, 50)))
+  stray = Item<Int>.new([(-1, 1), (1_000_000, 1)])
+  expect count_listed_quickly(line + [stray], Fraction(1, 100), 3, limit: each(10, 999_999)) == 5
+}
+
+test "the items beyond a limit cost a ranking little, however many places there are" {
+  items = List.filled_by(50_000, place => {
+    Item<Int>.new([(place, 1), (place + 100, Int.max_value())], Fraction(1, 50))
+  })
+
+  closest = each(1, 10, 1000, Int.max_value())
+  pruned = tasks.isolated(limits: tasks.Limits { cpu: :total(1s), memory: 20 << 20 }, () => {
+    ranking = nearish.rank(items, (), as_is, closest, limit: 19)
+    _ = ranking.most_useful_check()
+    ranking.pruned
+  })
+
+  expect pruned.size == 49_980
 }
