@@ -107,8 +107,10 @@ pub fn rank<Value: Owned, Query, Distance: Ordered + Owned, E>(
   nearest = if places == 1 { field } else { Field(items, route, 1) }
   certain = field.items_that_are(:certain)
   proof field.listing_hopefuls()
+  in_order = likeliest_first(certain + field.entrants, field, nearest)
+  prove is_permutation(in_order, field.hopefuls())
   ranking = Ranking {
-    standings: standings(likeliest_first(certain + field.entrants, field, nearest), field, nearest),
+    standings: standings(in_order, field, nearest),
     certain,
     pruned: field.items_that_are(:pruned),
     nothing_exists: Fraction.from_nats(nearest.tally.unfilled, nearest.tally.worlds),
@@ -121,6 +123,7 @@ pub fn rank<Value: Owned, Query, Distance: Ordered + Owned, E>(
     shares_add_up(items, route)
     spare_places(lineup, places, closest)
     prove is_exact(ranking.field, lineup, closest) and is_exact(nearest, lineup, 1)
+    prove ranking.standings.map(standing => standing.item) == in_order
     ranking_is_exact(ranking, nearest, lineup, closest)
     if route.within == route.stops.size { nothing_by_absence(ranking.nothing_exists, items, route) }
   }

@@ -1,18 +1,33 @@
 // A generic function is proved for the types that it's called with. These calls have `rank` and
-// `shortlist` proved for each kind of distance that README.md names.
+// `shortlist` proved for each kind of distance that README.md names, with any limit or none.
 
 import ./nearish { Fraction, Item, Ranking, Shortlist }
 
-pub fn by_int(items: [Item<Int>], distance: fn(Int, Int) -> Int, closest: Int) -> Ranking {
-  nearish.rank(items, 0, distance, closest)
+pub fn by_int(
+  items: [Item<Int>],
+  distance: fn(Int, Int) -> Int,
+  closest: Int,
+  limit: Int?,
+) -> Ranking {
+  nearish.rank(items, 0, distance, closest, limit)
 }
 
-pub fn by_float(items: [Item<Int>], distance: fn(Int, Int) -> F64, closest: Int) -> Ranking {
-  nearish.rank(items, 0, distance, closest)
+pub fn by_float(
+  items: [Item<Int>],
+  distance: fn(Int, Int) -> F64,
+  closest: Int,
+  limit: F64?,
+) -> Ranking {
+  nearish.rank(items, 0, distance, closest, limit)
 }
 
-pub fn by_tuple(items: [Item<Int>], distance: fn(Int, Int) -> (F64, Int), closest: Int) -> Ranking {
-  nearish.rank(items, 0, distance, closest)
+pub fn by_tuple(
+  items: [Item<Int>],
+  distance: fn(Int, Int) -> (F64, Int),
+  closest: Int,
+  limit: (F64, Int)?,
+) -> Ranking {
+  nearish.rank(items, 0, distance, closest, limit)
 }
 
 pub fn shortlist_by_int(
@@ -20,8 +35,9 @@ pub fn shortlist_by_int(
   distance: fn(Int, Int) -> Int,
   bar: Fraction,
   closest: Int,
+  limit: Int?,
 ) -> Shortlist {
-  nearish.shortlist(items, 0, distance, bar, closest)
+  nearish.shortlist(items, 0, distance, bar, closest, limit)
 }
 
 pub fn shortlist_by_float(
@@ -29,8 +45,9 @@ pub fn shortlist_by_float(
   distance: fn(Int, Int) -> F64,
   bar: Fraction,
   closest: Int,
+  limit: F64?,
 ) -> Shortlist {
-  nearish.shortlist(items, 0, distance, bar, closest)
+  nearish.shortlist(items, 0, distance, bar, closest, limit)
 }
 
 pub fn shortlist_by_tuple(
@@ -38,6 +55,7 @@ pub fn shortlist_by_tuple(
   distance: fn(Int, Int) -> (F64, Int),
   bar: Fraction,
   closest: Int,
+  limit: (F64, Int)?,
 ) -> Shortlist {
-  nearish.shortlist(items, 0, distance, bar, closest)
+  nearish.shortlist(items, 0, distance, bar, closest, limit)
 }

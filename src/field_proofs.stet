@@ -77,6 +77,7 @@ proof fn verdicts_are_exact(judged: Judged) {
     judged.verdicts[item].fits(judged.lineup.wins(item, judged.places), judged.lineup.worlds())
   } by {
     wins_so_far(judged, item, judged.lineup.within)
+    shares_within_reach(judged.lineup, judged.reaches, item, judged.lineup.within)
     leaving_out(judged.lineup, judged.reaches.size, item)
   }
 }

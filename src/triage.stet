@@ -44,9 +44,9 @@ fn find_bounds(reaches: [Reach], end: Size, places: Size) -> Bounds {
 
   // There's room for all until more items may have turned up than there are places.
   firsts = reaches.map(reach => reach.first)
-  safe_before = if places < reaches.size { min(nth_smallest(firsts, places), end) } else { end }
+  crowded_at = if places < reaches.size { nth_smallest(firsts, places) } else { end }
   prove every position in 0..end {
-    (position < safe_before) == (may_be_within(reaches, position + 1) <= places)
+    (position < crowded_at) == (may_be_within(reaches, position + 1) <= places)
   } by {
     prove reaches.map(reach => reach.first).count(first => first < position + 1)
       == may_be_within(reaches, position + 1)
@@ -58,7 +58,10 @@ fn find_bounds(reaches: [Reach], end: Size, places: Size) -> Bounds {
     (position <= filled_at) == (must_be_within(reaches, position) < places)
   }
 
-  Bounds { safe_before, hopeless_from: if filled_at < end { filled_at + 1 } else { end } }
+  Bounds {
+    safe_before: min(crowded_at, end),
+    hopeless_from: if filled_at < end { filled_at + 1 } else { end },
+  }
 }
 
 fn Bounds.verdict(self, reach: Reach) -> Verdict {
