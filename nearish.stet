@@ -13,9 +13,11 @@ import ./src/fraction
 import ./src/gain
 import ./src/item
 import ./src/lineup {
-  Lineup, all_absent, fewer_places, lineup_of, product, shares_add_up, spare_places,
+  Lineup, all_absent, fewer_places, fewer_spots, lineup_of, product, shares_add_up, spare_places,
 }
-import ./src/order { Route, are_measurable, has_each_once, is_comparable, is_cut_at, is_outward }
+import ./src/order {
+  Route, are_measurable, are_within, has_each_once, is_comparable, is_cut_at, is_outward,
+}
 import ./src/screen
 import ./src/triage { wins_in }
 
@@ -83,6 +85,13 @@ pub fn rank<Value: Owned, Query, Distance: Ordered + Owned, E>(
   claim if succeeds { is_cut_at(limit, result.route, items, query, distance) }
   claim if succeeds { result.is_exact_for(lineup_of(items, result.route), closest) }
 
+  // A limit never raises a chance, and one that every alternative is within leaves nothing out.
+  claim if succeeds {
+    are_no_likelier_than_unlimited(result.standings, lineup_of(items, result.route), closest)
+  }
+
+  claim if succeeds and are_within(limit, items, query, distance) { result.route.is_uncut() }
+
   // Without counting anything: whatever turns out to be true, nobody was misled about an item.
   claim if succeeds {
     every world: [Int] {
@@ -91,7 +100,7 @@ pub fn rank<Value: Owned, Query, Distance: Ordered + Owned, E>(
   }
 
   // Unless something is beyond the limit, nothing exists just when every item is absent.
-  claim if succeeds and result.route.within == result.route.stops.size {
+  claim if succeeds and result.route.is_uncut() {
     result.nothing_exists.equals(
       product(items.map(item => item.absent.numerator.value())),
       product(items.map(item => item.absent.denominator.value())),
@@ -125,7 +134,12 @@ pub fn rank<Value: Owned, Query, Distance: Ordered + Owned, E>(
     prove is_exact(ranking.field, lineup, closest) and is_exact(nearest, lineup, 1)
     prove ranking.standings.map(standing => standing.item) == in_order
     ranking_is_exact(ranking, nearest, lineup, closest)
-    if route.within == route.stops.size { nothing_by_absence(ranking.nothing_exists, items, route) }
+    prove ranking.has_chances_of(lineup, closest) by {
+      unfold ranking.is_exact_for(lineup, closest)
+    }
+
+    limit_only_lowers(ranking.standings, lineup, closest)
+    if route.is_uncut() { nothing_by_absence(ranking.nothing_exists, items, route) }
   }
 
   ranking
@@ -268,6 +282,22 @@ spec fn is_listed_before(a: Int, b: Int, lineup: Lineup, closest: Int) -> Bool {
 spec fn Ranking.adds_up_in(self, lineup: Lineup) -> Bool {
   listed = @standings.map(standing => standing.item)
   listed.sum(at => lineup.wins(at, 1)) + lineup.unfilled(1) == lineup.worlds()
+}
+
+// No chance is above the share of worlds in which that thing would happen with no limit.
+spec fn are_no_likelier_than_unlimited(
+  standings: [Standing],
+  lineup: Lineup,
+  closest: Int,
+) -> Bool {
+  opaque
+
+  every standing in standings {
+    standing.among_closest.is_at_most(
+      lineup.unlimited_wins(standing.item, closest),
+      lineup.worlds(),
+    ) and standing.nearest.is_at_most(lineup.unlimited_wins(standing.item, 1), lineup.worlds())
+  }
 }
 
 // In this world, every certain item is among the closest, and no pruned item is.

@@ -34,6 +34,11 @@ pub spec fn Lineup.worlds(self) -> Int { @worlds_of(@totals.size, nobody) }
 // are ahead of it.
 pub spec fn Lineup.wins(self, item: Int, places: Int) -> Int { @wins_before(@within, item, places) }
 
+// What `wins` would be with no limit.
+pub spec fn Lineup.unlimited_wins(self, item: Int, places: Int) -> Int {
+  @wins_before(@spots.size, item, places)
+}
+
 // The number of worlds in which fewer than `places` items exist within the limit.
 pub spec fn Lineup.unfilled(self, places: Int) -> Int {
   @with_room(@totals.size, nobody, @within, places)

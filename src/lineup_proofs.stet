@@ -198,6 +198,17 @@ pub proof fn fewer_places(lineup: Lineup, item: Int, position: Int, few: Int, ma
   }
 }
 
+// An item wins no more often if fewer of the spots count.
+pub proof fn fewer_spots(lineup: Lineup, item: Int, few: Int, many: Int, places: Int) {
+  require lineup.is_valid(), 0 <= few <= many <= lineup.spots.size
+  claim lineup.wins_before(few, item, places) <= lineup.wins_before(many, item, places)
+
+  if few < many {
+    fewer_spots(lineup, item, few, many - 1, places)
+    less_room(lineup, lineup.totals.size, item, many - 1, places, places)
+  }
+}
+
 proof fn less_room(lineup: Lineup, n: Int, item: Int, position: Int, few: Int, many: Int) {
   require lineup.is_valid(),
     few <= many,

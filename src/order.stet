@@ -36,6 +36,7 @@ pub fn outward<Value: Owned, Query, Distance: Ordered + Owned, E>(
   }
 
   claim if succeeds { is_cut_at(limit, result, items, query, distance) }
+  claim if succeeds and are_within(limit, items, query, distance) { result.is_uncut() }
 
   if limit is some(farthest) and farthest != farthest { fail InvalidLimit {} }
 
@@ -87,6 +88,21 @@ pub spec fn are_measurable<Value: Owned, Query, Distance: Ordered + Owned, E>(
   }
 }
 
+// There's no limit, or every alternative is within it.
+pub spec fn are_within<Value: Owned, Query, Distance: Ordered + Owned, E>(
+  limit: Distance?,
+  items: [Item<Value>],
+  query: Query,
+  distance: fn(Query, Value) -> Distance fails E,
+) -> Bool {
+  farthest = limit else return true
+  every stop: Stop {
+    if distance_to(stop, items, query, distance) is some(away) { away <= farthest }
+  }
+}
+
+pub spec fn Route.is_uncut(self) -> Bool { @within == @stops.size }
+
 // There's exactly one stop for each alternative of each item.
 pub spec fn has_each_once<Value: Owned>(stops: [Stop], items: [Item<Value>]) -> Bool {
   (every stop in stops { stop.is_in(items) }) and every at, item in items {
@@ -118,7 +134,7 @@ pub spec fn is_cut_at<Value: Owned, Query, Distance: Ordered + Owned, E>(
   query: Query,
   distance: fn(Query, Value) -> Distance fails E,
 ) -> Bool {
-  farthest = limit else return route.within == route.stops.size
+  farthest = limit else return route.is_uncut()
   every position, stop in route.stops {
     distance_to(stop, items, query, distance) is some(away)
       and (position < route.within) == (away <= farthest)

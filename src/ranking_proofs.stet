@@ -51,13 +51,33 @@ proof fn ranking_is_exact(ranking: Ranking, nearest: Field, lineup: Lineup, clos
   nearest_adds_up(listed, nearest, lineup, closest)
 }
 
+proof fn limit_only_lowers(standings: [Standing], lineup: Lineup, closest: Int) {
+  require lineup.is_valid()
+  require every standing in standings {
+    standing.among_closest.equals(lineup.wins(standing.item, closest), lineup.worlds())
+      and standing.nearest.equals(lineup.wins(standing.item, 1), lineup.worlds())
+  }
+
+  claim are_no_likelier_than_unlimited(standings, lineup, closest)
+
+  prove every standing in standings {
+    standing.among_closest.is_at_most(
+      lineup.unlimited_wins(standing.item, closest),
+      lineup.worlds(),
+    ) and standing.nearest.is_at_most(lineup.unlimited_wins(standing.item, 1), lineup.worlds())
+  } by {
+    fewer_spots(lineup, standing.item, lineup.within, lineup.spots.size, closest)
+    fewer_spots(lineup, standing.item, lineup.within, lineup.spots.size, 1)
+  }
+}
+
 proof fn nothing_by_absence<Value: Owned>(chance: Fraction, items: [Item<Value>], route: Route) {
   spec lineup = lineup_of(items, route)
   spec numerators = items.map(item => item.absent.numerator.value())
   spec denominators = items.map(item => item.absent.denominator.value())
 
   require has_each_once(route.stops, items),
-    route.within == route.stops.size,
+    route.is_uncut(),
     lineup.worlds() > 0,
     chance.equals(lineup.unfilled(1), lineup.worlds())
 

@@ -66,6 +66,13 @@ pub fn shortlist<Value: Owned, Query, Distance: Ordered + Owned, E>(
     every item in 0..items.size { result.times_named(item) == 1 }
   }
 
+  // A limit never raises a chance, and one that every alternative is within leaves nothing out.
+  claim if succeeds {
+    are_no_likelier_than_unlimited(result.listed, lineup_of(items, result.route), closest)
+  }
+
+  claim if succeeds and are_within(limit, items, query, distance) { result.route.is_uncut() }
+
   // Without counting anything: whatever turns out to be true, nobody was misled about an item.
   claim if succeeds {
     every world: [Int] {
@@ -114,6 +121,8 @@ pub fn shortlist<Value: Owned, Query, Distance: Ordered + Owned, E>(
   proof {
     shortlist_is_exact(made, nearest, is_listed, lineup, closest, bar)
     named_once(made, lineup, closest, bar)
+    prove made.has_chances_of(lineup, closest) by { unfold made.is_exact_for(lineup, closest, bar) }
+    limit_only_lowers(made.listed, lineup, closest)
   }
 
   made
