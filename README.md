@@ -57,6 +57,24 @@ no listed item is nearest: 1/3
 check 1
 ```
 
+To say how far is too far, give either call a `limit`. Where an item turns out to be farther than
+that, it gets no place, even if one is left empty. So it keeps just the chance that its near
+alternatives earn, and it's pruned if it has none. One that's exactly at the limit is within it.
+
+```stet
+  near = nearish.rank(sensors, 20, gap, closest: 2, limit: 4)
+  for standing in near.standings {
+    Console.print("{standing.item}: {standing.among_closest}, nearest {standing.nearest}")
+  }
+
+  Console.print("pruned {near.pruned}, nothing within the limit: {near.nothing_exists}")
+```
+```text
+1: 1/3, nearest 1/3
+2: 9/40, nearest 3/20
+pruned [0, 3], nothing within the limit: 31/60
+```
+
 ## What goes in
 | Call | What it does |
 |-|-|
@@ -65,12 +83,15 @@ check 1
 | `Fraction(1, 10)` | Makes an exact fraction. It has `numerator`, `denominator`, `add`, `compare` and `to_float`, and prints as `1/10`. |
 | `rank(items, query, distance, closest: k)` | Ranks the items. `distance(query, value)` may return an Int, a float or anything else that has `<`. `closest` is 1 unless you give it. |
 | `shortlist(items, query, distance, bar, closest: k)` | Lists the items whose chance of being among the closest is at least `bar`, which is a Fraction. |
+| `rank(…, limit: d)`, `shortlist(…, limit: d)` | Give no place to an alternative that's farther than `d`. It has the type that `distance` returns, and is compared in the same way. So if your distance is squared, square the limit too. There's no limit unless you give one. |
 
 Items are taken to be independent of each other. **Of two items at the same distance, the one that's
 earlier in your list is nearer.** To settle ties another way, return a tuple as the distance.
 
 A call fails for a negative weight, a chance outside 0 to 1, an item that may exist but has no
-alternative, a distance that's NaN, a `closest` below 1, or a bar that's 0 or more than 1.
+alternative, a distance or a limit that's NaN, a `closest` below 1, or a bar that's 0 or more than 1.
+A NaN limit fails with `InvalidLimit`. Code that lists every failure of `rank` or `shortlist` has to
+name that one too, even if it gives no limit.
 
 ## What comes out
 A ranking refers to items by their position in your list.
@@ -80,7 +101,7 @@ A ranking refers to items by their position in your list.
 | `standings` | Each item that isn't pruned, likeliest first, with its chances `among_closest` and `nearest`. |
 | `certain` | The items whose chance of being among the closest is exactly 1. |
 | `pruned` | The items for which it's exactly 0. |
-| `nothing_exists` | The chance that every item is absent. With all the `nearest` chances, it adds up to 1. |
+| `nothing_exists` | The chance that every item is absent or beyond the limit. With all the `nearest` chances, it adds up to 1. |
 | `most_useful_check()` | The item with the most gain, or the earliest if they tie. It's none once every item is certain or pruned. |
 | `gain_from_checking(item)` | How much doubt an exact measurement of that item is expected to remove. Use it to weigh checks that differ in cost. |
 
@@ -94,7 +115,7 @@ A shortlist has these parts, and may be empty. Every item is just one of listed,
 | `listed` | The items whose chance is at least the bar, with the standings and the order that a ranking gives them. Unlisted items count against them in full. |
 | `unlikely` | The positions of the items whose chance is above 0 but below the bar, in your list's order. |
 | `certain`, `pruned` | The same as in a ranking. Certain items are listed too. |
-| `no_listed_nearest` | The chance that an unlisted item is nearest, or that nothing exists. With the listed `nearest` chances, it adds up to 1. |
+| `no_listed_nearest` | The chance that an unlisted item is nearest, or that every item is absent or beyond the limit. With the listed `nearest` chances, it adds up to 1. |
 | `most_useful_check()` | The item with the most gain, or the earliest if they tie. It may be an unlikely one. It's none just when no listed item is in doubt. |
 | `gain_from_checking(item)` | The gain for any item. Doubt is summed over the items that are listed now, whatever the check would do to the list. |
 
@@ -102,6 +123,9 @@ A shortlist has these parts, and may be empty. Every item is just one of listed,
 Certain and pruned items cost little more than a sort. The others are *contested*, and so, for its
 `nearest` chance, is a certain item that may or may not be nearest. An item that may be absent can't
 push another out for sure, so if all may be absent, all are contested.
+
+Alternatives beyond a limit cost little more than a sort too. An item that has some on each side
+costs what one that may be absent does, so a limit can turn a certain item into a contested one.
 
 The fractions grow with the number of contested items, and the time grows with its square or cube.
 It also grows with the number of them that get a place, or the number that don't if that's fewer.
@@ -121,6 +145,7 @@ These times are from bench/main.stet, with four alternatives for each item.
 | 1,000 | 1,000 | 1,000 | 30 ms | 7 ms |
 | 300, all overlapping | 150 | 299 | 30 ms | 6 s |
 | 5,000 | 10 | 5,000 | 2 s | 50 s |
+| 1,000,000 that may all be absent, with a limit | 10 | 76 | 0.3 s | 6 ms |
 
 ### Of a shortlist
 A shortlist rules items out with short numbers that are rounded up, and then works exactly on just
@@ -139,11 +164,12 @@ with chance 1/50, and has four alternatives within 800 m each way of its last re
 | 10,000 | 100 | 1/100 | 194 | 0.3 s | 35 s |
 | 1,000,000, each almost surely absent | 3 | 1/100 | 0 | 0.9 s | none to make |
 | 10,000, and a listed one that may be in a far corner | 3 | 1/100 | 21 | 2 s | 10 s |
+| The same, with a limit of 1 km | 3 | 1/100 | 21 | 3 ms | 2 ms |
 
 Time and memory grow with the square of the number of items that can come ahead of a listed one. So
 it's slow, though never less exact, in these cases:
 - **A listed item has a far-off alternative,** since every nearer item then counts against it. With
-  20,000 vans, the last row takes 45 s in all, and 0.8 GB.
+  20,000 vans, the far corner takes 45 s in all, and 0.8 GB. One that's beyond the limit doesn't.
 - **An item falls short of the bar by about a trillionth of it, or less.** It then costs what it
   would if it were listed.
 - **Many items are listed, and you ask for the check.** As in a ranking, that works out a gain for
@@ -151,13 +177,17 @@ it's slow, though never less exact, in these cases:
 
 ## What's proved
 Of `rank`, from your items to the ranking that you get:
-- It refuses a call just when `closest` is below 1, or a distance fails or is NaN.
+- It refuses a call just when `closest` is below 1, the limit is NaN, or a distance fails or is NaN.
 - Every alternative takes part once, with its own weight, in order of distance. A tie goes to the
   earlier item.
+- An alternative can win a place only if there's no limit, or its distance is at most the limit. All
+  such alternatives count in full, so a limit that every one is within leaves nothing out.
 - Each `among_closest` and `nearest` is exactly the share of possible worlds in which that happens,
   with all of your items counted, even the pruned ones. src/lineup.stet defines those counts.
-- `nothing_exists` is the product of the items' chances of being absent. With the `nearest` chances,
-  it adds up to 1.
+- No chance is above the share of worlds that the item would have with no limit.
+- `nothing_exists` is the share of worlds in which no item exists within the limit. If nothing is
+  beyond the limit, that's the product of the items' chances of being absent. With the `nearest`
+  chances, it adds up to 1.
 - `pruned` has just the items with a chance of 0, and `certain` just those with a chance of 1. No
   possible world has a pruned item among the closest, or leaves a certain one out.
 - Each item that isn't pruned has one standing, and the standings are in order, likeliest first.
@@ -171,7 +201,7 @@ Of `shortlist`:
 - It refuses a call just when `rank` would, or the bar is 0 or more than 1.
 - An item is listed just when its share of the possible worlds is at least the bar, so the rounded
   numbers never lose one. Its two chances, and the order of the list, meet the same definitions as a
-  ranking's, with all of your items counted.
+  ranking's, with all of your items counted. What's proved of a ranking's limit holds here too.
 - `unlikely` has just the items with a chance above 0 and below the bar. `pruned` and `certain` are
   as for `rank`, whatever the bar. Every item is just one of listed, unlikely and pruned.
 - `no_listed_nearest` is exactly 1 less the listed items' chances of being nearest.
@@ -191,11 +221,14 @@ can't happen, and is refused only for the reasons above. `Fraction`'s `add` and 
 - **The size of a gain is only tested.** The check is proved to have the largest gain, but not that
   a gain is the doubt that a measurement is expected to remove, or that the check's is above 0. For
   a shortlist, that includes summing it over just the listed items.
+- What's proved of a limit is about one call's chances. That a limit which every alternative is
+  within gives the same gains and check as a call with no limit is only tested.
 - That reducing a fraction keeps its value is checked on every call. That it ends in lowest terms,
   which `==` relies on, is only tested.
 - Also only tested are `to_float`, how fractions and failures print, which failure a refused call
   gets, how often `distance` is called, and the panic for a position that isn't in the list.
 
 The tests compare whole rankings, shortlists, gains and checks with a model that lists every possible
-world, on thousands of small cases. In longer lists, they compare a gain with the result of measuring
-the item and ranking again. Time and memory are only tested, in tests/cost.tests.
+world, on thousands of small cases, with and without a limit. In longer lists, they compare a gain
+with the result of measuring the item and ranking again. Time and memory are only tested, in
+tests/cost.tests.

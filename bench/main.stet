@@ -11,6 +11,7 @@ data Shape {
   blur: Int = 1000,
   absent_percent: Int = 0,
   closest: Int,
+  limit: Int? = none,
 }
 
 const shapes = [
@@ -24,6 +25,7 @@ const shapes = [
   Shape { items: 1000, spread: 1, blur: 1_000_000, absent_percent: 5, closest: 100 },
   Shape { items: 1000, spread: 100_000, absent_percent: 5, closest: 1000 },
   Shape { items: 5000, spread: 100_000, absent_percent: 5, closest: 10 },
+  Shape { items: 1_000_000, spread: 10_000_000, absent_percent: 5, closest: 10, limit: 1000 },
 ]
 
 fn random_items(shape: Shape) -> List<Item<Int>> {
@@ -45,7 +47,7 @@ fn main() {
   for shape in shapes {
     items = random_items(shape)
     start = Clock.monotonic()
-    ranking = nearish.rank(items, 0, (query, value) => value - query, shape.closest)
+    ranking = nearish.rank(items, 0, (query, value) => value - query, shape.closest, shape.limit)
     ranked = Clock.monotonic()
     check = ranking.most_useful_check()
     checked = Clock.monotonic()

@@ -7,12 +7,14 @@ data Spot { east: Int, north: Int }
 
 // Each van has four alternatives within 800 m each way of its last report, and is absent with a
 // chance of `absent` in 10,000. `has_stray` adds a van that's at the middle or else in a corner.
+// `limit` is in meters.
 data Fleet {
   vans: Int,
   absent: Int = 200,
   has_stray: Bool = false,
   closest: Int = 3,
   bar_is_one_in: Int = 100,
+  limit: Int? = none,
 }
 
 const fleets = [
@@ -24,6 +26,7 @@ const fleets = [
   Fleet { vans: 10_000, closest: 100 },
   Fleet { vans: 1_000_000, absent: 9999 },
   Fleet { vans: 10_000, has_stray: true },
+  Fleet { vans: 10_000, has_stray: true, limit: 1000 },
 ]
 
 fn random_vans(fleet: Fleet) -> List<Item<Spot>> {
@@ -55,9 +58,16 @@ fn main() {
   for fleet in fleets {
     vans = random_vans(fleet)
     bar = Fraction(1, fleet.bar_is_one_in)
+    limit = fleet.limit.map(meters => meters.pow(2))
     start = Clock.monotonic()
-    found =
-      nearish.shortlist(vans, Spot { east: 0, north: 0 }, squared_distance, bar, fleet.closest)
+    found = nearish.shortlist(
+      vans,
+      Spot { east: 0, north: 0 },
+      squared_distance,
+      bar,
+      fleet.closest,
+      limit,
+    )
     listed = Clock.monotonic()
     check = found.most_useful_check()
     checked = Clock.monotonic()
