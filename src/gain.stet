@@ -42,7 +42,6 @@ pub fn find_best(contest: Contest, is_listed: [Bool], wins: [Nat], worlds: Nat) 
   var by_doubt = List.filled_by(wins.size, entrant => Size(entrant))
   by_doubt.sort_with((a, b) => rarer[a].compare(rarer[b]) > 0)
 
-  prove every entrant in 0..wins.size { by_doubt.has(entrant) }
   proof falling_doubt(by_doubt, rarer, wins, worlds)
 
   var best: Best? = none

@@ -145,6 +145,7 @@ proof fn order_by_wins(
   claim every j in 0..listed.size {
     every i in 0..j { is_listed_before(listed[i], listed[j], lineup, closest) }
   } by {
+    // The chance of being among the closest comes first.
     same_order(listed[i], listed[j], among_closest, lineup, closest)
 
     // The chance of being nearest settles the ties.

@@ -453,9 +453,10 @@ proof fn Progress.finishing(self, lineup: Lineup, done: Int, horizon: Int, room:
     leaving_out(lineup, lineup.totals.size, nobody)
     wins_need_room(lineup, item, done, horizon, @places)
 
-    // All that the item wins in the stops that were skipped fits in that room.
     spec later =
       lineup.wins_before(horizon, item, @places) - lineup.wins_before(done, item, @places)
+
+    // All that the item wins in the stops that were skipped fits in that room.
     prove @scale.value() * later <= room * lineup.worlds()
   }
 }

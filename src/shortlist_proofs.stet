@@ -70,8 +70,6 @@ proof fn doubt_by_entrant(listed: [Standing], certain: [Size], is_listed: [Bool]
       listed.map(standing => standing.item).has(at) and not certain.has(at)
     }
   }
-
-  prove every standing in listed { flagged(is_listed).has(standing.item) }
 }
 
 proof fn shortlist_is_exact(
