@@ -176,6 +176,9 @@ it's slow, though never less exact, in these cases:
   every item that's doubtful enough to be the best.
 
 ## What's proved
+A *possible world* is one way that all of your items could turn out. Each counts in proportion to how
+likely it is, as src/lineup.stet defines.
+
 Of `rank`, from your items to the ranking that you get:
 - It refuses a call just when `closest` is below 1, the limit is NaN, or a distance fails or is NaN.
 - Every alternative takes part once, with its own weight, in order of distance. A tie goes to the
@@ -183,8 +186,8 @@ Of `rank`, from your items to the ranking that you get:
 - An alternative can win a place only if there's no limit, or its distance is at most the limit. All
   such alternatives count in full, so a limit that every one is within leaves nothing out.
 - Each `among_closest` and `nearest` is exactly the share of possible worlds in which that happens,
-  with all of your items counted, even the pruned ones. src/lineup.stet defines those counts.
-- No chance is above the share of worlds that the item would have with no limit.
+  with all of your items counted, even the pruned ones.
+- A limit never raises either of an item's chances.
 - `nothing_exists` is the share of worlds in which no item exists within the limit. If nothing is
   beyond the limit, that's the product of the items' chances of being absent. With the `nearest`
   chances, it adds up to 1.
@@ -194,35 +197,36 @@ Of `rank`, from your items to the ranking that you get:
 
 Of a ranking's `most_useful_check`:
 - It's none just when every item is certain or pruned, and it never names such an item.
-- Its gain is what `gain_from_checking` gives for that item, and no other item's is larger, though
-  it skips most of them. Of the contested items that tie for that, it names the earliest.
+- It names the item for which `gain_from_checking` gives the most, and reports that gain. If items
+  that are neither certain nor pruned tie for the most, it names the earliest.
 
 Of `shortlist`:
 - It refuses a call just when `rank` would, or the bar is 0 or more than 1.
-- An item is listed just when its share of the possible worlds is at least the bar, so the rounded
-  numbers never lose one. Its two chances, and the order of the list, meet the same definitions as a
-  ranking's, with all of your items counted. What's proved of a ranking's limit holds here too.
+- An item is listed just when its exact chance is at least the bar, so rounding never loses one.
+- A listed item's two chances are exact, with all of your items counted. Ties, the limit and the
+  order of the list follow the same rules as in a ranking.
 - `unlikely` has just the items with a chance above 0 and below the bar. `pruned` and `certain` are
   as for `rank`, whatever the bar. Every item is just one of listed, unlikely and pruned.
-- `no_listed_nearest` is exactly 1 less the listed items' chances of being nearest.
-- Its `most_useful_check` is none just when every listed item is certain. Its gain is what
-  `gain_from_checking` gives for that item, and no other item's is larger. If that gain is above 0,
-  no earlier item's is as large.
+- `no_listed_nearest` and the listed items' chances of being nearest add up to exactly 1.
+- Its `most_useful_check` is none just when every listed item is certain. Otherwise it names the item
+  for which `gain_from_checking` gives the most, and reports that gain. If items tie for a gain above
+  0, it names the earliest.
 
 An item keeps the weights and the chance of absence that you gave it, apart from alternatives that
-can't happen, and is refused only for the reasons above. `Fraction`'s `add` and `compare` are exact.
+can't happen, and is refused only for the reasons under "What goes in". `Fraction`'s `add` and
+`compare` are exact.
 
 ### Where the proofs stop
 - They cover the calls that return. That a call doesn't panic is only tested.
-- `rank` and `shortlist` are proved for Int values, with a distance that's an Int, an F64 or an
-  `(F64, Int)`, from a function that has no effects (proved.stet). Other types run the same code, but
-  aren't proved.
+- They cover items whose values are Ints, with a distance that's an Int, an F64 or an `(F64, Int)`,
+  from a function that has no effects (proved.stet). Other types run the same code, but aren't
+  proved. That a failing `distance` refuses the call is proved only for Int distances.
 - They take the arithmetic of `big` and the sorting of std as given.
-- **The size of a gain is only tested.** The check is proved to have the largest gain, but not that
-  a gain is the doubt that a measurement is expected to remove, or that the check's is above 0. For
-  a shortlist, that includes summing it over just the listed items.
-- What's proved of a limit is about one call's chances. That a limit which every alternative is
-  within gives the same gains and check as a call with no limit is only tested.
+- **That the check really is the most useful one is only tested.** It's proved to have the largest
+  gain. It's only tested that a gain is the doubt that a measurement is expected to remove, that a
+  shortlist's counts just the listed items, and that the check's gain is above 0.
+- A limit that every alternative is within is proved to change no chance. That it changes no gain
+  and no check is only tested.
 - That reducing a fraction keeps its value is checked on every call. That it ends in lowest terms,
   which `==` relies on, is only tested.
 - Also only tested are `to_float`, how fractions and failures print, which failure a refused call
