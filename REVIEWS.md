@@ -61,3 +61,56 @@ These are gaps that README.md or NOTES.md names, and that could hurt a user.
 - **A caller that gives no limit may have stopped compiling.** A function that returns
   `nearish.rank(items, 0, gap)`, and says `fails InvalidRank | InvalidDistance`, is now refused. The
   ticket says that such calls "stay as they're written". This is the second question in NOTES.md.
+
+## 2027-01-09, second review, at 5c8f6bd
+I found no wrong answer and no panic. I found two more bugs of speed. The code hasn't changed since
+the first review, so its two bugs are still open.
+
+### What I tried
+All of it was from separate projects that added the package as README.md says.
+- 1,166 lists of 17 to 45 items, each ranked and shortlisted, against a separate model in Python.
+  Every standing agreed. So did the gains of each check and of two random items, which the model
+  found by measuring the item and ranking again. Each check had the most gain.
+- Empty lists, lists of missing items, a list changed after it was ranked, and a distance that fails
+  beyond the limit. Distances that were u8s, i128s, Bools, Moments and Decimals, an F32 just at the
+  limit, and both zeros among 300,000 items.
+- `stet release` and `stet prove deps` in a user's project. Both pass.
+- Times for items that are all certain, for items at one depot, for a place for all or all but one,
+  for every item's gain, and for a million vans.
+
+### Bugs
+In both, a value is its own distance and every weight is 1.
+
+**1. A shortlist takes minutes on overlapping items, even when every one is certain or pruned.**
+- Input: item 0 is known at 0. For each i in `1..n`, item i is at `i` or `n + i`. Item n is known at
+  `10 * n`. None may be absent. Ask for the closest n, with a bar of 1/2.
+- Right: about what `rank` takes. Items 0 to n - 1 are certain, item n is pruned, and item 0 is surely
+  nearest, so nothing is contested. README.md says that certain and pruned items cost little more
+  than a sort. No item has more than two alternatives, so this isn't the first review's input.
+- Seen: the right list, after 145 s for n = 250,000. With a place for every item, so that all are
+  certain, it still took 69 s, where `rank` took 80 ms.
+
+| n | `rank` | `shortlist` |
+|-:|-:|-:|
+| 25,000 | 8 ms | 4 s |
+| 100,000 | 39 ms | 31 s |
+| 250,000 | 0.1 s | 145 s |
+
+**2. With a place for every item, asking for each one's gain takes minutes,** though the check is
+found at once. README.md says to use `gain_from_checking` to weigh checks that differ in cost, which
+takes every gain, and it doesn't say that this is slow.
+- Input: 4,000 items, where item i is at i, and is absent with chance 1/50. Rank the closest 4,000,
+  and call `gain_from_checking` for each item.
+- Right: about a second. No item affects another, so each gain is just the item's own doubt, 49/2500.
+  `rank` takes 0.4 s, and `most_useful_check`, which has to compare all those gains, takes 0.2 s.
+- Seen: the right gains, after 119 s. It took 2 s for 1,000 items, and 16 s for 2,000.
+
+### For the owner to decide
+These are gaps that README.md names, and that could hurt a user.
+- **An ordinary fleet of a million vans takes three minutes and 3 GB.** They're like the bench's,
+  with no stray and no limit, for the closest 3 and a bar of 1/100. Just 21 are listed, but
+  `shortlist` took 40 s, and its check 135 s. That fits README.md's rule of the square, but it's none
+  of the three slow cases, and the table's only row for a million vans says 0.9 s.
+- **One place fewer can make a check 700 times as slow.** For the items of bug 2, `most_useful_check`
+  takes 0.2 s for the closest 4,000, and 190 s for the closest 3,999. README.md warns of minutes for
+  items that all overlap, and none of these do.
