@@ -1,0 +1,80 @@
+// Large inputs whose answers are known, each with a limit on its time. As in cost.tests, time is
+// measured in steps, and a second of those is about a quarter of a second in a built program.
+
+import big { Nat }
+import nearish { Check, Fraction, Item, Shortlist, Standing }
+import tasks
+
+fn as_is(_query: (), distance: Int) -> Int { distance }
+
+fn shortlist_within(
+  time: Duration,
+  items: [Item<Int>],
+  bar: Fraction,
+  closest: Int,
+  limit: Int? = none,
+) -> Shortlist {
+  tasks.isolated(
+    limits: tasks.Limits { cpu: :total(time) },
+    () => nearish.shortlist(items, (), as_is, bar, closest, limit),
+  )
+}
+
+fn positions(from: Int, to: Int) -> List<Size> { List.filled_by(to - from, at => Size(from + at)) }
+
+fn power(base: u64, exponent: Size) -> Nat { Nat.from_u64(base).pow(exponent) }
+
+// Items whose values take turns from 0 upward. Each also has `far` values from a million upward.
+fn tracked(
+  count: Size,
+  samples: Size,
+  far: Size = 0,
+  absent: Fraction = Fraction.zero(),
+) -> List<Item<Int>> {
+  List.filled_by(count, at => {
+    near = List.filled_by(samples, sample => (count * sample + at, 1))
+    Item<Int>.new(near + List.filled_by(far, sample => (1_000_000 + sample, 1)), absent)
+  })
+}
+
+test "a shortlist of ten items with 20,000 alternatives each is quick" {
+  set_time_limit(120s)
+
+  items = tracked(10, 20_000)
+  found = shortlist_within(3s, items, Fraction(1, 100), 3)
+  ranking = nearish.rank(items, (), as_is, 3)
+  expect found.listed == ranking.standings
+  expect found.listed.map(standing => standing.item) == positions(0, 10)
+  expect found.certain.is_empty() and found.unlikely.is_empty() and found.pruned.is_empty()
+  expect found.no_listed_nearest.is_zero()
+  expect found.most_useful_check() == Check { item: 0, gain: ranking.gain_from_checking(0) }
+}
+
+test "a bar parts two items with 50,000 alternatives each, exactly and quickly" {
+  items = tracked(2, 50_000)
+  (more, less) = (Fraction(50_001, 100_000), Fraction(49_999, 100_000))
+  first = Standing { item: 0, among_closest: more, nearest: more }
+  second = Standing { item: 1, among_closest: less, nearest: less }
+  expect shortlist_within(3s, items, less, 1).listed == [first, second]
+
+  found = shortlist_within(3s, items, Fraction(1, 2), 1)
+  expect found.listed == [first] and found.unlikely == [1] and found.no_listed_nearest == less
+}
+
+test "items with many alternatives are quickly shortlisted from among many others" {
+  absent = Fraction(1, 50)
+  targets = tracked(10, 10_000, absent: absent)
+  others = List.filled_by(30_000, at => Item<Int>.new([(1_000_010 + at, 1)], absent))
+  found = shortlist_within(4s, targets + others, Fraction(1, 100), 3)
+  expect found.listed == nearish.rank(targets, (), as_is, 3).standings and found.listed.size == 10
+  expect found.unlikely == positions(10, 30_010) and found.pruned.is_empty()
+  expect found.no_listed_nearest == Fraction.from_nats(Nat.from_u64(1), power(50, 10))
+}
+
+test "a million alternatives beyond the limit don't slow a shortlist" {
+  items = tracked(10, 1000, far: 100_000)
+  found = shortlist_within(3s, items, Fraction(1, 1000), 3, limit: 10_000)
+  expect found.listed == nearish.rank(items, (), as_is, 3, limit: 10_000).standings
+  expect found.listed.map(standing => standing.item) == positions(0, 10)
+  expect found.no_listed_nearest == Fraction.from_nats(power(100, 10), power(101, 10))
+}
