@@ -1,0 +1,90 @@
+// Draws lists of many shapes, and tests that a call on one keeps pace with a call that should cost
+// about as much. As in cost.tests, time is measured in steps.
+
+import nearish { Fraction, Item }
+import random
+import sim
+import tasks
+
+fn as_is(_query: (), distance: Int) -> Int { distance }
+
+// Returns at least the time that the work takes, and at most half as much again, or else 20 ms.
+fn time_for(work: concurrent fn()) -> Duration {
+  sim.allow_panics(30)  // A task that runs out of time counts as one.
+  var time = 20ms
+  while not fits_in(time, work) { time = time * 3 / 2 }
+
+  time
+}
+
+fn fits_in(time: Duration, work: concurrent fn()) -> Bool {
+  tasks.isolated(limits: tasks.Limits { cpu: :total(time) }, work) catch stop {
+    expect stop.reason is :cpu
+    return false
+  }
+
+  true
+}
+
+fn time_to_rank(items: [Item<Int>], closest: Int, limit: Int? = none) -> Duration {
+  time_for(() => {
+    _ = nearish.rank(items, (), as_is, closest, limit) catch _ { panic("refused") }
+  })
+}
+
+fn can_shortlist_in(
+  time: Duration,
+  items: [Item<Int>],
+  bar: Fraction,
+  closest: Int,
+  limit: Int? = none,
+) -> Bool {
+  fits_in(time, () => {
+    _ = nearish.shortlist(items, (), as_is, bar, closest, limit) catch _ { panic("refused") }
+  })
+}
+
+fn everyday_bar(edit rng: random.Rng) -> Fraction {
+  Fraction(1, rng.choice([2, 3, 10, 100, 1000]) else panic("there are five"))
+}
+
+// Each item's values are spread over `from..to`.
+fn scattered(
+  edit rng: random.Rng,
+  count: Size,
+  alternatives: Size,
+  from: Int,
+  to: Int,
+  absent: Fraction,
+) -> List<Item<Int>> {
+  var items = List<Item<Int>>()
+  for _ in 0..count {
+    var weighted = List<(Int, Int)>()
+    for _ in 0..alternatives {
+      weighted.push((from + rng.below(to - from), 1 + rng.below(9)))
+    }
+
+    items.push(Item<Int>.new(weighted, absent))
+  }
+
+  items
+}
+
+// Items that may be absent, one at each distance from `from` on.
+fn in_line(count: Size, from: Int, absent: Fraction) -> List<Item<Int>> {
+  List.filled_by(count, at => Item<Int>.new([(from + at, 1)], absent))
+}
+
+// The line behind the targets would make a full ranking slow, so the shortlist has to rule it out.
+test "a shortlist of targets with many alternatives keeps pace with a ranking of just those" (
+  seed: u64,
+) {
+  var rng = random.new(seed)
+  count = 2 + rng.below(12)
+  targets = scattered(edit rng, count, 6000 / count, 0, 10_000, Fraction(rng.below(3), 10))
+  items = targets + in_line(rng.below(2) * 3000, 10_000, Fraction(1, 50))
+  closest = 1 + rng.below(count)
+  limit: Int? = if rng.below(2) == 0 { rng.below(15_000) } else { none }
+  time = time_to_rank(targets, closest, limit)
+  expect can_shortlist_in(time * 10, items, everyday_bar(edit rng), closest, limit)
+}
