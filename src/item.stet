@@ -83,6 +83,7 @@ internal fn Item.share(self, alternative: Size) -> Nat {
   present.mul(Nat.from_u64(u64(@alternatives[alternative].weight)))
 }
 
+// This takes a pass over all the alternatives, so keep the result if it's needed again.
 internal fn Item.total_shares(self) -> Nat {
   require not @alternatives.is_empty()
   claim result.value() == @all_shares()

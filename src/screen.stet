@@ -141,7 +141,7 @@ fn most_wins<Value: Owned>(
   }
 
   nothing = List.filled(items.size, Nat.zero())
-  var progress = Progress { places, scale, passed: nothing, wins: nothing }
+  var progress = Progress { places, scale, totals: nothing, passed: nothing, wins: nothing }
   proof if has_each_once(route.stops, items) { shares_add_up(items, route) }
 
   // Each stretch is as long as all those before it, until there's hardly any room for the rest.
@@ -173,8 +173,9 @@ fn most_wins<Value: Owned>(
   progress.wins
 }
 
-// For each item, the shares of its stops so far, and at least what those shares win, in units.
-type Progress { places: Size, scale: Nat, passed: List<Nat>, wins: List<Nat> }
+// For each item, the shares of its stops so far, and at least what those shares win, in units. Its
+// total is added up once, at its first stop, since that takes a pass over all its alternatives.
+type Progress { places: Size, scale: Nat, totals: List<Nat>, passed: List<Nat>, wins: List<Nat> }
 
 // Moves past the stretch of stops `from..to`, and returns at least the room that's left after it.
 // The crowd lacks the items that are `left_out`, and those include all that have a stop there.
@@ -205,7 +206,7 @@ fn Progress.pass<Value: Owned>(
   }
 
   inside = items_at(route.stops[from..to])
-  fuller = @filled(items, proof_only(route), proof_only(from), crowd, left_out, inside)
+  fuller = @filled(proof_only(lineup), proof_only(from), crowd, left_out, inside)
   spec is_ready = has_each_once(route.stops, items) and @is_ready(lineup, from, to, crowd, left_out)
   prove if is_ready { @is_ready(lineup, from, to, fuller, inside) }
   if to - from <= 1 or not can_tighten(fuller, inside.size) {
@@ -222,16 +223,14 @@ fn Progress.pass<Value: Owned>(
 }
 
 // Returns the crowd with the items that were left out, apart from those that are still `inside`.
-fn Progress.filled<Value: Owned>(
+fn Progress.filled(
   self,
-  items: [Item<Value>],
-  route: ProofOnly<Route>,
+  lineup: ProofOnly<Lineup>,
   position: ProofOnly<Size>,
   crowd: Crowd,
   left_out: Set<Int>,
   inside: Set<Int>,
 ) -> Crowd {
-  spec lineup = lineup_of(items, route)
   spec is_ready = @is_at(position, lineup)
     and left_out.has_all(inside)
     and covers(crowd, @scale.value(), lineup, passed_outside(left_out, lineup, position))
@@ -247,7 +246,7 @@ fn Progress.filled<Value: Owned>(
     invariant fuller.places == crowd.places
     invariant if is_ready {
       covers(fuller, @scale.value(), lineup, counted)
-        and counted.size == items.size
+        and counted.size == lineup.totals.size
         and every item, shares in counted {
           shares
             == if inside.has(item) or _rest.has(item) {
@@ -260,7 +259,7 @@ fn Progress.filled<Value: Owned>(
 
     if inside.has(at) or @passed[at].is_zero() { continue }
     spec before = fuller
-    fuller.add(@passed[at], items[at].total_shares())
+    fuller.add(@passed[at], @totals[at])
     proof if is_ready {
       adding(before, fuller, @scale.value(), lineup, counted, at, @passed[at].value())
     }
@@ -300,6 +299,7 @@ fn Progress.pass_at_once<Value: Owned>(
     spec before = self
     stop = route.stops[position]
     shares = items[stop.item].share(stop.alternative)
+    if @passed[stop.item].is_zero() { @totals[stop.item] = items[stop.item].total_shares() }
     @passed[stop.item] = @passed[stop.item].add(shares)
     @wins[stop.item] = @wins[stop.item].add(shares.mul(room))
     proof if is_ready {

@@ -43,9 +43,13 @@ spec fn is_nearly_bound(lineup: Lineup, item: Int, wins: Int, most: Int, scale: 
 spec fn Progress.is_at(self, position: Int, lineup: Lineup) -> Bool {
   lineup.is_valid()
     and 0 <= position <= lineup.spots.size
+    and @totals.size == lineup.totals.size
     and @passed.size == lineup.totals.size
     and @wins.size == lineup.totals.size
     and (every item, shares in @passed { shares.value() == lineup.shares_before(position, item) })
+    and (every item, total in @totals {
+      @passed[item].value() == 0 or total.value() == lineup.total(item)
+    })
     and every item, most in @wins {
       is_bound(
         lineup,
@@ -352,6 +356,9 @@ proof fn Progress.passing(self, next: Progress, lineup: Lineup, position: Int, r
     next.scale == @scale,
     next.passed.size == @passed.size,
     next.wins.size == @wins.size
+  require next.totals.size == @totals.size
+  require next.totals == @totals.with_item_at(item, next.totals[item])
+  require next.totals[item].value() == lineup.total(item)
   require next.passed == @passed.with_item_at(item, next.passed[item])
   require next.wins == @wins.with_item_at(item, next.wins[item])
   require next.passed[item].value() == @passed[item].value() + spot.shares
