@@ -78,3 +78,18 @@ test "a million alternatives beyond the limit don't slow a shortlist" {
   expect found.listed.map(standing => standing.item) == positions(0, 10)
   expect found.no_listed_nearest == Fraction.from_nats(power(100, 10), power(101, 10))
 }
+
+test "a quarter of a million certain items that overlap don't slow a shortlist" {
+  count = 250_000
+  overlapping = List.filled_by(count - 1, at => Item<Int>.new([(at + 1, 1), (count + at + 1, 1)]))
+  items = [Item<Int>.known(0)] + overlapping + [Item<Int>.known(10 * count)]
+  found = shortlist_within(2s, items, Fraction(1, 2), count)
+  expect found.listed == positions(0, count).map(item => Standing {
+    item,
+    among_closest: Fraction.one(),
+    nearest: if item == 0 { Fraction.one() } else { Fraction.zero() },
+  })
+
+  expect found.certain == positions(0, count) and found.pruned == [count]
+  expect found.unlikely.is_empty() and found.most_useful_check() is none
+}
