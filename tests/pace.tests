@@ -88,3 +88,20 @@ test "a shortlist of targets with many alternatives keeps pace with a ranking of
   time = time_to_rank(targets, closest, limit)
   expect can_shortlist_in(time * 10, items, everyday_bar(edit rng), closest, limit)
 }
+
+// The line has the last few places, and is too long to rank. Every item ahead of it is certain, and
+// every item behind it is pruned.
+test "certain and pruned items cost a shortlist about what they cost a ranking" (seed: u64) {
+  var rng = random.new(seed)
+  never_absent = Fraction.zero()
+  ahead = scattered(edit rng, 5000, 1 + rng.below(4), 0, 10_000, never_absent)
+  behind = scattered(edit rng, 5000, 1 + rng.below(4), 30_000, 40_000, never_absent)
+  line = in_line(rng.below(2) * 3000, 10_000, Fraction(1, 50))
+  spare = rng.below(5)
+  fence = List.filled(spare + 1, Item<Int>.known(20_000))
+
+  var items = ahead + line + fence + behind
+  rng.shuffle(edit items)
+  time = time_to_rank(ahead + fence + behind, ahead.size + spare)
+  expect can_shortlist_in(time * 5, items, everyday_bar(edit rng), ahead.size + spare)
+}
