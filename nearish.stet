@@ -8,7 +8,7 @@ pub module
 
 part src/shortlist, src/ranking_proofs, src/shortlist_proofs
 
-import ./src/field { Field, is_possible }
+import ./src/field { Field, Judgment, is_possible }
 import ./src/fraction
 import ./src/gain
 import ./src/item

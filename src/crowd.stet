@@ -36,6 +36,8 @@ pub fn Crowd.add(edit self, passed: Nat, total: Nat) {
   }
 
   left = total.checked_sub(passed) else panic("an item's stops fit in its total")
+  if left.is_zero() { return @take_place() }
+
   var rooms = List<Nat>()
   for limit in @lowest..min(@lowest + @rooms.size, @places) + 1 {
     invariant rooms.size == limit - @lowest and every at, room in rooms {
@@ -51,6 +53,16 @@ pub fn Crowd.add(edit self, passed: Nat, total: Nat) {
   }
 
   @trim()
+}
+
+// An item that's surely passed just moves each chance up to the next limit.
+fn Crowd.take_place(edit self) {
+  claim @places == old @places
+    and every limit in 0..=@places { @room_at(limit) == (old self).room_at(limit - 1) }
+
+  if @rooms.size == 1 { return }
+  @lowest += 1
+  @rooms.truncate(@places + 1 - @lowest)
 }
 
 // Rounding up keeps a chance from ever falling to 0, so a gap this small is taken to be left by

@@ -15,6 +15,35 @@ import ./sweep {
 }
 import ./triage { Bounds, Reach, Verdict, may_be_within, must_be_within }
 
+// What the order of the stops settles about each item, before any arithmetic.
+pub type Judgment {
+  pub readonly places: Size,
+  pub readonly reaches: List<Reach>,
+  pub readonly bounds: Bounds,
+  pub readonly verdicts: List<Verdict>,
+}
+
+pub fn Judgment.new<Value: Owned>(items: [Item<Value>], route: Route, places: Size) -> Judgment {
+  claim result.places == places and result.is_of(items, route)
+
+  reaches = find_reaches(items, route)
+  (bounds, verdicts) = triage.judge(reaches, route.within, places)
+  Judgment { places, reaches, bounds, verdicts }
+}
+
+// Returns the position just past the last hopeful stop of an item that's both contested and wanted.
+pub fn Judgment.horizon(self, route: Route, is_wanted: [Bool]) -> Size {
+  claim result <= @bounds.hopeless_from and every position in result..@bounds.hopeless_from {
+    not (is_wanted[route.stops[position].item]
+      and @verdicts[route.stops[position].item] is :contested)
+  }
+
+  hopeful = route.stops[..@bounds.hopeless_from]
+  last =
+    hopeful.find_last_where(stop => is_wanted[stop.item] and @verdicts[stop.item] is :contested)
+  if last is some(position) { position + 1 } else { 0 }
+}
+
 // There's a verdict for each item. The contest's item i is the caller's item `entrants[i]`.
 // The tally is the contest's, so its long numbers cost the other items nothing.
 pub type Field {
@@ -50,7 +79,7 @@ pub fn Field.new<Value: Owned>(items: [Item<Value>], route: Route, places: Size)
     }
   }
 
-  Field.around(items, route, places, List.filled(items.size, true))
+  Field.around(items, route, Judgment(items, route, places), List.filled(items.size, true))
 }
 
 // Makes a field in which only the wanted items' chances are sure to be exact. Its contest ends at
@@ -58,12 +87,14 @@ pub fn Field.new<Value: Owned>(items: [Item<Value>], route: Route, places: Size)
 pub fn Field.around<Value: Owned>(
   items: [Item<Value>],
   route: Route,
-  places: Size,
+  judgment: Judgment,
   is_wanted: [Bool],
 ) -> Field {
   spec lineup = lineup_of(items, route)
+  spec places = judgment.places
 
   require is_wanted.size == items.size
+  proved require judgment.is_of(items, route)
 
   claim result.places() == places and result.verdicts.size == items.size
   claim if has_each_once(route.stops, items) {
@@ -86,11 +117,10 @@ pub fn Field.around<Value: Owned>(
     }
   }
 
-  reaches = find_reaches(items, route)
-  (bounds, first_verdicts) = triage.judge(reaches, route.within, places)
-  horizon = find_horizon(route.stops[..bounds.hopeless_from], first_verdicts, is_wanted)
-  verdicts = List.filled_by(items.size, at => first_verdicts[at].within(horizon, reaches[at]))
-  spec judged = Judged { lineup, places, reaches, bounds, horizon, verdicts }
+  reaches = judgment.reaches
+  horizon = judgment.horizon(route, is_wanted)
+  verdicts = List.filled_by(items.size, at => judgment.verdicts[at].within(horizon, reaches[at]))
+  spec judged = Judged { lineup, places, reaches, bounds: judgment.bounds, horizon, verdicts }
   proof if has_each_once(route.stops, items) {
     prove judged.is_valid()
     prove judged.has_room_for(is_wanted)
@@ -120,7 +150,7 @@ pub fn Field.around<Value: Owned>(
   }
 
   // A certain item is ahead of every position that could lose, so it simply uses up a place.
-  open_places = places - verdicts.count(verdict => verdict is :certain)
+  open_places = judgment.places - verdicts.count(verdict => verdict is :certain)
   totals = entrants.map(at => items[at].total_shares())
   contest = Contest { totals, steps, places: open_places }
   proof if has_each_once(route.stops, items) {
@@ -129,16 +159,6 @@ pub fn Field.around<Value: Owned>(
   }
 
   Field { verdicts, entrants, contest, tally: contest.tally(), entrant_of }
-}
-
-// Returns the position just past the last stop of an item that's both contested and wanted.
-fn find_horizon(stops: [Stop], verdicts: [Verdict], is_wanted: [Bool]) -> Size {
-  claim result <= stops.size and every position in result..stops.size {
-    not (is_wanted[stops[position].item] and verdicts[stops[position].item] is :contested)
-  }
-
-  last = stops.find_last_where(stop => is_wanted[stop.item] and verdicts[stop.item] is :contested)
-  if last is some(position) { position + 1 } else { 0 }
 }
 
 // Returns the positions of the items that have this verdict, in order.
@@ -274,6 +294,19 @@ pub spec fn is_possible<Value: Owned>(world: [Int], items: [Item<Value>], stops:
       0 <= position < stops.size and stops[position].item == at
     }
   }
+}
+
+pub spec fn Judgment.is_of<Value: Owned>(self, items: [Item<Value>], route: Route) -> Bool {
+  @places >= 1
+    and @reaches.size == items.size
+    and @bounds.are_for(@reaches, route.within, @places)
+    and @bounds.lead_to(@verdicts, @reaches)
+    and (not has_each_once(route.stops, items) or lineup_of(items, route).has_reaches(@reaches))
+    and every world: [Int] {
+      if is_possible(world, items, route.stops) {
+        triage.are_true_of(@verdicts, world, route.within, @places)
+      }
+    }
 }
 
 pub spec fn Field.places(self) -> Int {

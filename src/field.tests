@@ -15,11 +15,12 @@ fn five_items() -> List<Item<Int>> {
 test "a field sets aside the items that can't come ahead of a wanted one" {
   items = five_items()
   route = order.outward(items, (), (_, distance) => distance)
-  field = Field.around(items, route, 2, [false, true, false, true, false])
+  field = Field.around(items, route, Judgment(items, route, 2), [false, true, false, true, false])
   expect field.verdicts == [:set_aside, :contested, :contested, :certain, :set_aside]
   expect field.chance(1) == Fraction(7, 16) and field.contest.steps.size == 3
 
-  expect Field.around(items, route, 2, List.filled(5, false)).entrants.is_empty()
+  expect Field.around(items, route, Judgment(items, route, 2), List.filled(5, false)).entrants
+    .is_empty()
 }
 
 test "a wanted item has the chance that it has in the whole field" {
@@ -27,6 +28,11 @@ test "a wanted item has the chance that it has in the whole field" {
   route = order.outward(items, (), (_, distance) => distance)
   places = each(1..=5)
   wanted = each(0..5)
-  field = Field.around(items, route, places, List.filled_by(5, at => at == wanted))
+  field = Field.around(
+    items,
+    route,
+    Judgment(items, route, places),
+    List.filled_by(5, at => at == wanted),
+  )
   expect field.chance(wanted) == Field(items, route, places).chance(wanted)
 }

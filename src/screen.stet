@@ -9,6 +9,7 @@ part screen_proofs
 
 import big { Nat }
 import ./crowd { Crowd }
+import ./field { Judgment }
 import ./fraction { Fraction }
 import ./item { Item }
 import ./lineup { Lineup, leaving_out, lineup_of, no_more_wins, shares_add_up }
@@ -26,10 +27,13 @@ const negligible = Nat.from_u64(1 << 56)
 pub fn find_contenders<Value: Owned>(
   items: [Item<Value>],
   route: Route,
-  places: Size,
+  judgment: Judgment,
   bar: Fraction,
 ) -> List<Bool> {
   spec lineup = lineup_of(items, route)
+  spec places = judgment.places
+
+  proved require judgment.is_of(items, route)
 
   // No item is ruled out if its true chance reaches the bar.
   claim result.size == items.size
@@ -41,21 +45,20 @@ pub fn find_contenders<Value: Owned>(
 
   // An item has to exist within the limit to win, which rules some out at once.
   may_reach = within_at_least(items, route, bar)
-  horizon = route.stops[..route.within]
-      .find_last_where(stop => may_reach[stop.item])
-      .map(last => last + 1)
-    else 0
+  horizon = judgment.horizon(route, may_reach)
 
   bits = bar_bits + bar.denominator.bit_length() - bar.numerator.bit_length()
   scale = Nat.from_u64(1).shl(bits)
-  wins = most_wins(items, route, horizon, may_reach, places, scale)
+  wins = most_wins(items, route, judgment, horizon, may_reach, scale)
 
   units = bar.numerator.mul(scale).div_rem(bar.denominator) else panic("a denominator is never 0")
   needed = units.quotient.checked_sub(negligible) else panic("the bar isn't negligible")
-  is_contender = List.filled_by(items.size, at => {
-    may_reach[at]
+  is_contender = List.filled_by(items.size, at => match judgment.verdicts[at] {
+    :pruned => false
+    :set_aside | :contested => may_reach[at]
       and not wins[at].is_zero()
       and wins[at].compare(needed.mul(items[at].total_shares())) > 0
+    :certain => true
   })
 
   proof if has_each_once(route.stops, items) { shares_add_up(items, route) }
@@ -118,9 +121,9 @@ fn within_at_least<Value: Owned>(items: [Item<Value>], route: Route, bar: Fracti
 fn most_wins<Value: Owned>(
   items: [Item<Value>],
   route: Route,
+  judgment: Judgment,
   horizon: Size,
   may_reach: [Bool],
-  places: Size,
   scale: Nat,
 ) -> List<Nat> {
   spec lineup = lineup_of(items, route)
@@ -133,19 +136,29 @@ fn most_wins<Value: Owned>(
       is_nearly_bound(
         lineup,
         at,
-        lineup.wins_before(horizon, at, places),
+        lineup.wins_before(horizon, at, judgment.places),
         most.value(),
         scale.value(),
       )
     }
   }
 
+  places = judgment.places
+  nobody_yet = Crowd(places, scale)
   nothing = List.filled(items.size, Nat.zero())
   var progress = Progress { places, scale, totals: nothing, passed: nothing, wins: nothing }
   proof if has_each_once(route.stops, items) { shares_add_up(items, route) }
 
+  // A safe stop has room whatever the others do. All of the certain items' stops are safe.
+  var done = min(judgment.bounds.safe_before, horizon)
+  spec safe = items_at(route.stops[..done])
+  proof if has_each_once(route.stops, items) {
+    progress.starting(lineup, 0, done, nobody_yet, safe)
+  }
+
+  _ = progress.pass_at_once(items, route, 0, done, nobody_yet, proof_only(safe))
+
   // Each stretch is as long as all those before it, until there's hardly any room for the rest.
-  var done = 0
   while done < horizon {
     invariant 0 <= done <= horizon and progress.places == places and progress.scale == scale
     invariant progress.wins.size == items.size
@@ -153,7 +166,6 @@ fn most_wins<Value: Owned>(
 
     end = min(2 * done + 1, horizon)
     met = items_at(route.stops[..end])
-    nobody_yet = Crowd(places, scale)
     proof if has_each_once(route.stops, items) {
       progress.starting(lineup, done, end, nobody_yet, met)
     }

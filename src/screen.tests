@@ -27,7 +27,7 @@ test "the contenders are the items that reach the bar, and any within a billiont
     bar.denominator.mul(Nat.from_u64(1_000_000_000)),
   )
 
-  for at, is_contender in find_contenders(items, route, places, bar) {
+  for at, is_contender in find_contenders(items, route, Judgment(items, route, places), bar) {
     expect field.reaches_bar(at, just_below) or not is_contender
     expect is_contender or not field.reaches_bar(at, bar)
   }

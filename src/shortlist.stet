@@ -85,10 +85,15 @@ pub fn shortlist<Value: Owned, Query, Distance: Ordered + Owned, E>(
   route = order.outward(items, query, distance, limit)
 
   places = min(closest, max(items.size, 1))
-  is_contender = screen.find_contenders(items, route, places, bar)
-  field = Field.around(items, route, places, is_contender)
+  judgment = Judgment(items, route, places)
+  is_contender = screen.find_contenders(items, route, judgment, bar)
+  field = Field.around(items, route, judgment, is_contender)
   is_listed = List.filled_by(items.size, at => is_contender[at] and field.reaches_bar(at, bar))
-  nearest = if places == 1 { field } else { Field.around(items, route, 1, is_listed) }
+  nearest = if places == 1 {
+    field
+  } else {
+    Field.around(items, route, Judgment(items, route, 1), is_listed)
+  }
 
   (listed, unlikely) = split_hopefuls(is_listed, field)
   in_order = likeliest_first(listed, field, nearest)
