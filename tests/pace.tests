@@ -105,3 +105,31 @@ test "certain and pruned items cost a shortlist about what they cost a ranking" 
   time = time_to_rank(ahead + fence + behind, ahead.size + spare)
   expect can_shortlist_in(time * 5, items, everyday_bar(edit rng), ahead.size + spare)
 }
+
+// Up to three groups, each with anything from one item to thousands, and at any distances.
+fn any_shape(edit rng: random.Rng) -> List<Item<Int>> {
+  var items = List<Item<Int>>()
+  for _ in 0..1 + rng.below(3) {
+    count = 1 + rng.below(1 << (1 + rng.below(11)))
+    alternatives = 1 + rng.below(max(8000 / count, 4))
+    from = rng.below(2) * rng.below(10_000)
+    absent = Fraction(rng.choice([0, 2, 50, 90]) else panic("there are four"), 100)
+    items.append(scattered(edit rng, count, alternatives, from, from + 10_000, absent))
+  }
+
+  items
+}
+
+test "whatever the list, a shortlist at an everyday bar keeps pace with the full ranking" (
+  seed: u64,
+) {
+  var rng = random.new(seed)
+  items = any_shape(edit rng)
+
+  // Few items can win, or few can lose. In between, a ranking is too slow for a test.
+  few = 1 + rng.below(min(items.size, 10))
+  closest = if rng.below(2) == 0 { few } else { items.size + 1 - few }
+  limit: Int? = if rng.below(3) == 0 { rng.below(20_000) } else { none }
+  time = time_to_rank(items, closest, limit)
+  expect can_shortlist_in(time * 2 + 200ms, items, everyday_bar(edit rng), closest, limit)
+}
