@@ -29,6 +29,9 @@ pub fn Crowd.room(self, limit: Int) -> read Nat {
   @rooms[(limit - @lowest).clamp(0, @rooms.size - 1)]
 }
 
+// How many chances are kept, each of which `add` may have to update.
+pub fn Crowd.width(self) -> Size { @rooms.size }
+
 // Adds an item that has `passed` of its `total` shares behind it.
 pub fn Crowd.add(edit self, passed: Nat, total: Nat) {
   claim @places == old @places and every limit in 0..=@places {

@@ -93,6 +93,12 @@ internal fn Item.total_shares(self) -> Nat {
   weights.mul(@absent.denominator)
 }
 
+// About how many bits `total_shares` has.
+internal fn Item.total_bits(self) -> F64 {
+  weights = @alternatives.sum(alternative => F64(alternative.weight))
+  weights.log2() + F64(@absent.denominator.bit_length() - 1)
+}
+
 // Whether the item's chance of existing is at least the bar.
 internal fn Item.exists_at_least(self, bar: Fraction) -> Bool {
   claim result == bar.is_at_most(

@@ -8,6 +8,7 @@
 part screen_proofs
 
 import big { Nat }
+import ./budget { Budget }
 import ./crowd { Crowd }
 import ./field { Judgment }
 import ./fraction { Fraction }
@@ -23,7 +24,7 @@ const bar_bits = 96
 const negligible = Nat.from_u64(1 << 56)
 
 // Returns whether each item is a contender. One that's below the bar is only a contender if it's
-// very near it.
+// very near it, or if it's quicker to leave it to the sweep.
 pub fn find_contenders<Value: Owned>(
   items: [Item<Value>],
   route: Route,
@@ -49,7 +50,7 @@ pub fn find_contenders<Value: Owned>(
 
   bits = bar_bits + bar.denominator.bit_length() - bar.numerator.bit_length()
   scale = Nat.from_u64(1).shl(bits)
-  wins = most_wins(items, route, judgment, horizon, may_reach, scale)
+  wins = most_wins(items, route, judgment, horizon, may_reach, scale) catch _ { return may_reach }
 
   units = bar.numerator.mul(scale).div_rem(bar.denominator) else panic("a denominator is never 0")
   needed = units.quotient.checked_sub(negligible) else panic("the bar isn't negligible")
@@ -125,13 +126,13 @@ fn most_wins<Value: Owned>(
   horizon: Size,
   may_reach: [Bool],
   scale: Nat,
-) -> List<Nat> {
+) -> List<Nat> fails budget.Spent {
   spec lineup = lineup_of(items, route)
 
   require horizon <= route.stops.size
 
-  claim result.size == items.size
-  claim if has_each_once(route.stops, items) {
+  claim if succeeds { result.size == items.size }
+  claim if succeeds and has_each_once(route.stops, items) {
     every at, most in result {
       is_nearly_bound(
         lineup,
@@ -143,6 +144,7 @@ fn most_wins<Value: Owned>(
     }
   }
 
+  var allowance = Budget(items, route, judgment, horizon)
   places = judgment.places
   nobody_yet = Crowd(places, scale)
   nothing = List.filled(items.size, Nat.zero())
@@ -170,7 +172,7 @@ fn most_wins<Value: Owned>(
       progress.starting(lineup, done, end, nobody_yet, met)
     }
 
-    room = progress.pass(items, route, may_reach, done, end, nobody_yet, met)
+    room = progress.pass(items, route, may_reach, done, end, nobody_yet, met, edit allowance)
     done = end
     if room.compare(negligible) < 0 {
       proof if has_each_once(route.stops, items) {
@@ -200,13 +202,15 @@ fn Progress.pass<Value: Owned>(
   to: Size,
   crowd: Crowd,
   left_out: Set<Int>,
+  edit allowance: Budget,
 ) -> Nat {
   spec lineup = lineup_of(items, route)
 
   require from <= to <= route.stops.size
 
   claim @places == old @places and @scale == old @scale and @wins.size == old @wins.size
-  claim if has_each_once(route.stops, items)
+  claim if succeeds
+      and has_each_once(route.stops, items)
       and (old self).is_ready(lineup, from, to, crowd, left_out) {
     @is_at(to, lineup) and @has_room_within(result.value(), lineup, to)
   }
@@ -217,8 +221,10 @@ fn Progress.pass<Value: Owned>(
     return @pass_at_once(items, route, from, to, crowd, proof_only(left_out))
   }
 
+  // Making a set and copying a crowd take about a quarter of an update for each entry.
+  allowance.spend(4 + (to - from + crowd.width()) / 4)
   inside = items_at(route.stops[from..to])
-  fuller = @filled(proof_only(lineup), proof_only(from), crowd, left_out, inside)
+  fuller = @filled(proof_only(lineup), proof_only(from), crowd, left_out, inside, edit allowance)
   spec is_ready = has_each_once(route.stops, items) and @is_ready(lineup, from, to, crowd, left_out)
   prove if is_ready { @is_ready(lineup, from, to, fuller, inside) }
   if to - from <= 1 or not can_tighten(fuller, inside.size) {
@@ -226,12 +232,12 @@ fn Progress.pass<Value: Owned>(
   }
 
   middle = from + (to - from) / 2
-  _ = @pass(items, route, may_reach, from, middle, fuller, inside)
+  _ = @pass(items, route, may_reach, from, middle, fuller, inside, edit allowance)
   proof if is_ready {
     moving_on(fuller, @scale.value(), lineup, from, middle, inside)
   }
 
-  @pass(items, route, may_reach, middle, to, fuller, inside)
+  @pass(items, route, may_reach, middle, to, fuller, inside, edit allowance)
 }
 
 // Returns the crowd with the items that were left out, apart from those that are still `inside`.
@@ -242,13 +248,14 @@ fn Progress.filled(
   crowd: Crowd,
   left_out: Set<Int>,
   inside: Set<Int>,
+  edit allowance: Budget,
 ) -> Crowd {
   spec is_ready = @is_at(position, lineup)
     and left_out.has_all(inside)
     and covers(crowd, @scale.value(), lineup, passed_outside(left_out, lineup, position))
 
-  claim result.places == crowd.places
-  claim if is_ready {
+  claim if succeeds { result.places == crowd.places }
+  claim if succeeds and is_ready {
     covers(result, @scale.value(), lineup, passed_outside(inside, lineup, position))
   }
 
@@ -270,6 +277,7 @@ fn Progress.filled(
     }
 
     if inside.has(at) or @passed[at].is_zero() { continue }
+    allowance.spend(if @passed[at] == @totals[at] { 1 } else { fuller.width() + 1 })
     spec before = fuller
     fuller.add(@passed[at], @totals[at])
     proof if is_ready {

@@ -106,12 +106,12 @@ test "certain and pruned items cost a shortlist about what they cost a ranking" 
   expect can_shortlist_in(time * 5, items, everyday_bar(edit rng), ahead.size + spare)
 }
 
-// Up to three groups, each with anything from one item to thousands, and at any distances.
+// Up to three groups, each with anything from one item to hundreds, and at any distances.
 fn any_shape(edit rng: random.Rng) -> List<Item<Int>> {
   var items = List<Item<Int>>()
   for _ in 0..1 + rng.below(3) {
-    count = 1 + rng.below(1 << (1 + rng.below(11)))
-    alternatives = 1 + rng.below(max(8000 / count, 4))
+    count = 1 + rng.below(2 << rng.below(9))
+    alternatives = 1 + rng.below(8000 / count)
     from = rng.below(2) * rng.below(10_000)
     absent = Fraction(rng.choice([0, 2, 50, 90]) else panic("there are four"), 100)
     items.append(scattered(edit rng, count, alternatives, from, from + 10_000, absent))

@@ -1,0 +1,45 @@
+// How much work the screen may do. It's only there to save an exact sweep, so it gives up once it
+// has cost about what that sweep would. No answer depends on anything here.
+//
+// Work is counted in updates of one short number, which each take about 100 ns.
+
+import ./field { Judgment }
+import ./item { Item }
+import ./order { Route }
+
+pub type Budget { left: F64 }
+
+pub data Spent {}
+
+// Nobody waits for this much, and what it rules out makes a check quicker too.
+const unnoticed = 200_000.0
+
+// An update takes as long again for each this many bits in its number.
+const bits_per_update = 1280.0
+
+// Allows for the work of a sweep of all the contested items, as far as the horizon.
+pub fn Budget.new<Value: Owned>(
+  items: [Item<Value>],
+  route: Route,
+  judgment: Judgment,
+  horizon: Size,
+) -> Budget {
+  var entrants = 0, bits = 0.0, open_places = Int(judgment.places)
+  for at, verdict in judgment.verdicts {
+    if verdict is :certain { open_places -= 1 }
+    if verdict is :contested and judgment.reaches[at].first < horizon {
+      entrants += 1
+      bits += items[at].total_bits()
+    }
+  }
+
+  // Each step updates the room, and the counts from whichever end is nearer the last place.
+  steps = route.stops[..horizon].count(stop => judgment.verdicts[stop.item] is :contested)
+  counts = min(open_places, max(entrants - open_places + 1, 0))
+  Budget { left: unnoticed + F64(steps) * F64(counts + 1) * (1.0 + bits / bits_per_update) }
+}
+
+pub fn Budget.spend(edit self, updates: Size) fails Spent {
+  @left -= F64(updates)
+  if @left < 0.0 { fail Spent {} }
+}
