@@ -93,3 +93,28 @@ test "a quarter of a million certain items that overlap don't slow a shortlist" 
   expect found.certain == positions(0, count) and found.pruned == [count]
   expect found.unlikely.is_empty() and found.most_useful_check() is none
 }
+
+fn in_line(count: Size, absent: Fraction) -> List<Item<Int>> {
+  List.filled_by(count, at => Item<Int>.new([(at, 1)], absent))
+}
+
+test "with a place for all of 4,000 items, a ranking gives every gain quickly" {
+  items = in_line(4000, Fraction(1, 50))
+  gains = tasks.isolated(limits: tasks.Limits { cpu: :total(4s) }, () => {
+    ranking = nearish.rank(items, (), as_is, 4000)
+    positions(0, 4000).map(item => ranking.gain_from_checking(item))
+  })
+
+  expect gains == List.filled(4000, Fraction(49, 2500))
+}
+
+test "with a place for all of 4,000 items, a shortlist gives every gain quickly" {
+  items = in_line(3999, Fraction(1, 50)) + [Item<Int>.new([(3999, 1)], Fraction(199, 200))]
+  found = shortlist_within(3s, items, Fraction(1, 100), 4000)
+  gains = tasks.isolated(limits: tasks.Limits { cpu: :total(2s) }, () => {
+    positions(0, 4000).map(item => found.gain_from_checking(item))
+  })
+
+  expect found.unlikely == [3999]
+  expect gains == List.filled(3999, Fraction(49, 2500)) + [Fraction.zero()]
+}
