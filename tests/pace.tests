@@ -133,3 +133,23 @@ test "whatever the list, a shortlist at an everyday bar keeps pace with the full
   time = time_to_rank(items, closest, limit)
   expect can_shortlist_in(time * 2 + 200ms, items, everyday_bar(edit rng), closest, limit)
 }
+
+// Some of the items are certain, and with a limit some are pruned, or unlikely.
+test "with a place for all, asking for every gain keeps pace with a ranking" (seed: u64) {
+  var rng = random.new(seed), items = List<Item<Int>>()
+  for absent in [Fraction.zero(), Fraction(1, 50), Fraction(9, 10)] {
+    items.append(scattered(edit rng, 1 + rng.below(200), 1 + rng.below(4), 0, 10_000, absent))
+  }
+
+  closest = items.size + rng.below(2)
+  limit: Int? = if rng.below(2) == 0 { rng.below(10_000) } else { none }
+  ranking = nearish.rank(items, (), as_is, closest, limit)
+  found = nearish.shortlist(items, (), as_is, everyday_bar(edit rng), closest, limit)
+  count = items.size
+  expect fits_in(time_to_rank(items, closest, limit) * 3, () => {
+    for item in 0..count {
+      _ = ranking.gain_from_checking(item)
+      _ = found.gain_from_checking(item)
+    }
+  })
+}
