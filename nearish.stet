@@ -205,6 +205,10 @@ fn best_check(field: Field, is_listed: [Bool]) -> Check? {
 fn gain_from(item: Size, field: Field, is_listed: [Bool]) -> Fraction {
   // Wherever a certain or a pruned item turns out to be, no chance changes.
   entrant = field.entrants.find(item) else return Fraction.zero()
+  if gain.has_room_for_all(field.contest) {
+    return if is_listed[entrant] { gain.doubt_about(field.chance(item)) } else { Fraction.zero() }
+  }
+
   scaled = gain.of_measuring(field.contest, is_listed, entrant)
   Fraction.from_nats(scaled, field.tally.worlds.pow(2))
 }

@@ -8,6 +8,7 @@
 part gain_proofs
 
 import big { Nat }
+import ./fraction { Fraction }
 import ./sweep {
   Contest, Step, Sweep, nobody, product_of, room_after, room_at_the_start, shares_of, split_on_last,
   wins_of, worlds_below, worlds_with,
@@ -73,13 +74,14 @@ pub fn find_best(contest: Contest, is_listed: [Bool], wins: [Nat], worlds: Nat) 
       break
     }
 
-    // With a place for everyone, an item wins just by existing, so a measurement settles its own
-    // doubt and no other. Many items may tie then, and each would otherwise take a long sweep.
-    has_room_for_all = contest.places >= contest.totals.size
     own_gain = if is_listed[entrant] { doubt } else { Nat.zero() }
     rival = Best {
       entrant,
-      gain: if has_room_for_all { own_gain } else { of_measuring(contest, is_listed, entrant) },
+      gain: if has_room_for_all(contest) {
+        own_gain
+      } else {
+        of_measuring(contest, is_listed, entrant)
+      },
     }
 
     prove if is_tallied and of_measuring(contest, is_listed, entrant) returns gain {
@@ -91,6 +93,23 @@ pub fn find_best(contest: Contest, is_listed: [Bool], wins: [Nat], worlds: Nat) 
   }
 
   best
+}
+
+// With a place for everyone, an item wins just by existing. So a measurement settles its own doubt
+// and no other, and its gain takes no sweep.
+pub fn has_room_for_all(contest: Contest) -> Bool { contest.places >= contest.totals.size }
+
+// Returns p * (1 - p). In lowest terms, a chance is often far shorter than the number of worlds.
+pub fn doubt_about(chance: Fraction) -> Fraction {
+  spec wins = chance.numerator.value()
+  spec worlds = chance.denominator.value()
+
+  claim result.equals(wins * (worlds - wins), worlds * worlds)
+
+  Fraction.from_nats(
+    chance.numerator.mul(losses(chance.numerator, chance.denominator)),
+    chance.denominator.mul(chance.denominator),
+  )
 }
 
 // This is the entrant's own gain, or it's more, or it's as much and belongs to an earlier entrant.
