@@ -118,3 +118,39 @@ test "with a place for all of 4,000 items, a shortlist gives every gain quickly"
   expect found.unlikely == [3999]
   expect gains == List.filled(3999, Fraction(49, 2500)) + [Fraction.zero()]
 }
+
+fn check_within(time: Duration, found: Shortlist) -> Check? {
+  tasks.isolated(limits: tasks.Limits { cpu: :total(time) }, () => found.most_useful_check())
+}
+
+test "the check is quick for one known item behind 2,000 faint ones" {
+  items = in_line(2000, Fraction(999, 1000)) + [Item<Int>.known(2000)]
+  found = shortlist_within(1s, items, Fraction(1, 100), 3)
+
+  // None of the faint items exists, or one does, or two do.
+  with_room = power(999, 1998).mul(Nat.from_u64(999 * 999 + 2000 * 999 + 1_999_000))
+  expect found.listed == [
+    Standing {
+      item: 2000,
+      among_closest: Fraction.from_nats(with_room, power(1000, 2000)),
+      nearest: Fraction.from_nats(power(999, 2000), power(1000, 2000)),
+    },
+  ]
+
+  // A faint item matters when just two of the other 1,999 exist.
+  matters = Nat.from_u64(1_997_001).mul(power(999, 1997))
+  gain = Fraction.from_nats(Nat.from_u64(999).mul(matters.pow(2)), power(1000, 2 + 2 * 1999))
+  expect check_within(5s, found) == Check { item: 0, gain }
+  expect found.gain_from_checking(each(0, 1000, 1999)) == gain
+}
+
+test "that check is as quick if no two of the faint items are alike" {
+  // Item 1,300 is the likeliest to exist, which gives it the most gain.
+  faint = List.filled_by(2000, at => {
+    odds = 500 + (at + 700) % 2000
+    Item<Int>.new([(at, 1)], Fraction(odds, odds + 1))
+  })
+
+  found = shortlist_within(1s, faint + [Item<Int>.known(2000)], Fraction(1, 100), 3)
+  expect check_within(5s, found) == Check { item: 1300, gain: found.gain_from_checking(1300) }
+}
