@@ -153,3 +153,24 @@ test "with a place for all, asking for every gain keeps pace with a ranking" (se
     }
   })
 }
+
+// The faint items all have about as much doubt, so none of them can be ruled out as the best check.
+test "with a few targets among many faint items, a shortlist's check keeps pace with a ranking" (
+  seed: u64,
+) {
+  var rng = random.new(seed)
+  from = rng.below(2) * 10_000
+  count = 1 + rng.below(2)
+  var items = scattered(edit rng, count, 1 << rng.below(9), from, from + 10_000, Fraction.zero())
+  alternatives = 1 + rng.below(2)
+  for _ in 0..250 {
+    odds = 200 + rng.below(100)
+    items.append(scattered(edit rng, 1, alternatives, 0, 10_000, Fraction(odds, odds + 1)))
+  }
+
+  rng.shuffle(edit items)
+  few = 1 + rng.below(5)
+  closest = if rng.below(2) == 0 { few } else { items.size - few }
+  found = nearish.shortlist(items, (), as_is, Fraction(1, 100), closest)
+  expect fits_in(time_to_rank(items, closest) * 5, () => { _ = found.most_useful_check() })
+}
