@@ -10,8 +10,8 @@ part gain_proofs
 import big { Nat }
 import ./fraction { Fraction }
 import ./sweep {
-  Contest, Step, Sweep, nobody, product_of, room_after, room_at_the_start, shares_of, split_on_last,
-  wins_of, worlds_below, worlds_with,
+  Contest, Lookout, Step, Sweep, nobody, product_of, room_after, room_at_the_start, shares_of,
+  split_on_last, wins_of, worlds_below, worlds_with,
 }
 
 pub data Best { entrant: Size, gain: Nat }
@@ -22,7 +22,7 @@ pub data Best { entrant: Size, gain: Nat }
 // An item's gain is at most twice its own doubt. Its own variance is at most that doubt, and the
 // others' together are no more than its own, since whenever it gives up a place, at most one of
 // them takes it. `of_measuring` claims that bound. So the most doubtful are tried first, and the
-// rest seldom need a sweep.
+// rest seldom need a sweep. If many unlisted ones do, they share their sweeps.
 pub fn find_best(contest: Contest, is_listed: [Bool], wins: [Nat], worlds: Nat) -> Best? {
   spec is_tallied = contest.is_valid() and are_wins_of(wins, worlds, contest)
 
@@ -45,7 +45,9 @@ pub fn find_best(contest: Contest, is_listed: [Bool], wins: [Nat], worlds: Nat) 
 
   proof falling_doubt(by_doubt, rarer, wins, worlds)
 
-  var best: Best? = none
+  // Sharing takes about as long as this many sweeps, so it's only worth it after as many.
+  patience = 2 * is_listed.count(flag => flag)
+  var best: Best? = none, shared = Map<Size, Nat>()
   for tried, entrant in by_doubt {
     invariant (best is none) == (tried == 0)
     invariant if best is some(leader) {
@@ -60,8 +62,8 @@ pub fn find_best(contest: Contest, is_listed: [Bool], wins: [Nat], worlds: Nat) 
       }
     }
 
-    doubt = wins[entrant].mul(losses(wins[entrant], worlds))
-    if best is some(leader) and doubt.add(doubt).compare(leader.gain) < 0 {
+    doubt = own_doubt(wins[entrant], worlds)
+    if best is some(leader) and leader.is_safe_from(doubt) {
       prove every i in tried..wins.size {
         if is_tallied and of_measuring(contest, is_listed, by_doubt[i]) returns gain {
           gain.value() < leader.gain.value()
@@ -74,13 +76,21 @@ pub fn find_best(contest: Contest, is_listed: [Bool], wins: [Nat], worlds: Nat) 
       break
     }
 
+    if tried == patience and not has_room_for_all(contest) and best is some(leader) {
+      rest = by_doubt[tried..]
+      in_reach =
+        rest.partition_point(later => not leader.is_safe_from(own_doubt(wins[later], worlds)))
+      unlisted = rest[..in_reach].filter(later => not is_listed[later])
+      if unlisted.size > patience { shared = of_measuring_each(contest, is_listed, unlisted) }
+    }
+
     own_gain = if is_listed[entrant] { doubt } else { Nat.zero() }
     rival = Best {
       entrant,
       gain: if has_room_for_all(contest) {
         own_gain
       } else {
-        of_measuring(contest, is_listed, entrant)
+        shared.get(entrant) else of_measuring(contest, is_listed, entrant)
       },
     }
 
@@ -130,6 +140,11 @@ fn Best.beats(self, other: Best) -> Bool {
   by_gain = @gain.compare(other.gain)
   by_gain > 0 or (by_gain == 0 and @entrant < other.entrant)
 }
+
+// Whether an entrant with this much doubt surely has less gain.
+fn Best.is_safe_from(self, doubt: Nat) -> Bool { doubt.add(doubt).compare(@gain) < 0 }
+
+fn own_doubt(wins: Nat, worlds: Nat) -> Nat { wins.mul(losses(wins, worlds)) }
 
 fn losses(wins: Nat, worlds: Nat) -> Nat {
   worlds.checked_sub(wins) else panic("an item wins at most once in each world")
@@ -207,6 +222,47 @@ pub fn of_measuring(contest: Contest, is_listed: [Bool], measured: Size) -> Nat 
   prove variances.sum(variance => variance.value())
     == if is_listed[measured] { now.gain() } else { now.rivals_variance() }
   add_up(variances)
+}
+
+// Returns what `of_measuring` does for each of the measured entrants, if they aren't listed. This
+// takes a sweep for each listed entrant, however many are measured.
+fn of_measuring_each(contest: Contest, is_listed: [Bool], measured: [Size]) -> Map<Size, Nat> {
+  var is_measured = List.filled(contest.totals.size, false)
+  for entrant in measured { is_measured[entrant] = true }
+
+  var gains = List.filled(contest.totals.size, Nat.zero())
+  for watched, flag in is_listed {
+    if not flag { continue }
+    variances = variances_for(contest, watched, is_measured)
+    gains = List.filled_by(gains.size, entrant => gains[entrant].add(variances[entrant]))
+  }
+
+  Map.of(measured, entrant => (entrant, gains[entrant]))
+}
+
+// Returns the variance of the watched entrant's wins, over the outcomes of each measured one.
+fn variances_for(contest: Contest, watched: Size, is_measured: [Bool]) -> List<Nat> {
+  var lookout = Lookout(contest, watched), spreads = List.filled(contest.totals.size, Spread {})
+  for step in contest.steps {
+    lookout.pass(step)
+    if is_measured[step.item] {
+      spreads[step.item].raise(Nat.zero(), lookout.narrow_wins[step.item], step.shares)
+    }
+  }
+
+  // The shares that are in no step are farther than all of the watched entrant's.
+  var variances = List<Nat>()
+  for entrant, total in contest.totals {
+    left = lookout.left(entrant)
+    if is_measured[entrant] and not left.is_zero() {
+      lookout.catch_up(entrant)
+      spreads[entrant].raise(Nat.zero(), lookout.narrow_wins[entrant], left)
+    }
+
+    variances.push(spreads[entrant].variance(total))
+  }
+
+  variances
 }
 
 // A gain is at most twice the entrant's own doubt. With a place for everyone, it's just that doubt,

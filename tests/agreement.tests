@@ -144,6 +144,25 @@ test "the best check is found among more items than the worlds can be listed for
   expect_best_check(ranking, items.size)
 }
 
+// So many unlisted items are in the running that their gains are worked out together.
+test "the best check is found among many faint items, when few are listed" (seed: u64) {
+  var rng = random.new(seed), items = List<Item<Int>>()
+  for _ in 0..1 + rng.below(3) {
+    items.push(to_item(random_sketch(edit rng, most_alternatives: 6)))
+  }
+
+  for _ in 0..25 {
+    sketch = random_sketch(edit rng)
+    items.push(to_item(Sketch { ..sketch, absent: 17 + rng.below(3), out_of: 20 }))
+  }
+
+  rng.shuffle(edit items)
+  closest = 1 + rng.below(each(5, items.size))
+  limit: Int? = if rng.below(3) == 0 { rng.below(12) } else { none }
+  found = nearish.shortlist(items, (), (_, distance) => distance, Fraction(1, 6), closest, limit)
+  expect_best_for_listed(found, items.size)
+}
+
 // The scales are long, so the fractions are only equal if long numbers end in lowest terms.
 test "scaling an item's weights changes no chance and no check" (seed: u64) {
   var rng = random.new(seed), items = List<Item<Int>>(), scaled = List<Item<Int>>()
