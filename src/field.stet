@@ -26,7 +26,19 @@ pub type Judgment {
 pub fn Judgment.new<Value: Owned>(items: [Item<Value>], route: Route, places: Size) -> Judgment {
   claim result.places == places and result.is_of(items, route)
 
-  reaches = find_reaches(items, route)
+  Judgment.from_reaches(find_reaches(items, route), route, places)
+}
+
+// Judges the same items for just one place.
+pub fn Judgment.for_nearest(take self, route: Route) -> Judgment {
+  claim result.places == 1 and result.reaches == old @reaches and result.is_sound(route)
+
+  Judgment.from_reaches(take @reaches, route, 1)
+}
+
+fn Judgment.from_reaches(take reaches: List<Reach>, route: Route, places: Size) -> Judgment {
+  claim result.places == places and result.reaches == old reaches and result.is_sound(route)
+
   (bounds, verdicts) = triage.judge(reaches, route.within, places)
   Judgment { places, reaches, bounds, verdicts }
 }
@@ -297,13 +309,21 @@ pub spec fn is_possible<Value: Owned>(world: [Int], items: [Item<Value>], stops:
 }
 
 pub spec fn Judgment.is_of<Value: Owned>(self, items: [Item<Value>], route: Route) -> Bool {
-  @places >= 1
+  @is_sound(route)
     and @reaches.size == items.size
-    and @bounds.are_for(@reaches, route.within, @places)
-    and @bounds.lead_to(@verdicts, @reaches)
     and (not has_each_once(route.stops, items) or lineup_of(items, route).has_reaches(@reaches))
     and every world: [Int] {
-      if is_possible(world, items, route.stops) {
+      if is_possible(world, items, route.stops) { triage.is_within_reach(world, @reaches) }
+    }
+}
+
+// The bounds and the verdicts follow from the reaches.
+pub spec fn Judgment.is_sound(self, route: Route) -> Bool {
+  @places >= 1
+    and @bounds.are_for(@reaches, route.within, @places)
+    and @bounds.lead_to(@verdicts, @reaches)
+    and every world: [Int] {
+      if triage.is_within_reach(world, @reaches) {
         triage.are_true_of(@verdicts, world, route.within, @places)
       }
     }

@@ -92,7 +92,7 @@ pub fn shortlist<Value: Owned, Query, Distance: Ordered + Owned, E>(
   nearest = if places == 1 {
     field
   } else {
-    Field.around(items, route, Judgment(items, route, 1), is_listed)
+    Field.around(items, route, judgment.for_nearest(route), is_listed)
   }
 
   (listed, unlikely) = split_hopefuls(is_listed, field)
