@@ -262,6 +262,28 @@ proof fn no_later_wins(judged: Judged, item: Int, position: Int) {
   }
 }
 
+// No item wins at a hopeless spot, and a pruned one never wins.
+pub proof fn Judgment.explaining(self, lineup: Lineup, item: Int) {
+  require @places >= 1, lineup.has_reaches(@reaches), 0 <= item < @reaches.size
+  require @bounds.are_for(@reaches, lineup.within, @places), @bounds.lead_to(@verdicts, @reaches)
+  claim lineup.wins(item, @places) == lineup.wins_before(@bounds.hopeless_from, item, @places)
+  claim @verdicts[item].fits(lineup.wins(item, @places), lineup.worlds()) and lineup.worlds() > 0
+  claim @verdicts[item] is not :set_aside
+
+  spec judged = Judged {
+    lineup,
+    places: @places,
+    reaches: @reaches,
+    bounds: @bounds,
+    horizon: @bounds.hopeless_from,
+    verdicts: @verdicts,
+  }
+
+  verdicts_are_exact(judged)
+  no_later_wins(judged, item, lineup.within)
+  leaving_out(lineup, @reaches.size, nobody)
+}
+
 // If the steps stop short of the end, all the places are filled by then.
 proof fn same_unfilled(judged: Judged, contest: Contest) {
   spec cut = judged.bounds.hopeless_from

@@ -5,13 +5,13 @@
 // remove is the sum of their variances over its outcomes. Every gain here is multiplied by the
 // square of the number of worlds, which makes it a whole number.
 
-part gain_proofs
+part gain_proofs, sway_proofs
 
 import big { Nat }
 import ./fraction { Fraction }
 import ./sweep {
-  Contest, Lookout, Step, Sweep, nobody, product_of, room_after, room_at_the_start, shares_of,
-  split_on_last, wins_of, worlds_below, worlds_with,
+  Contest, Lookout, Step, Sweep, either_order, is_without, leaves_out, nobody, product_of,
+  room_after, room_at_the_start, shares_of, split_on_last, wins_of, worlds_below, worlds_with,
 }
 
 pub data Best { entrant: Size, gain: Nat }
@@ -33,8 +33,14 @@ pub fn find_best(contest: Contest, is_listed: [Bool], wins: [Nat], worlds: Nat) 
   claim if is_tallied and result is some(best) {
     every entrant in 0..wins.size {
       if of_measuring(contest, is_listed, Size(entrant)) returns gain {
-        best.holds_against(entrant, gain)
+        best.holds_against(entrant, gain.value())
       }
+    }
+  }
+
+  claim if is_tallied and has_room_for_all(contest) and result is some(best) {
+    every entrant in 0..wins.size {
+      best.holds_against(entrant, listed_doubt(entrant, is_listed[entrant], contest))
     }
   }
 
@@ -57,20 +63,46 @@ pub fn find_best(contest: Contest, is_listed: [Bool], wins: [Nat], worlds: Nat) 
     invariant if is_tallied and best is some(leader) {
       every i in 0..tried {
         if of_measuring(contest, is_listed, by_doubt[i]) returns gain {
-          leader.holds_against(by_doubt[i], gain)
+          leader.holds_against(by_doubt[i], gain.value())
         }
       }
     }
 
+    invariant if is_tallied and has_room_for_all(contest) and best is some(leader) {
+      every i in 0..tried {
+        leader.holds_against(
+          by_doubt[i],
+          listed_doubt(by_doubt[i], is_listed[by_doubt[i]], contest),
+        )
+      }
+    }
+
+    invariant are_unlisted_gains(shared, contest, is_listed)
+
     doubt = own_doubt(wins[entrant], worlds)
     if best is some(leader) and leader.is_safe_from(doubt) {
       prove every i in tried..wins.size {
-        if is_tallied and of_measuring(contest, is_listed, by_doubt[i]) returns gain {
-          gain.value() < leader.gain.value()
+        if is_tallied {
+          0 <= 2 * doubt_of(by_doubt[i], contest) < leader.gain.value()
         }
       } by {
         prove doubt_of(by_doubt[i], contest) == doubt_from(wins[by_doubt[i]], worlds)
         prove 0 <= doubt_from(wins[by_doubt[i]], worlds) <= doubt.value()
+      }
+
+      prove every i in 0..wins.size {
+        if is_tallied and of_measuring(contest, is_listed, by_doubt[i]) returns gain {
+          leader.holds_against(by_doubt[i], gain.value())
+        }
+      }
+
+      prove every i in 0..wins.size {
+        if is_tallied and has_room_for_all(contest) {
+          leader.holds_against(
+            by_doubt[i],
+            listed_doubt(by_doubt[i], is_listed[by_doubt[i]], contest),
+          )
+        }
       }
 
       break
@@ -123,9 +155,9 @@ pub fn doubt_about(chance: Fraction) -> Fraction {
 }
 
 // This is the entrant's own gain, or it's more, or it's as much and belongs to an earlier entrant.
-pub spec fn Best.holds_against(self, entrant: Int, gain: Nat) -> Bool {
-  if entrant == @entrant { return gain.value() == @gain.value() }
-  gain.value() < @gain.value() or (gain.value() == @gain.value() and @entrant < entrant)
+pub spec fn Best.holds_against(self, entrant: Int, gain: Int) -> Bool {
+  if entrant == @entrant { return gain == @gain.value() }
+  gain < @gain.value() or (gain == @gain.value() and @entrant < entrant)
 }
 
 pub spec fn are_wins_of(wins: [Nat], worlds: Nat, contest: Contest) -> Bool {
@@ -166,9 +198,19 @@ pub fn of_measuring(contest: Contest, is_listed: [Bool], measured: Size) -> Nat 
     fits_doubt(result.value(), measured, is_listed[measured], contest)
   }
 
+  claim if contest.is_valid() and not is_listed[measured] {
+    result.value() == total_sway(contest, is_listed, measured, is_listed.size)
+  }
+
   total = contest.totals[measured]
   is_known = contest.steps.any(step => step.item == measured and step.shares == total)
   proof if is_known and contest.is_valid() { known_item(measured, contest) }
+  proof if is_known and contest.is_valid() and not is_listed[measured] {
+    spec at =
+      contest.steps.find_where(step => step.item == measured and step.shares == total) else 0
+    no_sway(contest, is_listed, measured, at, is_listed.size)
+  }
+
   if is_known { return Nat.zero() }
 
   var totals = contest.totals
@@ -191,6 +233,7 @@ pub fn of_measuring(contest: Contest, is_listed: [Bool], measured: Size) -> Nat 
 
     // This is what bounds the gain: no rival climbs by more than the measured item falls.
     invariant now.is_sound()
+    invariant now.has_sways(is_listed)
 
     spec before = now
     edit spread = spreads[step.item]
@@ -199,6 +242,7 @@ pub fn of_measuring(contest: Contest, is_listed: [Bool], measured: Size) -> Nat 
       farther = farther.checked_sub(step.shares) else panic("an item's steps fit in its total")
       spec now = Progress { ..now, at: at + 1, farther, spreads }
       proof before.passing_own(now)
+      proof before.swaying(now, is_listed)
       if farther.is_zero() { break }
     } else {
       rise = others.pass(step).last_place
@@ -213,10 +257,12 @@ pub fn of_measuring(contest: Contest, is_listed: [Bool], measured: Size) -> Nat 
         rise.value(),
         if is_listed[step.item] { rise.value() } else { 0 },
       )
+      proof before.swaying(now, is_listed)
     }
   }
 
   proof if contest.is_valid() { now.finishing() }
+  proof if contest.is_valid() and not is_listed[measured] { now.swayed(is_listed, is_listed.size) }
   if not is_listed[measured] { spreads[measured] = Spread {} }
   variances = spreads.map(spread => spread.variance(total))
   prove variances.sum(variance => variance.value())
@@ -227,11 +273,27 @@ pub fn of_measuring(contest: Contest, is_listed: [Bool], measured: Size) -> Nat 
 // Returns what `of_measuring` does for each of the measured entrants, if they aren't listed. This
 // takes a sweep for each listed entrant, however many are measured.
 fn of_measuring_each(contest: Contest, is_listed: [Bool], measured: [Size]) -> Map<Size, Nat> {
+  require is_listed.size == contest.totals.size
+  claim if measured.all(entrant => is_listed.get(entrant) == false) {
+    are_unlisted_gains(result, contest, is_listed)
+  }
+
   var is_measured = List.filled(contest.totals.size, false)
-  for entrant in measured { is_measured[entrant] = true }
+  for at, entrant in measured {
+    invariant is_measured.size == contest.totals.size
+    invariant every earlier in measured[..at] { is_measured.get(earlier) == true }
+
+    is_measured[entrant] = true
+  }
 
   var gains = List.filled(contest.totals.size, Nat.zero())
   for watched, flag in is_listed {
+    invariant gains.size == is_listed.size and every entrant, gain in gains {
+      if is_measured[entrant] and not is_listed[entrant] {
+        gain.value() == total_sway(contest, is_listed, entrant, watched)
+      }
+    }
+
     if not flag { continue }
     variances = variances_for(contest, watched, is_measured)
     gains = List.filled_by(gains.size, entrant => gains[entrant].add(variances[entrant]))
@@ -242,24 +304,61 @@ fn of_measuring_each(contest: Contest, is_listed: [Bool], measured: [Size]) -> M
 
 // Returns the variance of the watched entrant's wins, over the outcomes of each measured one.
 fn variances_for(contest: Contest, watched: Size, is_measured: [Bool]) -> List<Nat> {
+  require is_measured.size == contest.totals.size
+  claim result.size == is_measured.size and every entrant, variance in result {
+    if is_measured[entrant] and entrant != watched {
+      variance.value() == sway(contest, watched, entrant)
+    }
+  }
+
   var lookout = Lookout(contest, watched), spreads = List.filled(contest.totals.size, Spread {})
-  for step in contest.steps {
+  for at, step in contest.steps {
+    invariant lookout.watched == watched and lookout.contest == contest
+    invariant lookout.passed == at and lookout.is_sound()
+    invariant spreads.size == is_measured.size and every entrant, spread in spreads {
+      if is_measured[entrant] and entrant != watched {
+        spread.is_behind(contest, watched, entrant, at)
+      }
+    }
+
+    spec before = spreads
     lookout.pass(step)
     if is_measured[step.item] {
       spreads[step.item].raise(Nat.zero(), lookout.narrow_wins[step.item], step.shares)
+    }
+
+    prove every entrant in 0..spreads.size {
+      if is_measured[entrant] and entrant != watched {
+        spreads[entrant].is_behind(contest, watched, entrant, at + 1)
+      }
+    } by {
+      before[entrant].keeping_up(spreads[entrant], contest, watched, entrant, at)
     }
   }
 
   // The shares that are in no step are farther than all of the watched entrant's.
   var variances = List<Nat>()
   for entrant, total in contest.totals {
+    invariant lookout.watched == watched and lookout.contest == contest
+    invariant lookout.passed == contest.steps.size and lookout.is_sound()
+    invariant variances.size == entrant and every done, variance in variances {
+      if is_measured[done] and done != watched { variance.value() == sway(contest, watched, done) }
+    }
+
+    var spread = copy spreads[entrant]
     left = lookout.left(entrant)
     if is_measured[entrant] and not left.is_zero() {
       lookout.catch_up(entrant)
-      spreads[entrant].raise(Nat.zero(), lookout.narrow_wins[entrant], left)
+      spread.raise(Nat.zero(), lookout.narrow_wins[entrant], left)
     }
 
-    variances.push(spreads[entrant].variance(total))
+    prove if is_measured[entrant] and entrant != watched {
+      spread.sums() == sums_at(contest, watched, entrant, contest.steps.size)
+    } by {
+      unfold spreads[entrant].is_behind(contest, watched, entrant, contest.steps.size)
+    }
+
+    variances.push(spread.variance(total))
   }
 
   variances
@@ -268,9 +367,12 @@ fn variances_for(contest: Contest, watched: Size, is_measured: [Bool]) -> List<N
 // A gain is at most twice the entrant's own doubt. With a place for everyone, it's just that doubt,
 // or 0 if the entrant isn't listed.
 spec fn fits_doubt(gain: Int, entrant: Int, is_listed: Bool, contest: Contest) -> Bool {
-  doubt = doubt_of(entrant, contest)
-  if contest.places < contest.totals.size { return gain <= 2 * max(doubt, 0) }
-  gain == if is_listed { doubt } else { 0 }
+  if contest.places < contest.totals.size { return gain <= 2 * max(doubt_of(entrant, contest), 0) }
+  gain == listed_doubt(entrant, is_listed, contest)
+}
+
+pub spec fn listed_doubt(entrant: Int, is_listed: Bool, contest: Contest) -> Int {
+  if is_listed { doubt_of(entrant, contest) } else { 0 }
 }
 
 // An entrant's own doubt, from the worlds that it wins in and those that it doesn't.

@@ -261,17 +261,6 @@ proof fn last_step(own: Own, worlds: Int) {
   rival_step(own, Own { ..own, level: 0 }, own.level, 0)
 }
 
-// `totals` and `steps` are the contest's up to this step, but the measured item has one share, and
-// no step.
-spec fn leaves_out(measured: Int, totals: [Nat], steps: [Step], contest: Contest, at: Int) -> Bool {
-  0 <= at <= contest.steps.size
-    and is_without(measured, totals, contest.totals)
-    and every item in 0..totals.size {
-      shares_of(item, steps)
-        == if item == measured { 0 } else { shares_of(item, contest.steps[..at]) }
-    }
-}
-
 // To give an item one share and no step is the same as to leave it out.
 proof fn same_without(
   measured: Int,
@@ -291,13 +280,6 @@ proof fn same_without(
   if n > 0 {
     same_without(measured, totals, steps, contest, at, n - 1, limit)
     same_without(measured, totals, steps, contest, at, n - 1, limit - 1)
-  }
-}
-
-// `totals` is the same as `all`, but the measured item has one share.
-spec fn is_without(measured: Int, totals: [Nat], all: [Nat]) -> Bool {
-  0 <= measured < totals.size and totals.size == all.size and every item, total in totals {
-    total.value() == if item == measured { 1 } else { all[item].value() }
   }
 }
 

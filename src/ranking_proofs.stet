@@ -189,12 +189,18 @@ proof fn best_of_all(field: Field, is_listed: [Bool], best: gain.Best, check: Ch
   spec entrants = field.entrants
   spec scale = field.worlds().power(2)
 
-  require is_listed.size == entrants.size
+  require is_listed.size == entrants.size, field.worlds() > 0
   require best.entrant < entrants.size, check.item == entrants[best.entrant]
   require check.gain.equals(best.gain.value(), scale)
   require every entrant in 0..entrants.size {
     if gain.of_measuring(contest, is_listed, Size(entrant)) returns other {
-      best.holds_against(entrant, other)
+      best.holds_against(entrant, other.value())
+    }
+  }
+
+  require every entrant in 0..entrants.size {
+    if gain.has_room_for_all(contest) {
+      best.holds_against(entrant, gain.listed_doubt(entrant, is_listed[entrant], contest))
     }
   }
 
@@ -204,12 +210,38 @@ proof fn best_of_all(field: Field, is_listed: [Bool], best: gain.Best, check: Ch
     }
   } by {
     if entrants.find(Size(item)) is some(entrant) {
-      spec scaled = gain.of_measuring(contest, is_listed, entrant)
       spec own = gain_from(Size(item), field, is_listed)
-      prove best.holds_against(entrant, scaled)
-      same_scale(own, scaled.value(), check.gain, best.gain.value(), scale)
+      if gain.has_room_for_all(contest) {
+        spec scaled = gain.listed_doubt(entrant, is_listed[entrant], contest)
+        if is_listed[entrant] {
+          same_doubt(own, field.chance(Size(item)), field.wins(item), field.worlds())
+        }
+
+        same_scale(own, scaled, check.gain, best.gain.value(), scale)
+      } else {
+        spec scaled = gain.of_measuring(contest, is_listed, entrant).value()
+        prove best.holds_against(entrant, scaled)
+        same_scale(own, scaled, check.gain, best.gain.value(), scale)
+      }
     }
   }
+}
+
+// A chance has the same doubt, whether or not it's in lowest terms.
+proof fn same_doubt(doubt: Fraction, chance: Fraction, wins: Int, worlds: Int) {
+  spec top = chance.numerator.value()
+  spec bottom = chance.denominator.value()
+
+  require chance.equals(wins, worlds), doubt.equals(top * (bottom - top), bottom * bottom)
+
+  claim doubt.equals(wins * (worlds - wins), worlds * worlds)
+
+  spec crossed =
+    doubt.numerator.value() * (worlds * worlds) - wins * (worlds - wins) * doubt.denominator.value()
+  prove top * (bottom - top) * (worlds * worlds) == wins * (worlds - wins) * (bottom * bottom)
+  prove crossed * (bottom * bottom) == 0
+  prove bottom * bottom > 0
+  prove crossed == 0
 }
 
 proof fn same_scale(a: Fraction, a_count: Int, b: Fraction, b_count: Int, scale: Int) {

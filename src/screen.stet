@@ -44,16 +44,24 @@ pub fn find_contenders<Value: Owned>(
     }
   }
 
+  bits = bar_bits + bar.denominator.bit_length() - bar.numerator.bit_length()
+  scale = Nat.from_u64(1).shl(bits)
+  units = bar.numerator.mul(scale).div_rem(bar.denominator) else panic("a denominator is never 0")
+  needed = units.quotient.checked_sub(negligible) else panic("the bar isn't negligible")
+
   // An item has to exist within the limit to win, which rules some out at once.
   may_reach = within_at_least(items, route, bar)
   horizon = judgment.horizon(route, may_reach)
+  proof if has_each_once(route.stops, items) { shares_add_up(items, route) }
+  prove every at in 0..items.size {
+    if has_each_once(route.stops, items) and not may_reach[at] {
+      not bar.is_at_most(lineup.wins(at, places), lineup.worlds())
+    }
+  } by {
+    too_seldom_within(lineup, at, places, bar)
+  }
 
-  bits = bar_bits + bar.denominator.bit_length() - bar.numerator.bit_length()
-  scale = Nat.from_u64(1).shl(bits)
   wins = most_wins(items, route, judgment, horizon, may_reach, scale) catch _ { return may_reach }
-
-  units = bar.numerator.mul(scale).div_rem(bar.denominator) else panic("a denominator is never 0")
-  needed = units.quotient.checked_sub(negligible) else panic("the bar isn't negligible")
   is_contender = List.filled_by(items.size, at => match judgment.verdicts[at] {
     :pruned => false
     :set_aside | :contested => may_reach[at]
@@ -62,14 +70,14 @@ pub fn find_contenders<Value: Owned>(
     :certain => true
   })
 
-  proof if has_each_once(route.stops, items) { shares_add_up(items, route) }
   prove every at in 0..items.size {
     if has_each_once(route.stops, items) and not is_contender[at] {
       not bar.is_at_most(lineup.wins(at, places), lineup.worlds())
     }
   } by {
-    if may_reach[at] {
-      no_more_wins(lineup, at, horizon, route.within, places)
+    judgment.explaining(lineup, at)
+    if may_reach[at] and judgment.verdicts[at] is :contested {
+      no_more_wins(lineup, at, horizon, judgment.bounds.hopeless_from, places)
       too_few_wins(
         lineup,
         at,
@@ -79,8 +87,6 @@ pub fn find_contenders<Value: Owned>(
         scale.value(),
         bar,
       )
-    } else {
-      too_seldom_within(lineup, at, places, bar)
     }
   }
 
@@ -151,28 +157,28 @@ fn most_wins<Value: Owned>(
   var progress = Progress { places, scale, totals: nothing, passed: nothing, wins: nothing }
   proof if has_each_once(route.stops, items) { shares_add_up(items, route) }
 
-  // A safe stop has room whatever the others do. All of the certain items' stops are safe.
-  var done = min(judgment.bounds.safe_before, horizon)
-  spec safe = items_at(route.stops[..done])
-  proof if has_each_once(route.stops, items) {
-    progress.starting(lineup, 0, done, nobody_yet, safe)
-  }
-
-  _ = progress.pass_at_once(items, route, 0, done, nobody_yet, proof_only(safe))
-
-  // Each stretch is as long as all those before it, until there's hardly any room for the rest.
+  // The first stretch has the safe stops, which have room whatever the others do. They include all
+  // of the certain items' stops. Each later stretch is as long as all those before it, until
+  // there's hardly any room for the rest.
+  var done = 0
   while done < horizon {
     invariant 0 <= done <= horizon and progress.places == places and progress.scale == scale
     invariant progress.wins.size == items.size
     invariant if has_each_once(route.stops, items) { progress.is_at(done, lineup) }
 
-    end = min(2 * done + 1, horizon)
+    is_safe = done < judgment.bounds.safe_before
+    end = min(if is_safe { judgment.bounds.safe_before } else { 2 * done + 1 }, horizon)
     met = items_at(route.stops[..end])
     proof if has_each_once(route.stops, items) {
       progress.starting(lineup, done, end, nobody_yet, met)
     }
 
-    room = progress.pass(items, route, may_reach, done, end, nobody_yet, met, edit allowance)
+    room = if is_safe {
+      progress.pass_at_once(items, route, done, end, nobody_yet, proof_only(met))
+    } else {
+      progress.pass(items, route, may_reach, done, end, nobody_yet, met, edit allowance)
+    }
+
     done = end
     if room.compare(negligible) < 0 {
       proof if has_each_once(route.stops, items) {
@@ -284,7 +290,7 @@ fn Progress.filled(
       adding(before, fuller, @scale.value(), lineup, counted, at, @passed[at].value())
     }
 
-    spec counted = counted.with_item_at(at, @passed[at].value())
+    spec counted = if is_ready { counted.with_item_at(at, @passed[at].value()) } else { counted }
   }
 
   prove if is_ready { counted == passed_outside(inside, lineup, position) }

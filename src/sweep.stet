@@ -3,7 +3,7 @@
 // A *world* picks one share of each item, so all worlds are equally likely, and their number is the
 // product of the items' totals. The sweep counts worlds, and so never has to reduce a fraction.
 
-part lookout, sweep_meaning
+part lookout, lookout_proofs, sweep_meaning
 
 import big { Nat }
 
