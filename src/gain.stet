@@ -233,6 +233,8 @@ pub fn of_measuring(contest: Contest, is_listed: [Bool], measured: Size) -> Nat 
 
     // This is what bounds the gain: no rival climbs by more than the measured item falls.
     invariant now.is_sound()
+
+    // This is what ties it to `of_measuring_each`.
     invariant now.has_sways(is_listed)
 
     spec before = now
@@ -280,7 +282,6 @@ fn of_measuring_each(contest: Contest, is_listed: [Bool], measured: [Size]) -> M
 
   var is_measured = List.filled(contest.totals.size, false)
   for at, entrant in measured {
-    invariant is_measured.size == contest.totals.size
     invariant every earlier in measured[..at] { is_measured.get(earlier) == true }
 
     is_measured[entrant] = true
@@ -313,7 +314,6 @@ fn variances_for(contest: Contest, watched: Size, is_measured: [Bool]) -> List<N
 
   var lookout = Lookout(contest, watched), spreads = List.filled(contest.totals.size, Spread {})
   for at, step in contest.steps {
-    invariant lookout.watched == watched and lookout.contest == contest
     invariant lookout.passed == at and lookout.is_sound()
     invariant spreads.size == is_measured.size and every entrant, spread in spreads {
       if is_measured[entrant] and entrant != watched {
@@ -339,7 +339,6 @@ fn variances_for(contest: Contest, watched: Size, is_measured: [Bool]) -> List<N
   // The shares that are in no step are farther than all of the watched entrant's.
   var variances = List<Nat>()
   for entrant, total in contest.totals {
-    invariant lookout.watched == watched and lookout.contest == contest
     invariant lookout.passed == contest.steps.size and lookout.is_sound()
     invariant variances.size == entrant and every done, variance in variances {
       if is_measured[done] and done != watched { variance.value() == sway(contest, watched, done) }

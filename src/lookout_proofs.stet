@@ -243,9 +243,6 @@ proof fn dividing(
     dividing(contest, watched, rival, split, from, to, sum, quotient, i)
     common_factor(contest, sum.number_at(i), watched, rival, split, from, to, to)
     no_arrivals(contest, quotient.number_at(-1), watched, rival, from)
-    no_arrivals(contest, quotient.number_at(-1), watched, rival, to)
-    prove count_at(i - 1, quotient.kept)
-      == contest.arrivals_in(quotient.number_at(i - 1), watched, rival, from, to)
     prove sum.kept[i].value() - count_at(i - 1, quotient.kept) * factor.passed.value()
       == factor.left.value() * wanted
     prove quotient.kept[i].value() == wanted
@@ -294,7 +291,6 @@ proof fn Lookout.arriving(self, next: Lookout, step: Step) {
   require next.arrivals.value.is_sum_of(@arrivals.value, @others.counts, step.shares.value())
   claim next.is_sound()
 
-  unfold @is_sound()
   prove every at, count in next.arrivals.value.kept {
     count.value() == @contest.arrivals(@arrivals.value.number_at(at), @watched, nobody, next.passed)
   } by {
@@ -307,9 +303,6 @@ proof fn Lookout.arriving(self, next: Lookout, step: Step) {
   }
 
   prove leaves_out(@watched, @others.totals, @others.done, @contest, next.passed)
-  prove every rival in 0..@contest.totals.size {
-    rival == @watched or @contest.is_steady(@watched, rival, @seen_at[rival], next.passed)
-  }
 }
 
 // It does at the step of a rival that has caught up, too.
@@ -323,8 +316,4 @@ proof fn Lookout.passing_rival(self, next: Lookout, step: Step) {
 
   unfold @is_sound()
   prove leaves_out(@watched, next.others.totals, next.others.done, @contest, next.passed)
-  prove @arrivals.value.are_arrivals(@contest, @watched, next.passed)
-  prove every rival in 0..@contest.totals.size {
-    rival == @watched or @contest.is_steady(@watched, rival, @seen_at[rival], next.passed)
-  }
 }

@@ -238,10 +238,7 @@ proof fn same_doubt(doubt: Fraction, chance: Fraction, wins: Int, worlds: Int) {
 
   spec crossed =
     doubt.numerator.value() * (worlds * worlds) - wins * (worlds - wins) * doubt.denominator.value()
-  prove top * (bottom - top) * (worlds * worlds) == wins * (worlds - wins) * (bottom * bottom)
   prove crossed * (bottom * bottom) == 0
-  prove bottom * bottom > 0
-  prove crossed == 0
 }
 
 proof fn same_scale(a: Fraction, a_count: Int, b: Fraction, b_count: Int, scale: Int) {

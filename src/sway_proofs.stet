@@ -100,9 +100,7 @@ proof fn Progress.swaying(self, next: Progress, is_listed: [Bool]) {
   claim next.has_sways(is_listed)
 
   prove leaves_out(@measured, @others.totals, @others.done, @contest, @at)
-      and @farther.value() == @contest.shares_left(@measured, @at) by {
-    unfold @is_sound()
-  }
+    and @farther.value() == @contest.shares_left(@measured, @at)
 
   either_order(
     @measured,
@@ -114,15 +112,9 @@ proof fn Progress.swaying(self, next: Progress, is_listed: [Bool]) {
     @spreads.size,
     @contest.places - 1,
   )
-  unfold @has_sways(is_listed)
   prove every item in 0..@spreads.size {
     @contest.narrow_wins(item, @measured, next.at)
       == @contest.narrow_wins(item, @measured, @at) + if item == step.item { rise } else { 0 }
-  }
-
-  prove every item in 0..@spreads.size {
-    item == step.item
-      or sums_at(@contest, item, @measured, next.at) == sums_at(@contest, item, @measured, @at)
   }
 
   prove if step.item != @measured and is_listed[step.item] {
@@ -142,19 +134,15 @@ proof fn Progress.swayed(self, is_listed: [Bool], n: Int) {
   if n > 0 {
     @swayed(is_listed, n - 1)
     prove 0 <= @at <= @contest.steps.size
-        and @farther.value() == @contest.shares_left(@measured, @at) by {
-      unfold @is_sound()
-    }
+      and @farther.value() == @contest.shares_left(@measured, @at)
 
     if @at < @contest.steps.size {
       all_nearer(@contest, n - 1, @measured, @at, @contest.steps.size)
     }
 
     prove n - 1 == @measured
-        or @spreads[n - 1].scaled_variance(@total())
-          == if is_listed[n - 1] { sway(@contest, n - 1, @measured) } else { 0 } by {
-      unfold @has_sways(is_listed)
-    }
+      or @spreads[n - 1].scaled_variance(@total())
+        == if is_listed[n - 1] { sway(@contest, n - 1, @measured) } else { 0 }
   }
 }
 
@@ -164,12 +152,7 @@ proof fn all_nearer(contest: Contest, watched: Int, measured: Int, from: Int, to
   require 0 <= from <= to <= contest.steps.size, contest.shares_left(measured, from) == 0
   claim sums_at(contest, watched, measured, to) == sums_at(contest, watched, measured, from)
 
-  if from < to {
-    all_nearer(contest, watched, measured, from, to - 1)
-    no_later_wins(measured, contest, from, to - 1)
-    no_later_wins(measured, contest, to - 1, contest.steps.size)
-    prove contest.shares_left(measured, to - 1) == 0
-  }
+  if from < to { all_nearer(contest, watched, measured, from, to - 1) }
 }
 
 // Until any of its shares is passed, they all have the same narrow wins.
@@ -180,10 +163,7 @@ proof fn all_farther(contest: Contest, watched: Int, measured: Int, at: Int) {
     contest.narrow_wins(watched, measured, at),
   )
 
-  if at > 0 {
-    no_later_wins(measured, contest, 0, at - 1)
-    all_farther(contest, watched, measured, at - 1)
-  }
+  if at > 0 { all_farther(contest, watched, measured, at - 1) }
 }
 
 // An item that has all its shares in one step sways nobody.
@@ -197,11 +177,9 @@ proof fn no_sway(contest: Contest, is_listed: [Bool], measured: Int, at: Int, n:
     no_sway(contest, is_listed, measured, at, n - 1)
     if n - 1 != measured {
       no_later_wins(measured, contest, 0, at)
-      no_later_wins(measured, contest, at + 1, contest.steps.size)
       all_farther(contest, n - 1, measured, at)
       all_nearer(contest, n - 1, measured, at + 1, contest.steps.size)
       prove sums_at(contest, n - 1, measured, at + 1) == sums_at(contest, n - 1, measured, at)
-      prove sway(contest, n - 1, measured) == 0
     }
   }
 }
@@ -241,5 +219,4 @@ proof fn Spread.keeping_up(
   prove contest.shares_left(measured, at + 1)
     == contest.shares_left(measured, at)
       - if step.item == measured { step.shares.value() } else { 0 }
-  prove step.item == watched or contest.narrow_wins(watched, measured, at + 1) == level
 }
