@@ -51,7 +51,8 @@ pub fn find_best(contest: Contest, is_listed: [Bool], wins: [Nat], worlds: Nat) 
 
   proof falling_doubt(by_doubt, rarer, wins, worlds)
 
-  // Sharing takes about as long as this many sweeps, so it's only worth it after as many.
+  // Shared sweeps take about as long as this many plain ones. So they wait until that many entrants
+  // have been tried, and are only for more than that.
   patience = 2 * is_listed.count(flag => flag)
   var best: Best? = none, shared = Map<Size, Nat>()
   for tried, entrant in by_doubt {

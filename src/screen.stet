@@ -61,6 +61,7 @@ pub fn find_contenders<Value: Owned>(
     too_seldom_within(lineup, at, places, bar)
   }
 
+  // If the budget runs out, the sweep decides about all the others.
   wins = most_wins(items, route, judgment, horizon, may_reach, scale) catch _ { return may_reach }
   is_contender = List.filled_by(items.size, at => match judgment.verdicts[at] {
     :pruned => false
