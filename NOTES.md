@@ -1,13 +1,7 @@
 # Notes
 
 ## Open questions
-- With a limit, should `nothing_exists` count the worlds in which every item that exists is too far?
-  The ticket doesn't say. It does for now, since rule 2 would otherwise break. So it's the chance
-  that nothing exists *within the limit*.
-- A NaN limit has its own failure, `InvalidLimit`. Calls without a limit never give it, but Stet
-  lists failures by function. So a caller that names every failure of `rank` or `shortlist`, in a
-  `fails` list or a `match`, has to name this one too. Is that all right? The other way is a second
-  pair of functions, for calls with a limit.
+There are none.
 
 ## Rules that must always hold
 1. An item's chance is exactly the share of possible worlds in which it exists, is within any limit
@@ -26,6 +20,8 @@
    tells me to check.
 10. A limit never raises an item's chance, and a limit that every alternative is within changes no
     answer.
+11. At an everyday bar, a shortlist never takes much longer than the full ranking would, or than a
+    second if that's more.
 
 ## Other rules
 - An alternative with a weight of 0 can't happen. It's dropped, and its distance is never asked for.
@@ -35,6 +31,8 @@
   any limit.
 - An alternative that's exactly at the limit is within it, and a limit may be negative or infinite.
 - A limit that's NaN, or has one inside it, is refused even if there are no items.
+- `rank` and `shortlist` are the only two calls, with or without a limit. There's no second pair
+  that can't fail with `InvalidLimit`.
 - The distance is still asked for an alternative that's beyond the limit, and its failure or NaN
   still refuses the call.
 - Standings with equal chances are ordered by the chance of being nearest, and then by position.

@@ -132,7 +132,14 @@ It also grows with the number of them that get a place, or the number that don't
 Keep the weights small if you can, since weights of 12 digits can take 20 times as long.
 
 **`most_useful_check` can take minutes where `rank` takes a second.** It works out a gain for every
-item that's doubtful enough to be the best, and if the items all overlap, that may be all of them.
+item that's doubtful enough to be the best, and that may be all of them. It happens if the items all
+overlap, and also **when there's a place for all but one.** Among 4,000 items in a line that are each
+absent with chance 1/50, the check takes 0.2 s for the closest 4,000, and 3 minutes for the closest
+3,999.
+
+Each gain takes another pass over the contested items, so asking for every gain is slow in a long
+list. With a place for all, it takes no pass, and those 4,000 gains take 20 ms in all, from a
+ranking or a shortlist.
 
 These times are from bench/main.stet, with four alternatives for each item.
 
@@ -149,7 +156,9 @@ These times are from bench/main.stet, with four alternatives for each item.
 
 ### Of a shortlist
 A shortlist rules items out with short numbers that are rounded up, and then works exactly on just
-the items that can come ahead of one that's left. The others cost little more than a sort.
+the items that can come ahead of one that's left. The others cost little more than a sort. It stops
+ruling items out once that has cost what the exact work would. So at an everyday bar, it takes at
+most about twice as long as the full ranking, or a fraction of a second if that's more.
 
 These times are from bench/shortlist.stet. Its vans are spread over a square of 20 km. Each is absent
 with chance 1/50, and has four alternatives within 800 m each way of its last report.
@@ -166,12 +175,29 @@ with chance 1/50, and has four alternatives within 800 m each way of its last re
 | 10,000, and a listed one that may be in a far corner | 3 | 1/100 | 21 | 2 s | 10 s |
 | The same, with a limit of 1 km | 3 | 1/100 | 21 | 3 ms | 2 ms |
 
-Time and memory grow with the square of the number of items that can come ahead of a listed one. So
-it's slow, though never less exact, in these cases:
+These are from bench/lopsided.stet.
+
+| Items | `closest` | Listed | `shortlist` | `most_useful_check` |
+|-|-:|-:|-:|-:|
+| 10, with 20,000 alternatives each | 3 | 10 | 0.3 s | 1.2 s |
+| 10, with 1,000 each within a limit and 100,000 beyond it | 3 | 10 | 0.2 s | 60 ms |
+| 250,000 that overlap, but are all certain | 250,000 | 250,000 | 0.1 s | none to make |
+| One that's known, behind 2,000 faint ones | 3 | 1 | 40 ms | 0.3 s |
+| One that's known, behind 4,000 faint ones | 3 | 1 | 0.15 s | 1.4 s |
+
+Time and memory grow with the square of the number of items that can come ahead of a listed one. The
+check's time can grow somewhat faster, as the last two rows show. So a shortlist is slow, though
+never less exact, in these cases:
+- **A million ordinary vans with no limit.** They're so dense that tens of thousands can come ahead
+  of a listed one. For the closest 3 and a bar of 1/100, the shortlist takes 40 s, its check over 2
+  minutes more, and they need 3 GB.
 - **A listed item has a far-off alternative,** since every nearer item then counts against it. With
   20,000 vans, the far corner takes 45 s in all, and 0.8 GB. One that's beyond the limit doesn't.
 - **An item falls short of the bar by about a trillionth of it, or less.** It then costs what it
   would if it were listed.
+- **A bar of 1, with an item that's almost certain,** is such a case, though it only asks for the
+  certain items. With a known item behind 20,000 that are each absent with chance 9999/10,000, the
+  empty shortlist for the closest 30 takes 25 s.
 - **Many items are listed, and you ask for the check.** As in a ranking, that works out a gain for
   every item that's doubtful enough to be the best.
 
@@ -235,4 +261,4 @@ can't happen, and is refused only for the reasons under "What goes in". `Fractio
 The tests compare whole rankings, shortlists, gains and checks with a model that lists every possible
 world, on thousands of small cases, with and without a limit. In longer lists, they compare a gain
 with the result of measuring the item and ranking again. Time and memory are only tested, in
-tests/cost.tests.
+tests/cost.tests, tests/large.tests and tests/pace.tests.
