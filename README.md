@@ -133,9 +133,9 @@ Keep the weights small if you can, since weights of 12 digits can take 20 times 
 
 **`most_useful_check` can take minutes where `rank` takes a second.** It works out a gain for every
 item that's doubtful enough to be the best, and that may be all of them. It happens if the items all
-overlap, and also **when there's a place for all but one.** Among 4,000 items in a line that are each
-absent with chance 1/50, the check takes 0.2 s for the closest 4,000, and 3 minutes for the closest
-3,999.
+overlap, and also **when there's a place for all but one.** Among 4,000 items in a line that are
+each absent with chance 1/50, the check takes 0.2 s for the closest 4,000, and 3 minutes for the
+closest 3,999.
 
 Each gain takes another pass over the contested items, so asking for every gain is slow in a long
 list. With a place for all, it takes no pass, and those 4,000 gains take 20 ms in all, from a
