@@ -1,8 +1,7 @@
 import big { Nat }
 import sim
 import tasks
-
-fn gap(query: Int, value: Int) -> Int { (query - value).abs() }
+import ./tests/samples { gap, in_line }
 
 fn at(weighted: [(Int, Int)], absent: Fraction = Fraction.zero()) -> Item<Int> {
   Item<Int>.new(weighted, absent) catch e { panic("{e}") }
@@ -138,7 +137,7 @@ test "the most useful check is found behind many items that are more doubtful" {
   // Each wanderer has a chance of 1/10. The known items around the last place have more doubt,
   // but it's only the wanderers that can settle it.
   wanderers = List.filled(400, at([(0, 1), (1000, 9)]))
-  ranking = rank(wanderers + List.filled_by(80, place => at([(place + 1, 1)])), 0, gap, 80)
+  ranking = rank(wanderers + in_line(80, from: 1), 0, gap, 80)
   expect ranking.most_useful_check() == Check { item: 0, gain: ranking.gain_from_checking(0) }
   expect ranking.gain_from_checking(434).is_zero()
 }
@@ -156,7 +155,7 @@ test "there's nothing to check once the closest few are settled, even if their o
 }
 
 test "chances stay exact along a long line of items that may be absent" {
-  items = List.filled_by(300, place => at([(place, 1)], Fraction(1, 2)))
+  items = in_line(300, Fraction(1, 2))
   ranking = rank(items, 0, gap, closest: 2)
   for ahead, standing in ranking.standings {
     // It exists, and none of those ahead of it do, or else just one of them does.

@@ -2,25 +2,11 @@
 // certain, and many faint ones. A value is its own distance.
 
 import nearish { Fraction, Item }
-
-fn as_is(_query: (), distance: Int) -> Int { distance }
-
-// Ten items whose values take turns from 0 upward. Each also has `far` values from a million
-// upward.
-fn tracked(samples: Size, far: Size = 0) -> List<Item<Int>> {
-  List.filled_by(10, at => {
-    near = List.filled_by(samples, sample => (10 * sample + at, 1))
-    Item<Int>.new(near + List.filled_by(far, sample => (1_000_000 + sample, 1)))
-  })
-}
+import /tests/samples { as_is, in_line, tracked }
 
 // The first item is surely nearest, and the others are in any order.
 fn overlapping(count: Size) -> List<Item<Int>> {
   [Item<Int>.known(-1)] + List.filled_by(count - 1, at => Item<Int>.new([(at, 1), (count + at, 1)]))
-}
-
-fn in_line(count: Size, absent: Fraction) -> List<Item<Int>> {
-  List.filled_by(count, at => Item<Int>.new([(at, 1)], absent))
 }
 
 fn behind_faint(count: Size) -> List<Item<Int>> {
@@ -41,10 +27,10 @@ fn time(title: Str, items: [Item<Int>], bar: Fraction, closest: Int, limit: Int?
 
 fn main() {
   bar = Fraction(1, 100)
-  time("20,000 alternatives each", tracked(20_000), bar, 3)
+  time("20,000 alternatives each", tracked(10, 20_000), bar, 3)
   time(
     "100,000 more beyond the limit",
-    tracked(1000, far: 100_000),
+    tracked(10, 1000, far: 100_000),
     Fraction(1, 1000),
     3,
     limit: 10_000,

@@ -1,7 +1,6 @@
 import random
 import ./sweep { Contest, Step }
-
-fn nat(number: Int) -> Nat { Nat.from_u64(u64(number)) }
+import /tests/helpers { nat }
 
 test "two coins leave room for one in a quarter of the worlds, and for two in three quarters" {
   scale = 1 << 40

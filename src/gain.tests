@@ -1,6 +1,5 @@
 import random
-
-fn nat(number: Int) -> Nat { Nat.from_u64(u64(number)) }
+import /tests/helpers { nat }
 
 // About half of the entrants have shares that are in no step.
 fn random_contest(edit rng: random.Rng) -> Contest {

@@ -3,6 +3,8 @@
 import big { Nat }
 import nearish { Check, Fraction, Item, Ranking, Shortlist, Standing }
 import random
+import ./helpers { positions }
+import ./samples { as_is }
 import ./worlds {
   Sketch, World, all_worlds, doubt, split_by_measuring, weight_among_closest, weight_of,
 }
@@ -15,9 +17,9 @@ fn expect_agreement(sketches: [Sketch], limit: Int? = none) {
   items = sketches.map(to_item)
   worlds = all_worlds(sketches, limit)
   for closest in 1..=sketches.size + 1 {
-    ranking = nearish.rank(items, (), (_, distance) => distance, closest, limit)
+    ranking = nearish.rank(items, (), as_is, closest, limit)
     expect_chances(ranking, worlds, closest)
-    all = List.filled_by(items.size, at => Size(at))
+    all = positions(0, items.size)
     expect_gains(all.map(at => ranking.gain_from_checking(at)), worlds, closest, all)
     expect_best_check(ranking, sketches.size)
   }
@@ -25,14 +27,14 @@ fn expect_agreement(sketches: [Sketch], limit: Int? = none) {
 
 fn expect_chances(ranking: Ranking, worlds: [World], closest: Int) {
   total = weight_of(worlds)
-  positions = List.filled_by(worlds[0].distances.size, at => Size(at))
-  among_closest = positions.map(at => weight_among_closest(worlds, at, closest))
-  nearest = positions.map(at => weight_among_closest(worlds, at, 1))
+  all = positions(0, worlds[0].distances.size)
+  among_closest = all.map(at => weight_among_closest(worlds, at, closest))
+  nearest = all.map(at => weight_among_closest(worlds, at, 1))
 
-  expect ranking.pruned == positions.filter(at => among_closest[at] == 0)
-  expect ranking.certain == positions.filter(at => among_closest[at] == total)
+  expect ranking.pruned == all.filter(at => among_closest[at] == 0)
+  expect ranking.certain == all.filter(at => among_closest[at] == total)
 
-  hopefuls = positions.filter(at => among_closest[at] > 0)
+  hopefuls = all.filter(at => among_closest[at] > 0)
   likeliest_first = hopefuls.sorted_by(at => (-among_closest[at], -nearest[at], at))
   expect ranking.standings == likeliest_first.map(at => Standing {
     item: at,
@@ -140,7 +142,7 @@ test "every three small items agree with the possible worlds" {
 test "the best check is found among more items than the worlds can be listed for" (seed: u64) {
   var rng = random.new(seed), items = List<Item<Int>>()
   for _ in 0..30 { items.push(to_item(random_sketch(edit rng))) }
-  ranking = nearish.rank(items, (), (_, distance) => distance, closest: 1 + rng.below(20))
+  ranking = nearish.rank(items, (), as_is, closest: 1 + rng.below(20))
   expect_best_check(ranking, items.size)
 }
 
@@ -159,7 +161,7 @@ test "the best check is found among many faint items, when few are listed" (seed
   rng.shuffle(edit items)
   closest = 1 + rng.below(each(5, items.size))
   limit: Int? = if rng.below(3) == 0 { rng.below(12) } else { none }
-  found = nearish.shortlist(items, (), (_, distance) => distance, Fraction(1, 6), closest, limit)
+  found = nearish.shortlist(items, (), as_is, Fraction(1, 6), closest, limit)
   expect_best_for_listed(found, items.size)
 }
 
@@ -175,8 +177,8 @@ test "scaling an item's weights changes no chance and no check" (seed: u64) {
   }
 
   closest = 1 + rng.below(8)
-  plain = nearish.rank(items, (), (_, distance) => distance, closest)
-  long = nearish.rank(scaled, (), (_, distance) => distance, closest)
+  plain = nearish.rank(items, (), as_is, closest)
+  long = nearish.rank(scaled, (), as_is, closest)
   expect long.standings == plain.standings and long.nothing_exists == plain.nothing_exists
   expect long.most_useful_check() == plain.most_useful_check()
 }
@@ -187,9 +189,9 @@ test "a limit never raises a chance, and one that every alternative is within ch
   var rng = random.new(seed), items = List<Item<Int>>()
   for _ in 0..rng.below(20) { items.push(to_item(random_sketch(edit rng))) }
   closest = 1 + rng.below(items.size + 1)
-  free = nearish.rank(items, (), (_, distance) => distance, closest)
+  free = nearish.rank(items, (), as_is, closest)
 
-  tight = nearish.rank(items, (), (_, distance) => distance, closest, limit: rng.below(9))
+  tight = nearish.rank(items, (), as_is, closest, limit: rng.below(9))
   expect_best_check(tight, items.size)
   for limited in tight.standings {
     expect free.standings.any(standing => {
@@ -200,7 +202,7 @@ test "a limit never raises a chance, and one that every alternative is within ch
   }
 
   farthest = items.flat_map(item => item.alternatives.map(each => each.value)).max() else 0
-  wide = nearish.rank(items, (), (_, distance) => distance, closest, limit: farthest)
+  wide = nearish.rank(items, (), as_is, closest, limit: farthest)
   expect wide.standings == free.standings and wide.nothing_exists == free.nothing_exists
   expect wide.certain == free.certain and wide.pruned == free.pruned
   expect wide.most_useful_check() == free.most_useful_check()
@@ -235,12 +237,12 @@ test "a gain is the doubt that goes, on average, when the item is measured and r
   limit: Int? = if each(false, true) { rng.below(12) } else { none }
 
   var items = sketches.map(to_item)
-  before = nearish.rank(items, (), (_, distance) => distance, closest, limit)
+  before = nearish.rank(items, (), as_is, closest, limit)
   var sum = before.gain_from_checking(measured)
   shown = all_worlds([sketches[measured]])
   for world in shown {
     items[measured] = world.distances[0].map(found => Item<Int>.known(found)) else Item.missing()
-    after = nearish.rank(items, (), (_, distance) => distance, closest, limit)
+    after = nearish.rank(items, (), as_is, closest, limit)
     sum = sum.add(times(Fraction(world.weight, weight_of(shown)), doubt_in(after.standings)))
   }
 
@@ -282,9 +284,9 @@ test "a shortlist is the part of the ranking that reaches the bar" (seed: u64) {
 
   closest = 1 + rng.below(items.size + 1)
   limit: Int? = if each(false, true) { rng.below(12) } else { none }
-  ranking = nearish.rank(items, (), (_, distance) => distance, closest, limit)
+  ranking = nearish.rank(items, (), as_is, closest, limit)
   bar = random_bar(edit rng, ranking)
-  found = nearish.shortlist(items, (), (_, distance) => distance, bar, closest, limit)
+  found = nearish.shortlist(items, (), as_is, bar, closest, limit)
   expect_part_of(ranking, found, bar)
   expect_best_for_listed(found, items.size)
 }
@@ -295,11 +297,11 @@ test "a shortlist and its gains agree with the possible worlds" (seed: u64) {
   items = sketches.map(to_item)
   limit: Int? = if each(false, true) { rng.below(10) - 1 } else { none }
   worlds = all_worlds(sketches, limit)
-  all = List.filled_by(items.size, at => Size(at))
+  all = positions(0, items.size)
   for closest in 1..=items.size + 1 {
-    ranking = nearish.rank(items, (), (_, distance) => distance, closest, limit)
+    ranking = nearish.rank(items, (), as_is, closest, limit)
     bar = random_bar(edit rng, ranking)
-    found = nearish.shortlist(items, (), (_, distance) => distance, bar, closest, limit)
+    found = nearish.shortlist(items, (), as_is, bar, closest, limit)
     chances = all.map(at => Fraction(weight_among_closest(worlds, at, closest), weight_of(worlds)))
     listed = all.filter(at => chances[at].compare(bar) >= 0)
     expect found.listed.map(standing => standing.item).sorted() == listed
@@ -326,8 +328,7 @@ test "a shortlist's gain is the listed items' doubt that goes when all are ranke
 
   var items = sketches.map(to_item)
   closest = 1 + rng.below(8)
-  before =
-    nearish.shortlist(items, (), (_, distance) => distance, Fraction(1, 2 + rng.below(20)), closest)
+  before = nearish.shortlist(items, (), as_is, Fraction(1, 2 + rng.below(20)), closest)
   listed = before.listed.map(standing => standing.item)
   measured = (if rng.below(2) == 0 { rng.choice(listed) } else { none }) else rng.below(40)
 
@@ -335,7 +336,7 @@ test "a shortlist's gain is the listed items' doubt that goes when all are ranke
   shown = all_worlds([sketches[measured]])
   for world in shown {
     items[measured] = world.distances[0].map(found => Item<Int>.known(found)) else Item.missing()
-    after = nearish.rank(items, (), (_, distance) => distance, closest)
+    after = nearish.rank(items, (), as_is, closest)
     left = doubt_in(after.standings.filter(standing => listed.has(standing.item)))
     sum = sum.add(times(Fraction(world.weight, weight_of(shown)), left))
   }

@@ -5,11 +5,10 @@ import big { Nat }
 import nearish { Fraction, Item }
 import random
 import tasks
-
-fn as_is(_query: (), distance: Int) -> Int { distance }
+import ./samples { as_is, in_line, middle, random_vans, squared_distance }
 
 test "a place for every item doesn't make a long list slow" {
-  items = List.filled_by(4000, place => Item<Int>.new([(place, 1)], Fraction(1, 2)))
+  items = in_line(4000, Fraction(1, 2))
   ranking = tasks.isolated(
     limits: tasks.Limits { cpu: :total(5s) },
     () => nearish.rank(items, (), as_is, closest: items.size),
@@ -43,9 +42,8 @@ test "a ranking and a gain are as quick when few items can lose as when few can 
 }
 
 test "certain items don't fill the memory when many others are contested" {
-  sure = List.filled_by(20_000, place => Item<Int>.known(place))
-  doubtful =
-    List.filled_by(1000, place => Item<Int>.new([(20_000 + place, 1)], Fraction(1, 10_000)))
+  sure = in_line(20_000)
+  doubtful = in_line(1000, Fraction(1, 10_000), from: 20_000)
   certain = tasks.isolated(limits: tasks.Limits { memory: 20 << 20 }, () => {
     nearish.rank(sure + doubtful, (), as_is, closest: 20_001).certain
   })
@@ -82,30 +80,25 @@ fn count_listed_quickly(
 }
 
 test "a shortlist of 10,000 vans that may all be absent is quick, and so is its check" {
-  var rng = random.new(1), vans = List<Item<Int>>()
-  for _ in 0..10_000 {
-    (east, north) = (rng.below(20_001) - 10_000, rng.below(20_001) - 10_000)
-    var weighted = List<(Int, Int)>()
-    for _ in 0..4 {
-      squared = (east + rng.below(1601) - 800).pow(2) + (north + rng.below(1601) - 800).pow(2)
-      weighted.push((squared, 1 + rng.below(9)))
-    }
-
-    vans.push(Item<Int>.new(weighted, Fraction(1, 50)))
-  }
+  vans = random_vans(10_000, Fraction(1, 50)).map(
+    van => Item<Int>.new(
+      van.alternatives.map(each => (squared_distance(middle, each.value), each.weight)),
+      van.absent,
+    )
+  )
 
   expect count_listed_quickly(vans, Fraction(1, 100), 3) == 24
 }
 
 test "an unlikely item's far-off alternative doesn't slow a shortlist" {
-  line = List.filled_by(30_000, place => Item<Int>.new([(place, 1)], Fraction(1, 50)))
+  line = in_line(30_000, Fraction(1, 50))
   stray = Item<Int>.new([(-1, 1), (1_000_000, 101)])
   expect count_listed_quickly(line + [stray], Fraction(1, 100), 3) == 4
 }
 
 test "a very low bar doesn't slow a shortlist" {
   // Item i is nearest with a chance of 1 in 2^(i + 1).
-  line = List.filled_by(30_000, place => Item<Int>.new([(place, 1)], Fraction(1, 2)))
+  line = in_line(30_000, Fraction(1, 2))
   bits = each(60, 1100)
   bar = Fraction.from_nats(Nat.from_u64(1), Nat.from_u64(2).pow(bits))
   expect count_listed_quickly(line, bar, 1) == bits
@@ -113,7 +106,7 @@ test "a very low bar doesn't slow a shortlist" {
 
 test "a crowd of improbable items doesn't slow a shortlist that has none of them" {
   // It takes most of the crowd to show that the item behind it falls short.
-  crowd = List.filled_by(20_000, place => Item<Int>.new([(place, 1)], Fraction(1999, 2000)))
+  crowd = in_line(20_000, Fraction(1999, 2000))
   expect count_listed_quickly(crowd + [Item<Int>.known(20_000)], Fraction(1, 100), 3) == 0
   expect count_listed_quickly(crowd, Fraction(1, 100), each(3, 1000, 20_000)) == 0
 }
@@ -124,7 +117,7 @@ test "a crowd of items that are probably too far doesn't slow a shortlist that h
 }
 
 test "a listed item's far-off alternative doesn't slow a shortlist if it's beyond the limit" {
-  line = List.filled_by(30_000, place => Item<Int>.new([(place, 1)], Fraction(1, 50)))
+  line = in_line(30_000, Fraction(1, 50))
   stray = Item<Int>.new([(-1, 1), (1_000_000, 1)])
   expect count_listed_quickly(line + [stray], Fraction(1, 100), 3, limit: each(10, 999_999)) == 5
 }
@@ -145,7 +138,7 @@ test "the items beyond a limit cost a ranking little, however many places there 
 }
 
 test "a shortlist is about as quick as a ranking when only one item can lose" {
-  line = List.filled_by(20_000, place => Item<Int>.new([(place, 1)], Fraction(1, 2)))
+  line = in_line(20_000, Fraction(1, 2))
 
   // The ranking takes 2.5 s.
   listed = tasks.isolated(limits: tasks.Limits { cpu: :total(4s) }, () => {

@@ -4,8 +4,8 @@
 import big { Nat }
 import nearish { Check, Fraction, Item, Shortlist, Standing }
 import tasks
-
-fn as_is(_query: (), distance: Int) -> Int { distance }
+import ./helpers { positions }
+import ./samples { as_is, in_line, tracked }
 
 fn shortlist_within(
   time: Duration,
@@ -20,22 +20,7 @@ fn shortlist_within(
   )
 }
 
-fn positions(from: Int, to: Int) -> List<Size> { List.filled_by(to - from, at => Size(from + at)) }
-
 fn power(base: u64, exponent: Size) -> Nat { Nat.from_u64(base).pow(exponent) }
-
-// Items whose values take turns from 0 upward. Each also has `far` values from a million upward.
-fn tracked(
-  count: Size,
-  samples: Size,
-  far: Size = 0,
-  absent: Fraction = Fraction.zero(),
-) -> List<Item<Int>> {
-  List.filled_by(count, at => {
-    near = List.filled_by(samples, sample => (count * sample + at, 1))
-    Item<Int>.new(near + List.filled_by(far, sample => (1_000_000 + sample, 1)), absent)
-  })
-}
 
 test "a shortlist of ten items with 20,000 alternatives each is quick" {
   set_time_limit(120s)
@@ -64,7 +49,7 @@ test "a bar parts two items with 50,000 alternatives each, exactly and quickly" 
 test "items with many alternatives are quickly shortlisted from among many others" {
   absent = Fraction(1, 50)
   targets = tracked(10, 10_000, absent: absent)
-  others = List.filled_by(30_000, at => Item<Int>.new([(1_000_010 + at, 1)], absent))
+  others = in_line(30_000, absent, from: 1_000_010)
   found = shortlist_within(4s, targets + others, Fraction(1, 100), 3)
   expect found.listed == nearish.rank(targets, (), as_is, 3).standings and found.listed.size == 10
   expect found.unlikely == positions(10, 30_010) and found.pruned.is_empty()
@@ -92,10 +77,6 @@ test "a quarter of a million certain items that overlap don't slow a shortlist" 
 
   expect found.certain == positions(0, count) and found.pruned == [count]
   expect found.unlikely.is_empty() and found.most_useful_check() is none
-}
-
-fn in_line(count: Size, absent: Fraction) -> List<Item<Int>> {
-  List.filled_by(count, at => Item<Int>.new([(at, 1)], absent))
 }
 
 test "with a place for all of 4,000 items, a ranking gives every gain quickly" {

@@ -1,41 +1,22 @@
 // Rankings and shortlists with a limit, whose answers were worked out by hand.
 
-import nearish { Check, Fraction, InvalidDistance, InvalidLimit, InvalidRank, Item, Standing }
+import nearish { Check, Fraction, InvalidDistance, InvalidLimit, InvalidRank, Item }
 import tasks
-
-fn gap(query: Int, value: Int) -> Int { (query - value).abs() }
-
-fn as_is<Distance: Copy>(_query: (), distance: Distance) -> Distance { distance }
-
-fn sensors() -> List<Item<Int>> {
-  [
-    Item.known(25),
-    Item([(21, 1), (29, 2)]),
-    Item([(22, 1), (28, 3)], absent: Fraction(1, 10)),
-    Item([(0, 1), (40, 1)]),
-  ]
-}
-
-fn listing(standings: [Standing]) -> Text {
-  standings.map(each => "{each.item} ({each.among_closest}, {each.nearest})").join(", ")
-}
-
-fn four_gains(gain: fn(Size) -> Fraction) -> Text {
-  List.filled_by(4, at => "{gain(Size(at))}").join(", ")
-}
+import ./helpers { gains, listing, positions }
+import ./samples { as_is, gap, in_line, sensors }
 
 test "an item keeps just the chance that its near alternatives earn" {
   ranking = nearish.rank(sensors(), 20, gap, closest: 2, limit: 5)
   expect listing(ranking.standings) == "0 (37/40, 31/60), 1 (1/3, 1/3), 2 (9/40, 3/20)"
   expect ranking.pruned == [3] and ranking.certain.is_empty()
-  expect four_gains(at => ranking.gain_from_checking(at)) == "0, 1681/7200, 31/160, 0"
+  expect gains(4, at => ranking.gain_from_checking(at)) == "0, 1681/7200, 31/160, 0"
   expect ranking.most_useful_check()?.item == 1
 }
 
 test "a wider limit changes the order and the gains" {
   ranking = nearish.rank(sensors(), 20, gap, closest: 2, limit: 8)
   expect listing(ranking.standings) == "0 (37/40, 31/60), 2 (27/40, 3/20), 1 (1/3, 1/3)"
-  expect four_gains(at => ranking.gain_from_checking(at)) == "0, 241/720, 71/800, 0"
+  expect gains(4, at => ranking.gain_from_checking(at)) == "0, 241/720, 71/800, 0"
 }
 
 test "a limit that no hopeful alternative is beyond changes nothing" {
@@ -43,8 +24,8 @@ test "a limit that no hopeful alternative is beyond changes nothing" {
   limited = nearish.rank(sensors(), 20, gap, closest: 2, limit: each(9, 20))
   expect limited.standings == free.standings and limited.nothing_exists == free.nothing_exists
   expect limited.certain == free.certain and limited.pruned == free.pruned
-  expect four_gains(at => limited.gain_from_checking(at))
-    == four_gains(at => free.gain_from_checking(at))
+  expect gains(4, at => limited.gain_from_checking(at))
+    == gains(4, at => free.gain_from_checking(at))
   expect limited.most_useful_check() == free.most_useful_check()
 }
 
@@ -53,7 +34,7 @@ test "a shortlist's bar and check go by the chances within the limit" {
   expect listing(found.listed) == "0 (37/40, 31/60)"
   expect found.unlikely == [1, 2] and found.pruned == [3]
   expect found.no_listed_nearest == Fraction(29, 60)
-  expect four_gains(at => found.gain_from_checking(at)) == "0, 9/800, 31/1600, 0"
+  expect gains(4, at => found.gain_from_checking(at)) == "0, 9/800, 31/1600, 0"
   expect found.most_useful_check()?.item == 2
 }
 
@@ -130,7 +111,7 @@ test "a limit doesn't stop a call from being refused" {
 }
 
 test "a long line of items that may be absent is quick to rank if few are within the limit" {
-  items = List.filled_by(200_000, at => Item<Int>.new([(at, 1)], Fraction(min(at, 1), 50)))
+  items = [Item<Int>.known(0)] + in_line(199_999, Fraction(1, 50), from: 1)
   (ranking, check) = tasks.isolated(limits: tasks.Limits { cpu: :total(1s) }, () => {
     made = nearish.rank(items, (), as_is, closest: 3, limit: 3)
     best = made.most_useful_check()
@@ -138,7 +119,7 @@ test "a long line of items that may be absent is quick to rank if few are within
   })
 
   expect listing(ranking.standings) == "0 (1, 1), 1 (49/50, 0), 2 (49/50, 0), 3 (4851/125000, 0)"
-  expect ranking.pruned == List.filled_by(199_996, at => Size(at + 4))
+  expect ranking.pruned == positions(4, 200_000)
 
   most = Fraction(588_725_249, 15_625_000_000)
   expect check == Check { item: 1, gain: most } and ranking.gain_from_checking(2) == most

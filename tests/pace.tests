@@ -5,8 +5,7 @@ import nearish { Fraction, Item }
 import random
 import sim
 import tasks
-
-fn as_is(_query: (), distance: Int) -> Int { distance }
+import ./samples { as_is, in_line }
 
 // Returns at least the time that the work takes, and at most half as much again, or else 20 ms.
 fn time_for(work: concurrent fn()) -> Duration {
@@ -70,11 +69,6 @@ fn scattered(
   items
 }
 
-// Items that may be absent, one at each distance from `from` on.
-fn in_line(count: Size, from: Int, absent: Fraction) -> List<Item<Int>> {
-  List.filled_by(count, at => Item<Int>.new([(from + at, 1)], absent))
-}
-
 // The line behind the targets would make a full ranking slow, so the shortlist has to rule it out.
 test "a shortlist of targets with many alternatives keeps pace with a ranking of just those" (
   seed: u64,
@@ -82,7 +76,7 @@ test "a shortlist of targets with many alternatives keeps pace with a ranking of
   var rng = random.new(seed)
   count = 2 + rng.below(12)
   targets = scattered(edit rng, count, 6000 / count, 0, 10_000, Fraction(rng.below(3), 10))
-  items = targets + in_line(rng.below(2) * 3000, 10_000, Fraction(1, 50))
+  items = targets + in_line(rng.below(2) * 3000, Fraction(1, 50), from: 10_000)
   closest = 1 + rng.below(count)
   limit: Int? = if rng.below(2) == 0 { rng.below(15_000) } else { none }
   time = time_to_rank(targets, closest, limit)
@@ -96,7 +90,7 @@ test "certain and pruned items cost a shortlist about what they cost a ranking" 
   never_absent = Fraction.zero()
   ahead = scattered(edit rng, 5000, 1 + rng.below(4), 0, 10_000, never_absent)
   behind = scattered(edit rng, 5000, 1 + rng.below(4), 30_000, 40_000, never_absent)
-  line = in_line(rng.below(2) * 3000, 10_000, Fraction(1, 50))
+  line = in_line(rng.below(2) * 3000, Fraction(1, 50), from: 10_000)
   spare = rng.below(5)
   fence = List.filled(spare + 1, Item<Int>.known(20_000))
 

@@ -3,86 +3,70 @@
 import nearish { Check, Fraction, InvalidBar, InvalidDistance, InvalidRank, Item, Shortlist }
 import sim
 import tasks
-
-fn gap(query: Int, value: Int) -> Int { (query - value).abs() }
+import ./helpers { gains, listing, positions }
+import ./samples { gap, in_line, sensors }
 
 fn maybe_at(value: Int) -> Item<Int> { Item<Int>.new([(value, 1)], Fraction(1, 2)) }
 
-fn listing(found: Shortlist) -> Text {
-  found.listed.map(each => "{each.item} ({each.among_closest}, {each.nearest})").join(", ")
-}
-
-fn gains(found: Shortlist, item_count: Size) -> Text {
-  List.filled_by(item_count, at => "{found.gain_from_checking(at)}").join(", ")
-}
-
-fn of_sensors(bar: Fraction) -> Shortlist {
-  sensors: List<Item<Int>> = [
-    Item.known(25),
-    Item([(21, 1), (29, 2)]),
-    Item([(22, 1), (28, 3)], absent: Fraction(1, 10)),
-    Item([(0, 1), (40, 1)]),
-  ]
-
-  nearish.shortlist(sensors, 20, gap, bar, closest: 2)
-}
+fn of_sensors(bar: Fraction) -> Shortlist { nearish.shortlist(sensors(), 20, gap, bar, closest: 2) }
 
 test "an item that falls short of the bar is unlikely, and isn't pruned" {
   found = of_sensors(Fraction(1, 2))
-  expect listing(found) == "0 (37/40, 31/60), 2 (27/40, 3/20)"
+  expect listing(found.listed) == "0 (37/40, 31/60), 2 (27/40, 3/20)"
   expect found.unlikely == [1] and found.pruned == [3] and found.certain.is_empty()
   expect found.no_listed_nearest == Fraction(1, 3)
 }
 
 test "an unlikely item can be the one to check" {
   found = of_sensors(Fraction(1, 2))
-  expect gains(found, 4) == "0, 9/80, 71/800, 0"
+  expect gains(4, at => found.gain_from_checking(at)) == "0, 9/80, 71/800, 0"
   expect found.most_useful_check() == Check { item: 1, gain: Fraction(9, 80) }
 }
 
 test "an item whose chance is just the bar is listed" {
   found = of_sensors(Fraction(2, 5))
-  expect listing(found) == "0 (37/40, 31/60), 2 (27/40, 3/20), 1 (2/5, 1/3)"
+  expect listing(found.listed) == "0 (37/40, 31/60), 2 (27/40, 3/20), 1 (2/5, 1/3)"
   expect found.unlikely.is_empty() and found.no_listed_nearest.is_zero()
   expect found.most_useful_check() == Check { item: 1, gain: Fraction(117, 400) }
 }
 
 test "a higher bar lists fewer items, and can change the check" {
   found = of_sensors(Fraction(7, 10))
-  expect listing(found) == "0 (37/40, 31/60)" and found.unlikely == [1, 2]
+  expect listing(found.listed) == "0 (37/40, 31/60)" and found.unlikely == [1, 2]
   expect found.no_listed_nearest == Fraction(29, 60)
-  expect gains(found, 4) == "0, 9/800, 31/1600, 0"
+  expect gains(4, at => found.gain_from_checking(at)) == "0, 9/800, 31/1600, 0"
   expect found.most_useful_check() == Check { item: 2, gain: Fraction(31, 1600) }
 }
 
 test "a bar of 1 lists just the certain items" {
   items = [Item<Int>.known(2), maybe_at(1), Item<Int>.known(3), Item<Int>.known(4)]
   found = nearish.shortlist(items, 0, gap, Fraction.one(), closest: 2)
-  expect listing(found) == "0 (1, 1/2)" and found.certain == [0]
+  expect listing(found.listed) == "0 (1, 1/2)" and found.certain == [0]
   expect found.unlikely == [1, 2] and found.pruned == [3]
   expect found.no_listed_nearest == Fraction(1, 2)
-  expect gains(found, 4) == "0, 0, 0, 0" and found.most_useful_check() is none
+  expect gains(4, at => found.gain_from_checking(at)) == "0, 0, 0, 0"
+    and found.most_useful_check() is none
 }
 
 test "unlikely items count against a listed one's far-off alternative" {
-  items = [Item<Int>.new([(1, 1), (100, 1)])] + List.filled_by(10, at => maybe_at(at + 2))
+  items = [Item<Int>.new([(1, 1), (100, 1)])] + in_line(10, Fraction(1, 2), from: 2)
   found = nearish.shortlist(items, 0, gap, Fraction(1025, 2048))
-  expect listing(found) == "0 (1025/2048, 1025/2048)"
+  expect listing(found.listed) == "0 (1025/2048, 1025/2048)"
   expect found.most_useful_check() == Check { item: 0, gain: Fraction(1_046_529, 4_194_304) }
   for at in 1..=10 {
     expect found.gain_from_checking(at) == Fraction(1, 4_194_304)
   }
 
   empty = nearish.shortlist(items, 0, gap, Fraction(513, 1024))
-  expect empty.listed.is_empty() and empty.unlikely == List.filled_by(11, at => Size(at))
+  expect empty.listed.is_empty() and empty.unlikely == positions(0, 11)
   expect empty.no_listed_nearest.is_one() and empty.most_useful_check() is none
 }
 
 test "a tie goes to the earlier item in a shortlist too" {
   found = nearish.shortlist(List.filled(3, maybe_at(7)), 0, gap, Fraction(1, 4))
-  expect listing(found) == "0 (1/2, 1/2), 1 (1/4, 1/4)" and found.unlikely == [2]
+  expect listing(found.listed) == "0 (1/2, 1/2), 1 (1/4, 1/4)" and found.unlikely == [2]
   expect found.no_listed_nearest == Fraction(1, 4)
-  expect gains(found, 3) == "5/16, 1/16, 0"
+  expect gains(3, at => found.gain_from_checking(at)) == "5/16, 1/16, 0"
 }
 
 test "a bar of 0 or of more than 1 is refused" {
@@ -126,17 +110,17 @@ test "asking a shortlist for the gain of a position that isn't in the list panic
 }
 
 test "in a long line of items that may be absent, only the first few are listed" {
-  items = List.filled_by(200_000, at => Item<Int>.new([(at, 1)], Fraction(1, 50)))
+  items = in_line(200_000, Fraction(1, 50))
   (found, check) = tasks.isolated(limits: tasks.Limits { cpu: :total(1s) }, () => {
     made = nearish.shortlist(items, 0, gap, Fraction(1, 100), closest: 3)
     best = made.most_useful_check()
     (made, best)
   })
 
-  expect listing(found)
+  expect listing(found.listed)
     == "0 (49/50, 49/50), 1 (49/50, 49/2500), 2 (49/50, 49/125000), "
       + "3 (360199/6250000, 49/6250000)"
-  expect found.unlikely == List.filled_by(199_996, at => Size(at + 4)) and found.pruned.is_empty()
+  expect found.unlikely == positions(4, 200_000) and found.pruned.is_empty()
   expect found.no_listed_nearest == Fraction(1, 6_250_000)
 
   most = Fraction(1_443_848_072_849, 39_062_500_000_000)
