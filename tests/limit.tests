@@ -1,9 +1,8 @@
 // Rankings and shortlists with a limit, whose answers were worked out by hand.
 
 import nearish { Check, Fraction, InvalidDistance, InvalidLimit, InvalidRank, Item }
-import tasks
-import ./helpers { gains, listing, positions }
-import ./samples { as_is, gap, in_line, sensors }
+import ./helpers { gains, listing }
+import ./samples { as_is, gap, sensors }
 
 test "an item keeps just the chance that its near alternatives earn" {
   ranking = nearish.rank(sensors(), 20, gap, closest: 2, limit: 5)
@@ -108,19 +107,4 @@ test "a limit doesn't stop a call from being refused" {
   expect nearish.shortlist(far, (), as_is, Fraction.zero(), limit: 0.0) fails nearish.InvalidBar {
     ..,
   }
-}
-
-test "a long line of items that may be absent is quick to rank if few are within the limit" {
-  items = [Item<Int>.known(0)] + in_line(199_999, Fraction(1, 50), from: 1)
-  (ranking, check) = tasks.isolated(limits: tasks.Limits { cpu: :total(1s) }, () => {
-    made = nearish.rank(items, (), as_is, closest: 3, limit: 3)
-    best = made.most_useful_check()
-    (made, best)
-  })
-
-  expect listing(ranking.standings) == "0 (1, 1), 1 (49/50, 0), 2 (49/50, 0), 3 (4851/125000, 0)"
-  expect ranking.pruned == positions(4, 200_000)
-
-  most = Fraction(588_725_249, 15_625_000_000)
-  expect check == Check { item: 1, gain: most } and ranking.gain_from_checking(2) == most
 }

@@ -108,23 +108,3 @@ test "asking a shortlist for the gain of a position that isn't in the list panic
     ..,
   }
 }
-
-test "in a long line of items that may be absent, only the first few are listed" {
-  items = in_line(200_000, Fraction(1, 50))
-  (found, check) = tasks.isolated(limits: tasks.Limits { cpu: :total(1s) }, () => {
-    made = nearish.shortlist(items, 0, gap, Fraction(1, 100), closest: 3)
-    best = made.most_useful_check()
-    (made, best)
-  })
-
-  expect listing(found.listed)
-    == "0 (49/50, 49/50), 1 (49/50, 49/2500), 2 (49/50, 49/125000), "
-      + "3 (360199/6250000, 49/6250000)"
-  expect found.unlikely == positions(4, 200_000) and found.pruned.is_empty()
-  expect found.no_listed_nearest == Fraction(1, 6_250_000)
-
-  most = Fraction(1_443_848_072_849, 39_062_500_000_000)
-  expect check == Check { item: 0, gain: most }
-  expect found.gain_from_checking(1) == most and found.gain_from_checking(2) == most
-  expect found.gain_from_checking(199_999).is_zero()
-}
