@@ -1,6 +1,6 @@
 // Rankings and shortlists with a limit, whose answers were worked out by hand.
 
-import nearish { Check, Fraction, InvalidDistance, InvalidLimit, InvalidRank, Item }
+import nearish { Check, Fraction, InvalidBar, InvalidDistance, InvalidLimit, InvalidRank, Item }
 import ./helpers { gains, listing }
 import ./samples { as_is, gap, sensors }
 
@@ -34,6 +34,25 @@ test "a shortlist's bar and check go by the chances within the limit" {
   expect found.unlikely == [1, 2] and found.pruned == [3]
   expect found.no_listed_nearest == Fraction(29, 60)
   expect gains(4, at => found.gain_from_checking(at)) == "0, 9/800, 31/1600, 0"
+  expect found.most_useful_check()?.item == 2
+}
+
+test "the bar changes the check when every item within the limit has a place" {
+  items: List<Item<Int>> = [
+    Item.known(1),
+    Item([(2, 1)], Fraction(1, 2)),
+    Item([(3, 1)], Fraction(1, 10)),
+    Item.known(100),
+  ]
+  ranking = nearish.rank(items, (), as_is, closest: 3, limit: 10)
+  expect listing(ranking.standings) == "0 (1, 1), 2 (9/10, 0), 1 (1/2, 0)"
+  expect gains(4, at => ranking.gain_from_checking(at)) == "0, 1/4, 9/100, 0"
+  expect ranking.most_useful_check()?.item == 1
+
+  found = nearish.shortlist(items, (), as_is, Fraction(3, 4), closest: 3, limit: 10)
+  expect listing(found.listed) == "0 (1, 1), 2 (9/10, 0)"
+  expect found.unlikely == [1] and found.pruned == [3]
+  expect gains(4, at => found.gain_from_checking(at)) == "0, 0, 9/100, 0"
   expect found.most_useful_check()?.item == 2
 }
 
@@ -104,7 +123,18 @@ test "a limit doesn't stop a call from being refused" {
   expect nearish.rank(far, (), by_road, limit: 0.0) fails NoRoad {}
   expect nearish.shortlist(far, (), by_road, half, limit: 0.0) fails NoRoad {}
   expect nearish.rank(far, (), as_is, closest: 0, limit: 0.0) fails InvalidRank { .. }
-  expect nearish.shortlist(far, (), as_is, Fraction.zero(), limit: 0.0) fails nearish.InvalidBar {
-    ..,
-  }
+  expect nearish.shortlist(far, (), as_is, Fraction.zero(), limit: 0.0) fails InvalidBar { .. }
+}
+
+test "a bad bar is reported first, then a bad closest, a bad limit and a bad distance" {
+  items = known([1.0, nan, nan])
+  half = Fraction(1, 2)
+  expect nearish.shortlist(items, (), as_is, Fraction.zero(), 0, nan) fails InvalidBar { .. }
+  expect nearish.shortlist(items, (), as_is, half, 0, nan) fails InvalidRank { .. }
+  expect nearish.shortlist(items, (), as_is, half, 1, nan) fails InvalidLimit {}
+  expect nearish.shortlist(items, (), as_is, half, 1, 5.0) fails InvalidDistance { item: 1 }
+
+  expect nearish.rank(items, (), as_is, 0, nan) fails InvalidRank { .. }
+  expect nearish.rank(items, (), as_is, 1, nan) fails InvalidLimit {}
+  expect nearish.rank(items, (), as_is, 1, 5.0) fails InvalidDistance { item: 1 }
 }

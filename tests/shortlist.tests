@@ -4,7 +4,7 @@ import nearish { Check, Fraction, InvalidBar, InvalidDistance, InvalidRank, Item
 import sim
 import tasks
 import ./helpers { gains, listing, positions }
-import ./samples { gap, in_line, sensors }
+import ./samples { as_is, gap, in_line, sensors }
 
 fn maybe_at(value: Int) -> Item<Int> { Item<Int>.new([(value, 1)], Fraction(1, 2)) }
 
@@ -46,6 +46,52 @@ test "a bar of 1 lists just the certain items" {
   expect found.no_listed_nearest == Fraction(1, 2)
   expect gains(4, at => found.gain_from_checking(at)) == "0, 0, 0, 0"
     and found.most_useful_check() is none
+}
+
+test "items that are both certain are listed by their chance of being nearest" {
+  items: List<Item<Int>> = [Item([(3, 1), (5, 1)]), Item([(1, 1), (4, 1)]), Item.known(9)]
+  found = nearish.shortlist(items, (), as_is, Fraction.one(), closest: 2)
+  expect listing(found.listed) == "1 (1, 3/4), 0 (1, 1/4)"
+  expect found.certain == [0, 1] and found.pruned == [2] and found.no_listed_nearest.is_zero()
+  expect gains(3, at => found.gain_from_checking(at)) == "0, 0, 0"
+  expect found.most_useful_check() is none
+}
+
+test "there's nothing to gain from an unlikely item that can't come ahead of a listed one" {
+  found = nearish.shortlist(in_line(5, Fraction(1, 2)), (), as_is, Fraction(1, 2), closest: 2)
+  expect listing(found.listed) == "0 (1/2, 1/2), 1 (1/2, 1/4)"
+  expect found.unlikely == [2, 3, 4] and found.pruned.is_empty()
+  expect found.no_listed_nearest == Fraction(1, 4)
+  expect gains(5, at => found.gain_from_checking(at)) == "1/4, 1/4, 0, 0, 0"
+  expect found.most_useful_check()?.item == 0
+}
+
+test "of a few faint items ahead of the listed one, the likeliest is the one to check" {
+  var items = in_line(8, Fraction(9, 10)) + [Item<Int>.known(8)]
+  items[6] = Item([(6, 1)], Fraction(4, 5))
+  found = nearish.shortlist(items, (), as_is, Fraction(1, 2), closest: 2)
+  expect listing(found.listed) == "8 (38795193/50000000, 4782969/12500000)"
+
+  most = Fraction(13_839_047_287_569, 625_000_000_000_000)
+  less = Fraction(34_173_973_914_201, 2_500_000_000_000_000)
+  expect found.most_useful_check() == Check { item: 6, gain: most }
+  expect positions(0, 9).map(at => found.gain_from_checking(at))
+    == List.filled(6, less) + [most, less, Fraction.zero()]
+}
+
+test "with the largest closest there is, an item only has to exist often enough" {
+  items: List<Item<Int>> = [
+    Item.missing(),
+    Item([(5, 1)], Fraction(1, 4)),
+    Item([(2, 1)], Fraction(2, 3)),
+    Item.known(7),
+  ]
+  found = nearish.shortlist(items, (), as_is, Fraction(1, 2), closest: Int.max_value())
+  expect listing(found.listed) == "3 (1, 1/6), 1 (3/4, 1/2)"
+  expect found.certain == [3] and found.unlikely == [2] and found.pruned == [0]
+  expect found.no_listed_nearest == Fraction(1, 3)
+  expect gains(4, at => found.gain_from_checking(at)) == "0, 3/16, 0, 0"
+  expect found.most_useful_check()?.item == 1
 }
 
 test "unlikely items count against a listed one's far-off alternative" {
@@ -98,6 +144,31 @@ test "no items give an empty shortlist" {
   found = nearish.shortlist(List<Item<Int>>(), 0, gap, Fraction(1, 2))
   expect found.listed.is_empty() and found.unlikely.is_empty() and found.pruned.is_empty()
   expect found.no_listed_nearest.is_one() and found.most_useful_check() is none
+}
+
+test "missing items are all pruned, and give an empty shortlist" {
+  found = nearish.shortlist(List.filled(2, Item<Int>.missing()), (), as_is, Fraction(1, 2))
+  expect found.listed.is_empty() and found.certain.is_empty() and found.unlikely.is_empty()
+  expect found.pruned == [0, 1] and found.no_listed_nearest.is_one()
+  expect gains(2, at => found.gain_from_checking(at)) == "0, 0"
+  expect found.most_useful_check() is none
+}
+
+test "a shortlist asks for each distance once, and its check and gains ask for none" {
+  items: List<Item<Int>> = [
+    Item([(9, 1), (2, 0), (3, 5)]),
+    Item([(4, 1)], Fraction.one()),
+    Item([(5, 1), (1, 1)]),
+  ]
+  var asked = List<Int>()
+  found = nearish.shortlist(items, (), (_, value) => {
+    asked.push(value)
+    value
+  }, Fraction(1, 2), closest: 2, limit: 4)
+
+  _ = found.most_useful_check()
+  for at in 0..3 { _ = found.gain_from_checking(at) }
+  expect asked == [9, 3, 5, 1]
 }
 
 test "asking a shortlist for the gain of a position that isn't in the list panics" {
