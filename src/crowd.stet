@@ -6,27 +6,27 @@
 
 import big { Nat }
 
-// `rooms[i]` is for a limit of `lowest + i` items. A lower limit has the first of them, and a
-// higher one has the last, so only the limits at which the chance changes take any arithmetic.
+// `rooms[i]` is for a capacity of `lowest + i` items. A lower capacity has the first of them, and a
+// higher one has the last, so only the capacities at which the chance changes take any arithmetic.
 pub type Crowd { pub readonly places: Size, lowest: Size, rooms: List<Nat> }
   claim @rooms.size > 0 and @lowest + @rooms.size <= @places + 1
 
 // Makes a crowd with nobody in it. A chance of 1 is `scale` units.
 pub fn Crowd.new(places: Size, scale: Nat) -> Crowd {
   require places >= 1
-  claim result.places == places and every limit: Int {
-    result.room_at(limit) == if limit > 0 { scale.value() } else { 0 }
+  claim result.places == places and every capacity: Int {
+    result.room_at(capacity) == if capacity > 0 { scale.value() } else { 0 }
   }
 
   Crowd { places, lowest: 0, rooms: [Nat.zero(), scale] }
 }
 
-// Returns at least the chance that fewer than `limit` of the crowd's items have been passed, for a
-// limit up to `places`.
-pub fn Crowd.room(self, limit: Int) -> read Nat {
-  claim result.value() == @room_at(limit)
+// Returns at least the chance that fewer than `capacity` of the crowd's items have been passed, for
+// a capacity up to `places`.
+pub fn Crowd.room(self, capacity: Int) -> read Nat {
+  claim result.value() == @room_at(capacity)
 
-  @rooms[(limit - @lowest).clamp(0, @rooms.size - 1)]
+  @rooms[(capacity - @lowest).clamp(0, @rooms.size - 1)]
 }
 
 // How many chances are kept, each of which `add` may have to update.
@@ -34,34 +34,36 @@ pub fn Crowd.width(self) -> Size { @rooms.size }
 
 // Adds an item that has `passed` of its `total` shares behind it.
 pub fn Crowd.add(edit self, passed: Nat, total: Nat) {
-  claim @places == old @places and every limit in 0..=@places {
-    @room_at(limit) * total.value() >= (old self).room_with(limit, passed.value(), total.value())
+  claim @places == old @places and every capacity in 0..=@places {
+    @room_at(capacity) * total.value()
+      >= (old self).room_with(capacity, passed.value(), total.value())
   }
 
   left = total.checked_sub(passed) else panic("an item's stops fit in its total")
   if left.is_zero() { return @take_place() }
 
   var rooms = List<Nat>()
-  for limit in @lowest..min(@lowest + @rooms.size, @places) + 1 {
-    invariant rooms.size == limit - @lowest and every at, room in rooms {
+  for capacity in @lowest..min(@lowest + @rooms.size, @places) + 1 {
+    invariant rooms.size == capacity - @lowest and every at, room in rooms {
       room.value() * total.value() >= @room_with(@lowest + at, passed.value(), total.value())
     }
 
-    rooms.push(divide_up(@room(limit).mul(left).add(@room(limit - 1).mul(passed)), total))
+    rooms.push(divide_up(@room(capacity).mul(left).add(@room(capacity - 1).mul(passed)), total))
   }
 
   @rooms = rooms
-  prove every limit in 0..=@places {
-    @room_at(limit) * total.value() >= (old self).room_with(limit, passed.value(), total.value())
+  prove every capacity in 0..=@places {
+    @room_at(capacity) * total.value()
+      >= (old self).room_with(capacity, passed.value(), total.value())
   }
 
   @trim()
 }
 
-// An item that's surely passed just moves each chance up to the next limit.
+// An item that's surely passed just moves each chance up to the next capacity.
 fn Crowd.take_place(edit self) {
   claim @places == old @places
-    and every limit in 0..=@places { @room_at(limit) == (old self).room_at(limit - 1) }
+    and every capacity in 0..=@places { @room_at(capacity) == (old self).room_at(capacity - 1) }
 
   if @rooms.size == 1 { return }
   @lowest += 1
@@ -74,7 +76,8 @@ const crumb = Nat.from_u64(1 << 24)
 
 // Drops the first and last chances, where their neighbors can stand for them.
 fn Crowd.trim(edit self) {
-  claim @places == old @places and every limit: Int { @room_at(limit) >= (old self).room_at(limit) }
+  claim @places == old @places
+    and every capacity: Int { @room_at(capacity) >= (old self).room_at(capacity) }
 
   if @rooms.size > 1 and @rooms[1].checked_sub(@rooms[0]) is some(gap) and gap.compare(crumb) <= 0 {
     _ = @rooms.remove(0)
@@ -94,13 +97,13 @@ fn divide_up(number: Nat, divisor: Nat) -> Nat {
   division.quotient.add(Nat.from_u64(1))
 }
 
-pub spec fn Crowd.room_at(self, limit: Int) -> Int {
+pub spec fn Crowd.room_at(self, capacity: Int) -> Int {
   claim result >= 0
 
-  @rooms.get(max(0, min(limit - @lowest, @rooms.size - 1)))?.value() else 0
+  @rooms.get(max(0, min(capacity - @lowest, @rooms.size - 1)))?.value() else 0
 }
 
 // The room with one more item, which either is or isn't passed, times that item's total.
-pub spec fn Crowd.room_with(self, limit: Int, passed: Int, total: Int) -> Int {
-  @room_at(limit) * (total - passed) + @room_at(limit - 1) * passed
+pub spec fn Crowd.room_with(self, capacity: Int, passed: Int, total: Int) -> Int {
+  @room_at(capacity) * (total - passed) + @room_at(capacity - 1) * passed
 }

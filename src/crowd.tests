@@ -6,7 +6,7 @@ test "two coins leave room for one in a quarter of the worlds, and for two in th
   scale = 1 << 40
   var crowd = Crowd(3, nat(scale))
   for _ in 0..2 { crowd.add(nat(1), nat(2)) }
-  expect [-1, 0, 1, 2, 3].map(limit => copy crowd.room(limit))
+  expect [-1, 0, 1, 2, 3].map(capacity => copy crowd.room(capacity))
     == [0, 0, 1, 3, 4].map(quarters => nat(quarters * scale / 4))
 }
 
@@ -22,13 +22,13 @@ test "a crowd's room is never below the exact chance, and is hardly above it" (s
     steps.push(Step { item, shares: passed })
   }
 
-  limit = rng.below(crowd.places + 1)
-  tally = Contest { totals, steps, places: limit }.tally()
+  capacity = rng.below(crowd.places + 1)
+  tally = Contest { totals, steps, places: capacity }.tally()
   exact = divide_up(tally.unfilled.mul(scale), tally.worlds)
-  expect crowd.room(limit).checked_sub(exact) is some(excess) and excess.bit_length() <= 32
+  expect crowd.room(capacity).checked_sub(exact) is some(excess) and excess.bit_length() <= 32
 }
 
-test "only the limits at which the chance changes are kept" {
+test "only the capacities at which the chance changes are kept" {
   var crowd = Crowd(1_000_000, nat(1).shl(96))
   for _ in 0..1000 { crowd.add(nat(1), nat(1)) }
   expect crowd.rooms.size == 2 and crowd.room(1000).is_zero() and not crowd.room(1001).is_zero()

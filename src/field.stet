@@ -206,7 +206,7 @@ pub fn Field.compare_chances(self, a: Size, b: Size) -> Int {
 }
 
 // Whether the item's chance is at least the bar.
-pub fn Field.reaches_bar(self, item: Size, bar: Fraction) -> Bool {
+pub fn Field.meets_bar(self, item: Size, bar: Fraction) -> Bool {
   claim if @worlds() > 0 and 0 < bar.numerator.value() <= bar.denominator.value() {
     result == bar.is_at_most(@wins(item), @worlds())
   }

@@ -251,13 +251,13 @@ proof fn same_wins(judged: Judged, contest: Contest, steps: [Step], position: In
   }
 }
 
-proof fn no_later_wins(judged: Judged, item: Int, position: Int) {
+proof fn no_hopeless_wins(judged: Judged, item: Int, position: Int) {
   require judged.is_valid(), judged.bounds.hopeless_from <= position <= judged.lineup.within
   claim judged.lineup.wins_before(position, item, judged.places)
     == judged.lineup.wins_before(judged.bounds.hopeless_from, item, judged.places)
 
   if position > judged.bounds.hopeless_from {
-    no_later_wins(judged, item, position - 1)
+    no_hopeless_wins(judged, item, position - 1)
     room_at_spot(judged, position - 1)
   }
 }
@@ -280,7 +280,7 @@ pub proof fn Judgment.explaining(self, lineup: Lineup, item: Int) {
   }
 
   verdicts_are_exact(judged)
-  no_later_wins(judged, item, lineup.within)
+  no_hopeless_wins(judged, item, lineup.within)
   leaving_out(lineup, @reaches.size, nobody)
 }
 
@@ -330,7 +330,7 @@ proof fn chances_are_kept(judged: Judged, contest: Contest) {
   } by {
     if judged.verdicts[item] is :contested {
       same_wins(judged, contest, contest.steps, judged.bounds.hopeless_from, item)
-      no_later_wins(judged, item, judged.lineup.within)
+      no_hopeless_wins(judged, item, judged.lineup.within)
     }
   }
 }
@@ -364,7 +364,7 @@ proof fn wanted_chances_are_kept(judged: Judged, contest: Contest, is_wanted: [B
     if judged.verdicts[item] is :contested {
       same_wins(judged, contest, contest.steps, judged.horizon, item)
       no_more_wins(lineup, item, judged.horizon, judged.bounds.hopeless_from, judged.places)
-      no_later_wins(judged, item, lineup.within)
+      no_hopeless_wins(judged, item, lineup.within)
     }
   }
 }

@@ -111,9 +111,9 @@ pub fn find_best(contest: Contest, is_listed: [Bool], wins: [Nat], worlds: Nat) 
 
     if tried == patience and not has_room_for_all(contest) and best is some(leader) {
       rest = by_doubt[tried..]
-      in_reach =
+      threats =
         rest.partition_point(later => not leader.is_safe_from(own_doubt(wins[later], worlds)))
-      unlisted = rest[..in_reach].filter(later => not is_listed[later])
+      unlisted = rest[..threats].filter(later => not is_listed[later])
       if unlisted.size > patience { shared = of_measuring_each(contest, is_listed, unlisted) }
     }
 
@@ -219,10 +219,10 @@ pub fn of_measuring(contest: Contest, is_listed: [Bool], measured: Size) -> Nat 
   var others = Sweep.new(totals, contest.places), farther = total
   var spreads = List.filled(totals.size, Spread {})
   var narrow_wins = List.filled(totals.size, Nat.zero())
-  spec var now = Progress { contest, measured, at: 0, others, farther, spreads, narrow_wins }
+  spec var now = Measuring { contest, measured, at: 0, others, farther, spreads, narrow_wins }
   proof now.starting()
   for at, step in contest.steps {
-    invariant identical(now, Progress {
+    invariant identical(now, Measuring {
       contest,
       measured,
       at,
@@ -243,7 +243,7 @@ pub fn of_measuring(contest: Contest, is_listed: [Bool], measured: Size) -> Nat 
     if step.item == measured {
       spread.raise(Nat.zero(), others.room, step.shares)
       farther = farther.checked_sub(step.shares) else panic("an item's steps fit in its total")
-      spec now = Progress { ..now, at: at + 1, farther, spreads }
+      spec now = Measuring { ..now, at: at + 1, farther, spreads }
       proof before.passing_own(now)
       proof before.swaying(now, is_listed)
       if farther.is_zero() { break }
@@ -254,7 +254,7 @@ pub fn of_measuring(contest: Contest, is_listed: [Bool], measured: Size) -> Nat 
         narrow_wins[step.item] = narrow_wins[step.item].add(rise)
       }
 
-      spec now = Progress { ..now, at: at + 1, others, spreads, narrow_wins }
+      spec now = Measuring { ..now, at: at + 1, others, spreads, narrow_wins }
       proof before.passing_rival(
         now,
         rise.value(),

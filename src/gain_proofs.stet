@@ -16,7 +16,7 @@ spec fn Spread.is_raised(self, before: Spread, level: Int, rise: Int, shares: In
 }
 
 // The variables of `of_measuring`, when it has passed `at` of the steps.
-spec data Progress {
+spec data Measuring {
   contest: Contest,
   measured: Size,
   at: Int,
@@ -27,7 +27,7 @@ spec data Progress {
 }
 
 // The loop's invariant. No rival climbs by more than the measured item falls.
-spec fn Progress.is_sound(self) -> Bool {
+spec fn Measuring.is_sound(self) -> Bool {
   opaque
 
   own = @own()
@@ -48,30 +48,30 @@ spec fn Progress.is_sound(self) -> Bool {
     }
 }
 
-spec fn Progress.has_sizes(self) -> Bool {
+spec fn Measuring.has_sizes(self) -> Bool {
   @measured < @contest.totals.size == @spreads.size
     and @spreads.size == @narrow_wins.size
     and @others.places == @contest.places
 }
 
-spec fn Progress.total(self) -> Int { @contest.totals.get(@measured)?.value() else 0 }
+spec fn Measuring.total(self) -> Int { @contest.totals.get(@measured)?.value() else 0 }
 
-spec fn Progress.gain(self) -> Int { variances_of(@spreads, @total()) }
+spec fn Measuring.gain(self) -> Int { variances_of(@spreads, @total()) }
 
 spec fn variances_of(spreads: [Spread], total: Int) -> Int {
   spreads.sum(spread => spread.scaled_variance(total))
 }
 
-spec fn Progress.rivals_variance(self) -> Int {
+spec fn Measuring.rivals_variance(self) -> Int {
   @gain() - (@spreads.get(@measured)?.scaled_variance(@total()) else 0)
 }
 
 // How many more wins another item has now than it had with the measured item's nearer shares.
-spec fn Progress.climb(self, item: Int) -> Int {
+spec fn Measuring.climb(self, item: Int) -> Int {
   @total() * (@narrow_wins.get(item)?.value() else 0) - (@spreads.get(item)?.sum.value() else 0)
 }
 
-spec fn Progress.own(self) -> Own {
+spec fn Measuring.own(self) -> Own {
   Own {
     sum: @spreads.get(@measured)?.sum.value() else 0,
     squares: @spreads.get(@measured)?.squares.value() else 0,
@@ -81,7 +81,7 @@ spec fn Progress.own(self) -> Own {
   }
 }
 
-proof fn Progress.starting(self) {
+proof fn Measuring.starting(self) {
   require @has_sizes(), @at == 0, @farther.value() == @total()
   require is_without(@measured, @others.totals, @contest.totals), @others.done.size == 0
   require every spread in @spreads { spread.sum.value() == 0 and spread.squares.value() == 0 }
@@ -92,13 +92,13 @@ proof fn Progress.starting(self) {
 }
 
 // The loop keeps its invariant at one of the measured item's own steps.
-proof fn Progress.passing_own(self, next: Progress) {
+proof fn Measuring.passing_own(self, next: Measuring) {
   require @is_sound(), @has_sizes(), 0 <= @at < @contest.steps.size, next.has_sizes()
 
   spec step = @contest.steps[@at]
 
   require step.item == @measured, next.farther.value() == @farther.value() - step.shares.value()
-  require identical(next, Progress {
+  require identical(next, Measuring {
     ..self,
     at: @at + 1,
     farther: next.farther,
@@ -125,7 +125,7 @@ proof fn Progress.passing_own(self, next: Progress) {
 
 // It does at another item's step too, which takes `rise` wins from the measured item. They're all
 // `counted` if that item is listed, and otherwise none are.
-proof fn Progress.passing_rival(self, next: Progress, rise: Int, counted: Int) {
+proof fn Measuring.passing_rival(self, next: Measuring, rise: Int, counted: Int) {
   require @is_sound(), @has_sizes(), 0 <= @at < @contest.steps.size, next.has_sizes()
 
   spec step = @contest.steps[@at]
@@ -135,7 +135,7 @@ proof fn Progress.passing_rival(self, next: Progress, rise: Int, counted: Int) {
     step.item < @spreads.size,
     rise >= 0,
     counted == rise or counted == 0
-  require identical(next, Progress {
+  require identical(next, Measuring {
     ..self,
     at: @at + 1,
     others: next.others,
@@ -170,7 +170,7 @@ proof fn Progress.passing_rival(self, next: Progress, rise: Int, counted: Int) {
     same_without(
       @measured, totals, next.others.done, @contest, next.at, totals.size, @contest.places,
     )
-    room_for_all(
+    room_in_every_world(
       @measured,
       totals,
       @contest.totals,
@@ -182,7 +182,7 @@ proof fn Progress.passing_rival(self, next: Progress, rise: Int, counted: Int) {
   }
 }
 
-proof fn Progress.finishing(self) {
+proof fn Measuring.finishing(self) {
   require @is_sound(), @contest.is_valid(), @at == @contest.steps.size or @farther.value() == 0
   claim fits_doubt(@gain(), @measured, true, @contest)
   claim fits_doubt(@rivals_variance(), @measured, false, @contest)
@@ -269,17 +269,17 @@ proof fn same_without(
   contest: Contest,
   at: Int,
   n: Int,
-  limit: Int,
+  capacity: Int,
 ) {
   require leaves_out(measured, totals, steps, contest, at), 0 <= n <= totals.size
-  claim worlds_below(limit, totals[..n], steps, nobody)
-    == worlds_below(limit, contest.totals[..n], contest.steps[..at], measured)
+  claim worlds_below(capacity, totals[..n], steps, nobody)
+    == worlds_below(capacity, contest.totals[..n], contest.steps[..at], measured)
 
-  split_on_last(limit, totals[..n], steps, nobody)
-  split_on_last(limit, contest.totals[..n], contest.steps[..at], measured)
+  split_on_last(capacity, totals[..n], steps, nobody)
+  split_on_last(capacity, contest.totals[..n], contest.steps[..at], measured)
   if n > 0 {
-    same_without(measured, totals, steps, contest, at, n - 1, limit)
-    same_without(measured, totals, steps, contest, at, n - 1, limit - 1)
+    same_without(measured, totals, steps, contest, at, n - 1, capacity)
+    same_without(measured, totals, steps, contest, at, n - 1, capacity - 1)
   }
 }
 
@@ -291,14 +291,23 @@ proof fn worlds_without(measured: Int, totals: [Nat], all: [Nat], n: Int) {
   if n > 0 { worlds_without(measured, totals, all, n - 1) }
 }
 
-proof fn room_for_all(measured: Int, totals: [Nat], all: [Nat], steps: [Step], n: Int, limit: Int) {
-  require is_without(measured, totals, all), 0 <= n <= totals.size, n - Int(measured < n) < limit
-  claim worlds_below(limit, all[..n], steps, measured) == product_of(totals[..n])
+proof fn room_in_every_world(
+  measured: Int,
+  totals: [Nat],
+  all: [Nat],
+  steps: [Step],
+  n: Int,
+  capacity: Int,
+) {
+  require is_without(measured, totals, all), 0 <= n <= totals.size, n - Int(measured < n) < capacity
+  claim worlds_below(capacity, all[..n], steps, measured) == product_of(totals[..n])
 
-  split_on_last(limit, all[..n], steps, measured)
+  split_on_last(capacity, all[..n], steps, measured)
   if n > 0 {
-    room_for_all(measured, totals, all, steps, n - 1, limit)
-    if n - 1 != measured { room_for_all(measured, totals, all, steps, n - 1, limit - 1) }
+    room_in_every_world(measured, totals, all, steps, n - 1, capacity)
+    if n - 1 != measured {
+      room_in_every_world(measured, totals, all, steps, n - 1, capacity - 1)
+    }
   }
 }
 
@@ -309,7 +318,7 @@ proof fn wins_by_existing(measured: Int, totals: [Nat], all: [Nat], steps: [Step
 
   if steps.size > 0 {
     wins_by_existing(measured, totals, all, steps[..steps.size - 1], places)
-    room_for_all(measured, totals, all, steps[..steps.size - 1], all.size, places)
+    room_in_every_world(measured, totals, all, steps[..steps.size - 1], all.size, places)
   }
 }
 

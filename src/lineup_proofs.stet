@@ -116,25 +116,25 @@ pub proof fn room_within_reach(
   }
 }
 
-// There's always room at a position if there would be for all who may be before a later `limit`.
+// There's always room at a position if there would be for all who may be before a later `cutoff`.
 pub proof fn room_for_all(
   lineup: Lineup,
   reaches: [Reach],
   n: Int,
   item: Int,
   position: Int,
-  limit: Int,
+  cutoff: Int,
   places: Int,
 ) {
   require lineup.has_reaches(reaches),
     0 <= n <= reaches.size,
-    0 <= position <= min(limit, lineup.spots.size)
-  require 0 <= item < reaches.size, reaches[item].first < limit
-  require may_be_within(reaches[..n], limit) - Int(item < n) < places
+    0 <= position <= min(cutoff, lineup.spots.size)
+  require 0 <= item < reaches.size, reaches[item].first < cutoff
+  require may_be_within(reaches[..n], cutoff) - Int(item < n) < places
   claim lineup.with_room(n, item, position, places) == lineup.worlds_of(n, item)
 
   room_within_reach(lineup, reaches, n, item, position, places)
-  others_within(reaches, n, item, position, limit)
+  others_within(reaches, n, item, position, cutoff)
 }
 
 proof fn others_within(reaches: [Reach], n: Int, item: Int, near: Int, far: Int) {

@@ -50,11 +50,11 @@ pub fn find_contenders<Value: Owned>(
   needed = units.quotient.checked_sub(negligible) else panic("the bar isn't negligible")
 
   // An item has to exist within the limit to win, which rules some out at once.
-  may_reach = within_at_least(items, route, bar)
-  horizon = judgment.horizon(route, may_reach)
+  may_qualify = within_at_least(items, route, bar)
+  horizon = judgment.horizon(route, may_qualify)
   proof if has_each_once(route.stops, items) { shares_add_up(items, route) }
   prove every at in 0..items.size {
-    if has_each_once(route.stops, items) and not may_reach[at] {
+    if has_each_once(route.stops, items) and not may_qualify[at] {
       not bar.is_at_most(lineup.wins(at, places), lineup.worlds())
     }
   } by {
@@ -62,10 +62,13 @@ pub fn find_contenders<Value: Owned>(
   }
 
   // If the budget runs out, the sweep decides about all the others.
-  wins = most_wins(items, route, judgment, horizon, may_reach, scale) catch _ { return may_reach }
+  wins = most_wins(items, route, judgment, horizon, may_qualify, scale) catch _ {
+    return may_qualify
+  }
+
   is_contender = List.filled_by(items.size, at => match judgment.verdicts[at] {
     :pruned => false
-    :set_aside | :contested => may_reach[at]
+    :set_aside | :contested => may_qualify[at]
       and not wins[at].is_zero()
       and wins[at].compare(needed.mul(items[at].total_shares())) > 0
     :certain => true
@@ -77,7 +80,7 @@ pub fn find_contenders<Value: Owned>(
     }
   } by {
     judgment.explaining(lineup, at)
-    if may_reach[at] and judgment.verdicts[at] is :contested {
+    if may_qualify[at] and judgment.verdicts[at] is :contested {
       no_more_wins(lineup, at, horizon, judgment.bounds.hopeless_from, places)
       too_few_wins(
         lineup,
@@ -125,13 +128,13 @@ fn within_at_least<Value: Owned>(items: [Item<Value>], route: Route, bar: Fracti
 }
 
 // Returns at least what each item's shares win before the horizon, in units, apart from a
-// negligible chance. It's only close for the items that `may_reach` the bar.
+// negligible chance. It's only close for the items that `may_qualify` for the list.
 fn most_wins<Value: Owned>(
   items: [Item<Value>],
   route: Route,
   judgment: Judgment,
   horizon: Size,
-  may_reach: [Bool],
+  may_qualify: [Bool],
   scale: Nat,
 ) -> List<Nat> fails budget.Spent {
   spec lineup = lineup_of(items, route)
@@ -155,7 +158,7 @@ fn most_wins<Value: Owned>(
   places = judgment.places
   nobody_yet = Crowd(places, scale)
   nothing = List.filled(items.size, Nat.zero())
-  var progress = Progress { places, scale, totals: nothing, passed: nothing, wins: nothing }
+  var estimate = Estimate { places, scale, totals: nothing, passed: nothing, wins: nothing }
   proof if has_each_once(route.stops, items) { shares_add_up(items, route) }
 
   // The first stretch has the safe stops, which have room whatever the others do. They include all
@@ -163,48 +166,48 @@ fn most_wins<Value: Owned>(
   // there's hardly any room for the rest.
   var done = 0
   while done < horizon {
-    invariant 0 <= done <= horizon and progress.places == places and progress.scale == scale
-    invariant progress.wins.size == items.size
-    invariant if has_each_once(route.stops, items) { progress.is_at(done, lineup) }
+    invariant 0 <= done <= horizon and estimate.places == places and estimate.scale == scale
+    invariant estimate.wins.size == items.size
+    invariant if has_each_once(route.stops, items) { estimate.is_at(done, lineup) }
 
     is_safe = done < judgment.bounds.safe_before
     end = min(if is_safe { judgment.bounds.safe_before } else { 2 * done + 1 }, horizon)
     met = items_at(route.stops[..end])
     proof if has_each_once(route.stops, items) {
-      progress.starting(lineup, done, end, nobody_yet, met)
+      estimate.starting(lineup, done, end, nobody_yet, met)
     }
 
     room = if is_safe {
-      progress.pass_at_once(items, route, done, end, nobody_yet, proof_only(met))
+      estimate.pass_at_once(items, route, done, end, nobody_yet, proof_only(met))
     } else {
-      progress.pass(items, route, may_reach, done, end, nobody_yet, met, edit allowance)
+      estimate.pass(items, route, may_qualify, done, end, nobody_yet, met, edit allowance)
     }
 
     done = end
     if room.compare(negligible) < 0 {
       proof if has_each_once(route.stops, items) {
-        progress.finishing(lineup, done, horizon, room.value())
+        estimate.finishing(lineup, done, horizon, room.value())
       }
 
-      return progress.wins
+      return estimate.wins
     }
   }
 
-  proof if has_each_once(route.stops, items) { progress.finishing(lineup, done, horizon, 0) }
-  progress.wins
+  proof if has_each_once(route.stops, items) { estimate.finishing(lineup, done, horizon, 0) }
+  estimate.wins
 }
 
 // For each item, the shares of its stops so far, and at least what those shares win, in units. Its
 // total is added up once, at its first stop, since that takes a pass over all its alternatives.
-type Progress { places: Size, scale: Nat, totals: List<Nat>, passed: List<Nat>, wins: List<Nat> }
+type Estimate { places: Size, scale: Nat, totals: List<Nat>, passed: List<Nat>, wins: List<Nat> }
 
 // Moves past the stretch of stops `from..to`, and returns at least the room that's left after it.
 // The crowd lacks the items that are `left_out`, and those include all that have a stop there.
-fn Progress.pass<Value: Owned>(
+fn Estimate.pass<Value: Owned>(
   edit self,
   items: [Item<Value>],
   route: Route,
-  may_reach: [Bool],
+  may_qualify: [Bool],
   from: Size,
   to: Size,
   crowd: Crowd,
@@ -224,7 +227,7 @@ fn Progress.pass<Value: Owned>(
 
   decreases to - from
 
-  if not route.stops[from..to].any(stop => may_reach[stop.item]) {
+  if not route.stops[from..to].any(stop => may_qualify[stop.item]) {
     return @pass_at_once(items, route, from, to, crowd, proof_only(left_out))
   }
 
@@ -239,16 +242,16 @@ fn Progress.pass<Value: Owned>(
   }
 
   middle = from + (to - from) / 2
-  _ = @pass(items, route, may_reach, from, middle, fuller, inside, edit allowance)
+  _ = @pass(items, route, may_qualify, from, middle, fuller, inside, edit allowance)
   proof if is_ready {
     moving_on(fuller, @scale.value(), lineup, from, middle, inside)
   }
 
-  @pass(items, route, may_reach, middle, to, fuller, inside, edit allowance)
+  @pass(items, route, may_qualify, middle, to, fuller, inside, edit allowance)
 }
 
 // Returns the crowd with the items that were left out, apart from those that are still `inside`.
-fn Progress.filled(
+fn Estimate.filled(
   self,
   lineup: ProofOnly<Lineup>,
   position: ProofOnly<Size>,
@@ -299,7 +302,7 @@ fn Progress.filled(
 }
 
 // Gives every stop of the stretch the room that the crowd leaves, and returns that.
-fn Progress.pass_at_once<Value: Owned>(
+fn Estimate.pass_at_once<Value: Owned>(
   edit self,
   items: [Item<Value>],
   route: Route,
@@ -336,7 +339,7 @@ fn Progress.pass_at_once<Value: Owned>(
   }
 
   proof if is_ready {
-    room_after(crowd, @scale.value(), lineup, from, to, left_out)
+    room_after_stretch(crowd, @scale.value(), lineup, from, to, left_out)
   }
 
   room

@@ -28,7 +28,7 @@ test "the contenders are the items that reach the bar, and any within a billiont
   )
 
   for at, is_contender in find_contenders(items, route, Judgment(items, route, places), bar) {
-    expect field.reaches_bar(at, just_below) or not is_contender
-    expect is_contender or not field.reaches_bar(at, bar)
+    expect field.meets_bar(at, just_below) or not is_contender
+    expect is_contender or not field.meets_bar(at, bar)
   }
 }

@@ -2,13 +2,13 @@
 
 part of screen
 
-// The number of worlds of the first n items in which fewer than `limit` of them are passed, if item
-// i is passed with `passed[i]` of its shares.
-spec fn room_among(lineup: Lineup, passed: [Int], n: Int, limit: Int) -> Int {
-  if n <= 0 { return Int(limit > 0) }
+// The number of worlds of the first n items in which fewer than `capacity` of them are passed, if
+// item i is passed with `passed[i]` of its shares.
+spec fn room_among(lineup: Lineup, passed: [Int], n: Int, capacity: Int) -> Int {
+  if n <= 0 { return Int(capacity > 0) }
   shares = passed.get(n - 1) else 0
-  (lineup.total(n - 1) - shares) * room_among(lineup, passed, n - 1, limit)
-    + shares * room_among(lineup, passed, n - 1, limit - 1)
+  (lineup.total(n - 1) - shares) * room_among(lineup, passed, n - 1, capacity)
+    + shares * room_among(lineup, passed, n - 1, capacity - 1)
 }
 
 spec fn all_passed(lineup: Lineup, position: Int) -> List<Int> {
@@ -24,9 +24,9 @@ spec fn passed_outside(left_out: Set<Int>, lineup: Lineup, position: Int) -> Lis
 spec fn covers(crowd: Crowd, scale: Int, lineup: Lineup, passed: [Int]) -> Bool {
   opaque
 
-  every limit in 0..=crowd.places {
-    scale * room_among(lineup, passed, lineup.totals.size, limit)
-      <= crowd.room_at(limit) * lineup.worlds()
+  every capacity in 0..=crowd.places {
+    scale * room_among(lineup, passed, lineup.totals.size, capacity)
+      <= crowd.room_at(capacity) * lineup.worlds()
   }
 }
 
@@ -40,7 +40,7 @@ spec fn is_nearly_bound(lineup: Lineup, item: Int, wins: Int, most: Int, scale: 
   is_bound(lineup, item, wins, most + (negligible.value() - 1) * lineup.total(item), scale)
 }
 
-spec fn Progress.is_at(self, position: Int, lineup: Lineup) -> Bool {
+spec fn Estimate.is_at(self, position: Int, lineup: Lineup) -> Bool {
   lineup.is_valid()
     and 0 <= position <= lineup.spots.size
     and @totals.size == lineup.totals.size
@@ -62,7 +62,7 @@ spec fn Progress.is_at(self, position: Int, lineup: Lineup) -> Bool {
 }
 
 // What `pass` needs.
-spec fn Progress.is_ready(
+spec fn Estimate.is_ready(
   self,
   lineup: Lineup,
   from: Int,
@@ -78,26 +78,26 @@ spec fn Progress.is_ready(
     }
 }
 
-spec fn Progress.has_room_within(self, units: Int, lineup: Lineup, position: Int) -> Bool {
+spec fn Estimate.has_room_within(self, units: Int, lineup: Lineup, position: Int) -> Bool {
   @scale.value() * room_among(lineup, all_passed(lineup, position), lineup.totals.size, @places)
     <= units * lineup.worlds()
 }
 
-spec fn are_within(fewer: [Int], more: [Int], lineup: Lineup) -> Bool {
+spec fn are_no_more(fewer: [Int], more: [Int], lineup: Lineup) -> Bool {
   fewer.size == lineup.totals.size
     and more.size == lineup.totals.size
     and every item, total in lineup.totals { 0 <= fewer[item] <= more[item] <= total }
 }
 
-// There's no more room if more shares are passed, or if the limit is lower.
-proof fn less_room(lineup: Lineup, fewer: [Int], more: [Int], n: Int, low: Int, high: Int) {
-  require are_within(fewer, more, lineup), 0 <= n <= lineup.totals.size, low <= high
+// There's no more room if more shares are passed, or if the capacity is lower.
+proof fn less_room_among(lineup: Lineup, fewer: [Int], more: [Int], n: Int, low: Int, high: Int) {
+  require are_no_more(fewer, more, lineup), 0 <= n <= lineup.totals.size, low <= high
   claim 0 <= room_among(lineup, more, n, low) <= room_among(lineup, fewer, n, high)
 
   if n > 0 {
-    less_room(lineup, more, more, n - 1, low - 1, low)
-    less_room(lineup, fewer, more, n - 1, low, high)
-    less_room(lineup, fewer, more, n - 1, low - 1, high - 1)
+    less_room_among(lineup, more, more, n - 1, low - 1, low)
+    less_room_among(lineup, fewer, more, n - 1, low, high)
+    less_room_among(lineup, fewer, more, n - 1, low - 1, high - 1)
     mixing(
       lineup.total(n - 1),
       fewer[n - 1],
@@ -125,53 +125,53 @@ proof fn mixing(
     <= (total - fewer) * most_if_left + fewer * most_if_passed
 }
 
-proof fn no_room(lineup: Lineup, passed: [Int], n: Int, limit: Int) {
-  require limit <= 0
-  claim room_among(lineup, passed, n, limit) == 0
+proof fn no_room_among(lineup: Lineup, passed: [Int], n: Int, capacity: Int) {
+  require capacity <= 0
+  claim room_among(lineup, passed, n, capacity) == 0
 
   if n > 0 {
-    no_room(lineup, passed, n - 1, limit)
-    no_room(lineup, passed, n - 1, limit - 1)
+    no_room_among(lineup, passed, n - 1, capacity)
+    no_room_among(lineup, passed, n - 1, capacity - 1)
   }
 }
 
-proof fn all_room(lineup: Lineup, passed: [Int], n: Int, limit: Int) {
+proof fn all_room(lineup: Lineup, passed: [Int], n: Int, capacity: Int) {
   require every shares in passed { shares == 0 }
-  claim room_among(lineup, passed, n, limit)
-    == if limit > 0 { lineup.worlds_of(n, nobody) } else { 0 }
+  claim room_among(lineup, passed, n, capacity)
+    == if capacity > 0 { lineup.worlds_of(n, nobody) } else { 0 }
 
-  if n > 0 { all_room(lineup, passed, n - 1, limit) }
+  if n > 0 { all_room(lineup, passed, n - 1, capacity) }
 }
 
 // Any item can be the last to be counted.
-proof fn one_more(lineup: Lineup, passed: [Int], item: Int, shares: Int, n: Int, limit: Int) {
+proof fn one_more(lineup: Lineup, passed: [Int], item: Int, shares: Int, n: Int, capacity: Int) {
   spec total = lineup.total(item)
-  spec after = room_among(lineup, passed.with_item_at(item, shares), n, limit)
+  spec after = room_among(lineup, passed.with_item_at(item, shares), n, capacity)
 
   require 0 <= item < passed.size, passed[item] == 0
 
-  claim if item >= n { after == room_among(lineup, passed, n, limit) }
+  claim if item >= n { after == room_among(lineup, passed, n, capacity) }
   claim if item < n {
     total * after
-      == (total - shares) * room_among(lineup, passed, n, limit)
-        + shares * room_among(lineup, passed, n, limit - 1)
+      == (total - shares) * room_among(lineup, passed, n, capacity)
+        + shares * room_among(lineup, passed, n, capacity - 1)
   }
 
   if n > 0 {
-    one_more(lineup, passed, item, shares, n - 1, limit)
-    one_more(lineup, passed, item, shares, n - 1, limit - 1)
+    one_more(lineup, passed, item, shares, n - 1, capacity)
+    one_more(lineup, passed, item, shares, n - 1, capacity - 1)
   }
 }
 
 // To count none of an item's shares as passed is to leave it out, once for each of them.
-proof fn same_room(lineup: Lineup, item: Int, position: Int, n: Int, limit: Int) {
+proof fn room_without(lineup: Lineup, item: Int, position: Int, n: Int, capacity: Int) {
   require 0 <= item < lineup.totals.size, 0 <= n <= lineup.totals.size
-  claim room_among(lineup, all_passed(lineup, position).with_item_at(item, 0), n, limit)
-    == lineup.with_room(n, item, position, limit) * if item < n { lineup.total(item) } else { 1 }
+  claim room_among(lineup, all_passed(lineup, position).with_item_at(item, 0), n, capacity)
+    == lineup.with_room(n, item, position, capacity) * if item < n { lineup.total(item) } else { 1 }
 
   if n > 0 {
-    same_room(lineup, item, position, n - 1, limit)
-    same_room(lineup, item, position, n - 1, limit - 1)
+    room_without(lineup, item, position, n - 1, capacity)
+    room_without(lineup, item, position, n - 1, capacity - 1)
   }
 }
 
@@ -182,23 +182,23 @@ proof fn shares_in_order(lineup: Lineup, from: Int, to: Int) {
   }
 }
 
-proof fn Progress.starting(self, lineup: Lineup, from: Int, to: Int, crowd: Crowd, met: Set<Int>) {
+proof fn Estimate.starting(self, lineup: Lineup, from: Int, to: Int, crowd: Crowd, met: Set<Int>) {
   spec passed = passed_outside(met, lineup, from)
 
   require @is_at(from, lineup), from <= to <= lineup.spots.size, crowd.places == @places
   require every position in 0..to { met.has(lineup.spots[position].item) }
-  require every limit in 0..=@places {
-    crowd.room_at(limit) == if limit > 0 { @scale.value() } else { 0 }
+  require every capacity in 0..=@places {
+    crowd.room_at(capacity) == if capacity > 0 { @scale.value() } else { 0 }
   }
 
   claim @is_ready(lineup, from, to, crowd, met)
 
   prove every item in 0..passed.size { passed[item] == 0 }
-  prove every limit in 0..=@places {
-    @scale.value() * room_among(lineup, passed, lineup.totals.size, limit)
-      == crowd.room_at(limit) * lineup.worlds()
+  prove every capacity in 0..=@places {
+    @scale.value() * room_among(lineup, passed, lineup.totals.size, capacity)
+      == crowd.room_at(capacity) * lineup.worlds()
   } by {
-    all_room(lineup, passed, lineup.totals.size, limit)
+    all_room(lineup, passed, lineup.totals.size, capacity)
   }
 }
 
@@ -220,22 +220,22 @@ proof fn adding(
     passed[item] == 0,
     0 <= shares <= total
   require covers(before, scale, lineup, passed), after.places == before.places
-  require every limit in 0..=after.places {
-    after.room_at(limit) * total >= before.room_with(limit, shares, total)
+  require every capacity in 0..=after.places {
+    after.room_at(capacity) * total >= before.room_with(capacity, shares, total)
   }
 
   claim covers(after, scale, lineup, passed.with_item_at(item, shares))
 
   leaving_out(lineup, n, nobody)
-  no_room(lineup, passed, n, -1)
-  prove every limit in 0..=after.places {
-    scale * room_among(lineup, passed.with_item_at(item, shares), n, limit)
-      <= after.room_at(limit) * lineup.worlds()
+  no_room_among(lineup, passed, n, -1)
+  prove every capacity in 0..=after.places {
+    scale * room_among(lineup, passed.with_item_at(item, shares), n, capacity)
+      <= after.room_at(capacity) * lineup.worlds()
   } by {
-    one_more(lineup, passed, item, shares, n, limit)
-    spec if_left = scale * room_among(lineup, passed, n, limit)
-    spec if_passed = scale * room_among(lineup, passed, n, limit - 1)
-    spec room = scale * room_among(lineup, passed.with_item_at(item, shares), n, limit)
+    one_more(lineup, passed, item, shares, n, capacity)
+    spec if_left = scale * room_among(lineup, passed, n, capacity)
+    spec if_passed = scale * room_among(lineup, passed, n, capacity - 1)
+    spec room = scale * room_among(lineup, passed.with_item_at(item, shares), n, capacity)
     prove total * room == (total - shares) * if_left + shares * if_passed
     mixing(
       total,
@@ -243,13 +243,13 @@ proof fn adding(
       shares,
       if_left,
       if_passed,
-      before.room_at(limit) * lineup.worlds(),
-      before.room_at(limit - 1) * lineup.worlds(),
+      before.room_at(capacity) * lineup.worlds(),
+      before.room_at(capacity - 1) * lineup.worlds(),
     )
-    prove total * room <= before.room_with(limit, shares, total) * lineup.worlds()
-    prove before.room_with(limit, shares, total) * lineup.worlds()
-      <= after.room_at(limit) * total * lineup.worlds()
-    prove total * room <= total * (after.room_at(limit) * lineup.worlds())
+    prove total * room <= before.room_with(capacity, shares, total) * lineup.worlds()
+    prove before.room_with(capacity, shares, total) * lineup.worlds()
+      <= after.room_at(capacity) * total * lineup.worlds()
+    prove total * room <= total * (after.room_at(capacity) * lineup.worlds())
   }
 }
 
@@ -276,16 +276,16 @@ proof fn moving_on(
 proof fn still_covers(crowd: Crowd, scale: Int, lineup: Lineup, fewer: [Int], more: [Int]) {
   spec n = lineup.totals.size
 
-  require are_within(fewer, more, lineup), scale >= 0, covers(crowd, scale, lineup, fewer)
+  require are_no_more(fewer, more, lineup), scale >= 0, covers(crowd, scale, lineup, fewer)
 
   claim covers(crowd, scale, lineup, more)
   claim scale * room_among(lineup, more, n, crowd.places)
     <= crowd.room_at(crowd.places) * lineup.worlds()
 
-  prove every limit in 0..=crowd.places {
-    scale * room_among(lineup, more, n, limit) <= crowd.room_at(limit) * lineup.worlds()
+  prove every capacity in 0..=crowd.places {
+    scale * room_among(lineup, more, n, capacity) <= crowd.room_at(capacity) * lineup.worlds()
   } by {
-    less_room(lineup, fewer, more, n, limit, limit)
+    less_room_among(lineup, fewer, more, n, capacity, capacity)
   }
 }
 
@@ -320,10 +320,10 @@ proof fn room_at_stop(
     passed_outside(left_out, lineup, from),
     all_passed(lineup, position).with_item_at(item, 0),
   )
-  same_room(lineup, item, position, n, crowd.places)
+  room_without(lineup, item, position, n, crowd.places)
 }
 
-proof fn room_after(
+proof fn room_after_stretch(
   crowd: Crowd,
   scale: Int,
   lineup: Lineup,
@@ -339,7 +339,7 @@ proof fn room_after(
   still_covers(crowd, scale, lineup, passed_outside(left_out, lineup, from), all_passed(lineup, to))
 }
 
-proof fn Progress.passing(self, next: Progress, lineup: Lineup, position: Int, room: Int) {
+proof fn Estimate.passing(self, next: Estimate, lineup: Lineup, position: Int, room: Int) {
   require @is_at(position, lineup), position < lineup.spots.size
 
   spec spot = lineup.spots[position]
@@ -407,7 +407,7 @@ proof fn later_wins(lineup: Lineup, item: Int, from: Int, to: Int, places: Int) 
   if from < to {
     later_wins(lineup, item, from, to - 1, places)
     shares_in_order(lineup, from, to - 1)
-    less_room(
+    less_room_among(
       lineup,
       all_passed(lineup, from).with_item_at(item, 0),
       all_passed(lineup, to - 1).with_item_at(item, 0),
@@ -415,7 +415,7 @@ proof fn later_wins(lineup: Lineup, item: Int, from: Int, to: Int, places: Int) 
       places,
       places,
     )
-    same_room(lineup, item, from, n, places)
+    room_without(lineup, item, from, n, places)
     prove lineup.with_room(n, item, to - 1, places) <= lineup.with_room(n, item, from, places)
   }
 }
@@ -435,8 +435,8 @@ proof fn wins_need_room(lineup: Lineup, item: Int, from: Int, to: Int, places: I
   spec total = lineup.total(item)
   later_wins(lineup, item, from, to, places)
   shares_in_order(lineup, from, to)
-  less_room(lineup, others, others, n, places - 1, places)
-  same_room(lineup, item, from, n, places)
+  less_room_among(lineup, others, others, n, places - 1, places)
+  room_without(lineup, item, from, n, places)
   one_more(lineup, others, item, all[item], n, places)
   prove room >= 0
   prove total * room_among(lineup, all, n, places) >= total * ((total - all[item]) * room)
@@ -445,7 +445,7 @@ proof fn wins_need_room(lineup: Lineup, item: Int, from: Int, to: Int, places: I
 }
 
 // Either the horizon has been reached, or what's left of the room is negligible.
-proof fn Progress.finishing(self, lineup: Lineup, done: Int, horizon: Int, room: Int) {
+proof fn Estimate.finishing(self, lineup: Lineup, done: Int, horizon: Int, room: Int) {
   require @is_at(done, lineup), done <= horizon <= lineup.spots.size, 0 <= room < negligible.value()
   require done == horizon or @has_room_within(room, lineup, done)
   claim every item in 0..@wins.size {
@@ -501,7 +501,7 @@ proof fn too_seldom_within(lineup: Lineup, at: Int, places: Int, bar: Fraction) 
   leaving_out(lineup, n, at)
   later_wins(lineup, at, 0, lineup.within, places)
   shares_in_order(lineup, lineup.within, lineup.spots.size)
-  same_room(lineup, at, 0, n, places)
+  room_without(lineup, at, 0, n, places)
   all_room(lineup, all_passed(lineup, 0).with_item_at(at, 0), n, places)
   prove lineup.with_room(n, at, 0, places) <= others
   prove lineup.wins(at, places) <= shares * others

@@ -88,7 +88,7 @@ pub fn shortlist<Value: Owned, Query, Distance: Ordered + Owned, E>(
   judgment = Judgment(items, route, places)
   is_contender = screen.find_contenders(items, route, judgment, bar)
   field = Field.around(items, route, judgment, is_contender)
-  is_listed = List.filled_by(items.size, at => is_contender[at] and field.reaches_bar(at, bar))
+  is_listed = List.filled_by(items.size, at => is_contender[at] and field.meets_bar(at, bar))
   nearest = if places == 1 {
     field
   } else {

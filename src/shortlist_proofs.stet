@@ -168,10 +168,10 @@ proof fn named_once(made: Shortlist, lineup: Lineup, closest: Int, bar: Fraction
   require lineup.worlds() > 0, bar.numerator.value() > 0
   claim every item in 0..lineup.totals.size { made.times_named(item) == 1 } by {
     unfold made.is_exact_for(lineup, closest, bar)
-    spec reaches_bar = bar.is_at_most(lineup.wins(item, closest), lineup.worlds())
-    prove made.listed.map(standing => standing.item).has(item) == reaches_bar
-    prove made.listed.any(standing => standing.item == item) == reaches_bar
+    spec meets_bar = bar.is_at_most(lineup.wins(item, closest), lineup.worlds())
+    prove made.listed.map(standing => standing.item).has(item) == meets_bar
+    prove made.listed.any(standing => standing.item == item) == meets_bar
     prove made.pruned.has(item) == (lineup.wins(item, closest) == 0)
-    prove made.unlikely.has(item) == (lineup.wins(item, closest) > 0 and not reaches_bar)
+    prove made.unlikely.has(item) == (lineup.wins(item, closest) > 0 and not meets_bar)
   }
 }

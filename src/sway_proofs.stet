@@ -50,7 +50,7 @@ spec fn Sums.with_shares(self, shares: Int, level: Int) -> Sums {
 }
 
 // The second invariant of `of_measuring`'s loop. Each listed rival's spread has its sums so far.
-spec fn Progress.has_sways(self, is_listed: [Bool]) -> Bool {
+spec fn Measuring.has_sways(self, is_listed: [Bool]) -> Bool {
   opaque
 
   is_listed.size == @spreads.size
@@ -67,7 +67,7 @@ spec fn Progress.has_sways(self, is_listed: [Bool]) -> Bool {
 }
 
 // That loop keeps it at any step.
-proof fn Progress.swaying(self, next: Progress, is_listed: [Bool]) {
+proof fn Measuring.swaying(self, next: Measuring, is_listed: [Bool]) {
   require @is_sound(),
     @has_sways(is_listed),
     @has_sizes(),
@@ -123,7 +123,7 @@ proof fn Progress.swaying(self, next: Progress, is_listed: [Bool]) {
 }
 
 // When it ends, the variances of the first n rivals add up to their sways.
-proof fn Progress.swayed(self, is_listed: [Bool], n: Int) {
+proof fn Measuring.swayed(self, is_listed: [Bool], n: Int) {
   require @is_sound(), @has_sways(is_listed), @has_sizes(), @contest.is_valid()
   require @at == @contest.steps.size or @farther.value() == 0
   require 0 <= n <= @spreads.size, is_listed.get(@measured) == false

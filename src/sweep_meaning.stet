@@ -11,10 +11,11 @@ pub spec fn wins_of(item: Int, totals: [Nat], steps: [Step], places: Int) -> Int
   wins_of(item, totals, earlier, places) + if step.item == item { wins_here } else { 0 }
 }
 
-// The number of worlds in which fewer than `limit` items are at one of these steps.
-pub spec fn worlds_below(limit: Int, totals: [Nat], steps: [Step], left_out: Int) -> Int {
-  if limit <= 0 { return 0 }
-  worlds_below(limit - 1, totals, steps, left_out) + worlds_with(limit - 1, totals, steps, left_out)
+// The number of worlds in which fewer than `capacity` items are at one of these steps.
+pub spec fn worlds_below(capacity: Int, totals: [Nat], steps: [Step], left_out: Int) -> Int {
+  if capacity <= 0 { return 0 }
+  worlds_below(capacity - 1, totals, steps, left_out)
+    + worlds_with(capacity - 1, totals, steps, left_out)
 }
 
 // The number of worlds in which exactly n items are at one of these steps. The last item either
@@ -144,15 +145,15 @@ proof fn others_stay(step: Step, n: Int, totals: [Nat], steps: [Step]) {
 }
 
 // What `room_among_others` relies on.
-proof fn room_for_item(item: Int, limit: Int, totals: [Nat], steps: [Step]) {
-  require 0 <= item < totals.size, limit >= 0
-  claim worlds_below(limit, totals, steps, nobody)
-      + worlds_with(limit - 1, totals, steps, item) * shares_of(item, steps)
-    == worlds_below(limit, totals, steps, item) * totals[item].value()
+proof fn room_for_item(item: Int, capacity: Int, totals: [Nat], steps: [Step]) {
+  require 0 <= item < totals.size, capacity >= 0
+  claim worlds_below(capacity, totals, steps, nobody)
+      + worlds_with(capacity - 1, totals, steps, item) * shares_of(item, steps)
+    == worlds_below(capacity, totals, steps, item) * totals[item].value()
 
-  if limit > 0 {
-    room_for_item(item, limit - 1, totals, steps)
-    factor_out(item, limit - 1, totals, steps)
+  if capacity > 0 {
+    room_for_item(item, capacity - 1, totals, steps)
+    factor_out(item, capacity - 1, totals, steps)
   }
 }
 
@@ -260,37 +261,37 @@ proof fn putting_back(
 }
 
 // The last item either is or isn't at one of the steps.
-pub proof fn split_on_last(limit: Int, totals: [Nat], steps: [Step], left_out: Int) {
+pub proof fn split_on_last(capacity: Int, totals: [Nat], steps: [Step], left_out: Int) {
   spec item = totals.size - 1
-  claim worlds_below(limit, totals, steps, left_out)
+  claim worlds_below(capacity, totals, steps, left_out)
     == if totals.size == 0 {
-      Int(limit > 0)
+      Int(capacity > 0)
     } else if item == left_out {
-      worlds_below(limit, totals[..item], steps, left_out)
+      worlds_below(capacity, totals[..item], steps, left_out)
     } else {
       (totals[item].value() - shares_of(item, steps)) * worlds_below(
-        limit,
+        capacity,
         totals[..item],
         steps,
         left_out,
-      ) + shares_of(item, steps) * worlds_below(limit - 1, totals[..item], steps, left_out)
+      ) + shares_of(item, steps) * worlds_below(capacity - 1, totals[..item], steps, left_out)
     }
 
-  if limit > 0 { split_on_last(limit - 1, totals, steps, left_out) }
+  if capacity > 0 { split_on_last(capacity - 1, totals, steps, left_out) }
 }
 
 // A step takes the room away in just the worlds in which it wins the very last place.
-pub proof fn room_after(step: Step, limit: Int, totals: [Nat], steps: [Step]) {
-  require step.item < totals.size, limit >= 0
-  claim worlds_below(limit, totals, steps + [step], nobody)
-    == worlds_below(limit, totals, steps, nobody)
-      - worlds_with(limit - 1, totals, steps, step.item) * step.shares.value()
+pub proof fn room_after(step: Step, capacity: Int, totals: [Nat], steps: [Step]) {
+  require step.item < totals.size, capacity >= 0
+  claim worlds_below(capacity, totals, steps + [step], nobody)
+    == worlds_below(capacity, totals, steps, nobody)
+      - worlds_with(capacity - 1, totals, steps, step.item) * step.shares.value()
 
-  if limit > 0 {
-    room_after(step, limit - 1, totals, steps)
-    factor_out(step.item, limit - 1, totals, steps)
-    factor_out(step.item, limit - 1, totals, steps + [step])
-    others_stay(step, limit - 2, totals, steps)
+  if capacity > 0 {
+    room_after(step, capacity - 1, totals, steps)
+    factor_out(step.item, capacity - 1, totals, steps)
+    factor_out(step.item, capacity - 1, totals, steps + [step])
+    others_stay(step, capacity - 2, totals, steps)
   }
 }
 
@@ -299,11 +300,12 @@ pub spec fn Contest.is_valid(self) -> Bool {
   every item, total in @totals { shares_of(item, @steps) <= total.value() }
 }
 
-pub proof fn room_at_the_start(limit: Int, totals: [Nat]) {
-  claim worlds_below(limit, totals, [], nobody) == if limit > 0 { product_of(totals) } else { 0 }
+pub proof fn room_at_the_start(capacity: Int, totals: [Nat]) {
+  claim worlds_below(capacity, totals, [], nobody)
+    == if capacity > 0 { product_of(totals) } else { 0 }
 
-  if limit > 0 {
-    room_at_the_start(limit - 1, totals)
-    at_the_start(limit - 1, totals)
+  if capacity > 0 {
+    room_at_the_start(capacity - 1, totals)
+    at_the_start(capacity - 1, totals)
   }
 }

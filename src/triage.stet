@@ -83,12 +83,12 @@ pub fn Verdict.within(self, horizon: Size, reach: Reach) -> Verdict {
 fn nth_smallest(take positions: List<Size>, n: Size) -> Size {
   require n < positions.size
   claim (old positions).has(result)
-  claim every limit: Int {
-    (result < limit) == ((old positions).count(position => position < limit) > n)
+  claim every cutoff: Int {
+    (result < cutoff) == ((old positions).count(position => position < cutoff) > n)
   }
 
   positions.sort_by_int(position => position)
-  proof every_limit(positions, old positions, n)
+  proof every_cutoff(positions, old positions, n)
   positions[n]
 }
 
@@ -118,14 +118,14 @@ pub spec fn Verdict.fits(self, wins: Int, worlds: Int) -> Bool {
   }
 }
 
-// How many items may be at a position before `limit`.
-pub spec fn may_be_within(reaches: [Reach], limit: Int) -> Int {
-  reaches.count(reach => reach.first < limit)
+// How many items may be at a position before `cutoff`.
+pub spec fn may_be_within(reaches: [Reach], cutoff: Int) -> Int {
+  reaches.count(reach => reach.first < cutoff)
 }
 
-// How many items have to be at a position before `limit`.
-pub spec fn must_be_within(reaches: [Reach], limit: Int) -> Int {
-  reaches.count(reach => reach.last < limit)
+// How many items have to be at a position before `cutoff`.
+pub spec fn must_be_within(reaches: [Reach], cutoff: Int) -> Int {
+  reaches.count(reach => reach.last < cutoff)
 }
 
 // `world` has each item's position. An item wins if it exists and there's a place left for it.
@@ -161,24 +161,24 @@ pub proof fn items_ahead(world: [Int], reaches: [Reach], item: Int) {
     < may_be_within(reaches, reaches[item].last + 1)
 }
 
-proof fn every_limit(sorted: [Size], original: [Size], n: Int) {
+proof fn every_cutoff(sorted: [Size], original: [Size], n: Int) {
   require is_permutation(sorted, original), 0 <= n < sorted.size
   require every j in 0..sorted.size {
     every i in 0..j { sorted[i] <= sorted[j] }
   }
 
-  claim every limit: Int {
-    (sorted[n] < limit) == (original.count(position => position < limit) > n)
+  claim every cutoff: Int {
+    (sorted[n] < cutoff) == (original.count(position => position < cutoff) > n)
   } by {
-    count_in_sorted(sorted, n, limit)
+    count_in_sorted(sorted, n, cutoff)
   }
 }
 
-proof fn count_in_sorted(sorted: [Size], n: Int, limit: Int) {
+proof fn count_in_sorted(sorted: [Size], n: Int, cutoff: Int) {
   require 0 <= n < sorted.size
   require every j in 0..sorted.size {
     every i in 0..j { sorted[i] <= sorted[j] }
   }
 
-  claim (sorted[n] < limit) == (sorted.count(position => position < limit) > n)
+  claim (sorted[n] < cutoff) == (sorted.count(position => position < cutoff) > n)
 }
