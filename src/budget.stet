@@ -27,7 +27,7 @@ pub fn Budget.new<Value: Owned>(
   var entrants = 0, bits = 0.0, open_places = Int(judgment.places)
   for at, verdict in judgment.verdicts {
     if verdict is :certain { open_places -= 1 }
-    if verdict is :contested and judgment.reaches[at].first < horizon {
+    if judgment.is_contested_before(horizon, at) {
       entrants += 1
       bits += items[at].total_bits()
     }

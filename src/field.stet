@@ -56,21 +56,26 @@ pub fn Judgment.horizon(self, route: Route, is_wanted: [Bool]) -> Size {
   if last is some(position) { position + 1 } else { 0 }
 }
 
-// There's a verdict for each item. The contest's item i is the caller's item `entrants[i]`.
-// The tally is the contest's, so its long numbers cost the other items nothing.
+// Whether the item is contested, and may come before the horizon.
+pub fn Judgment.is_contested_before(self, horizon: Size, item: Size) -> Bool {
+  @verdicts[item] is :contested and @reaches[item].first < horizon
+}
+
+// There's a verdict for each item. A contested one is either an *entrant* or is *set aside*, and a
+// field doesn't know the chance of one that's set aside. The contest's item i is the caller's item
+// `entrants[i]`. The tally is the contest's, so its long numbers cost the other items nothing.
 pub type Field {
   pub readonly verdicts: List<Verdict>,
   pub readonly entrants: List<Size>,
   pub readonly contest: Contest,
   pub readonly tally: Tally,
   entrant_of: Map<Size, Size>,
+  is_entrant: ProofOnly<List<Bool>>,
 }
   claim @entrants.size == @contest.totals.size and are_contested(@entrants, @verdicts)
-  claim has_all_contested(@entrants, @verdicts, @verdicts.size)
+  claim @is_entrant.size == @verdicts.size and has_all(@entrants, @is_entrant, @verdicts.size)
   claim @contest.is_valid() and @contest.has_tally(@tally)
-  claim every item, verdict in @verdicts {
-    if verdict is :contested { @entrant_of.get(item) == contested_before(item, @verdicts) }
-  }
+  claim are_numbered(@entrant_of, @is_entrant, @verdicts.size)
 
 pub fn Field.new<Value: Owned>(items: [Item<Value>], route: Route, places: Size) -> Field {
   spec lineup = lineup_of(items, route)
@@ -129,10 +134,21 @@ pub fn Field.around<Value: Owned>(
     }
   }
 
-  reaches = judgment.reaches
+  verdicts = judgment.verdicts
   horizon = judgment.horizon(route, is_wanted)
-  verdicts = List.filled_by(items.size, at => judgment.verdicts[at].within(horizon, reaches[at]))
-  spec judged = Judged { lineup, places, reaches, bounds: judgment.bounds, horizon, verdicts }
+  spec is_entrant = range_list(0, items.size).map(
+    at => verdicts.get(at) == :contested and (judgment.reaches.get(at)?.first else 0) < horizon
+  )
+  spec judged = Judged {
+    lineup,
+    places,
+    reaches: judgment.reaches,
+    bounds: judgment.bounds,
+    verdicts,
+    horizon,
+    is_entrant,
+  }
+
   proof if has_each_once(route.stops, items) {
     prove judged.is_valid()
     prove judged.has_room_for(is_wanted)
@@ -140,14 +156,11 @@ pub fn Field.around<Value: Owned>(
   }
 
   var entrants = List<Size>(), entrant_of = Map<Size, Size>()
-  for at, verdict in verdicts {
-    invariant are_contested(entrants, verdicts[..at]) and has_all_contested(entrants, verdicts, at)
-    invariant every item: Size {
-      entrant_of.has(item) == (item < at and verdicts[item] is :contested)
-        and if entrant_of.has(item) { entrant_of[item] == contested_before(item, verdicts) }
-    }
+  for at in 0..items.size {
+    invariant are_contested(entrants, verdicts[..at]) and has_all(entrants, is_entrant, at)
+    invariant are_numbered(entrant_of, is_entrant, at)
 
-    if verdict is :contested {
+    if judgment.is_contested_before(horizon, at) {
       entrant_of[at] = entrants.size
       entrants.push(at)
     }
@@ -170,7 +183,8 @@ pub fn Field.around<Value: Owned>(
     if not is_wanted.has(false) { all_wanted(judged, contest, is_wanted) }
   }
 
-  Field { verdicts, entrants, contest, tally: contest.tally(), entrant_of }
+  tally = contest.tally()
+  Field { verdicts, entrants, contest, tally, entrant_of, is_entrant: proof_only(is_entrant) }
 }
 
 // Returns the positions of the items that have this verdict, in order.
@@ -185,12 +199,17 @@ pub fn Field.items_that_are(self, wanted: Verdict) -> List<Size> {
   found
 }
 
+pub fn Field.is_set_aside(self, item: Size) -> Bool {
+  @verdicts[item] is :contested and not @entrant_of.has(item)
+}
+
 // Returns the item's chance of winning a place.
 pub fn Field.chance(self, item: Size) -> Fraction {
+  require not @is_set_aside(item)
   claim result.equals(@wins(item), @worlds())
 
   match @verdicts[item] {
-    :pruned | :set_aside => Fraction.zero()
+    :pruned => Fraction.zero()
     :contested => Fraction.from_nats(@count_wins(item), @tally.worlds)
     :certain => Fraction.one()
   }
@@ -212,7 +231,7 @@ pub fn Field.meets_bar(self, item: Size, bar: Fraction) -> Bool {
   }
 
   match @verdicts[item] {
-    :pruned | :set_aside => false
+    :pruned => false
     :contested =>
       @count_wins(item).mul(bar.denominator).compare(bar.numerator.mul(@tally.worlds)) >= 0
     :certain => true
@@ -240,8 +259,8 @@ fn Field.count_wins(self, item: Size) -> read Nat {
   claim result.value() == @wins(item)
 
   match @verdicts[item] {
-    :pruned | :set_aside => no_worlds
-    :contested => @tally.wins[@entrant_of[item]]
+    :pruned => no_worlds
+    :contested => @tally.wins[@entrant_of.get(item) else panic("the item isn't set aside")]
     :certain => @tally.worlds
   }
 }
@@ -339,7 +358,7 @@ pub spec fn Field.hopefuls(self) -> List<Int> {
 }
 
 pub spec fn Field.has_chances_of(self, lineup: Lineup, places: Int) -> Bool {
-  keeps_chances(@contest, @verdicts, lineup, places)
+  keeps_chances(@contest, @verdicts, @is_entrant, lineup, places)
 }
 
 // The item wins in the same share of the field's worlds as of the lineup's.
@@ -347,13 +366,14 @@ pub spec fn Field.has_chance_of(self, item: Int, lineup: Lineup, places: Int) ->
   @wins(item) * lineup.worlds() == lineup.wins(item, places) * @worlds()
 }
 
+// No item is set aside.
 pub spec fn Field.is_whole(self) -> Bool {
-  every verdict in @verdicts { verdict is not :set_aside }
+  every item, verdict in @verdicts { (verdict is :contested) == (@is_entrant.get(item) == true) }
 }
 
 pub spec fn Field.worlds(self) -> Int { @tally.worlds.value() }
 
-pub spec fn Field.wins(self, item: Int) -> Int { wins_for(item, @verdicts, @contest) }
+pub spec fn Field.wins(self, item: Int) -> Int { wins_for(item, @verdicts, @is_entrant, @contest) }
 
 // The wins of the first n items, added up.
 pub spec fn Field.wins_before(self, n: Int) -> Int {
@@ -362,42 +382,56 @@ pub spec fn Field.wins_before(self, n: Int) -> Int {
 }
 
 // The worlds of the contest in which one of the caller's items wins.
-spec fn wins_for(item: Int, verdicts: [Verdict], contest: Contest) -> Int {
-  match verdicts.get(item) else :pruned {
-    :pruned | :set_aside => 0
-    :contested =>
-      wins_of(contested_before(item, verdicts), contest.totals, contest.steps, contest.places)
-    :certain => product_of(contest.totals)
-  }
+spec fn wins_for(item: Int, verdicts: [Verdict], is_entrant: [Bool], contest: Contest) -> Int {
+  if verdicts.get(item) == :certain { return product_of(contest.totals) }
+  if is_entrant.get(item) != true { return 0 }
+  wins_of(entrants_before(item, is_entrant), contest.totals, contest.steps, contest.places)
 }
 
 // Each item wins in the same share of the contest's worlds as of the lineup's. A place stays empty
 // in the same share too.
-spec fn keeps_chances(contest: Contest, verdicts: [Verdict], lineup: Lineup, places: Int) -> Bool {
+spec fn keeps_chances(
+  contest: Contest,
+  verdicts: [Verdict],
+  is_entrant: [Bool],
+  lineup: Lineup,
+  places: Int,
+) -> Bool {
   worlds = product_of(contest.totals)
   worlds > 0
     and (every item in 0..verdicts.size {
-      wins_for(item, verdicts, contest) * lineup.worlds() == lineup.wins(item, places) * worlds
+      wins_for(item, verdicts, is_entrant, contest) * lineup.worlds()
+        == lineup.wins(item, places) * worlds
     })
     and worlds_below(contest.places, contest.totals, contest.steps, nobody) * lineup.worlds()
       == lineup.unfilled(places) * worlds
 }
 
-// For a contested item, this is its number in the contest.
-spec fn contested_before(item: Int, verdicts: [Verdict]) -> Int {
+// For an entrant, this is its number in the contest.
+spec fn entrants_before(item: Int, is_entrant: [Bool]) -> Int {
   claim result >= 0
 
   if item <= 0 { return 0 }
-  contested_before(item - 1, verdicts) + Int(verdicts.get(item - 1) is some(:contested))
+  entrants_before(item - 1, is_entrant) + Int(is_entrant.get(item - 1) == true)
 }
 
-// Each of the first n items that's contested is an entrant.
-spec fn has_all_contested(entrants: [Size], verdicts: [Verdict], n: Int) -> Bool {
-  entrants.size == contested_before(n, verdicts)
-    and (every entrant, at in entrants { contested_before(at, verdicts) == entrant })
-    and every at, verdict in verdicts {
-      if at < n and verdict is :contested { entrants.get(contested_before(at, verdicts)) == at }
+// The list has just the entrants among the first n items, each at its number.
+spec fn has_all(entrants: [Size], is_entrant: [Bool], n: Int) -> Bool {
+  entrants.size == entrants_before(n, is_entrant)
+    and (every entrant, at in entrants {
+      is_entrant.get(at) == true and entrants_before(at, is_entrant) == entrant
+    })
+    and every at, flag in is_entrant {
+      if at < n and flag { entrants.get(entrants_before(at, is_entrant)) == at }
     }
+}
+
+// The map has the numbers of just the entrants among the first n items.
+spec fn are_numbered(entrant_of: Map<Size, Size>, is_entrant: [Bool], n: Int) -> Bool {
+  every item: Size {
+    entrant_of.has(item) == (item < n and is_entrant.get(item) == true)
+      and if entrant_of.has(item) { entrant_of[item] == entrants_before(item, is_entrant) }
+  }
 }
 
 // The entrants are contested items, in order and with none twice.

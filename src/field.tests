@@ -1,3 +1,5 @@
+import sim
+import tasks
 import ./order
 
 // Item 1 may be behind item 2, and items 0 and 4 are farther than both. Item 3 is certain.
@@ -16,11 +18,21 @@ test "a field sets aside the items that can't come ahead of a wanted one" {
   items = five_items()
   route = order.outward(items, (), (_, distance) => distance)
   field = Field.around(items, route, Judgment(items, route, 2), [false, true, false, true, false])
-  expect field.verdicts == [:set_aside, :contested, :contested, :certain, :set_aside]
+  expect field.verdicts == [:contested, :contested, :contested, :certain, :contested]
+  expect field.entrants == [1, 2]
+  expect [0, 1, 2, 3, 4].filter(at => field.is_set_aside(at)) == [0, 4]
   expect field.chance(1) == Fraction(7, 16) and field.contest.steps.size == 3
 
   expect Field.around(items, route, Judgment(items, route, 2), List.filled(5, false)).entrants
     .is_empty()
+}
+
+test "a field gives no chance for an item that it has set aside" {
+  items = five_items()
+  route = order.outward(items, (), (_, distance) => distance)
+  field = Field.around(items, route, Judgment(items, route, 2), [false, true, false, true, false])
+  sim.allow_panics(1)
+  expect tasks.isolated(() => field.chance(0)) fails tasks.StopReport { reason: :panic, .. }
 }
 
 test "a wanted item has the chance that it has in the whole field" {

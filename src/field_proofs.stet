@@ -8,17 +8,24 @@ spec data Judged {
   places: Int,
   reaches: List<Reach>,
   bounds: Bounds,
-  horizon: Size,
   verdicts: List<Verdict>,
+  horizon: Size,
+  is_entrant: List<Bool>,
 }
 
 spec fn Judged.is_valid(self) -> Bool {
   @places >= 1
     and @lineup.has_reaches(@reaches)
     and @bounds.are_for(@reaches, @lineup.within, @places)
+    and @bounds.lead_to(@verdicts, @reaches)
     and @horizon <= @bounds.hopeless_from
-    and @bounds.lead_within(@horizon, @verdicts, @reaches)
+    and @is_entrant.size == @verdicts.size
+    and every item, flag in @is_entrant {
+      flag == (@verdicts[item] is :contested and @reaches[item].first < @horizon)
+    }
 }
+
+spec fn Judged.enters(self, item: Int) -> Bool { @is_entrant.get(item) == true }
 
 // No wanted item whose place is in doubt has a hopeful spot past the horizon.
 spec fn Judged.has_room_for(self, is_wanted: [Bool]) -> Bool {
@@ -82,32 +89,31 @@ proof fn verdicts_are_exact(judged: Judged) {
   }
 }
 
-// The steps are the contested items' spots before the position.
+// The steps are the entrants' spots before the position.
 spec fn Judged.has_steps(self, steps: [Step], position: Int) -> Bool {
   if position <= 0 { return steps.size == 0 }
   spot = @lineup.spots.get(position - 1) else return false
-  if @verdicts.get(spot.item) is not some(:contested) { return @has_steps(steps, position - 1) }
+  if not @enters(spot.item) { return @has_steps(steps, position - 1) }
 
   step = steps.last() else return false
-  step.item == contested_before(spot.item, @verdicts)
+  step.item == entrants_before(spot.item, @is_entrant)
     and step.shares.value() == spot.shares
     and @has_steps(steps[..steps.size - 1], position - 1)
 }
 
 spec fn Judged.has_totals(self, totals: [Nat]) -> Bool {
-  totals.size == contested_before(@verdicts.size, @verdicts) and every item, verdict in @verdicts {
-    if verdict is :contested {
-      contested_before(item, @verdicts) < totals.size
-        and totals[contested_before(item, @verdicts)].value() == @lineup.total(item)
+  totals.size == entrants_before(@verdicts.size, @is_entrant) and every item, flag in @is_entrant {
+    if flag {
+      entrants_before(item, @is_entrant) < totals.size
+        and totals[entrants_before(item, @is_entrant)].value() == @lineup.total(item)
     }
   }
 }
 
-// The worlds of those among the first n items that aren't contested.
+// The worlds of those among the first n items that aren't entrants.
 spec fn Judged.settled_worlds(self, n: Int) -> Int {
   if n <= 0 { return 1 }
-  @settled_worlds(n - 1)
-    * if @verdicts.get(n - 1) is some(:contested) { 1 } else { @lineup.total(n - 1) }
+  @settled_worlds(n - 1) * if @enters(n - 1) { 1 } else { @lineup.total(n - 1) }
 }
 
 spec fn Judged.certain_before(self, n: Int) -> Int {
@@ -116,30 +122,30 @@ spec fn Judged.certain_before(self, n: Int) -> Int {
 }
 
 spec fn Judged.entrant(self, item: Int) -> Int {
-  if item == nobody { nobody } else { contested_before(item, @verdicts) }
+  if item == nobody { nobody } else { entrants_before(item, @is_entrant) }
 }
 
-proof fn entrants_are_in_order(verdicts: [Verdict], a: Int, b: Int) {
+proof fn entrants_are_in_order(is_entrant: [Bool], a: Int, b: Int) {
   require 0 <= a <= b
-  claim contested_before(a, verdicts) + Int(a < b and verdicts.get(a) is some(:contested))
-    <= contested_before(b, verdicts)
+  claim entrants_before(a, is_entrant) + Int(a < b and is_entrant.get(a) == true)
+    <= entrants_before(b, is_entrant)
 
-  if a < b { entrants_are_in_order(verdicts, a, b - 1) }
+  if a < b { entrants_are_in_order(is_entrant, a, b - 1) }
 }
 
-proof fn entrants_differ(verdicts: [Verdict], a: Int, b: Int) {
-  require verdicts.get(a) is some(:contested), verdicts.get(b) is some(:contested)
-  claim (contested_before(a, verdicts) == contested_before(b, verdicts)) == (a == b)
+proof fn entrants_differ(is_entrant: [Bool], a: Int, b: Int) {
+  require is_entrant.get(a) == true, is_entrant.get(b) == true
+  claim (entrants_before(a, is_entrant) == entrants_before(b, is_entrant)) == (a == b)
 }
 
 proof fn same_shares(judged: Judged, steps: [Step], position: Int, item: Int) {
-  require judged.has_steps(steps, position), judged.verdicts.get(item) is some(:contested)
+  require judged.has_steps(steps, position), judged.enters(item)
   claim shares_of(judged.entrant(item), steps) == judged.lineup.shares_before(position, item)
 
   if position > 0 {
     spec owner = judged.lineup.spots[position - 1].item
-    if judged.verdicts.get(owner) is some(:contested) {
-      entrants_differ(judged.verdicts, item, owner)
+    if judged.enters(owner) {
+      entrants_differ(judged.is_entrant, item, owner)
       same_shares(judged, steps[..steps.size - 1], position - 1, item)
     } else {
       same_shares(judged, steps, position - 1, item)
@@ -149,16 +155,17 @@ proof fn same_shares(judged: Judged, steps: [Step], position: Int, item: Int) {
 
 proof fn same_worlds(judged: Judged, totals: [Nat], n: Int) {
   require judged.has_totals(totals), 0 <= n <= judged.verdicts.size
-  claim contested_before(n, judged.verdicts) <= totals.size
+  claim entrants_before(n, judged.is_entrant) <= totals.size
   claim judged.lineup.worlds_of(n, nobody)
-    == judged.settled_worlds(n) * product_of(totals[..contested_before(n, judged.verdicts)])
+    == judged.settled_worlds(n) * product_of(totals[..entrants_before(n, judged.is_entrant)])
   claim judged.certain_before(n) == judged.verdicts[..n].count(verdict => verdict is :certain)
 
   if n > 0 { same_worlds(judged, totals, n - 1) }
 }
 
-// A pruned item is never before the position. A certain one just uses up a place, either because
-// it's surely before the position, or because there's room for all that may be.
+// An item that's pruned or set aside is never before the position. A certain one just uses up a
+// place, either because it's surely before the position, or because there's room for all that may
+// be.
 proof fn same_room(
   judged: Judged,
   totals: [Nat],
@@ -172,25 +179,25 @@ proof fn same_room(
 
   require judged.is_valid(), judged.has_totals(totals), judged.has_steps(steps, position)
   require 0 <= n <= judged.verdicts.size, 0 <= position <= judged.horizon
-  require item == nobody or judged.verdicts.get(item) is some(:contested)
+  require item == nobody or judged.enters(item)
   require judged.has_passed_certain(position)
     or (position < safe_before
       and item != nobody
       and judged.reaches[item].first < safe_before
       and may_be_within(judged.reaches[..n], safe_before) - Int(item < n) < places)
 
-  claim contested_before(n, judged.verdicts) <= totals.size
+  claim entrants_before(n, judged.is_entrant) <= totals.size
   claim judged.lineup.with_room(n, item, position, places)
     == judged.settled_worlds(n) * worlds_below(
       places - judged.certain_before(n),
-      totals[..contested_before(n, judged.verdicts)],
+      totals[..entrants_before(n, judged.is_entrant)],
       steps,
       judged.entrant(item),
     )
 
   split_on_last(
     places - judged.certain_before(n),
-    totals[..contested_before(n, judged.verdicts)],
+    totals[..entrants_before(n, judged.is_entrant)],
     steps,
     judged.entrant(item),
   )
@@ -203,9 +210,9 @@ proof fn same_room(
       same_room(judged, totals, steps, last, item, position, places - 1)
     }
 
-    if judged.verdicts[last] is :contested {
+    if judged.enters(last) {
       same_shares(judged, steps, position, last)
-      if item != nobody { entrants_differ(judged.verdicts, item, last) }
+      if item != nobody { entrants_differ(judged.is_entrant, item, last) }
     } else if judged.verdicts[last] is :certain and not judged.has_passed_certain(position) {
       room_for_all(judged.lineup, judged.reaches, last, item, position, safe_before, places)
       room_for_all(judged.lineup, judged.reaches, last, item, position, safe_before, places - 1)
@@ -223,16 +230,16 @@ spec fn Judged.has_passed_certain(self, position: Int) -> Bool {
 proof fn same_wins(judged: Judged, contest: Contest, steps: [Step], position: Int, item: Int) {
   require judged.is_valid(), judged.has_totals(contest.totals), judged.has_steps(steps, position)
   require contest.places == judged.places - judged.certain_before(judged.verdicts.size)
-  require 0 <= position <= judged.horizon, judged.verdicts.get(item) is some(:contested)
+  require 0 <= position <= judged.horizon, judged.enters(item)
   claim judged.lineup.wins_before(position, item, judged.places)
     == judged.settled_worlds(judged.verdicts.size)
       * wins_of(judged.entrant(item), contest.totals, steps, contest.places)
 
   if position > 0 {
     spec owner = judged.lineup.spots[position - 1].item
-    if judged.verdicts[owner] is :contested {
+    if judged.enters(owner) {
       spec earlier = steps[..steps.size - 1]
-      entrants_differ(judged.verdicts, item, owner)
+      entrants_differ(judged.is_entrant, item, owner)
       same_wins(judged, contest, earlier, position - 1, item)
       if owner == item {
         same_room(
@@ -268,15 +275,15 @@ pub proof fn Judgment.explaining(self, lineup: Lineup, item: Int) {
   require @bounds.are_for(@reaches, lineup.within, @places), @bounds.lead_to(@verdicts, @reaches)
   claim lineup.wins(item, @places) == lineup.wins_before(@bounds.hopeless_from, item, @places)
   claim @verdicts[item].fits(lineup.wins(item, @places), lineup.worlds()) and lineup.worlds() > 0
-  claim @verdicts[item] is not :set_aside
 
   spec judged = Judged {
     lineup,
     places: @places,
     reaches: @reaches,
     bounds: @bounds,
-    horizon: @bounds.hopeless_from,
     verdicts: @verdicts,
+    horizon: @bounds.hopeless_from,
+    is_entrant: @verdicts.map(verdict => verdict is :contested),
   }
 
   verdicts_are_exact(judged)
@@ -318,17 +325,17 @@ proof fn chances_are_kept(judged: Judged, contest: Contest) {
     judged.has_steps(contest.steps, judged.horizon)
   require contest.places == judged.places - judged.verdicts.count(verdict => verdict is :certain)
 
-  claim keeps_chances(contest, judged.verdicts, judged.lineup, judged.places)
+  claim keeps_chances(contest, judged.verdicts, judged.is_entrant, judged.lineup, judged.places)
 
   same_worlds(judged, contest.totals, n)
   leaving_out(judged.lineup, n, nobody)
   verdicts_are_exact(judged)
   same_unfilled(judged, contest)
   prove every item in 0..n {
-    wins_for(item, judged.verdicts, contest) * judged.settled_worlds(n)
+    wins_for(item, judged.verdicts, judged.is_entrant, contest) * judged.settled_worlds(n)
       == judged.lineup.wins(item, judged.places)
   } by {
-    if judged.verdicts[item] is :contested {
+    if judged.enters(item) {
       same_wins(judged, contest, contest.steps, judged.bounds.hopeless_from, item)
       no_hopeless_wins(judged, item, judged.lineup.within)
     }
@@ -346,7 +353,7 @@ proof fn wanted_chances_are_kept(judged: Judged, contest: Contest, is_wanted: [B
 
   claim product_of(contest.totals) > 0 and every item in 0..n {
     if is_wanted[item] {
-      wins_for(item, judged.verdicts, contest) * lineup.worlds()
+      wins_for(item, judged.verdicts, judged.is_entrant, contest) * lineup.worlds()
         == lineup.wins(item, judged.places) * product_of(contest.totals)
     }
   }
@@ -356,12 +363,12 @@ proof fn wanted_chances_are_kept(judged: Judged, contest: Contest, is_wanted: [B
   verdicts_are_exact(judged)
   prove every item in 0..n {
     if is_wanted[item] {
-      wins_for(item, judged.verdicts, contest) * judged.settled_worlds(n)
+      wins_for(item, judged.verdicts, judged.is_entrant, contest) * judged.settled_worlds(n)
         == lineup.wins(item, judged.places)
     }
   } by {
-    prove judged.verdicts[item] is not :set_aside
-    if judged.verdicts[item] is :contested {
+    prove (judged.verdicts[item] is :contested) == judged.enters(item)
+    if judged.enters(item) {
       same_wins(judged, contest, contest.steps, judged.horizon, item)
       no_more_wins(lineup, item, judged.horizon, judged.bounds.hopeless_from, judged.places)
       no_hopeless_wins(judged, item, lineup.within)
@@ -375,8 +382,8 @@ proof fn all_wanted(judged: Judged, contest: Contest, is_wanted: [Bool]) {
   require judged.has_steps(contest.steps, judged.horizon), not is_wanted.has(false)
   require contest.places == judged.places - judged.verdicts.count(verdict => verdict is :certain)
 
-  claim every verdict in judged.verdicts { verdict is not :set_aside }
-  claim keeps_chances(contest, judged.verdicts, judged.lineup, judged.places)
+  claim every item, verdict in judged.verdicts { (verdict is :contested) == judged.enters(item) }
+  claim keeps_chances(contest, judged.verdicts, judged.is_entrant, judged.lineup, judged.places)
 
   spec whole = Judged { ..judged, horizon: judged.bounds.hopeless_from }
   no_more_steps(judged, whole, contest.steps, whole.horizon)
@@ -387,15 +394,13 @@ proof fn no_more_steps(judged: Judged, whole: Judged, steps: [Step], position: I
   require identical(whole, Judged { ..judged, horizon: whole.horizon })
   require 0 <= position <= judged.lineup.spots.size
   require judged.has_steps(steps, min(position, judged.horizon))
-  require every at in judged.horizon..position {
-    judged.verdicts.get(judged.lineup.spots[at].item) is not some(:contested)
-  }
+  require every at in judged.horizon..position { not judged.enters(judged.lineup.spots[at].item) }
 
   claim whole.has_steps(steps, position)
 
   if position > 0 {
     spec owner = judged.lineup.spots[position - 1].item
-    if judged.verdicts.get(owner) is some(:contested) {
+    if judged.enters(owner) {
       no_more_steps(judged, whole, steps[..steps.size - 1], position - 1)
     } else {
       no_more_steps(judged, whole, steps, position - 1)
@@ -416,14 +421,14 @@ pub proof fn Field.listing_hopefuls(self) {
 
 proof fn hopefuls_so_far(field: Field, n: Int) {
   require field.is_whole(), 0 <= n <= field.verdicts.size
-  claim contested_before(n, field.verdicts) <= field.entrants.size
+  claim entrants_before(n, field.is_entrant) <= field.entrants.size
   claim is_permutation(
     range_list(0, n).filter(at => field.verdicts.get(at) == :certain)
-      + field.entrants[..contested_before(n, field.verdicts)],
+      + field.entrants[..entrants_before(n, field.is_entrant)],
     range_list(0, n).filter(at => field.verdicts.get(at) != :pruned),
   )
 
-  entrants_are_in_order(field.verdicts, n, field.verdicts.size)
+  entrants_are_in_order(field.is_entrant, n, field.verdicts.size)
   if n > 0 { hopefuls_so_far(field, n - 1) }
 }
 
@@ -436,7 +441,7 @@ pub proof fn Field.adding_up(self) {
 }
 
 proof fn wins_by_verdict(field: Field, n: Int) {
-  spec entrants = contested_before(n, field.verdicts)
+  spec entrants = entrants_before(n, field.is_entrant)
 
   require 0 <= n <= field.verdicts.size
 

@@ -68,7 +68,7 @@ pub fn find_contenders<Value: Owned>(
 
   is_contender = List.filled_by(items.size, at => match judgment.verdicts[at] {
     :pruned => false
-    :set_aside | :contested => may_qualify[at]
+    :contested => may_qualify[at]
       and not wins[at].is_zero()
       and wins[at].compare(needed.mul(items[at].total_shares())) > 0
     :certain => true

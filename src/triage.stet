@@ -7,8 +7,7 @@
 // The nearest and the farthest position that an item can have.
 pub data Reach { first: Size, last: Size } where first <= last
 
-// `judge` never sets an item aside. A field does that to a contested item that it has no need of.
-pub type Verdict = pruned | set_aside | contested | certain
+pub type Verdict = pruned | contested | certain
 
 // A position before `safe_before` always wins a place, and one from `hopeless_from` on never does.
 pub data Bounds { safe_before: Size, hopeless_from: Size }
@@ -74,11 +73,6 @@ fn Bounds.verdict(self, reach: Reach) -> Verdict {
   }
 }
 
-// Sets a contested item aside if it can't come before the horizon.
-pub fn Verdict.within(self, horizon: Size, reach: Reach) -> Verdict {
-  if self is :contested and reach.first >= horizon { :set_aside } else { self }
-}
-
 // Counts from 0.
 fn nth_smallest(take positions: List<Size>, n: Size) -> Size {
   require n < positions.size
@@ -104,16 +98,11 @@ pub spec fn Bounds.lead_to(self, verdicts: [Verdict], reaches: [Reach]) -> Bool 
   verdicts.size == reaches.size and every at, reach in reaches { verdicts[at] == @verdict(reach) }
 }
 
-pub spec fn Bounds.lead_within(self, horizon: Size, verdicts: [Verdict], reaches: [Reach]) -> Bool {
-  verdicts.size == reaches.size
-    and every at, reach in reaches { verdicts[at] == @verdict(reach).within(horizon, reach) }
-}
-
 // Whether this is the verdict for an item that wins in so many of the worlds.
 pub spec fn Verdict.fits(self, wins: Int, worlds: Int) -> Bool {
   match self {
     :pruned => wins == 0
-    :set_aside | :contested => 0 < wins < worlds
+    :contested => 0 < wins < worlds
     :certain => wins == worlds
   }
 }
@@ -138,7 +127,7 @@ pub spec fn wins_in(world: [Int], item: Int, end: Int, places: Int) -> Bool {
 spec fn is_true_of(verdict: Verdict, world: [Int], item: Int, end: Int, places: Int) -> Bool {
   match verdict {
     :pruned => not wins_in(world, item, end, places)
-    :set_aside | :contested => true
+    :contested => true
     :certain => wins_in(world, item, end, places)
   }
 }
