@@ -8,10 +8,11 @@ pub module
 
 part src/shortlist, src/ranking_proofs, src/shortlist_proofs
 
-import ./src/field { Field, Judgment, is_possible }
+import ./src/field { Field }
 import ./src/fraction
 import ./src/gain
 import ./src/item
+import ./src/judgment { Judgment, is_possible }
 import ./src/lineup {
   Lineup, all_absent, fewer_places, fewer_spots, lineup_of, product, shares_add_up, spare_places,
 }

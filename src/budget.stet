@@ -3,8 +3,8 @@
 //
 // Work is counted in updates of one short number, which each take about 100 ns.
 
-import ./field { Judgment }
 import ./item { Item }
+import ./judgment { Judgment }
 import ./order { Route }
 
 pub type Budget { left: F64 }

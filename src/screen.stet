@@ -10,9 +10,9 @@ part screen_proofs
 import big { Nat }
 import ./budget { Budget }
 import ./crowd { Crowd }
-import ./field { Judgment }
 import ./fraction { Fraction }
 import ./item { Item }
+import ./judgment { Judgment }
 import ./lineup { Lineup, leaving_out, lineup_of, no_more_wins, shares_add_up }
 import ./order { Route, Stop, has_each_once }
 import ./sweep { nobody }
