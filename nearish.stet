@@ -108,13 +108,13 @@ pub fn rank<Value: Owned, Query, Distance: Ordered + Owned, E>(
     )
   }
 
-  if closest < 1 { fail InvalidRank { closest } }
+  places = places_for(closest, items.size)
   route = order.outward(items, query, distance, limit)
+  judgment = Judgment(items, route, places)
+  is_listed = List.filled(items.size, true)
+  field = Field(items, route, judgment, is_listed)
+  nearest = field_for_nearest(items, route, judgment, is_listed) else field
 
-  // Places beyond the number of items change nothing, and might not fit in a Size.
-  places = min(closest, max(items.size, 1))
-  field = Field(items, route, places)
-  nearest = if places == 1 { field } else { Field(items, route, 1) }
   certain = field.items_that_are(:certain)
   proof field.listing_hopefuls()
   in_order = likeliest_first(certain + field.entrants, field, nearest)
@@ -212,6 +212,28 @@ fn gain_from(item: Size, field: Field, is_listed: [Bool]) -> Fraction {
 
   scaled = gain.of_measuring(field.contest, is_listed, entrant)
   Fraction.from_nats(scaled, field.tally.worlds.pow(2))
+}
+
+// Returns how many places the items compete for.
+fn places_for(closest: Int, item_count: Size) -> Size fails InvalidRank {
+  if closest < 1 { fail InvalidRank { closest } }
+
+  // Places beyond the number of items change nothing, and might not fit in a Size.
+  min(closest, max(item_count, 1))
+}
+
+// Makes a second field, for the listed items' chances of being nearest. It returns none if there's
+// just one place, since the first field then has those chances.
+fn field_for_nearest<Value: Owned>(
+  items: [Item<Value>],
+  route: Route,
+  take judgment: Judgment,
+  is_listed: [Bool],
+) -> Field? {
+  proved require judgment.is_of(items, route)
+
+  if judgment.places == 1 { return none }
+  Field(items, route, judgment.for_nearest(route), is_listed)
 }
 
 // Returns these items in the order of their standings.

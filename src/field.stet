@@ -33,31 +33,9 @@ pub type Field {
   claim @contest.is_valid() and @contest.has_tally(@tally)
   claim are_numbered(@entrant_of, @is_entrant, @verdicts.size)
 
-pub fn Field.new<Value: Owned>(items: [Item<Value>], route: Route, places: Size) -> Field {
-  spec lineup = lineup_of(items, route)
-
-  claim result.places() == places and result.verdicts.size == items.size
-  claim if has_each_once(route.stops, items) {
-    every at, verdict in result.verdicts { verdict.fits(lineup.wins(at, places), lineup.worlds()) }
-  }
-
-  // The contest has the caller's weights, and leaving the other items out of it changes no chance.
-  claim if has_each_once(route.stops, items) {
-    result.is_whole() and result.has_chances_of(lineup, places)
-  }
-
-  claim every world: [Int] {
-    if is_possible(world, items, route.stops) {
-      triage.are_true_of(result.verdicts, world, route.within, places)
-    }
-  }
-
-  Field.around(items, route, Judgment(items, route, places), List.filled(items.size, true))
-}
-
 // Makes a field in which only the wanted items' chances are sure to be exact. Its contest ends at
 // their last stop, and the items that can't come before that are set aside.
-pub fn Field.around<Value: Owned>(
+pub fn Field.new<Value: Owned>(
   items: [Item<Value>],
   route: Route,
   judgment: Judgment,
@@ -74,6 +52,7 @@ pub fn Field.around<Value: Owned>(
     every at, verdict in result.verdicts { verdict.fits(lineup.wins(at, places), lineup.worlds()) }
   }
 
+  // The contest has the caller's weights, and leaving the other items out of it changes no chance.
   claim if has_each_once(route.stops, items) {
     result.worlds() > 0 and every at in 0..items.size {
       if is_wanted[at] { result.has_chance_of(at, lineup, places) }
@@ -126,7 +105,7 @@ pub fn Field.around<Value: Owned>(
   totals = entrants.map(at => items[at].total_shares())
   contest = Contest { totals, steps, places: open_places }
   proof if has_each_once(route.stops, items) {
-    wanted_chances_are_kept(roster, contest, is_wanted)
+    chances_are_kept(roster, contest, is_wanted)
     if not is_wanted.has(false) { all_wanted(roster, contest, is_wanted) }
   }
 

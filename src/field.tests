@@ -1,6 +1,7 @@
 import sim
 import tasks
 import ./order
+import /tests/samples { as_is }
 
 // Item 1 may be behind item 2, and items 0 and 4 are farther than both. Item 3 is certain.
 fn five_items() -> List<Item<Int>> {
@@ -14,37 +15,32 @@ fn five_items() -> List<Item<Int>> {
   ]
 }
 
-test "a field sets aside the items that can't come ahead of a wanted one" {
+// Makes a field of those items, in which the items at these positions are wanted.
+fn field_for(places: Size, wanted: [Int]) -> Field {
   items = five_items()
-  route = order.outward(items, (), (_, distance) => distance)
-  field = Field.around(items, route, Judgment(items, route, 2), [false, true, false, true, false])
+  route = order.outward(items, (), as_is)
+  Field(items, route, Judgment(items, route, places), List.filled_by(5, at => wanted.has(at)))
+}
+
+test "a field sets aside the items that can't come ahead of a wanted one" {
+  field = field_for(2, [1, 3])
   expect field.verdicts == [:contested, :contested, :contested, :certain, :contested]
   expect field.entrants == [1, 2]
   expect [0, 1, 2, 3, 4].filter(at => field.is_set_aside(at)) == [0, 4]
   expect field.chance(1) == Fraction(7, 16) and field.contest.steps.size == 3
 
-  expect Field.around(items, route, Judgment(items, route, 2), List.filled(5, false)).entrants
-    .is_empty()
+  expect field_for(2, []).entrants.is_empty()
 }
 
 test "a field gives no chance for an item that it has set aside" {
-  items = five_items()
-  route = order.outward(items, (), (_, distance) => distance)
-  field = Field.around(items, route, Judgment(items, route, 2), [false, true, false, true, false])
+  field = field_for(2, [1, 3])
   sim.allow_panics(1)
   expect tasks.isolated(() => field.chance(0)) fails tasks.StopReport { reason: :panic, .. }
 }
 
 test "a wanted item has the chance that it has in the whole field" {
-  items = five_items()
-  route = order.outward(items, (), (_, distance) => distance)
   places = each(1..=5)
   wanted = each(0..5)
-  field = Field.around(
-    items,
-    route,
-    Judgment(items, route, places),
-    List.filled_by(5, at => at == wanted),
-  )
-  expect field.chance(wanted) == Field(items, route, places).chance(wanted)
+  expect field_for(places, [wanted]).chance(wanted)
+    == field_for(places, [0, 1, 2, 3, 4]).chance(wanted)
 }

@@ -58,6 +58,14 @@ spec fn Roster.certain_before(self, n: Int) -> Int {
   @certain_before(n - 1) + Int(@judgment.verdicts.get(n - 1) is some(:certain))
 }
 
+// The contest is among the entrants, as far as the horizon, for the places that are still open.
+spec fn Roster.has_contest(self, contest: Contest) -> Bool {
+  @has_totals(contest.totals)
+    and @has_steps(contest.steps, @horizon)
+    and contest.places
+      == @judgment.places - @judgment.verdicts.count(verdict => verdict is :certain)
+}
+
 spec fn Roster.entrant(self, item: Int) -> Int {
   if item == nobody { nobody } else { entrants_before(item, @is_entrant) }
 }
@@ -238,43 +246,12 @@ proof fn same_unfilled(roster: Roster, contest: Contest) {
     <= must_be_within(roster.judgment.reaches, roster.lineup.within)
 }
 
-proof fn chances_are_kept(roster: Roster, contest: Contest) {
-  spec n = roster.judgment.verdicts.size
-
-  require roster.is_valid(), roster.has_totals(contest.totals)
-  require roster.horizon == roster.judgment.bounds.hopeless_from,
-    roster.has_steps(contest.steps, roster.horizon)
-  require contest.places
-    == roster.judgment.places - roster.judgment.verdicts.count(verdict => verdict is :certain)
-
-  claim keeps_chances(
-    contest, roster.judgment.verdicts, roster.is_entrant, roster.lineup, roster.judgment.places,
-  )
-
-  same_worlds(roster, contest.totals, n)
-  leaving_out(roster.lineup, n, nobody)
-  roster.judgment.verdicts_are_exact(roster.lineup)
-  same_unfilled(roster, contest)
-  prove every item in 0..n {
-    wins_for(item, roster.judgment.verdicts, roster.is_entrant, contest) * roster.settled_worlds(n)
-      == roster.lineup.wins(item, roster.judgment.places)
-  } by {
-    if roster.enters(item) {
-      same_wins(roster, contest, contest.steps, roster.judgment.bounds.hopeless_from, item)
-      roster.judgment.no_hopeless_wins(roster.lineup, item, roster.lineup.within)
-    }
-  }
-}
-
 // A wanted item has all its wins before the horizon.
-proof fn wanted_chances_are_kept(roster: Roster, contest: Contest, is_wanted: [Bool]) {
+proof fn chances_are_kept(roster: Roster, contest: Contest, is_wanted: [Bool]) {
   spec n = roster.judgment.verdicts.size
   spec lineup = roster.lineup
 
-  require roster.is_valid(), roster.has_totals(contest.totals), roster.has_room_for(is_wanted)
-  require roster.has_steps(contest.steps, roster.horizon)
-  require contest.places
-    == roster.judgment.places - roster.judgment.verdicts.count(verdict => verdict is :certain)
+  require roster.is_valid(), roster.has_contest(contest), roster.has_room_for(is_wanted)
 
   claim product_of(contest.totals) > 0 and every item in 0..n {
     if is_wanted[item] {
@@ -306,10 +283,10 @@ proof fn wanted_chances_are_kept(roster: Roster, contest: Contest, is_wanted: [B
 
 // If every item is wanted, it's as if the horizon were at the first hopeless position.
 proof fn all_wanted(roster: Roster, contest: Contest, is_wanted: [Bool]) {
-  require roster.is_valid(), roster.has_totals(contest.totals), roster.has_room_for(is_wanted)
-  require roster.has_steps(contest.steps, roster.horizon), not is_wanted.has(false)
-  require contest.places
-    == roster.judgment.places - roster.judgment.verdicts.count(verdict => verdict is :certain)
+  require roster.is_valid(),
+    roster.has_contest(contest),
+    roster.has_room_for(is_wanted),
+    not is_wanted.has(false)
 
   claim every item, verdict in roster.judgment.verdicts {
     (verdict is :contested) == roster.enters(item)
@@ -321,7 +298,10 @@ proof fn all_wanted(roster: Roster, contest: Contest, is_wanted: [Bool]) {
 
   spec whole = Roster { ..roster, horizon: roster.judgment.bounds.hopeless_from }
   no_more_steps(roster, whole, contest.steps, whole.horizon)
-  chances_are_kept(whole, contest)
+  chances_are_kept(roster, contest, is_wanted)
+  same_worlds(roster, contest.totals, is_wanted.size)
+  same_worlds(whole, contest.totals, is_wanted.size)
+  same_unfilled(whole, contest)
 }
 
 proof fn no_more_steps(roster: Roster, whole: Roster, steps: [Step], position: Int) {

@@ -1,6 +1,7 @@
 import random
 import ./field { Field }
 import ./order
+import /tests/samples { as_is }
 
 fn random_item(edit rng: random.Rng) -> Item<Int> {
   near = rng.below(100)
@@ -16,9 +17,10 @@ test "the contenders are the items that reach the bar, and any within a billiont
   var rng = random.new(seed), items = List<Item<Int>>()
   for _ in 0..1 + rng.below(80) { items.push(random_item(edit rng)) }
   limit: Int? = if each(false, true) { rng.below(150) } else { none }
-  route = order.outward(items, (), (_, distance) => distance, limit)
+  route = order.outward(items, (), as_is, limit)
   places = 1 + rng.below(1 + rng.below(items.size))
-  field = Field(items, route, places)
+  judgment = Judgment(items, route, places)
+  field = Field(items, route, judgment, List.filled(items.size, true))
 
   chance = field.chance(rng.below(items.size))
   bar = if chance.is_zero() { Fraction(1, 1 + rng.below(1000)) } else { chance }
@@ -27,7 +29,7 @@ test "the contenders are the items that reach the bar, and any within a billiont
     bar.denominator.mul(Nat.from_u64(1_000_000_000)),
   )
 
-  for at, is_contender in find_contenders(items, route, Judgment(items, route, places), bar) {
+  for at, is_contender in find_contenders(items, route, judgment, bar) {
     expect field.meets_bar(at, just_below) or not is_contender
     expect is_contender or not field.meets_bar(at, bar)
   }

@@ -81,19 +81,13 @@ pub fn shortlist<Value: Owned, Query, Distance: Ordered + Owned, E>(
   }
 
   if bar.is_zero() or bar.compare(Fraction.one()) > 0 { fail InvalidBar { bar } }
-  if closest < 1 { fail InvalidRank { closest } }
+  places = places_for(closest, items.size)
   route = order.outward(items, query, distance, limit)
-
-  places = min(closest, max(items.size, 1))
   judgment = Judgment(items, route, places)
   is_contender = screen.find_contenders(items, route, judgment, bar)
-  field = Field.around(items, route, judgment, is_contender)
+  field = Field(items, route, judgment, is_contender)
   is_listed = List.filled_by(items.size, at => is_contender[at] and field.meets_bar(at, bar))
-  nearest = if places == 1 {
-    field
-  } else {
-    Field.around(items, route, judgment.for_nearest(route), is_listed)
-  }
+  nearest = field_for_nearest(items, route, judgment, is_listed) else field
 
   (listed, unlikely) = split_hopefuls(is_listed, field)
   in_order = likeliest_first(listed, field, nearest)
