@@ -8,9 +8,9 @@ pub module
 
 part src/shortlist, src/ranking_proofs, src/shortlist_proofs
 
+import ./src/checker { Checker }
 import ./src/field { Field }
 import ./src/fraction
-import ./src/gain
 import ./src/item
 import ./src/judgment { Judgment, is_possible }
 import ./src/lineup {
@@ -29,6 +29,7 @@ pub type Alternative<Value: Owned> = item.Alternative<Value>
 pub type InvalidItem = item.InvalidItem
 pub type InvalidDistance = order.InvalidDistance
 pub type InvalidLimit = order.InvalidLimit
+pub type Check = checker.Check
 
 // An item's chance of being among the closest few, and its chance of being the very nearest.
 pub data Standing { item: Size, among_closest: Fraction, nearest: Fraction }
@@ -44,12 +45,14 @@ pub type Ranking {
   // The chance that every item is absent or beyond the limit. With the standings' `nearest`, it
   // adds up to 1.
   pub readonly nothing_exists: Fraction,
-  field: Field,
+  checker: Checker,
   // The order of the alternatives, and how many are within the limit, for claims to refer to.
   route: ProofOnly<Route>,
 }
-  claim @field.worlds() > 0
-  claim every item, verdict in @field.verdicts { @is_in_doubt(item) == (verdict is :contested) }
+  claim @checker.field.worlds() > 0 and not @checker.is_listed.has(false)
+  claim every item, verdict in @checker.field.verdicts {
+    @is_in_doubt(item) == (verdict is :contested)
+  }
 
 // The number of closest items that was asked for is below 1.
 pub data InvalidRank { closest: Int }
@@ -124,7 +127,7 @@ pub fn rank<Value: Owned, Query, Distance: Ordered + Owned, E>(
     certain,
     pruned: field.items_that_are(:pruned),
     nothing_exists: Fraction.from_nats(nearest.tally.unfilled, nearest.tally.worlds),
-    field,
+    checker: Checker(field, is_listed),
     route: proof_only(route),
   }
 
@@ -132,7 +135,7 @@ pub fn rank<Value: Owned, Query, Distance: Ordered + Owned, E>(
     spec lineup = lineup_of(items, route)
     shares_add_up(items, route)
     spare_places(lineup, places, closest)
-    prove is_exact(ranking.field, lineup, closest) and is_exact(nearest, lineup, 1)
+    prove is_exact(ranking.checker.field, lineup, closest) and is_exact(nearest, lineup, 1)
     prove ranking.standings.map(standing => standing.item) == in_order
     ranking_is_exact(ranking, nearest, lineup, closest)
     prove ranking.has_chances_of(lineup, closest) by {
@@ -146,15 +149,12 @@ pub fn rank<Value: Owned, Query, Distance: Ordered + Owned, E>(
   ranking
 }
 
-// An item to measure again, and what `gain_from_checking` says of it.
-pub data Check { item: Size, gain: Fraction }
-
 // Returns the item that has the most to gain from checking, or the earliest of them if they tie.
 // It's none exactly when every item is already certain or pruned.
 //
 // This can take several more sweeps, which is why `rank` leaves it until it's asked for.
 pub fn Ranking.most_useful_check(self) -> Check? {
-  spec item_count = @field.verdicts.size
+  spec item_count = @checker.field.verdicts.size
 
   claim (result is not none) == any item in 0..item_count { @is_in_doubt(item) }
   claim if result is some(check) { check.item < item_count and @is_in_doubt(check.item) }
@@ -166,52 +166,15 @@ pub fn Ranking.most_useful_check(self) -> Check? {
     }
   }
 
-  best_check(@field, List.filled(@field.entrants.size, true))
+  @checker.best_check()
 }
 
 // Returns how much doubt an exact measurement of this item is expected to remove. Doubt is the sum
 // of p * (1 - p) over every item's chance p of being among the closest.
 pub fn Ranking.gain_from_checking(self, item: Size) -> Fraction {
-  require item < @field.verdicts.size
+  require item < @checker.field.verdicts.size
 
-  gain_from(item, @field, List.filled(@field.entrants.size, true))
-}
-
-// `is_listed` says, for each of the field's entrants, whether its doubt counts.
-fn best_check(field: Field, is_listed: [Bool]) -> Check? {
-  require is_listed.size == field.entrants.size
-
-  claim (result is not none) == is_listed.has(true)
-  claim if result is some(check) { field.verdicts.get(check.item) is some(:contested) }
-  claim if result is some(check) {
-    every item, verdict in field.verdicts {
-      if gain_from(Size(item), field, is_listed) returns other {
-        check.holds_against(item, other, verdict is :contested)
-      }
-    }
-  }
-
-  if not is_listed.has(true) { return none }
-  prove gain.are_wins_of(field.tally.wins, field.tally.worlds, field.contest)
-  best = try gain.find_best(field.contest, is_listed, field.tally.wins, field.tally.worlds)
-  check = Check {
-    item: field.entrants[best.entrant],
-    gain: Fraction.from_nats(best.gain, field.tally.worlds.pow(2)),
-  }
-
-  proof best_of_all(field, is_listed, best, check)
-  check
-}
-
-fn gain_from(item: Size, field: Field, is_listed: [Bool]) -> Fraction {
-  // Wherever a certain or a pruned item turns out to be, no chance changes.
-  entrant = field.entrants.find(item) else return Fraction.zero()
-  if gain.has_room_for_all(field.contest) {
-    return if is_listed[entrant] { gain.doubt_about(field.chance(item)) } else { Fraction.zero() }
-  }
-
-  scaled = gain.of_measuring(field.contest, is_listed, entrant)
-  Fraction.from_nats(scaled, field.tally.worlds.pow(2))
+  @checker.gain_from(item)
 }
 
 // Returns how many places the items compete for.
@@ -268,7 +231,7 @@ fn standings(hopefuls: [Size], among_closest: Field, nearest: Field) -> List<Sta
 spec fn Ranking.is_exact_for(self, lineup: Lineup, closest: Int) -> Bool {
   opaque
 
-  @field.verdicts.size == lineup.totals.size
+  @checker.field.verdicts.size == lineup.totals.size
     and @has_chances_of(lineup, closest)
     and @has_verdicts_of(lineup, closest)
     and @has_standings_of(lineup, closest)
@@ -335,11 +298,4 @@ spec fn Ranking.is_true_of(self, world: [Int], closest: Int) -> Bool {
 
 spec fn Ranking.is_in_doubt(self, item: Int) -> Bool {
   not (@certain.has(item) or @pruned.has(item))
-}
-
-// No item has more to gain than the check, and an earlier one that's in doubt has less.
-spec fn Check.holds_against(self, item: Int, gain: Fraction, is_in_doubt: Bool) -> Bool {
-  not @gain.is_below(gain)
-    and (item != @item or not gain.is_below(@gain))
-    and (item >= @item or not is_in_doubt or gain.is_below(@gain))
 }

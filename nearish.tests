@@ -175,6 +175,6 @@ test "in a long list, only the items around the last place cost any arithmetic" 
   expect ranking.certain.size == 9999 and ranking.pruned.size == 9999
   expect ranking.standings[9999..].map(each => "{each.item}: {each.among_closest}")
     == ["9999: 3/4", "10000: 1/4"]
-  expect ranking.field.entrants == [9999, 10_000]
+  expect ranking.checker.field.entrants == [9999, 10_000]
   expect ranking.most_useful_check() == Check { item: 9999, gain: Fraction(1, 8) }
 }

@@ -21,7 +21,7 @@ spec fn Standing.is_from(self, among_closest: Field, nearest: Field) -> Bool {
 }
 
 proof fn ranking_is_exact(ranking: Ranking, nearest: Field, lineup: Lineup, closest: Int) {
-  spec field = ranking.field
+  spec field = ranking.checker.field
   spec all = range_list(0, field.verdicts.size)
   spec listed = ranking.standings.map(standing => standing.item)
 
@@ -181,67 +181,4 @@ proof fn nearest_adds_up(listed: [Int], nearest: Field, lineup: Lineup, closest:
   prove (hopefuls.sum(at => lineup.wins(at, 1)) + lineup.unfilled(1) - lineup.worlds())
       * nearest.worlds()
     == 0
-}
-
-// The best of the entrants is the best of all the items, since the others have nothing to gain.
-proof fn best_of_all(field: Field, is_listed: [Bool], best: gain.Best, check: Check) {
-  spec contest = field.contest
-  spec entrants = field.entrants
-  spec scale = field.worlds().power(2)
-
-  require is_listed.size == entrants.size, field.worlds() > 0
-  require best.entrant < entrants.size, check.item == entrants[best.entrant]
-  require check.gain.equals(best.gain.value(), scale)
-  require every entrant in 0..entrants.size {
-    if gain.of_measuring(contest, is_listed, Size(entrant)) returns other {
-      best.holds_against(entrant, other.value())
-    }
-  }
-
-  require every entrant in 0..entrants.size {
-    if gain.has_room_for_all(contest) {
-      best.holds_against(entrant, gain.listed_doubt(entrant, is_listed[entrant], contest))
-    }
-  }
-
-  claim every item in 0..field.verdicts.size {
-    if gain_from(Size(item), field, is_listed) returns other {
-      check.holds_against(item, other, field.verdicts[item] is :contested)
-    }
-  } by {
-    if entrants.find(Size(item)) is some(entrant) {
-      spec own = gain_from(Size(item), field, is_listed)
-      if gain.has_room_for_all(contest) {
-        spec scaled = gain.listed_doubt(entrant, is_listed[entrant], contest)
-        if is_listed[entrant] {
-          same_doubt(own, field.chance(Size(item)), field.wins(item), field.worlds())
-        }
-
-        same_scale(own, scaled, check.gain, best.gain.value(), scale)
-      } else {
-        spec scaled = gain.of_measuring(contest, is_listed, entrant).value()
-        prove best.holds_against(entrant, scaled)
-        same_scale(own, scaled, check.gain, best.gain.value(), scale)
-      }
-    }
-  }
-}
-
-// A chance has the same doubt, whether or not it's in lowest terms.
-proof fn same_doubt(doubt: Fraction, chance: Fraction, wins: Int, worlds: Int) {
-  spec top = chance.numerator.value()
-  spec bottom = chance.denominator.value()
-
-  require chance.equals(wins, worlds), doubt.equals(top * (bottom - top), bottom * bottom)
-
-  claim doubt.equals(wins * (worlds - wins), worlds * worlds)
-
-  spec crossed =
-    doubt.numerator.value() * (worlds * worlds) - wins * (worlds - wins) * doubt.denominator.value()
-  prove crossed * (bottom * bottom) == 0
-}
-
-proof fn same_scale(a: Fraction, a_count: Int, b: Fraction, b_count: Int, scale: Int) {
-  require scale > 0, a.equals(a_count, scale), b.equals(b_count, scale)
-  claim a.is_below(b) == (a_count < b_count) and b.is_below(a) == (b_count < a_count)
 }

@@ -16,14 +16,11 @@ pub type Shortlist {
   // The chance that an unlisted item is nearest, or that nothing exists within the limit. With the
   // listed items' `nearest`, it adds up to 1.
   pub readonly no_listed_nearest: Fraction,
-  field: Field,
-  // For each of the field's entrants, whether it's listed.
-  listed_entrants: List<Bool>,
+  checker: Checker,
   // The order of the alternatives, and how many are within the limit, for claims to refer to.
   route: ProofOnly<Route>,
 }
-  claim @listed_entrants.size == @field.entrants.size
-  claim @listed_entrants.has(true) == @has_doubt()
+  claim @checker.is_listed.has(true) == @has_doubt()
 
 // The bar is 0, or is more than 1.
 pub data InvalidBar { bar: Fraction }
@@ -92,7 +89,6 @@ pub fn shortlist<Value: Owned, Query, Distance: Ordered + Owned, E>(
   (listed, unlikely) = split_hopefuls(is_listed, field)
   in_order = likeliest_first(listed, field, nearest)
   found = standings(in_order, field, nearest)
-  listed_entrants = field.entrants.map(at => is_listed[at])
   certain = field.items_that_are(:certain)
   spec lineup = lineup_of(items, route)
   proof {
@@ -112,8 +108,7 @@ pub fn shortlist<Value: Owned, Query, Distance: Ordered + Owned, E>(
     certain,
     pruned: field.items_that_are(:pruned),
     no_listed_nearest: nearest.chance_of_none(listed),
-    field,
-    listed_entrants,
+    checker: Checker(field, is_listed),
     route: proof_only(route),
   }
 
@@ -146,7 +141,7 @@ fn split_hopefuls(is_listed: [Bool], field: Field) -> (List<Size>, List<Size>) {
 // Returns the item that has the most to gain from checking, or the earliest of them if they tie. It
 // needn't be listed itself. It's none exactly when no listed item is in doubt.
 pub fn Shortlist.most_useful_check(self) -> Check? {
-  spec item_count = @field.verdicts.size
+  spec item_count = @checker.field.verdicts.size
 
   claim (result is not none) == @has_doubt()
   claim if result is some(check) { check.item < item_count }
@@ -158,21 +153,21 @@ pub fn Shortlist.most_useful_check(self) -> Check? {
     }
   }
 
-  best_check(@field, @listed_entrants)
+  @checker.best_check()
 }
 
 // Returns how much doubt an exact measurement of this item is expected to remove. Doubt is summed
 // over the items that are listed now, whatever the measurement would do to the list.
 pub fn Shortlist.gain_from_checking(self, item: Size) -> Fraction {
-  require item < @field.verdicts.size
+  require item < @checker.field.verdicts.size
 
-  gain_from(item, @field, @listed_entrants)
+  @checker.gain_from(item)
 }
 
 spec fn Shortlist.is_exact_for(self, lineup: Lineup, closest: Int, bar: Fraction) -> Bool {
   opaque
 
-  @field.verdicts.size == lineup.totals.size
+  @checker.field.verdicts.size == lineup.totals.size
     and @has_listing_of(lineup, closest, bar)
     and @has_chances_of(lineup, closest)
     and @has_verdicts_of(lineup, closest, bar)

@@ -80,7 +80,7 @@ proof fn shortlist_is_exact(
   closest: Int,
   bar: Fraction,
 ) {
-  spec field = made.field
+  spec field = made.checker.field
   spec all = range_list(0, field.verdicts.size)
   spec listed = made.listed.map(standing => standing.item)
 
@@ -164,7 +164,7 @@ proof fn scaled_sum(listed: [Int], nearest: Field, lineup: Lineup) {
 }
 
 proof fn named_once(made: Shortlist, lineup: Lineup, closest: Int, bar: Fraction) {
-  require made.is_exact_for(lineup, closest, bar), has_verdicts(made.field, lineup, closest)
+  require made.is_exact_for(lineup, closest, bar), has_verdicts(made.checker.field, lineup, closest)
   require lineup.worlds() > 0, bar.numerator.value() > 0
   claim every item in 0..lineup.totals.size { made.times_named(item) == 1 } by {
     unfold made.is_exact_for(lineup, closest, bar)
