@@ -11,7 +11,7 @@ pub module
 
 part src/ranking, src/shortlist, src/standing_proofs, src/ranking_proofs, src/shortlist_proofs
 
-import ./src/checker { Checker }
+import ./src/checker { Checker, holds_against }
 import ./src/field { Field }
 import ./src/fraction
 import ./src/item

@@ -2,6 +2,9 @@
 // ranking and a shortlist differ here only in which items are *listed*, and so have their doubt
 // counted. In a ranking, they all are.
 
+part place_for_all
+
+import big { Nat }
 import ./field { Field }
 import ./fraction { Fraction }
 import ./gain
@@ -20,103 +23,80 @@ pub fn Checker.new(take field: Field, is_item_listed: [Bool]) -> Checker {
 
 pub fn Checker.best_check(self) -> Check? {
   claim (result is not none) == @is_listed.has(true)
-  claim if result is some(check) { @field.verdicts.get(check.item) is some(:contested) }
-  claim if result is some(check) {
-    every item, verdict in @field.verdicts {
-      if @gain_from(Size(item)) returns other {
-        check.holds_against(item, other, verdict is :contested)
-      }
-    }
-  }
+  claim if result is some(check) { @is_best(check) }
 
   if not @is_listed.has(true) { return none }
-  prove gain.are_wins_of(@field.tally.wins, @field.tally.worlds, @field.contest)
-  best = try gain.find_best(@field.contest, @is_listed, @field.tally.wins, @field.tally.worlds)
-  check = Check {
-    item: @field.entrants[best.entrant],
-    gain: Fraction.from_nats(best.gain, @field.tally.worlds.pow(2)),
-  }
-
-  proof @best_of_all(best, check)
-  check
+  if @has_place_for_all() { @most_doubtful() } else { @best_by_sweeps() }
 }
 
 pub fn Checker.gain_from(self, item: Size) -> Fraction {
   // Wherever an item that isn't an entrant turns out to be, no listed item's chance changes.
   entrant = @field.entrants.find(item) else return Fraction.zero()
-  if gain.has_room_for_all(@field.contest) {
-    return if @is_listed[entrant] { gain.doubt_about(@field.chance(item)) } else { Fraction.zero() }
-  }
+  if @has_place_for_all() { @own_doubt(entrant) } else { @gain_by_sweep(entrant) }
+}
 
-  scaled = gain.of_measuring(@field.contest, @is_listed, entrant)
+fn Checker.best_by_sweeps(self) -> Check? {
+  proved require not @has_place_for_all()
+  claim (result is none) == (@is_listed.size == 0)
+  claim if result is some(check) { @is_best(check) }
+
+  best = try gain.find_best(@field.contest, @is_listed, @field.tally)
+  check = Check { item: @field.entrants[best.entrant], gain: @unscaled(best.gain) }
+  proof @best_of_all(best, check)
+  check
+}
+
+fn Checker.gain_by_sweep(self, entrant: Size) -> Fraction {
+  @unscaled(gain.of_measuring(@field.contest, @is_listed, entrant))
+}
+
+fn Checker.unscaled(self, scaled: Nat) -> Fraction {
   Fraction.from_nats(scaled, @field.tally.worlds.pow(2))
 }
 
+// The check is of an entrant, and holds against every one of the caller's items.
+pub spec fn Checker.is_best(self, check: Check) -> Bool {
+  @field.entrants.has(check.item) and every item in 0..@field.verdicts.size {
+    if @gain_from(Size(item)) returns other {
+      holds_against(check, item, other, @field.entrants.has(Size(item)))
+    }
+  }
+}
+
 // No item has more to gain than the check, and an earlier one that's in doubt has less.
-pub spec fn Check.holds_against(self, item: Int, gain: Fraction, is_in_doubt: Bool) -> Bool {
-  not @gain.is_below(gain)
-    and (item != @item or not gain.is_below(@gain))
-    and (item >= @item or not is_in_doubt or gain.is_below(@gain))
+pub spec fn holds_against(check: Check, item: Int, gain: Fraction, is_in_doubt: Bool) -> Bool {
+  not check.gain.is_below(gain)
+    and (item != check.item or not gain.is_below(check.gain))
+    and (item >= check.item or not is_in_doubt or gain.is_below(check.gain))
 }
 
 // The best of the entrants is the best of all the items, since the others have nothing to gain.
 proof fn Checker.best_of_all(self, best: gain.Best, check: Check) {
-  spec field = @field
-  spec is_listed = @is_listed
-  spec contest = field.contest
-  spec entrants = field.entrants
-  spec scale = field.worlds().power(2)
+  spec entrants = @field.entrants
+  spec scale = @field.worlds().power(2)
 
-  require is_listed.size == entrants.size, field.worlds() > 0
+  require not @has_place_for_all(), @field.worlds() > 0
   require best.entrant < entrants.size, check.item == entrants[best.entrant]
   require check.gain.equals(best.gain.value(), scale)
   require every entrant in 0..entrants.size {
-    if gain.of_measuring(contest, is_listed, Size(entrant)) returns other {
+    if gain.of_measuring(@field.contest, @is_listed, Size(entrant)) returns other {
       best.holds_against(entrant, other.value())
     }
   }
 
-  require every entrant in 0..entrants.size {
-    if gain.has_room_for_all(contest) {
-      best.holds_against(entrant, gain.listed_doubt(entrant, is_listed[entrant], contest))
-    }
-  }
+  claim @is_best(check)
 
-  claim every item in 0..field.verdicts.size {
+  prove every item in 0..@field.verdicts.size {
     if @gain_from(Size(item)) returns other {
-      check.holds_against(item, other, field.verdicts[item] is :contested)
+      holds_against(check, item, other, entrants.has(Size(item)))
     }
   } by {
     if entrants.find(Size(item)) is some(entrant) {
-      spec own = @gain_from(Size(item))
-      if gain.has_room_for_all(contest) {
-        spec scaled = gain.listed_doubt(entrant, is_listed[entrant], contest)
-        if is_listed[entrant] {
-          same_doubt(own, field.chance(Size(item)), field.wins(item), field.worlds())
-        }
-
-        same_scale(own, scaled, check.gain, best.gain.value(), scale)
-      } else {
-        spec scaled = gain.of_measuring(contest, is_listed, entrant).value()
-        prove best.holds_against(entrant, scaled)
-        same_scale(own, scaled, check.gain, best.gain.value(), scale)
-      }
+      spec scaled = gain.of_measuring(@field.contest, @is_listed, entrant).value()
+      prove best.holds_against(entrant, scaled)
+      same_scale(@gain_from(Size(item)), scaled, check.gain, best.gain.value(), scale)
     }
   }
-}
-
-// A chance has the same doubt, whether or not it's in lowest terms.
-proof fn same_doubt(doubt: Fraction, chance: Fraction, wins: Int, worlds: Int) {
-  spec top = chance.numerator.value()
-  spec bottom = chance.denominator.value()
-
-  require chance.equals(wins, worlds), doubt.equals(top * (bottom - top), bottom * bottom)
-
-  claim doubt.equals(wins * (worlds - wins), worlds * worlds)
-
-  spec crossed =
-    doubt.numerator.value() * (worlds * worlds) - wins * (worlds - wins) * doubt.denominator.value()
-  prove crossed * (bottom * bottom) == 0
 }
 
 proof fn same_scale(a: Fraction, a_count: Int, b: Fraction, b_count: Int, scale: Int) {

@@ -8,151 +8,69 @@
 part gain_proofs, sway_proofs
 
 import big { Nat }
-import ./fraction { Fraction }
 import ./sweep {
-  Contest, Lookout, Step, Sweep, either_order, is_without, leaves_out, nobody, product_of,
+  Contest, Lookout, Step, Sweep, Tally, either_order, is_without, leaves_out, nobody, product_of,
   room_after, room_at_the_start, shares_of, split_on_last, wins_of, worlds_below, worlds_with,
 }
 
 pub data Best { entrant: Size, gain: Nat }
 
-// Returns the entrant with the most gain, or the first of them if they tie. `wins` and `worlds` are
-// from the contest's tally.
-//
-// An item's gain is at most twice its own doubt. Its own variance is at most that doubt, and the
-// others' together are no more than its own, since whenever it gives up a place, at most one of
-// them takes it. `of_measuring` claims that bound. So the most doubtful are tried first, and the
-// rest seldom need a sweep. If many unlisted ones do, they share their sweeps.
-pub fn find_best(contest: Contest, is_listed: [Bool], wins: [Nat], worlds: Nat) -> Best? {
-  spec is_tallied = contest.is_valid() and are_wins_of(wins, worlds, contest)
-
+// Returns the entrant with the most gain, or the first of them if they tie. The most doubtful are
+// tried first, so the rest seldom need a sweep.
+pub fn find_best(contest: Contest, is_listed: [Bool], tally: Tally) -> Best? {
   require is_listed.size == contest.totals.size
+  proved require contest.is_valid() and contest.has_tally(tally)
 
-  claim (result is none) == (wins.size == 0)
-  claim if result is some(best) { best.entrant < wins.size }
-  claim if is_tallied and result is some(best) {
-    every entrant in 0..wins.size {
+  claim (result is none) == (is_listed.size == 0)
+  claim if result is some(best) { best.entrant < is_listed.size }
+  claim if result is some(best) {
+    every entrant in 0..is_listed.size {
       if of_measuring(contest, is_listed, Size(entrant)) returns gain {
         best.holds_against(entrant, gain.value())
       }
     }
   }
 
-  claim if is_tallied and has_room_for_all(contest) and result is some(best) {
-    every entrant in 0..wins.size {
-      best.holds_against(entrant, listed_doubt(entrant, is_listed[entrant], contest))
-    }
-  }
-
-  // The doubt grows with the rarer of the two outcomes, which takes no long multiplication to find.
-  rarer = wins.map(won => smaller(won, losses(won, worlds)))
-  var by_doubt = List.filled_by(wins.size, entrant => Size(entrant))
-  by_doubt.sort_with((a, b) => rarer[a].compare(rarer[b]) > 0)
-
-  proof falling_doubt(by_doubt, rarer, wins, worlds)
-
-  // Shared sweeps take about as long as this many plain ones. So they wait until that many entrants
-  // have been tried, and are only for more than that.
-  patience = 2 * is_listed.count(flag => flag)
-  var best: Best? = none, shared = Map<Size, Nat>()
-  for tried, entrant in by_doubt {
-    invariant (best is none) == (tried == 0)
-    invariant if best is some(leader) {
-      any i in 0..tried { by_doubt[i] == leader.entrant }
-    }
-
-    invariant if is_tallied and best is some(leader) {
-      every i in 0..tried {
-        if of_measuring(contest, is_listed, by_doubt[i]) returns gain {
-          leader.holds_against(by_doubt[i], gain.value())
-        }
+  by_doubt = most_doubtful_first(tally)
+  first = try by_doubt.first()
+  var best = Best { entrant: first, gain: of_measuring(contest, is_listed, first) }
+  var sharing = Sharing(is_listed)
+  for tried in 1..by_doubt.size {
+    invariant by_doubt[..tried].has(best.entrant)
+      and are_unlisted_gains(sharing.gains, contest, is_listed)
+    invariant every i in 0..tried {
+      if of_measuring(contest, is_listed, by_doubt[i]) returns gain {
+        best.holds_against(by_doubt[i], gain.value())
       }
     }
 
-    invariant if is_tallied and has_room_for_all(contest) and best is some(leader) {
-      every i in 0..tried {
-        leader.holds_against(
-          by_doubt[i],
-          listed_doubt(by_doubt[i], is_listed[by_doubt[i]], contest),
-        )
-      }
+    entrant = by_doubt[tried]
+    if best.is_safe_from(entrant, tally) { break }
+    if sharing.is_due(tried) {
+      sharing.sweep_for(contest, is_listed, best.threats_among(by_doubt[tried..], tally))
     }
 
-    invariant are_unlisted_gains(shared, contest, is_listed)
-
-    doubt = own_doubt(wins[entrant], worlds)
-    if best is some(leader) and leader.is_safe_from(doubt) {
-      prove every i in tried..wins.size {
-        if is_tallied {
-          0 <= 2 * doubt_of(by_doubt[i], contest) < leader.gain.value()
-        }
-      } by {
-        prove doubt_of(by_doubt[i], contest) == doubt_from(wins[by_doubt[i]], worlds)
-        prove 0 <= doubt_from(wins[by_doubt[i]], worlds) <= doubt.value()
-      }
-
-      prove every i in 0..wins.size {
-        if is_tallied and of_measuring(contest, is_listed, by_doubt[i]) returns gain {
-          leader.holds_against(by_doubt[i], gain.value())
-        }
-      }
-
-      prove every i in 0..wins.size {
-        if is_tallied and has_room_for_all(contest) {
-          leader.holds_against(
-            by_doubt[i],
-            listed_doubt(by_doubt[i], is_listed[by_doubt[i]], contest),
-          )
-        }
-      }
-
-      break
-    }
-
-    if tried == patience and not has_room_for_all(contest) and best is some(leader) {
-      rest = by_doubt[tried..]
-      threats =
-        rest.partition_point(later => not leader.is_safe_from(own_doubt(wins[later], worlds)))
-      unlisted = rest[..threats].filter(later => not is_listed[later])
-      if unlisted.size > patience { shared = of_measuring_each(contest, is_listed, unlisted) }
-    }
-
-    own_gain = if is_listed[entrant] { doubt } else { Nat.zero() }
-    rival = Best {
-      entrant,
-      gain: if has_room_for_all(contest) {
-        own_gain
-      } else {
-        shared.get(entrant) else of_measuring(contest, is_listed, entrant)
-      },
-    }
-
-    prove if is_tallied and of_measuring(contest, is_listed, entrant) returns gain {
-      gain.value() == rival.gain.value()
-    }
-
-    if best is some(leader) and not rival.beats(leader) { continue }
-    best = rival
+    gain = sharing.gains.get(entrant) else of_measuring(contest, is_listed, entrant)
+    rival = Best { entrant, gain }
+    if rival.beats(best) { best = rival }
   }
 
   best
 }
 
-// With a place for everyone, an item wins just by existing. So a measurement settles its own doubt
-// and no other, and its gain takes no sweep.
-pub fn has_room_for_all(contest: Contest) -> Bool { contest.places >= contest.totals.size }
+// Returns the entrants in order of their own doubt, with the earlier first where that's equal.
+pub fn most_doubtful_first(tally: Tally) -> List<Size> {
+  claim is_permutation(result, range_list(0, tally.wins.size))
+  claim every j in 0..result.size {
+    every i in 0..j { is_more_doubtful(result[i], result[j], tally) }
+  }
 
-// Returns p * (1 - p). In lowest terms, a chance is often far shorter than the number of worlds.
-pub fn doubt_about(chance: Fraction) -> Fraction {
-  spec wins = chance.numerator.value()
-  spec worlds = chance.denominator.value()
-
-  claim result.equals(wins * (worlds - wins), worlds * worlds)
-
-  Fraction.from_nats(
-    chance.numerator.mul(losses(chance.numerator, chance.denominator)),
-    chance.denominator.mul(chance.denominator),
-  )
+  // The doubt grows with the rarer of the two outcomes, which takes no long multiplication to find.
+  rarer = tally.wins.map(won => smaller(won, losses(won, tally.worlds)))
+  var by_doubt = List.filled_by(rarer.size, entrant => Size(entrant))
+  by_doubt.sort_with((a, b) => rarer[a].compare(rarer[b]) > 0)
+  proof falling_doubt(by_doubt, rarer, tally)
+  by_doubt
 }
 
 // This is the entrant's own gain, or it's more, or it's as much and belongs to an earlier entrant.
@@ -161,23 +79,27 @@ pub spec fn Best.holds_against(self, entrant: Int, gain: Int) -> Bool {
   gain < @gain.value() or (gain == @gain.value() and @entrant < entrant)
 }
 
-pub spec fn are_wins_of(wins: [Nat], worlds: Nat, contest: Contest) -> Bool {
-  worlds.value() == product_of(contest.totals)
-    and wins.size == contest.totals.size
-    and every entrant, won in wins {
-      won.value() == wins_of(entrant, contest.totals, contest.steps, contest.places)
-    }
-}
-
 fn Best.beats(self, other: Best) -> Bool {
   by_gain = @gain.compare(other.gain)
   by_gain > 0 or (by_gain == 0 and @entrant < other.entrant)
 }
 
-// Whether an entrant with this much doubt surely has less gain.
-fn Best.is_safe_from(self, doubt: Nat) -> Bool { doubt.add(doubt).compare(@gain) < 0 }
+// Whether the entrant surely has less gain, which takes no sweep to find.
+//
+// An item's gain is at most twice its own doubt. Its own variance is at most that doubt, and the
+// others' together are no more than its own, since whenever it gives up a place, at most one of
+// them takes it. `of_measuring` claims that bound.
+fn Best.is_safe_from(self, entrant: Size, tally: Tally) -> Bool {
+  claim result == (2 * doubt_in(tally, entrant) < @gain.value())
 
-fn own_doubt(wins: Nat, worlds: Nat) -> Nat { wins.mul(losses(wins, worlds)) }
+  doubt = tally.wins[entrant].mul(losses(tally.wins[entrant], tally.worlds))
+  doubt.add(doubt).compare(@gain) < 0
+}
+
+// Returns those of the entrants that it isn't safe from. They have to be in order of doubt.
+fn Best.threats_among(self, by_doubt: [Size], tally: Tally) -> [Size] {
+  by_doubt[..by_doubt.partition_point(entrant => not @is_safe_from(entrant, tally))]
+}
 
 fn losses(wins: Nat, worlds: Nat) -> Nat {
   worlds.checked_sub(wins) else panic("an item wins at most once in each world")
@@ -185,6 +107,26 @@ fn losses(wins: Nat, worlds: Nat) -> Nat {
 
 fn smaller(a: Nat, b: Nat) -> Nat {
   if a.compare(b) <= 0 { a } else { b }
+}
+
+// Unlisted entrants can share their sweeps, which takes about as long as `cost` plain ones. So
+// sharing waits until that many entrants have been tried, and is only for more than that.
+type Sharing { cost: Int, gains: Map<Size, Nat> }
+
+fn Sharing.new(is_listed: [Bool]) -> Sharing {
+  Sharing { cost: 2 * is_listed.count(flag => flag), gains: Map() }
+}
+
+fn Sharing.is_due(self, tried: Size) -> Bool { tried == @cost }
+
+// Works out the gains of the unlisted ones among these entrants, if there are enough of them.
+fn Sharing.sweep_for(edit self, contest: Contest, is_listed: [Bool], entrants: [Size]) {
+  claim if are_unlisted_gains(old @gains, contest, is_listed) {
+    are_unlisted_gains(@gains, contest, is_listed)
+  }
+
+  unlisted = entrants.filter(entrant => not is_listed[entrant])
+  if unlisted.size > @cost { @gains = of_measuring_each(contest, is_listed, unlisted) }
 }
 
 // One item's wins, and their squares, added up over the measured item's shares.

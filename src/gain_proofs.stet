@@ -334,22 +334,33 @@ proof fn no_later_wins(item: Int, contest: Contest, from: Int, to: Int) {
   if from < to { no_later_wins(item, contest, from, to - 1) }
 }
 
-spec fn doubt_from(wins: Nat, worlds: Nat) -> Int { wins.value() * (worlds.value() - wins.value()) }
+// An entrant's own doubt, as the tally has it.
+pub spec fn doubt_in(tally: Tally, entrant: Int) -> Int {
+  wins = tally.wins.get(entrant)?.value() else 0
+  wins * (tally.worlds.value() - wins)
+}
+
+// Entrant a has more doubt than b, or has as much and is the earlier.
+pub spec fn is_more_doubtful(a: Int, b: Int, tally: Tally) -> Bool {
+  0 <= doubt_in(tally, b) <= doubt_in(tally, a)
+    and (doubt_in(tally, b) < doubt_in(tally, a) or a < b)
+}
 
 // The doubt falls along with the rarer of an entrant's two outcomes.
-proof fn falling_doubt(order: [Size], rarer: [Nat], wins: [Nat], worlds: Nat) {
-  require rarer.size == wins.size, every entrant in order { entrant < wins.size }
-  require every entrant, won in wins {
-    rarer[entrant].value() == min(won.value(), worlds.value() - won.value())
+proof fn falling_doubt(order: [Size], rarer: [Nat], tally: Tally) {
+  require rarer.size == tally.wins.size, every entrant in order { entrant < rarer.size }
+  require every entrant, won in tally.wins {
+    rarer[entrant].value() == min(won.value(), tally.worlds.value() - won.value())
   }
 
   require every j in 0..order.size {
-    every i in 0..j { rarer[order[j]].value() <= rarer[order[i]].value() }
+    every i in 0..j {
+      rarer[order[j]].value() < rarer[order[i]].value()
+        or (rarer[order[j]].value() == rarer[order[i]].value() and order[i] < order[j])
+    }
   }
 
   claim every j in 0..order.size {
-    every i in 0..j {
-      0 <= doubt_from(wins[order[j]], worlds) <= doubt_from(wins[order[i]], worlds)
-    }
+    every i in 0..j { is_more_doubtful(order[i], order[j], tally) }
   }
 }

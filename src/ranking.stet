@@ -18,7 +18,7 @@ pub type Ranking {
   route: ProofOnly<Route>,
 }
   claim @checker.field.worlds() > 0 and not @checker.is_listed.has(false)
-  claim every item, verdict in @checker.field.verdicts {
+  claim @checker.field.is_whole() and every item, verdict in @checker.field.verdicts {
     @is_in_doubt(item) == (verdict is :contested)
   }
 
@@ -120,7 +120,7 @@ pub fn Ranking.most_useful_check(self) -> Check? {
   claim if result is some(check) {
     every item in 0..item_count {
       if @gain_from_checking(Size(item)) returns other {
-        check.holds_against(item, other, @is_in_doubt(item))
+        holds_against(check, item, other, @is_in_doubt(item))
       }
     }
   }

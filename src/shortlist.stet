@@ -148,7 +148,7 @@ pub fn Shortlist.most_useful_check(self) -> Check? {
   claim if result is some(check) {
     every item in 0..item_count {
       if @gain_from_checking(Size(item)) returns other {
-        check.holds_against(item, other, not other.equals(0, 1))
+        holds_against(check, item, other, not other.equals(0, 1))
       }
     }
   }
