@@ -3,6 +3,7 @@
 //
 // Work is counted in updates of one short number, which each take about 100 ns.
 
+import ./crowd { Crowd }
 import ./item { Item }
 import ./judgment { Judgment }
 import ./order { Route }
@@ -39,7 +40,19 @@ pub fn Budget.new<Value: Owned>(
   Budget { left: unnoticed + F64(steps) * F64(counts + 1) * (1.0 + bits / bits_per_update) }
 }
 
-pub fn Budget.spend(edit self, updates: Size) fails Spent {
+// Pays for the screen to start on a stretch of this many stops. Making a set of their items and
+// copying the crowd take about a quarter of an update for each entry.
+pub fn Budget.spend_on_stretch(edit self, stops: Size, crowd: Crowd) fails Spent {
+  @spend(4 + (stops + crowd.width()) / 4)
+}
+
+// Pays for one more item in the crowd. That updates each of its chances, unless the item is surely
+// passed.
+pub fn Budget.spend_on_adding(edit self, crowd: Crowd, is_surely_passed: Bool) fails Spent {
+  @spend(if is_surely_passed { 1 } else { crowd.width() + 1 })
+}
+
+fn Budget.spend(edit self, updates: Size) fails Spent {
   @left -= F64(updates)
   if @left < 0.0 { fail Spent {} }
 }

@@ -154,101 +154,102 @@ fn most_wins<Value: Owned>(
     }
   }
 
-  var allowance = Budget(items, route, judgment, horizon)
-  places = judgment.places
-  nobody_yet = Crowd(places, scale)
   nothing = List.filled(items.size, Nat.zero())
-  var estimate = Estimate { places, scale, totals: nothing, passed: nothing, wins: nothing }
-  proof if has_each_once(route.stops, items) { shares_add_up(items, route) }
-
-  // The first stretch has the safe stops, which have room whatever the others do. They include all
-  // of the certain items' stops. Each later stretch is as long as all those before it, until
-  // there's hardly any room for the rest.
-  var done = 0
-  while done < horizon {
-    invariant 0 <= done <= horizon and estimate.places == places and estimate.scale == scale
-    invariant estimate.wins.size == items.size
-    invariant if has_each_once(route.stops, items) { estimate.is_at(done, lineup) }
-
-    is_safe = done < judgment.bounds.safe_before
-    end = min(if is_safe { judgment.bounds.safe_before } else { 2 * done + 1 }, horizon)
-    met = items_at(route.stops[..end])
-    proof if has_each_once(route.stops, items) {
-      estimate.starting(lineup, done, end, nobody_yet, met)
-    }
-
-    room = if is_safe {
-      estimate.pass_at_once(items, route, done, end, nobody_yet, proof_only(met))
-    } else {
-      estimate.pass(items, route, may_qualify, done, end, nobody_yet, met, edit allowance)
-    }
-
-    done = end
-    if room.compare(negligible) < 0 {
-      proof if has_each_once(route.stops, items) {
-        estimate.finishing(lineup, done, horizon, room.value())
-      }
-
-      return estimate.wins
-    }
+  places = judgment.places
+  var screen = Screen {
+    items,
+    route,
+    may_qualify,
+    budget: Budget(items, route, judgment, horizon),
+    estimate: Estimate { places, scale, totals: nothing, passed: nothing, wins: nothing },
   }
 
-  proof if has_each_once(route.stops, items) { estimate.finishing(lineup, done, horizon, 0) }
-  estimate.wins
+  spec fresh = screen
+
+  // The safe stops have room whatever the others do. They include all of the certain items' stops.
+  nobody_yet = Crowd(places, scale)
+  var done = min(judgment.bounds.safe_before, horizon)
+  spec safe = items_at(route.stops[..done])
+  proof if has_each_once(route.stops, items) {
+    shares_add_up(items, route)
+    screen.estimate.starting(lineup, 0, done, nobody_yet, safe)
+  }
+
+  var room = screen.estimate.pass_at_once(items, route, 0, done, nobody_yet, proof_only(safe))
+
+  // Each later stretch is as long as all those before it, until there's hardly any room left.
+  while done < horizon and room.compare(negligible) >= 0 {
+    invariant 0 <= done <= horizon and screen.is_like(fresh)
+    invariant if has_each_once(route.stops, items) {
+      screen.estimate.has_passed(done, room, lineup)
+    }
+
+    end = min(2 * done + 1, horizon)
+    met = items_at(route.stops[..end])
+    proof if has_each_once(route.stops, items) {
+      screen.estimate.starting(lineup, done, end, nobody_yet, met)
+    }
+
+    room = screen.pass(done, end, nobody_yet, met)
+    done = end
+  }
+
+  proof if has_each_once(route.stops, items) {
+    screen.estimate.finishing(lineup, done, horizon, if done < horizon { room.value() } else { 0 })
+  }
+
+  screen.estimate.wins
+}
+
+// What all the stretches share, however finely they're cut.
+type Screen<Value: Owned> {
+  items: [Item<Value>],
+  route: read Route,
+  may_qualify: [Bool],
+  budget: Budget,
+  estimate: Estimate,
+}
+
+// Moves past the stretch of stops `from..to`, and returns at least the room that's left after it.
+// The crowd lacks the items that are `left_out`, and those include all that have a stop there.
+fn Screen.pass(edit self, from: Size, to: Size, crowd: Crowd, left_out: Set<Int>) -> Nat {
+  spec lineup = lineup_of(old @items, old @route)
+  spec is_ready = has_each_once(old @route.stops, old @items)
+    and (old @estimate).is_ready(lineup, from, to, crowd, left_out)
+
+  require from <= to <= @route.stops.size
+
+  claim @is_like(old self)
+  claim if succeeds and is_ready { @estimate.has_passed(to, result, lineup) }
+
+  decreases to - from
+
+  stops = @route.stops[from..to]
+  if not stops.any(stop => @may_qualify[stop.item]) {
+    return @estimate.pass_at_once(@items, @route, from, to, crowd, proof_only(left_out))
+  }
+
+  @budget.spend_on_stretch(stops.size, crowd)
+  inside = items_at(stops)
+  fuller =
+    @estimate.filled(proof_only(lineup), proof_only(from), crowd, left_out, inside, edit @budget)
+  prove if is_ready { @estimate.is_ready(lineup, from, to, fuller, inside) }
+  if to - from <= 1 or not can_tighten(fuller, inside.size) {
+    return @estimate.pass_at_once(@items, @route, from, to, fuller, proof_only(inside))
+  }
+
+  middle = from + (to - from) / 2
+  _ = @pass(from, middle, fuller, inside)
+  proof if is_ready {
+    moving_on(fuller, @estimate.scale.value(), lineup, from, middle, inside)
+  }
+
+  @pass(middle, to, fuller, inside)
 }
 
 // For each item, the shares of its stops so far, and at least what those shares win, in units. Its
 // total is added up once, at its first stop, since that takes a pass over all its alternatives.
 type Estimate { places: Size, scale: Nat, totals: List<Nat>, passed: List<Nat>, wins: List<Nat> }
-
-// Moves past the stretch of stops `from..to`, and returns at least the room that's left after it.
-// The crowd lacks the items that are `left_out`, and those include all that have a stop there.
-fn Estimate.pass<Value: Owned>(
-  edit self,
-  items: [Item<Value>],
-  route: Route,
-  may_qualify: [Bool],
-  from: Size,
-  to: Size,
-  crowd: Crowd,
-  left_out: Set<Int>,
-  edit allowance: Budget,
-) -> Nat {
-  spec lineup = lineup_of(items, route)
-
-  require from <= to <= route.stops.size
-
-  claim @places == old @places and @scale == old @scale and @wins.size == old @wins.size
-  claim if succeeds
-      and has_each_once(route.stops, items)
-      and (old self).is_ready(lineup, from, to, crowd, left_out) {
-    @is_at(to, lineup) and @has_room_within(result.value(), lineup, to)
-  }
-
-  decreases to - from
-
-  if not route.stops[from..to].any(stop => may_qualify[stop.item]) {
-    return @pass_at_once(items, route, from, to, crowd, proof_only(left_out))
-  }
-
-  // Making a set and copying a crowd take about a quarter of an update for each entry.
-  allowance.spend(4 + (to - from + crowd.width()) / 4)
-  inside = items_at(route.stops[from..to])
-  fuller = @filled(proof_only(lineup), proof_only(from), crowd, left_out, inside, edit allowance)
-  spec is_ready = has_each_once(route.stops, items) and @is_ready(lineup, from, to, crowd, left_out)
-  prove if is_ready { @is_ready(lineup, from, to, fuller, inside) }
-  if to - from <= 1 or not can_tighten(fuller, inside.size) {
-    return @pass_at_once(items, route, from, to, fuller, proof_only(inside))
-  }
-
-  middle = from + (to - from) / 2
-  _ = @pass(items, route, may_qualify, from, middle, fuller, inside, edit allowance)
-  proof if is_ready {
-    moving_on(fuller, @scale.value(), lineup, from, middle, inside)
-  }
-
-  @pass(items, route, may_qualify, middle, to, fuller, inside, edit allowance)
-}
 
 // Returns the crowd with the items that were left out, apart from those that are still `inside`.
 fn Estimate.filled(
@@ -287,7 +288,7 @@ fn Estimate.filled(
     }
 
     if inside.has(at) or @passed[at].is_zero() { continue }
-    allowance.spend(if @passed[at] == @totals[at] { 1 } else { fuller.width() + 1 })
+    allowance.spend_on_adding(fuller, is_surely_passed: @passed[at] == @totals[at])
     spec before = fuller
     fuller.add(@passed[at], @totals[at])
     proof if is_ready {
@@ -317,9 +318,7 @@ fn Estimate.pass_at_once<Value: Owned>(
   require from <= to <= route.stops.size
 
   claim @places == old @places and @scale == old @scale and @wins.size == old @wins.size
-  claim if is_ready {
-    @is_at(to, lineup) and @has_room_within(result.value(), lineup, to)
-  }
+  claim if is_ready { @has_passed(to, result, lineup) }
 
   room = crowd.room(crowd.places)
   for position in from..to {

@@ -83,6 +83,20 @@ spec fn Estimate.has_room_within(self, units: Int, lineup: Lineup, position: Int
     <= units * lineup.worlds()
 }
 
+// What `pass` leaves.
+spec fn Estimate.has_passed(self, position: Int, room: Nat, lineup: Lineup) -> Bool {
+  @is_at(position, lineup) and @has_room_within(room.value(), lineup, position)
+}
+
+// Both are screens of the same items, for the same places and in the same units.
+spec fn Screen.is_like(self, other: Screen<Value>) -> Bool {
+  identical(@items, other.items)
+    and identical(@route, other.route)
+    and @estimate.places == other.estimate.places
+    and @estimate.scale == other.estimate.scale
+    and @estimate.wins.size == other.estimate.wins.size
+}
+
 spec fn are_no_more(fewer: [Int], more: [Int], lineup: Lineup) -> Bool {
   fewer.size == lineup.totals.size
     and more.size == lineup.totals.size
