@@ -71,8 +71,7 @@ fn field_for_nearest<Value: Owned>(
 // Returns these items in the order of their standings.
 fn likeliest_first(take hopefuls: List<Size>, among_closest: Field, nearest: Field) -> List<Size> {
   claim is_permutation(result, old hopefuls)
-  claim if among_closest.verdicts.size == nearest.verdicts.size
-      and (old hopefuls).all(at => at < nearest.verdicts.size) {
+  claim if (old hopefuls).all(at => among_closest.knows(at) and nearest.knows(at)) {
     are_in_order(result, among_closest, nearest)
   }
 

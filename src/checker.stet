@@ -14,9 +14,11 @@ pub data Check { item: Size, gain: Fraction }
 
 // `is_listed` is for each of the field's entrants.
 pub type Checker { pub readonly field: Field, pub readonly is_listed: List<Bool> }
-  claim @is_listed.size == @field.entrants.size
+  claim @is_listed.size == @field.entrants.size and @field.worlds() > 0
 
 pub fn Checker.new(take field: Field, is_item_listed: [Bool]) -> Checker {
+  proved require field.worlds() > 0
+
   is_listed = field.entrants.map(at => is_item_listed[at])
   Checker { field, is_listed }
 }
@@ -75,7 +77,7 @@ proof fn Checker.best_of_all(self, best: gain.Best, check: Check) {
   spec entrants = @field.entrants
   spec scale = @field.worlds().power(2)
 
-  require not @has_place_for_all(), @field.worlds() > 0
+  require not @has_place_for_all()
   require best.entrant < entrants.size, check.item == entrants[best.entrant]
   require check.gain.equals(best.gain.value(), scale)
   require every entrant in 0..entrants.size {

@@ -55,7 +55,9 @@ pub fn Field.new<Value: Owned>(
   // The contest has the caller's weights, and leaving the other items out of it changes no chance.
   claim if has_each_once(route.stops, items) {
     result.worlds() > 0 and every at in 0..items.size {
-      if is_wanted[at] { result.has_chance_of(at, lineup, places) }
+      if is_wanted[at] {
+        result.knows(at) and result.has_chance_of(at, lineup, places)
+      }
     }
   }
 
@@ -207,6 +209,11 @@ pub spec fn Field.has_chances_of(self, lineup: Lineup, places: Int) -> Bool {
 // The item wins in the same share of the field's worlds as of the lineup's.
 pub spec fn Field.has_chance_of(self, item: Int, lineup: Lineup, places: Int) -> Bool {
   @wins(item) * lineup.worlds() == lineup.wins(item, places) * @worlds()
+}
+
+// It's one of the items, and isn't set aside.
+pub spec fn Field.knows(self, item: Int) -> Bool {
+  @verdicts.get(item) is some(:pruned | :certain) or @is_entrant.get(item) == true
 }
 
 // No item is set aside.

@@ -253,6 +253,12 @@ proof fn chances_are_kept(roster: Roster, contest: Contest, is_wanted: [Bool]) {
 
   require roster.is_valid(), roster.has_contest(contest), roster.has_room_for(is_wanted)
 
+  claim every item in 0..n {
+    if is_wanted[item] {
+      (roster.judgment.verdicts[item] is :contested) == roster.enters(item)
+    }
+  }
+
   claim product_of(contest.totals) > 0 and every item in 0..n {
     if is_wanted[item] {
       wins_for(item, roster.judgment.verdicts, roster.is_entrant, contest) * lineup.worlds()

@@ -58,19 +58,28 @@ pub fn find_best(contest: Contest, is_listed: [Bool], tally: Tally) -> Best? {
   best
 }
 
-// Returns the entrants in order of their own doubt, with the earlier first where that's equal.
-pub fn most_doubtful_first(tally: Tally) -> List<Size> {
+fn most_doubtful_first(tally: Tally) -> List<Size> {
   claim is_permutation(result, range_list(0, tally.wins.size))
   claim every j in 0..result.size {
-    every i in 0..j { is_more_doubtful(result[i], result[j], tally) }
+    every i in 0..j {
+      0 <= doubt_in(tally, result[j]) <= doubt_in(tally, result[i])
+    }
   }
 
-  // The doubt grows with the rarer of the two outcomes, which takes no long multiplication to find.
-  rarer = tally.wins.map(won => smaller(won, losses(won, tally.worlds)))
+  rarer = tally.wins.map(wins => rarer_outcome(wins, tally.worlds))
   var by_doubt = List.filled_by(rarer.size, entrant => Size(entrant))
   by_doubt.sort_with((a, b) => rarer[a].compare(rarer[b]) > 0)
   proof falling_doubt(by_doubt, rarer, tally)
   by_doubt
+}
+
+// Returns an entrant's wins or its losses, whichever are fewer. Its doubt grows with these, and
+// they take no long multiplication to find.
+pub fn rarer_outcome(wins: Nat, worlds: Nat) -> Nat {
+  claim result.value() == min(wins.value(), worlds.value() - wins.value())
+
+  lost = losses(wins, worlds)
+  if wins.compare(lost) <= 0 { wins } else { lost }
 }
 
 // This is the entrant's own gain, or it's more, or it's as much and belongs to an earlier entrant.
@@ -103,10 +112,6 @@ fn Best.threats_among(self, by_doubt: [Size], tally: Tally) -> [Size] {
 
 fn losses(wins: Nat, worlds: Nat) -> Nat {
   worlds.checked_sub(wins) else panic("an item wins at most once in each world")
-}
-
-fn smaller(a: Nat, b: Nat) -> Nat {
-  if a.compare(b) <= 0 { a } else { b }
 }
 
 // Unlisted entrants can share their sweeps, which takes about as long as `cost` plain ones. So

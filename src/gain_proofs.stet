@@ -335,15 +335,9 @@ proof fn no_later_wins(item: Int, contest: Contest, from: Int, to: Int) {
 }
 
 // An entrant's own doubt, as the tally has it.
-pub spec fn doubt_in(tally: Tally, entrant: Int) -> Int {
+spec fn doubt_in(tally: Tally, entrant: Int) -> Int {
   wins = tally.wins.get(entrant)?.value() else 0
   wins * (tally.worlds.value() - wins)
-}
-
-// Entrant a has more doubt than b, or has as much and is the earlier.
-pub spec fn is_more_doubtful(a: Int, b: Int, tally: Tally) -> Bool {
-  0 <= doubt_in(tally, b) <= doubt_in(tally, a)
-    and (doubt_in(tally, b) < doubt_in(tally, a) or a < b)
 }
 
 // The doubt falls along with the rarer of an entrant's two outcomes.
@@ -354,13 +348,10 @@ proof fn falling_doubt(order: [Size], rarer: [Nat], tally: Tally) {
   }
 
   require every j in 0..order.size {
-    every i in 0..j {
-      rarer[order[j]].value() < rarer[order[i]].value()
-        or (rarer[order[j]].value() == rarer[order[i]].value() and order[i] < order[j])
-    }
+    every i in 0..j { rarer[order[j]].value() <= rarer[order[i]].value() }
   }
 
   claim every j in 0..order.size {
-    every i in 0..j { is_more_doubtful(order[i], order[j], tally) }
+    every i in 0..j { 0 <= doubt_in(tally, order[j]) <= doubt_in(tally, order[i]) }
   }
 }

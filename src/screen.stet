@@ -169,7 +169,7 @@ fn most_wins<Value: Owned>(
   // The safe stops have room whatever the others do. They include all of the certain items' stops.
   nobody_yet = Crowd(places, scale)
   var done = min(judgment.bounds.safe_before, horizon)
-  spec safe = items_at(route.stops[..done])
+  safe = items_at(route.stops[..done])
   proof if has_each_once(route.stops, items) {
     shares_add_up(items, route)
     screen.estimate.starting(lineup, 0, done, nobody_yet, safe)

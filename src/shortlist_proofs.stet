@@ -53,7 +53,7 @@ proof fn doubt_by_entrant(listed: [Standing], certain: [Size], is_listed: [Bool]
   require certain == all.filter(at => field.verdicts.get(at) == :certain)
   require is_permutation(listed.map(standing => standing.item), flagged(is_listed))
   require every at, verdict in field.verdicts {
-    not is_listed[at] or verdict is :contested | :certain
+    not is_listed[at] or (verdict is :contested | :certain and field.knows(at))
   }
 
   claim field.entrants.map(at => is_listed[at]).has(true)
