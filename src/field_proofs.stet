@@ -306,7 +306,6 @@ proof fn all_wanted(roster: Roster, contest: Contest, is_wanted: [Bool]) {
   no_more_steps(roster, whole, contest.steps, whole.horizon)
   chances_are_kept(roster, contest, is_wanted)
   same_worlds(roster, contest.totals, is_wanted.size)
-  same_worlds(whole, contest.totals, is_wanted.size)
   same_unfilled(whole, contest)
 }
 

@@ -207,6 +207,8 @@ pub fn of_measuring(contest: Contest, is_listed: [Bool], measured: Size) -> Nat 
         rise.value(),
         if is_listed[step.item] { rise.value() } else { 0 },
       )
+
+      // A listed rival's spread keeps up with its narrow wins.
       proof before.swaying(now, is_listed)
     }
   }

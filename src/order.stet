@@ -49,9 +49,6 @@ pub fn outward<Value: Owned, Query, Distance: Ordered + Owned, E>(
 
     for alternative, possible in item.alternatives {
       invariant are_listed_before(measured.map(pair => pair.1), items, at, alternative)
-      invariant every pair in measured {
-        pair.0 == pair.0 and identical(distance_to(pair.1, items, query, distance), some(pair.0))
-      }
 
       away = distance(query, possible.value)
       if away != away { fail InvalidDistance { item: at } }

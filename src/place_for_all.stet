@@ -35,6 +35,7 @@ fn Checker.most_doubtful(self) -> Check {
   tally = @field.tally
   var best = 0, most = Nat.zero()
   for entrant, wins in tally.wins {
+    // This is what settles a tie for the earlier entrant.
     invariant 0 <= best < @is_listed.size and @leads(best, most.value(), entrant)
 
     if not @is_listed[entrant] { continue }

@@ -164,8 +164,6 @@ fn most_wins<Value: Owned>(
     estimate: Estimate { places, scale, totals: nothing, passed: nothing, wins: nothing },
   }
 
-  spec fresh = screen
-
   // The safe stops have room whatever the others do. They include all of the certain items' stops.
   nobody_yet = Crowd(places, scale)
   var done = min(judgment.bounds.safe_before, horizon)
@@ -179,7 +177,7 @@ fn most_wins<Value: Owned>(
 
   // Each later stretch is as long as all those before it, until there's hardly any room left.
   while done < horizon and room.compare(negligible) >= 0 {
-    invariant 0 <= done <= horizon and screen.is_like(fresh)
+    // The estimate is right for the stops so far, and `room` is at least what's left after them.
     invariant if has_each_once(route.stops, items) {
       screen.estimate.has_passed(done, room, lineup)
     }
@@ -322,7 +320,6 @@ fn Estimate.pass_at_once<Value: Owned>(
 
   room = crowd.room(crowd.places)
   for position in from..to {
-    invariant @places == old @places and @scale == old @scale and @wins.size == old @wins.size
     invariant if is_ready { @is_at(position, lineup) }
 
     spec before = self

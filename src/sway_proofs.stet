@@ -133,8 +133,6 @@ proof fn Measuring.swayed(self, is_listed: [Bool], n: Int) {
 
   if n > 0 {
     @swayed(is_listed, n - 1)
-    prove 0 <= @at <= @contest.steps.size
-      and @farther.value() == @contest.shares_left(@measured, @at)
 
     if @at < @contest.steps.size {
       all_nearer(@contest, n - 1, @measured, @at, @contest.steps.size)
