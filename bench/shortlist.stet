@@ -1,7 +1,7 @@
 // Times the shortlist on vans that are spread evenly over a square of 20 km, asked from its middle.
 
 import nearish { Fraction, Item }
-import /tests/samples { Place, middle, random_vans, squared_distance }
+import /tests/samples { Point, middle, random_vans, squared_distance }
 
 // Each van is absent with a chance of `absent` in 10,000. `has_stray` adds a van that's at the
 // middle or else in a corner. `limit` is in meters.
@@ -26,10 +26,10 @@ const fleets = [
   Fleet { vans: 10_000, has_stray: true, limit: 1000 },
 ]
 
-fn vans_of(fleet: Fleet) -> List<Item<Place>> {
+fn vans_of(fleet: Fleet) -> List<Item<Point>> {
   var vans = random_vans(fleet.vans, Fraction(fleet.absent, 10_000))
   if fleet.has_stray {
-    vans.push(Item([(middle, 1), (Place { east: 10_000, north: 10_000 }, 1)]))
+    vans.push(Item([(middle, 1), (Point { east: 10_000, north: 10_000 }, 1)]))
   }
 
   vans

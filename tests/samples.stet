@@ -36,28 +36,28 @@ pub fn tracked(
 }
 
 // In meters from the middle.
-pub data Place { east: Int, north: Int }
+pub data Point { east: Int, north: Int }
 
-pub const middle = Place { east: 0, north: 0 }
+pub const middle = Point { east: 0, north: 0 }
 
-pub fn squared_distance(a: Place, b: Place) -> Int {
+pub fn squared_distance(a: Point, b: Point) -> Int {
   (a.east - b.east).pow(2) + (a.north - b.north).pow(2)
 }
 
 // Vans that are spread evenly over a square of 20 km. Each has four alternatives within 800 m each
 // way of its last report.
-pub fn random_vans(count: Size, absent: Fraction) -> List<Item<Place>> {
-  var rng = random.new(1), vans = List<Item<Place>>()
+pub fn random_vans(count: Size, absent: Fraction) -> List<Item<Point>> {
+  var rng = random.new(1), vans = List<Item<Point>>()
   for _ in 0..count {
-    report = Place { east: rng.below(20_001) - 10_000, north: rng.below(20_001) - 10_000 }
-    var weighted = List<(Place, Int)>()
+    report = Point { east: rng.below(20_001) - 10_000, north: rng.below(20_001) - 10_000 }
+    var weighted = List<(Point, Int)>()
     for _ in 0..4 {
       east = report.east + rng.below(1601) - 800
       north = report.north + rng.below(1601) - 800
-      weighted.push((Place { east, north }, 1 + rng.below(9)))
+      weighted.push((Point { east, north }, 1 + rng.below(9)))
     }
 
-    vans.push(Item<Place>.new(weighted, absent))
+    vans.push(Item<Point>.new(weighted, absent))
   }
 
   vans
